@@ -1,0 +1,24 @@
+# Notes
+
+## Open questions
+- **Is a route any chain of jumps, or only one that some answers lead along?** For loops and quotes,
+  it's any chain. That can refuse a questionnaire that's safe only because two jumps test the same
+  answer, but it never publishes an unsafe one. The author can move the quoting question into the
+  branch that it quotes.
+- **Can a question stay comparable if it gains or loses a choice?** Only if the author says where
+  those people's answers went before, or go now. Otherwise every other choice's count may have
+  shifted, so none is safe.
+- **Can it stay comparable if the jumps now send other people to it?** No. The map still pairs its
+  choices, but gives no totals.
+- **Who may answer?** Anyone who has the questionnaire's id, with no account, and more than once.
+
+## What must always hold
+1. Whatever I answer, I reach an ending.
+2. No question quotes an answer that I haven't given.
+3. I finish the edition that I began, and it never changes under me.
+4. An answer to a choice that was later split is never counted with just one of the halves.
+5. Only a lead publishes, and what goes out is the draft that they looked at.
+6. An answer that was accepted is never lost, changed or counted twice.
+7. Nobody outside my team sees our drafts or results, and our authors don't see the answers.
+
+## Other rules
