@@ -1,0 +1,25 @@
+// These tests break each rule in `State.rules` on purpose. The routes never do, so nothing else
+// would notice if a rule were weakened or removed.
+
+// Returns whether the rules let `user_id` make this edit to Ann's questionnaire "q".
+fn is_allowed(user_id: Str, make_edit: fn(edit State)) -> Bool {
+  var before = State {}
+  add_questionnaire(edit before, "q")
+  var after = copy before, tx = saved_state.fake_tx(user_id, Moment.epoch())
+  make_edit(edit after)
+  saved_state.run_rules(before, after, edit tx)
+  tx.broken_rule is none
+}
+
+fn add_questionnaire(edit state: State, id: Str) {
+  state.questionnaires.insert(id, Private(id, Questionnaire { title: "Travel", creator: "ann" }))
+}
+
+test "a member creates at most 1,000 questionnaires" {
+  expect is_allowed("ann", state => for i in 1..1_000 { add_questionnaire(edit state, "{i}") })
+  expect not is_allowed("ann", state => for i in 0..1_000 { add_questionnaire(edit state, "{i}") })
+}
+
+test "a questionnaire is never removed" {
+  expect not is_allowed("ann", state => state.questionnaires.remove("q"))
+}
