@@ -22,3 +22,6 @@
 7. Nobody outside my team sees our drafts or results, and our authors don't see the answers.
 
 ## Other rules
+- Whoever creates a questionnaire is its first lead. A team may have several, and always has one.
+- A lead can add any account to the team, without its owner's consent.
+- Accounts and questionnaires can't be deleted.

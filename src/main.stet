@@ -8,14 +8,21 @@ import server/auth
 import server/config
 import server/http
 import server/members
+import server/private_rows
 import server/saved_state
+import ./access
 import ./accounts
 import ./questionnaires
 import ./state { database }
+import ./team
+
+// A questionnaire's rows can only be read for a member of its team.
+claim never uses private_rows.read_as except [access.viewer_for]
 
 fn add_routes(edit router: http.Router<Text>) {
   accounts.add_routes(edit router)
   questionnaires.add_routes(edit router)
+  team.add_routes(edit router)
   router.health("/healthz", () => true)
 }
 

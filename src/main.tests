@@ -1,4 +1,7 @@
 // These tests run the real server on a simulated network, disk and clock.
+import tasks
+import server/access_test { Customer }
+import server/request_search
 import server/scenarios { TestClient, anonymous, as_user }
 
 with scenarios
@@ -16,4 +19,69 @@ test "a member creates a questionnaire, and a guest can't" {
     expect ann.post("/questionnaires", `{"title":""}`).status() == 400
     expect anonymous().post("/questionnaires", `{"title":"Travel"}`).status() == 401
   })
+}
+
+// A questionnaire's path, and someone in each role on its team.
+data Study { path: Text, lead: TestClient, author: TestClient, analyst: TestClient }
+
+fn new_study(name: Str = "ann") -> Study {
+  lead = sign_up(name)
+  id = lead.post("/questionnaires", "\{\"title\":\"Travel by {name}\"}").text_at("id")
+  path = "/questionnaires/{id}"
+  (author, analyst) = (sign_up("{name}-author"), sign_up("{name}-analyst"))
+  expect lead.put("{path}/team/{name}-author", `{"role":"author"}`).status() == 200
+  expect lead.put("{path}/team/{name}-analyst", `{"role":"analyst"}`).status() == 200
+  Study { path, lead, author, analyst }
+}
+
+test "a lead says who is on the team" {
+  with_server(() => {
+    Study { path, lead, author, .. } = new_study()
+    expect author.get("{path}/team").int_at("team.size") == 3
+    expect author.get("/questionnaires").text_at("questionnaires.0.role") == "author"
+    expect author.put("{path}/team/ann-author", `{"role":"lead"}`).status() == 403
+    expect author.delete("{path}/team/ann-analyst").status() == 403
+    expect lead.put("{path}/team/nobody", `{"role":"author"}`).status() == 404
+    expect lead.delete("{path}/team/ann").status() == 409
+
+    expect lead.delete("{path}/team/ann-author").status() == 204
+    expect author.get("{path}/team").status() == 404
+    expect author.get("/questionnaires").int_at("questionnaires.size") == 0
+  })
+}
+
+test "when two leads step down at once, one stays" {
+  with_server(() => {
+    Study { path, lead, author, .. } = new_study()
+    expect lead.put("{path}/team/ann-author", `{"role":"lead"}`).status() == 200
+    leads = [lead, author]
+    statuses = simulate(only: [], () => {
+      tasks.map_index(2, i => leads[i].delete("{path}/team/{leads[i].name}").status())
+    })
+
+    expect statuses.sorted() == [204, 409]
+  })
+}
+
+// The searches below find each route by themselves. If one can't make a request work, send that
+// route one here.
+fn set_up_customer(name: Str) -> Customer {
+  Study { path, lead, author, analyst } = new_study(name)
+  spare = sign_up("{name}-spare")
+  expect lead.put("{path}/team/{name}-spare", `{"role":"lead"}`).status() == 200
+  Customer {
+    people: [lead, author, analyst],
+    leavers: [(spare, lead.new_request("DELETE", "{path}/team/{name}-spare", ""))],
+  }
+}
+
+test "each route keeps teams apart" {
+  set_time_limit(5m)
+  access_test.run(with_server, set_up_customer, [
+    :shared_input("PUT /questionnaires/:id/team/:name", "name"),  // A lead may add any account.
+  ])
+}
+
+test "no sequence of requests breaks a rule" (seed: request_search.Seed) {
+  request_search.run(with_server, seed, set_up_customer)
 }

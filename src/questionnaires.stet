@@ -3,18 +3,37 @@ import json { Json }
 import server/http { Created, Reply, Request, Response, SignedIn }
 import server/private_rows { Private }
 import server/verbs { Verbs }
-import ./state { database, Questionnaire, Title }
+import ./access
+import ./paging
+import ./state { database, Questionnaire, Role, Title }
 
-pub fn add_routes(edit router: http.Router<Text>) { router.write("POST /questionnaires", create) }
+pub fn add_routes(edit router: http.Router<Text>) {
+  router.write("POST /questionnaires", create)
+  router.read("GET /questionnaires", list)
+}
 
 data NewQuestionnaire is Json { title: Title }
-data Summary is Json { id: Text, title: Text }
+data Summary is Json { id: Text, title: Text, role: Role }
 
 fn create(caller: SignedIn<Text>, request: Request, new: NewQuestionnaire) -> Response {
   database.write(request, caller, (state, tx) => {
     id = tx.new_id()
     questionnaire = Questionnaire { title: new.title, creator: tx.user_id }
     state.questionnaires.insert(id, Private(id, questionnaire))
-    Created(Summary { id, title: new.title }).respond()
+    state.team.insert((id, tx.user_id), :lead)
+    Created(Summary { id, title: new.title, role: :lead }).respond()
+  })
+}
+
+data Summaries is Json { questionnaires: List<Summary>, next: Text? }
+
+fn list(caller: SignedIn<Text>, request: Request, wanted: paging.Wanted) -> Summaries {
+  database.read(request, state => {
+    teams = state.team.all_with_key(it => it.member, caller.id)
+    page = teams.page(wanted.from, wanted.limit, ((id, _), role) => {
+      Summary { id, title: access.viewer_for(state, caller, id).questionnaire(state).title, role }
+    })
+
+    Summaries { questionnaires: page.items, next: page.next }
   })
 }

@@ -1,5 +1,6 @@
 // The stored data, and the rules that it follows. Rows are kept in memory, and each change is
 // synced to a log on disk before its response is sent.
+import json { Json }
 import server/private_rows { Private }
 import server/saved_state { Tx }
 import server/store
@@ -16,13 +17,26 @@ pub QuestionnaireIndexes is store.Indexes<Text, Private<Questionnaire>> {
   }
 }
 
-// A `Private` row's owner is its questionnaire's id.
+pub type Role = lead | author | analyst
+pub Role is Json
+
+pub data TeamIndexes { member: store.Index<Text> }
+
+pub TeamIndexes is store.Indexes<(Text, Text), Role> {
+  fn add_keys(edit self, key: (Text, Text), _role: Role) { @member.add(key.1) }
+}
+
+// Every key begins with a questionnaire's id, and a `Private` row's owner is that id too.
 pub type State {
   pub questionnaires: store.Table<Text, Private<Questionnaire>, store.InMemory, QuestionnaireIndexes> =
     store.Table(),
+  // By member.
+  pub team: store.Table<(Text, Text), Role, store.InMemory, TeamIndexes> = store.Table(),
 }
 
 pub State is store.Tables
+
+pub fn State.role(self, id: Str, member: Str) -> Role? { @team.get((id, member)) }
 
 pub const database = saved_state.Database<State>.new()
 
@@ -31,7 +45,7 @@ pub State is saved_state.Stored {
 
   // This runs after every change, whichever route made it. If a rule is broken, nothing is saved.
   fn rules(before: State, after: State, edit tx: Tx) {
-    State { questionnaires } = after  // A new table won't compile until it's listed here.
+    State { questionnaires, team } = after  // A new table won't compile until it's listed here.
 
     tx.guard_rule(
       "a member creates at most 1,000 questionnaires",
@@ -41,5 +55,16 @@ pub State is saved_state.Stored {
 
     is_fixed = questionnaires.all_old_rows(before.questionnaires, _ => false)
     tx.guard_rule("a questionnaire is never renamed or removed", is_fixed)
+
+    by_lead = team.all_changes(before.team, ((id, _), _, _) => {
+      before.role(id, tx.user_id) == :lead or not before.questionnaires.has(id)
+    })
+
+    tx.guard_rule("only a lead changes the team", by_lead)
+
+    has_lead =
+      team.all_changes(before.team, ((id, _), _, _) => { team.all().under(id).values().has(:lead) })
+
+    tx.guard_rule("a team has a lead", has_lead, message: "A team needs at least one lead.")
   }
 }

@@ -1,10 +1,13 @@
 // These tests break each rule in `State.rules` on purpose. The routes never do, so nothing else
 // would notice if a rule were weakened or removed.
 
-// Returns whether the rules let `user_id` make this edit to Ann's questionnaire "q".
+// Returns whether the rules let `user_id` make this edit to Ann's questionnaire "q", on which Bo is
+// an author and Cy an analyst.
 fn is_allowed(user_id: Str, make_edit: fn(edit State)) -> Bool {
   var before = State {}
   add_questionnaire(edit before, "q")
+  before.team.insert(("q", "bo"), :author)
+  before.team.insert(("q", "cy"), :analyst)
   var after = copy before, tx = saved_state.fake_tx(user_id, Moment.epoch())
   make_edit(edit after)
   saved_state.run_rules(before, after, edit tx)
@@ -13,6 +16,7 @@ fn is_allowed(user_id: Str, make_edit: fn(edit State)) -> Bool {
 
 fn add_questionnaire(edit state: State, id: Str) {
   state.questionnaires.insert(id, Private(id, Questionnaire { title: "Travel", creator: "ann" }))
+  state.team.insert((id, "ann"), :lead)
 }
 
 test "a member creates at most 1,000 questionnaires" {
@@ -22,4 +26,14 @@ test "a member creates at most 1,000 questionnaires" {
 
 test "a questionnaire is never removed" {
   expect not is_allowed("ann", state => state.questionnaires.remove("q"))
+}
+
+test "only a lead changes the team" {
+  user = each("ann", "bo", "cy", "stranger", "")
+  expect is_allowed(user, state => state.team.put(("q", "bo"), :lead)) == (user == "ann")
+}
+
+test "a team has a lead" {
+  expect not is_allowed("ann", state => state.team.remove(("q", "ann")))
+  expect not is_allowed("ann", state => state.team.put(("q", "ann"), :author))
 }

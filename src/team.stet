@@ -1,0 +1,59 @@
+// The routes that say who works on a questionnaire, and in what role.
+import error
+import json { Json }
+import server/http { Request, Response, SignedIn }
+import server/verbs { Verbs }
+import ./access
+import ./state { database, Role }
+
+pub fn add_routes(edit router: http.Router<Text>) {
+  router.read("GET /questionnaires/:id/team", list)
+  router.write("PUT /questionnaires/:id/team/:name", set_role)
+  router.write("DELETE /questionnaires/:id/team/:name", remove)
+}
+
+data Colleague is Json { name: Text, role: Role }
+data Team is Json { team: List<Colleague> }
+
+fn list(caller: SignedIn<Text>, request: Request, id: Str) -> Team {
+  roles = database.read(request, state => access.viewer_for(state, caller, id).team(state))
+  members = database.members()
+  team = roles.map(((member_id, role)) => {
+    member = members.get(member_id) else panic("accounts are never removed")
+    Colleague { name: member.name, role }
+  })
+
+  Team { team }
+}
+
+data NewRole is Json { role: Role }
+
+fn set_role(
+  caller: SignedIn<Text>,
+  request: Request,
+  id: Str,
+  name: Str,
+  new: NewRole,
+) -> Response {
+  database.write(request, caller, (state, tx) => {
+    access.viewer_for(state, caller, id).permit(:manage_team)
+    member = error.found(tx.members.by_name(name))
+    if state.role(id, member.id) is some(role) and role != new.role {
+      tx.withhold_stored_responses(member.id)
+    }
+
+    state.team.put((id, member.id), new.role)
+    http.json_of(200, Colleague { name: member.name, role: new.role })
+  })
+}
+
+fn remove(caller: SignedIn<Text>, request: Request, id: Str, name: Str) -> Response {
+  database.write(request, caller, (state, tx) => {
+    access.viewer_for(state, caller, id).permit(:manage_team)
+    member = error.found(tx.members.by_name(name))
+    _ = error.found(state.role(id, member.id))
+    state.team.remove((id, member.id))
+    tx.withhold_stored_responses(member.id)
+    http.empty(204)
+  })
+}
