@@ -3,14 +3,15 @@
 import error
 import server/http
 import server/private_rows { Private, Reader }
-import ./state { Questionnaire, Role, State }
+import ./state { Draft, Questionnaire, Role, State }
 
-pub type Action = look | manage_team
+pub type Action = look | draft | manage_team
 
 table may(role: Role, action: Action) -> Bool {
-  :lead | _     => true
-  _     | :look => true
-  _     | _     => false
+  :lead   | _      => true
+  :author | :draft => true
+  _       | :look  => true
+  _       | _      => false
 }
 
 // A member of one questionnaire's team. The fields are private, so that handlers can't read a row
@@ -46,4 +47,8 @@ pub fn Viewer.questionnaire(self, state: State) -> Questionnaire {
 // Returns each member's id and role.
 pub fn Viewer.team(self, state: State) -> List<(Text, Role)> {
   state.team.all().under(@reader.owner).to_list().map((((_, member), role)) => (member, role))
+}
+
+pub fn Viewer.draft(self, state: State) -> Draft {
+  @open(state.drafts.get(@reader.owner) else panic("a questionnaire has a draft"))
 }

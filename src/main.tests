@@ -2,7 +2,8 @@
 import tasks
 import server/access_test { Customer }
 import server/request_search
-import server/scenarios { TestClient, anonymous, as_user }
+import server/scenarios { Reply, TestClient, anonymous, as_user }
+import ./samples { travel }
 
 with scenarios
 
@@ -63,10 +64,54 @@ test "when two leads step down at once, one stays" {
   })
 }
 
+fn Study.revision(self) -> Int { @lead.get("{@path}/draft").int_at("revision") }
+
+fn edit_of(revision: Int, form: Str) -> Text { "\{\"revision\":{revision},\"form\":{form}}" }
+
+fn Study.save(self, form: Str) -> Reply { @author.put("{@path}/draft", edit_of(@revision(), form)) }
+
+test "an author saves a draft, which an analyst can read but not change" {
+  with_server(() => {
+    study = new_study()
+    expect study.save(travel).int_at("revision") == 1
+    draft = study.analyst.get("{study.path}/draft")
+    expect draft.text_at("form.questions.mode.choices.1.label") == "Bus or train"
+    expect study.analyst.put("{study.path}/draft", edit_of(1, travel)).status() == 403
+  })
+}
+
+test "a draft whose ids clash or can't be quoted is refused" {
+  with_server(() => {
+    (right, wrong) = each(
+      (`"id": "walk"`, `"id": "car"`),
+      (`"walker": "Keep`, `"mode": "Keep`),
+      (`"parking": {`, `"happy": {`),
+      (`"parking": {`, `"where to park": {`),
+    )
+
+    expect new_study().save(travel.replace(right, wrong)).status() == 400
+  })
+}
+
+test "when two authors save from the same revision, one is told" {
+  with_server(() => {
+    Study { path, lead, author, .. } = new_study()
+    authors = [lead, author]
+    statuses = simulate(only: [], () => {
+      tasks.map_index(2, i => authors[i].put("{path}/draft", edit_of(0, travel)).status())
+    })
+
+    expect statuses.sorted() == [200, 409]
+  })
+}
+
 // The searches below find each route by themselves. If one can't make a request work, send that
 // route one here.
 fn set_up_customer(name: Str) -> Customer {
-  Study { path, lead, author, analyst } = new_study(name)
+  study = new_study(name)
+  expect study.save(travel.replace("work", "{name}'s office")).status() == 200
+
+  Study { path, lead, author, analyst } = study
   spare = sign_up("{name}-spare")
   expect lead.put("{path}/team/{name}-spare", `{"role":"lead"}`).status() == 200
   Customer {

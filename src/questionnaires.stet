@@ -4,8 +4,9 @@ import server/http { Created, Reply, Request, Response, SignedIn }
 import server/private_rows { Private }
 import server/verbs { Verbs }
 import ./access
+import ./form { Form }
 import ./paging
-import ./state { database, Questionnaire, Role, Title }
+import ./state { database, Draft, Questionnaire, Role, Title }
 
 pub fn add_routes(edit router: http.Router<Text>) {
   router.write("POST /questionnaires", create)
@@ -21,6 +22,7 @@ fn create(caller: SignedIn<Text>, request: Request, new: NewQuestionnaire) -> Re
     questionnaire = Questionnaire { title: new.title, creator: tx.user_id }
     state.questionnaires.insert(id, Private(id, questionnaire))
     state.team.insert((id, tx.user_id), :lead)
+    state.drafts.insert(id, Private(id, Draft { revision: 0, form: Form.blank() }))
     Created(Summary { id, title: new.title, role: :lead }).respond()
   })
 }

@@ -4,6 +4,7 @@ import json { Json }
 import server/private_rows { Private }
 import server/saved_state { Tx }
 import server/store
+import ./form { Form }
 
 pub type Title = Text where 1 <= it.char_count() <= 200
 
@@ -26,10 +27,13 @@ pub TeamIndexes is store.Indexes<(Text, Text), Role> {
   fn add_keys(edit self, key: (Text, Text), _role: Role) { @member.add(key.1) }
 }
 
+pub data Draft { revision: Int, form: Form }
+
 // Every key begins with a questionnaire's id, and a `Private` row's owner is that id too.
 pub type State {
   pub questionnaires: store.Table<Text, Private<Questionnaire>, store.InMemory, QuestionnaireIndexes> =
     store.Table(),
+  pub drafts: store.Table<Text, Private<Draft>> = store.Table(),
   // By member.
   pub team: store.Table<(Text, Text), Role, store.InMemory, TeamIndexes> = store.Table(),
 }
@@ -45,7 +49,8 @@ pub State is saved_state.Stored {
 
   // This runs after every change, whichever route made it. If a rule is broken, nothing is saved.
   fn rules(before: State, after: State, edit tx: Tx) {
-    State { questionnaires, team } = after  // A new table won't compile until it's listed here.
+    // A new table won't compile until it's listed here.
+    State { questionnaires, drafts, team } = after
 
     tx.guard_rule(
       "a member creates at most 1,000 questionnaires",
@@ -66,5 +71,11 @@ pub State is saved_state.Stored {
       team.all_changes(before.team, ((id, _), _, _) => { team.all().under(id).values().has(:lead) })
 
     tx.guard_rule("a team has a lead", has_lead, message: "A team needs at least one lead.")
+
+    by_author = drafts.all_changes(before.drafts, (id, _, _) => {
+      after.role(id, tx.user_id) is some(:lead | :author)
+    })
+
+    tx.guard_rule("only a lead or an author changes the draft", by_author)
   }
 }

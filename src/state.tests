@@ -37,3 +37,9 @@ test "a team has a lead" {
   expect not is_allowed("ann", state => state.team.remove(("q", "ann")))
   expect not is_allowed("ann", state => state.team.put(("q", "ann"), :author))
 }
+
+test "only a lead or an author changes the draft" {
+  user = each("ann", "bo", "cy", "stranger", "")
+  draft = Private("q", Draft { revision: 1, form: Form.blank() })
+  expect is_allowed(user, state => state.drafts.put("q", draft)) == (user is "ann" | "bo")
+}

@@ -1,0 +1,46 @@
+// The routes that read and replace a questionnaire's draft.
+import error
+import json { Json }
+import server/http { Request, Response, SignedIn }
+import server/private_rows { Private }
+import server/verbs { Verbs }
+import ./access
+import ./form { Form }
+import ./state { database, Draft }
+
+pub fn add_routes(edit router: http.Router<Text>) {
+  router.read("GET /questionnaires/:id/draft", show)
+  router.with(http.Options { max_body: 1 << 20 }, group => {
+    group.write("PUT /questionnaires/:id/draft", replace_draft)
+  })
+}
+
+data DraftView is Json { revision: Int, form: Form }
+
+fn show(caller: SignedIn<Text>, request: Request, id: Str) -> DraftView {
+  database.read(request, state => {
+    draft = access.viewer_for(state, caller, id).draft(state)
+    DraftView { revision: draft.revision, form: draft.form }
+  })
+}
+
+// `revision` is the one that the author began from, so that they can't overwrite a colleague's work
+// without having seen it.
+data Edit is Json { revision: Int, form: Form }
+data Saved is Json { revision: Int }
+
+fn replace_draft(caller: SignedIn<Text>, request: Request, id: Str, new: Edit) -> Response {
+  database.write(request, caller, (state, _) => {
+    viewer = access.viewer_for(state, caller, id)
+    viewer.permit(:draft)
+    if viewer.draft(state).revision != new.revision { fail stale_revision() }
+
+    revision = new.revision + 1
+    state.drafts.put(id, Private(id, Draft { revision, form: new.form }))
+    http.json_of(200, Saved { revision })
+  })
+}
+
+fn stale_revision() -> error.Error {
+  error.conflict("The draft has changed since that revision.", code: "stale_revision")
+}
