@@ -6,6 +6,7 @@ import server/private_rows { Private }
 import server/verbs { Verbs }
 import ./access
 import ./form { Form }
+import ./problems { Problem }
 import ./state { database, Draft }
 
 pub fn add_routes(edit router: http.Router<Text>) {
@@ -15,12 +16,12 @@ pub fn add_routes(edit router: http.Router<Text>) {
   })
 }
 
-data DraftView is Json { revision: Int, form: Form }
+data DraftView is Json { revision: Int, form: Form, problems: List<Problem> }
 
 fn show(caller: SignedIn<Text>, request: Request, id: Str) -> DraftView {
   database.read(request, state => {
     draft = access.viewer_for(state, caller, id).draft(state)
-    DraftView { revision: draft.revision, form: draft.form }
+    DraftView { revision: draft.revision, form: draft.form, problems: problems.of_form(draft.form) }
   })
 }
 

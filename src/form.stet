@@ -39,3 +39,10 @@ pub fn Form.blank() -> Form {
   endings["end"] = "Thank you."
   Form { start: "end", questions: Map(), endings }
 }
+
+pub fn Form.steps(self) -> List<Id> { @questions.keys() + @endings.keys() }
+
+pub fn Form.has_step(self, id: Id) -> Bool { @questions.has(id) or @endings.has(id) }
+
+// The steps that may follow this question.
+pub fn Question.exits(self) -> List<Id> { @jumps.map(jump => jump.to) + [@next] }

@@ -80,6 +80,14 @@ test "an author saves a draft, which an analyst can read but not change" {
   })
 }
 
+test "a draft with problems is saved, and lists them" {
+  with_server(() => {
+    study = new_study()
+    expect study.save(travel.replace(`"next": "end"`, `"next": "mode"`)).status() == 200
+    expect study.author.get("{study.path}/draft").text_at("problems.0.problem") == "loop"
+  })
+}
+
 test "a draft whose ids clash or can't be quoted is refused" {
   with_server(() => {
     (right, wrong) = each(

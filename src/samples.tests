@@ -1,4 +1,6 @@
 // Questionnaires for the tests.
+import json
+import ./form { Choice, Form, Id, Jump, Question }
 
 pub const travel: Str = `
   {
@@ -25,3 +27,53 @@ pub const travel: Str = `
     "endings": {"end": "Thank you.", "walker": "Keep walking!"}
   }
   `
+
+pub fn form_of(text: Str) -> Form { json.decode<Form>(text) }
+
+pub fn id_of(text: Str) -> Id { Id.of(text) else panic("not an id") }
+
+// The outline of a small form, for tests to generate. Its questions are q0, q1 and so on, and each
+// has the choices c0, c1 and c2. A place past the last question is the ending.
+pub type Place = Int where 0 <= it <= 5
+pub data JumpSketch { question: Place, choices: [Bool; 3], to: Place }
+pub data Sketch { jumps: List<JumpSketch>, next: Place } where jumps.size <= 3
+pub type Sketches = List<Sketch> where 1 <= it.size <= 5
+
+pub fn sketched(sketches: Sketches) -> Form {
+  var questions = Map<Id, Question>()
+  for at, sketch in sketches {
+    jumps = sketch.jumps.map(jump => Jump {
+      question: id_at(jump.question % sketches.size, sketches),
+      choices: [0, 1, 2].filter(i => jump.choices[i]).map(i => id_of("c{i}")),
+      to: id_at(jump.to, sketches),
+    })
+
+    questions[id_at(at, sketches)] = Question {
+      text: "Which?",
+      choices: [0, 1, 2].map(i => Choice { id: id_of("c{i}"), label: "Choice {i}" }),
+      jumps,
+      next: id_at(sketch.next, sketches),
+    }
+  }
+
+  Form { start: "q0", questions, endings: Form.blank().endings }
+}
+
+fn id_at(place: Int, sketches: Sketches) -> Id {
+  if place < sketches.size { id_of("q{place}") } else { "end" }
+}
+
+// Every route from the start, each cut off where it first repeats a step.
+pub fn all_routes(form: Form) -> List<List<Id>> {
+  var routes = List<List<Id>>(), waiting: List<List<Id>> = [[form.start]]
+  while waiting.pop() is some(route) {
+    routes.push(route)
+    last = route[route.size - 1]
+    question = form.questions.get(last) else continue
+    if route.count(step => step == last) > 1 { continue }
+    for jump in question.jumps { waiting.push(route + [jump.to]) }
+    waiting.push(route + [question.next])
+  }
+
+  routes
+}
