@@ -25,3 +25,4 @@
 - Whoever creates a questionnaire is its first lead. A team may have several, and always has one.
 - A lead can add any account to the team, without its owner's consent.
 - Accounts and questionnaires can't be deleted.
+- Questions and endings can quote answers. A choice's label can't, and no text can have a plain `{{`.

@@ -1,7 +1,8 @@
 // Where a form's jumps can lead. A route here is any chain of jumps from the start, whether or not
 // some answers would take a respondent along it.
 import graph
-import ./form { Form, Id }
+import ./form { Form }
+import ./id { Id }
 
 pub spec fn leads_to(form: Form, from: Id, to: Id) -> Bool {
   form.questions.get(from) is some(question)

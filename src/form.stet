@@ -1,16 +1,12 @@
 // What authors write: questions, choices, jumps and endings. A Form may be unfinished or wrong, as
 // a draft often is.
 import json { Json }
+import ./id { Id }
+import ./wording { Wording }
 
-const id_bytes = ascii_set_where(c => c is 'a'..='z' | 'A'..='Z' | '0'..='9' | '_' | '-')
-
-// Names a question, an ending, or one of a question's choices.
-pub type Id = Text
-  where 1 <= it.size <= 40 and it.bytes.all(byte => id_bytes.has(byte)),
-    "must be 1 to 40 letters, digits, _ or -"
-
-pub type Wording = Text where 1 <= it.size <= 4_000
-pub type Label = Text where 1 <= it.size <= 500
+pub type Label = Text
+  where 1 <= it.size <= 500, "must have 1 to 500 bytes",
+    not it.contains(wording.opening_mark), "can't quote an answer"
 
 pub data Choice { id: Id, label: Label }
 
@@ -36,13 +32,31 @@ pub Form is Json
 
 pub fn Form.blank() -> Form {
   var endings = Map<Id, Wording>()
-  endings["end"] = "Thank you."
+  endings["end"] = Wording.parse("Thank you.") else panic("it has no quotes")
   Form { start: "end", questions: Map(), endings }
 }
 
-pub fn Form.steps(self) -> List<Id> { @questions.keys() + @endings.keys() }
+pub fn Form.steps(self) -> List<Id> {
+  claim every id: Id { result.has(id) == @has_step(id) }
+
+  @questions.keys() + @endings.keys()
+}
 
 pub fn Form.has_step(self, id: Id) -> Bool { @questions.has(id) or @endings.has(id) }
 
+pub fn Form.wording(self, step: Id) -> read Wording? {
+  from self
+
+  if @questions.get(step) is some(question) { question.text } else { @endings.get(step) }
+}
+
+pub fn Form.quotes(self, step: Id, question: Id) -> Bool {
+  @wording(step) is some(text) and text.quoted.has(question)
+}
+
 // The steps that may follow this question.
-pub fn Question.exits(self) -> List<Id> { @jumps.map(jump => jump.to) + [@next] }
+pub fn Question.exits(self) -> List<Id> {
+  claim result.has(@next) and every jump in @jumps { result.has(jump.to) }
+
+  @jumps.map(jump => jump.to) + [@next]
+}

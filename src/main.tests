@@ -88,12 +88,14 @@ test "a draft with problems is saved, and lists them" {
   })
 }
 
-test "a draft whose ids clash or can't be quoted is refused" {
+test "a draft with clashing ids or a broken quote is refused" {
   with_server(() => {
     (right, wrong) = each(
       (`"id": "walk"`, `"id": "car"`),
       (`"walker": "Keep`, `"mode": "Keep`),
       (`"parking": {`, `"happy": {`),
+      (`{{mode}}`, `{{mode}`),
+      ("On foot", `{{parking}}`),
       (`"parking": {`, `"where to park": {`),
     )
 

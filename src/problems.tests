@@ -1,4 +1,4 @@
-import ./samples { all_routes, form_of, sketched, Sketches, travel }
+import ./samples { all_routes, form_of, id_of, sketched, Sketches, travel }
 
 // The problems of the travel questionnaire after one edit, as JSON.
 fn after_edit(old_text: Str, new_text: Str) -> List<Text> {
@@ -38,4 +38,39 @@ test "loops and unconnected steps agree with a list of every route" (sketches: S
   }
 
   if repeats or unconnected.is_empty() { expect problems.any(it => it is :loop(_)) == repeats }
+}
+
+test "a quote of an answer that can be skipped is found, with a route that skips it" {
+  expect after_edit(`{{mode}}`, `{{parking}}`) == [
+    `{"problem":"skippable_quote","quoted":"parking","steps":["happy"],"route":["mode","happy"]}`,
+  ]
+
+  expect after_edit("Thank you.", `{{parking}}`)[0].contains(`"route":["mode","happy","end"]`)
+  expect after_edit("Thank you.", `{{happy}}`).is_empty()
+}
+
+test "a question can't quote itself, a later question, an ending or nothing" {
+  expect after_edit("Where", each(`{{parking}}`, `{{happy}}`))[0].contains("skippable_quote")
+  expect after_edit("Where", each(`{{end}}`, `{{age}}`))[0].contains("unknown_quote")
+}
+
+test "quotes agree with a list of every route" (sketches: Sketches) {
+  form = sketched(sketches)
+  routes = all_routes(form)
+  for quoted, _ in form.questions {
+    skipping = routes.filter(route => {
+      form.quotes(route[route.size - 1], quoted) and not route[..route.size - 1].has(quoted)
+    })
+
+    match quotes.skipping(form, quoted) {
+      none => expect skipping.is_empty()
+      some(skip) => {
+        expect skipping.has(skip.route)
+        expect Set.of(skip.steps) == Set.of(skipping.map(route => id_of(route[route.size - 1])))
+      }
+    }
+  }
+
+  has_problem = of_form(form).any(it => it is :unknown_quote(_) | :skippable_quote(_))
+  expect quotes.are_safe(form) == not has_problem
 }

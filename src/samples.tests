@@ -1,6 +1,8 @@
 // Questionnaires for the tests.
 import json
-import ./form { Choice, Form, Id, Jump, Question }
+import ./form { Choice, Form, Jump, Question }
+import ./id { Id }
+import ./wording { Wording }
 
 pub const travel: Str = `
   {
@@ -36,7 +38,7 @@ pub fn id_of(text: Str) -> Id { Id.of(text) else panic("not an id") }
 // has the choices c0, c1 and c2. A place past the last question is the ending.
 pub type Place = Int where 0 <= it <= 5
 pub data JumpSketch { question: Place, choices: [Bool; 3], to: Place }
-pub data Sketch { jumps: List<JumpSketch>, next: Place } where jumps.size <= 3
+pub data Sketch { jumps: List<JumpSketch>, next: Place, quote: Place? } where jumps.size <= 3
 pub type Sketches = List<Sketch> where 1 <= it.size <= 5
 
 pub fn sketched(sketches: Sketches) -> Form {
@@ -48,8 +50,9 @@ pub fn sketched(sketches: Sketches) -> Form {
       to: id_at(jump.to, sketches),
     })
 
+    text = if sketch.quote is some(place) { "\{\{{id_at(place, sketches)}}}?" } else { "Which?" }
     questions[id_at(at, sketches)] = Question {
-      text: "Which?",
+      text: Wording.parse(text) else panic("not wording"),
       choices: [0, 1, 2].map(i => Choice { id: id_of("c{i}"), label: "Choice {i}" }),
       jumps,
       next: id_at(sketch.next, sketches),
