@@ -26,3 +26,7 @@
 - A lead can add any account to the team, without its owner's consent.
 - Accounts and questionnaires can't be deleted.
 - Questions and endings can quote answers. A choice's label can't, and no text can have a plain `{{`.
+- Every problem blocks publication, including an ending that nobody reaches and a jump that nobody
+  can take. A `next` that nobody takes isn't one, since every question has to have a `next`.
+- Dead jumps are only looked for once there are no loops or unknown names. A step that's ruled out
+  only by how two questions' answers combine may go unreported.

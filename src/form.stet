@@ -54,6 +54,12 @@ pub fn Form.quotes(self, step: Id, question: Id) -> Bool {
   @wording(step) is some(text) and text.quoted.has(question)
 }
 
+pub fn Question.choice(self, id: Id) -> read Choice? {
+  from self
+
+  @choices.first_where(choice => choice.id == id)
+}
+
 // The steps that may follow this question.
 pub fn Question.exits(self) -> List<Id> {
   claim result.has(@next) and every jump in @jumps { result.has(jump.to) }

@@ -4,12 +4,15 @@ import ./flow
 import ./form { Form }
 import ./id { Id }
 import ./quotes
+import ./reach
 
 pub type Problem =
   | no_questions
   | unknown_start
   | unknown_target(Exit)
+  | unknown_test(reach.JumpAt)
   | loop(Loop)
+  | dead_jump(reach.JumpAt)
   | unconnected(Step)
   | unknown_quote(Quote)
   | skippable_quote(quotes.Skip)
@@ -24,20 +27,49 @@ pub data Loop { questions: List<Id> }
 pub fn of_form(form: Form) -> List<Problem> {
   var problems = List<Problem>()
   if form.questions.is_empty() { problems.push(:no_questions) }
+  problems += unknown_names(form)
+  for questions in flow.loops(form) { problems.push(:loop(Loop { questions })) }
+
+  // Until those are mended, there's no telling where answers lead.
+  reached = if problems.is_empty() {
+    reach.of_form(form)
+  } else {
+    reach.Reach { steps: Set.of(flow.last_to_first(form)), dead_jumps: [] }
+  }
+
+  for jump in reached.dead_jumps { problems.push(:dead_jump(jump)) }
+  for step in form.steps() {
+    if not reached.steps.has(step) { problems.push(:unconnected(Step { step })) }
+  }
+
+  problems + bad_quotes(form)
+}
+
+fn unknown_names(form: Form) -> List<Problem> {
+  var problems = List<Problem>()
   if not form.has_step(form.start) { problems.push(:unknown_start) }
 
   for id, question in form.questions {
     for to in Set.of(question.exits()) {
       if not form.has_step(to) { problems.push(:unknown_target(Exit { question: id, to })) }
     }
+
+    for at, jump in question.jumps {
+      is_known = form.questions.get(jump.question) is some(tested)
+        and jump.choices.all(choice => tested.choice(choice) is not none)
+
+      if not is_known {
+        problems.push(:unknown_test(reach.JumpAt { question: id, jump: at }))
+      }
+    }
   }
 
-  for questions in flow.loops(form) { problems.push(:loop(Loop { questions })) }
+  problems
+}
 
-  connected = Set.of(flow.last_to_first(form))
+fn bad_quotes(form: Form) -> List<Problem> {
+  var problems = List<Problem>()
   for step in form.steps() {
-    if not connected.has(step) { problems.push(:unconnected(Step { step })) }
-
     wording = form.wording(step) else panic("every step has wording")
     for quoted in wording.quoted {
       if not form.questions.has(quoted) { problems.push(:unknown_quote(Quote { step, quoted })) }

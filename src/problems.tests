@@ -32,12 +32,41 @@ test "loops and unconnected steps agree with a list of every route" (sketches: S
   repeats = routes.any(route => Set.of(route).size < route.size)
   expect flow.ends_on_every_route(form) == not repeats
 
+  // A step that's on a route may be reported too, if no answers lead to it. reach.tests covers
+  // that.
   unconnected = form.steps().filter(step => not routes.any(route => route.has(step)))
   for step in form.steps() {
-    expect problems.has(:unconnected(Step { step })) == unconnected.has(step)
+    is_reported = problems.has(:unconnected(Step { step }))
+    if repeats or unconnected.has(step) { expect is_reported == unconnected.has(step) }
   }
 
   if repeats or unconnected.is_empty() { expect problems.any(it => it is :loop(_)) == repeats }
+}
+
+test "a jump that tests an unknown question or choice is found" {
+  wrong = each(`"question": "mood", "choices": ["car"]`, `"question": "mode", "choices": ["cra"]`)
+  expect after_edit(`"question": "mode", "choices": ["car"]`, wrong)
+    == [`{"problem":"unknown_test","question":"mode","jump":0}`]
+}
+
+test "a jump that tests a later question is dead, so its target is unconnected" {
+  expect after_edit(`"mode", "choices": ["car"]`, `"happy", "choices": ["yes"]`) == [
+    `{"problem":"dead_jump","question":"mode","jump":0}`,
+    `{"problem":"unconnected","step":"parking"}`,
+  ]
+}
+
+test "a jump for people who were sent elsewhere is dead" {
+  jump = `park?", "jumps": [{"question": "mode", "choices": ["walk"], "to": "end"}],`
+  expect after_edit(`park?",`, jump) == [`{"problem":"dead_jump","question":"parking","jump":0}`]
+}
+
+test "jumps may cover every choice, as long as that strands nothing" {
+  expect after_edit(`["walk"]`, `["car", "transit", "walk"]`)
+    == [`{"problem":"unconnected","step":"end"}`]
+
+  rest = `"walker"}, {"question": "happy", "choices": ["yes", "no"], "to": "end"}`
+  expect after_edit(`"walker"}`, rest).is_empty()
 }
 
 test "a quote of an answer that can be skipped is found, with a route that skips it" {

@@ -41,13 +41,15 @@ pub data JumpSketch { question: Place, choices: [Bool; 3], to: Place }
 pub data Sketch { jumps: List<JumpSketch>, next: Place, quote: Place? } where jumps.size <= 3
 pub type Sketches = List<Sketch> where 1 <= it.size <= 5
 
-pub fn sketched(sketches: Sketches) -> Form {
+// With `forward`, a jump to an earlier question goes to the following one, so there are no loops.
+pub fn sketched(sketches: Sketches, forward: Bool = false) -> Form {
   var questions = Map<Id, Question>()
   for at, sketch in sketches {
+    earliest = if forward { at + 1 } else { 0 }
     jumps = sketch.jumps.map(jump => Jump {
       question: id_at(jump.question % sketches.size, sketches),
       choices: [0, 1, 2].filter(i => jump.choices[i]).map(i => id_of("c{i}")),
-      to: id_at(jump.to, sketches),
+      to: id_at(max(jump.to, earliest), sketches),
     })
 
     text = if sketch.quote is some(place) { "\{\{{id_at(place, sketches)}}}?" } else { "Which?" }
@@ -55,7 +57,7 @@ pub fn sketched(sketches: Sketches) -> Form {
       text: Wording.parse(text) else panic("not wording"),
       choices: [0, 1, 2].map(i => Choice { id: id_of("c{i}"), label: "Choice {i}" }),
       jumps,
-      next: id_at(sketch.next, sketches),
+      next: id_at(max(sketch.next, earliest), sketches),
     }
   }
 
@@ -79,4 +81,34 @@ pub fn all_routes(form: Form) -> List<List<Id>> {
   }
 
   routes
+}
+
+// One respondent's way through a form: their steps, their choices, and the jumps that they took.
+pub data Journey { route: List<Id>, chosen: Map<Id, Id>, jumps: List<(Id, Int)> }
+
+// Every way to answer a form that has no loops, and whose questions all have choices.
+pub fn all_journeys(form: Form) -> List<Journey> {
+  var finished = List<Journey>()
+  var waiting: List<Journey> = [Journey { route: [form.start], chosen: Map(), jumps: [] }]
+  while waiting.pop() is some(journey) {
+    id = journey.route[journey.route.size - 1]
+    question = form.questions.get(id) else {
+      finished.push(journey)
+      continue
+    }
+
+    for choice in question.choices {
+      var longer = copy journey
+      longer.chosen[id] = choice.id
+      taken = question.jumps.find_where(jump => {
+        longer.chosen.get(jump.question) is some(chosen) and jump.choices.has(chosen)
+      })
+
+      if taken is some(at) { longer.jumps.push((id, at)) }
+      longer.route.push(if taken is some(at) { question.jumps[at].to } else { question.next })
+      waiting.push(longer)
+    }
+  }
+
+  finished
 }
