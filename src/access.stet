@@ -3,9 +3,9 @@
 import error
 import server/http
 import server/private_rows { Private, Reader }
-import ./state { Draft, Questionnaire, Role, State }
+import ./state { Draft, Published, Questionnaire, Role, State }
 
-pub type Action = look | draft | manage_team
+pub type Action = look | draft | publish | manage_team
 
 table may(role: Role, action: Action) -> Bool {
   :lead   | _      => true
@@ -51,4 +51,8 @@ pub fn Viewer.team(self, state: State) -> List<(Text, Role)> {
 
 pub fn Viewer.draft(self, state: State) -> Draft {
   @open(state.drafts.get(@reader.owner) else panic("a questionnaire has a draft"))
+}
+
+pub fn Viewer.published(self, state: State, number: Int) -> Published {
+  @open(error.found(state.editions.get((@reader.owner, number))))
 }

@@ -42,6 +42,6 @@ fn replace_draft(caller: SignedIn<Text>, request: Request, id: Str, new: Edit) -
   })
 }
 
-fn stale_revision() -> error.Error {
+pub fn stale_revision() -> error.Error {
   error.conflict("The draft has changed since that revision.", code: "stale_revision")
 }

@@ -13,6 +13,7 @@ import server/saved_state
 import ./access
 import ./accounts
 import ./drafts
+import ./editions
 import ./questionnaires
 import ./state { database }
 import ./team
@@ -25,6 +26,7 @@ fn add_routes(edit router: http.Router<Text>) {
   questionnaires.add_routes(edit router)
   team.add_routes(edit router)
   drafts.add_routes(edit router)
+  editions.add_routes(edit router)
   router.health("/healthz", () => true)
 }
 

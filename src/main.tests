@@ -2,7 +2,7 @@
 import tasks
 import server/access_test { Customer }
 import server/request_search
-import server/scenarios { Reply, TestClient, anonymous, as_user }
+import server/scenarios { Reply, TestClient, anonymous, as_user, kill, start }
 import ./samples { travel }
 
 with scenarios
@@ -115,11 +115,72 @@ test "when two authors save from the same revision, one is told" {
   })
 }
 
+fn approval_of(revision: Int) -> Text { "\{\"revision\":{revision}}" }
+
+fn Study.publish(self, form: Str) -> Reply {
+  @lead.post("{@path}/editions", approval_of(@save(form).int_at("revision")))
+}
+
+test "a lead publishes an edition, which outlasts a crash and later drafts" {
+  with_server(() => {
+    study = new_study()
+    expect study.publish(travel).int_at("edition") == 1
+    expect study.save(travel.replace("work", "school")).status() == 200
+    for other in [study.author, study.analyst] {
+      expect other.post("{study.path}/editions", approval_of(study.revision())).status() == 403
+    }
+
+    kill()
+    start([])
+    expect study.author.get("{study.path}/editions").int_at("editions.size") == 1
+    expect study.author.get("{study.path}/editions/1").contains("get to work")
+    expect study.author.get("{study.path}/editions/2").status() == 404
+  })
+}
+
+test "a draft with a problem isn't published" {
+  with_server(() => {
+    study = new_study()
+    reply = study.publish(travel.replace(`{{mode}}`, `{{parking}}`))
+    expect reply.status() == 422 and reply.text_at("problems.0.problem") == "skippable_quote"
+    expect study.lead.get("{study.path}/editions").int_at("editions.size") == 0
+  })
+}
+
+test "an edit that races with publishing is neither published unseen nor lost" {
+  with_server(() => {
+    study = new_study()
+    expect study.save(travel).status() == 200
+    statuses = simulate(only: [], () => tasks.map_index(3, i => {
+      if i < 2 {
+        return study.lead.post("{study.path}/editions", approval_of(1)).status()
+      }
+
+      study.author.put("{study.path}/draft", edit_of(1, travel.replace("work", "school"))).status()
+    }))
+
+    expect statuses.count(status => status == 409) == 2
+    expect study.lead.get("{study.path}/editions/1").contains("work") == statuses.has(201)
+    expect study.lead.get("{study.path}/draft").contains("school") == statuses.has(200)
+  })
+}
+
+test "a lead who retries with an idempotency key gets the same edition" {
+  with_server(() => {
+    study = new_study()
+    expect study.save(travel).status() == 200
+    lead = study.lead.with_header("idempotency-key", "k")
+    for _ in 0..2 {
+      expect lead.post("{study.path}/editions", approval_of(1)).int_at("edition") == 1
+    }
+  })
+}
+
 // The searches below find each route by themselves. If one can't make a request work, send that
 // route one here.
 fn set_up_customer(name: Str) -> Customer {
   study = new_study(name)
-  expect study.save(travel.replace("work", "{name}'s office")).status() == 200
+  expect study.publish(travel.replace("work", "{name}'s office")).status() == 201
 
   Study { path, lead, author, analyst } = study
   spare = sign_up("{name}-spare")

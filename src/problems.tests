@@ -1,3 +1,4 @@
+import ./edition { Edition }
 import ./samples { all_routes, form_of, id_of, sketched, Sketches, travel }
 
 // The problems of the travel questionnaire after one edit, as JSON.
@@ -102,4 +103,9 @@ test "quotes agree with a list of every route" (sketches: Sketches) {
 
   has_problem = of_form(form).any(it => it is :unknown_quote(_) | :skippable_quote(_))
   expect quotes.are_safe(form) == not has_problem
+}
+
+test "a form with no problems makes an edition" (sketches: Sketches, forward: Bool) {
+  form = sketched(sketches, forward)
+  if of_form(form).is_empty() { expect Edition.of(form) is not none }
 }

@@ -4,6 +4,7 @@ import json { Json }
 import server/private_rows { Private }
 import server/saved_state { Tx }
 import server/store
+import ./edition { Edition }
 import ./form { Form }
 
 pub type Title = Text where 1 <= it.char_count() <= 200
@@ -29,11 +30,15 @@ pub TeamIndexes is store.Indexes<(Text, Text), Role> {
 
 pub data Draft { revision: Int, form: Form }
 
+pub data Published { edition: Frozen<Edition>, at: Moment }
+
 // Every key begins with a questionnaire's id, and a `Private` row's owner is that id too.
 pub type State {
   pub questionnaires: store.Table<Text, Private<Questionnaire>, store.InMemory, QuestionnaireIndexes> =
     store.Table(),
   pub drafts: store.Table<Text, Private<Draft>> = store.Table(),
+  // By number, from 1.
+  pub editions: store.Table<(Text, Int), Private<Published>> = store.Table(),
   // By member.
   pub team: store.Table<(Text, Text), Role, store.InMemory, TeamIndexes> = store.Table(),
 }
@@ -41,6 +46,9 @@ pub type State {
 pub State is store.Tables
 
 pub fn State.role(self, id: Str, member: Str) -> Role? { @team.get((id, member)) }
+
+// This is also the latest edition's number.
+pub fn State.edition_count(self, id: Str) -> Int { @editions.count_under(id) }
 
 pub const database = saved_state.Database<State>.new()
 
@@ -50,7 +58,7 @@ pub State is saved_state.Stored {
   // This runs after every change, whichever route made it. If a rule is broken, nothing is saved.
   fn rules(before: State, after: State, edit tx: Tx) {
     // A new table won't compile until it's listed here.
-    State { questionnaires, drafts, team } = after
+    State { questionnaires, drafts, editions, team } = after
 
     tx.guard_rule(
       "a member creates at most 1,000 questionnaires",
@@ -77,5 +85,25 @@ pub State is saved_state.Stored {
     })
 
     tx.guard_rule("only a lead or an author changes the draft", by_author)
+
+    tx.guard_rule("an edition never changes", editions.all_old_rows(before.editions, _ => false))
+
+    published_by_lead = editions.all_changes(before.editions, ((id, _), _, _) => {
+      before.role(id, tx.user_id) == :lead
+    })
+
+    tx.guard_rule("only a lead publishes", published_by_lead)
+
+    in_order = editions.all_changes(before.editions, ((id, number), _, _) => {
+      number == before.edition_count(id) + 1
+    })
+
+    tx.guard_rule("editions are numbered in order", in_order)
+
+    tx.guard_rule(
+      "a questionnaire has at most 200 editions",
+      editions.all_changes(before.editions, ((_, number), _, _) => number <= 200),
+      message: "This questionnaire has too many editions.",
+    )
   }
 }

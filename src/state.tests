@@ -2,12 +2,13 @@
 // would notice if a rule were weakened or removed.
 
 // Returns whether the rules let `user_id` make this edit to Ann's questionnaire "q", on which Bo is
-// an author and Cy an analyst.
+// an author and Cy an analyst. It has one edition.
 fn is_allowed(user_id: Str, make_edit: fn(edit State)) -> Bool {
   var before = State {}
   add_questionnaire(edit before, "q")
   before.team.insert(("q", "bo"), :author)
   before.team.insert(("q", "cy"), :analyst)
+  publish(edit before, 1)
   var after = copy before, tx = saved_state.fake_tx(user_id, Moment.epoch())
   make_edit(edit after)
   saved_state.run_rules(before, after, edit tx)
@@ -42,4 +43,20 @@ test "only a lead or an author changes the draft" {
   user = each("ann", "bo", "cy", "stranger", "")
   draft = Private("q", Draft { revision: 1, form: Form.blank() })
   expect is_allowed(user, state => state.drafts.put("q", draft)) == (user is "ann" | "bo")
+}
+
+fn publish(edit state: State, number: Int, at: Moment = Moment.epoch()) {
+  edition = Frozen.of(Edition.of(Form.blank()) else panic("it's safe"))
+  state.editions.put(("q", number), Private("q", Published { edition, at }))
+}
+
+test "only a lead publishes" {
+  user = each("ann", "bo", "cy", "stranger", "")
+  expect is_allowed(user, state => publish(edit state, 2)) == (user == "ann")
+}
+
+test "an edition never changes, and no number is skipped" {
+  expect not is_allowed("ann", state => publish(edit state, 1, Moment.epoch() + 1s))
+  expect not is_allowed("ann", state => state.editions.remove(("q", 1)))
+  expect not is_allowed("ann", state => publish(edit state, 3))
 }
