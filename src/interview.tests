@@ -1,0 +1,50 @@
+import ./samples { all_journeys, form_of, sketched, Sketches, travel }
+
+fn interview_of(form: Str) -> Interview {
+  Interview.begin(Frozen.of(Edition.of(form_of(form)) else panic("it isn't safe")))
+}
+
+test "a driver is asked about parking, and their choice is quoted" {
+  var interview = interview_of(travel)
+  expect interview.answer(:choice("car")) and interview.text() == "Where do you park?"
+  expect interview.answer(:text("In the street"))
+  expect interview.text() == "You said: Car. Are you happy with that?"
+  expect interview.answer(:choice("no"))
+  expect interview.question() is none and interview.text() == "Thank you."
+}
+
+test "a jump can depend on an earlier answer" {
+  var interview = interview_of(travel)
+  expect interview.answer(:choice("walk")) and interview.answer(:choice("yes"))
+  expect interview.route == ["mode", "happy", "walker"]
+}
+
+test "only what the question offers is accepted" {
+  var interview = interview_of(travel)
+  expect not interview.answer(each(:choice("yes"), :text("car")))
+  expect interview.answer(:choice("car")) and not interview.answer(:choice("car"))
+}
+
+test "a respondent's own words are quoted as they are, even if they look like a quote" {
+  var interview = interview_of(
+    travel
+      .replace(`park?", "next": "happy"`, `park?", "next": "parked"`)
+      .replace(`"end": "Thank`, `"parked": "So: {{parking}}", "end": "Thank`)
+  )
+
+  expect interview.answer(:choice("car")) and interview.answer(:text(`{{happy}}`))
+  expect interview.text() == `So: {{happy}}`
+}
+
+test "every respondent takes the route that a plain model does" (sketches: Sketches) {
+  form = sketched(sketches, forward: true)
+  edition = Frozen.of(Edition.of(form) else return)
+  for journey in all_journeys(form) {
+    var interview = Interview.begin(edition)
+    for _, choice in journey.chosen {
+      expect not interview.text().contains(`{{`) and interview.answer(:choice(choice))
+    }
+
+    expect interview.route == journey.route and interview.question() is none
+  }
+}
