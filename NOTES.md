@@ -30,3 +30,5 @@
   can take. A `next` that nobody takes isn't one, since every question has to have a `next`.
 - Dead jumps are only looked for once there are no loops or unknown names. A step that's ruled out
   only by how two questions' answers combine may go unreported.
+- Every question needs exactly one answer. A respondent can't go back, and a response never expires.
+- A jump that tests a question which the respondent skipped doesn't apply.

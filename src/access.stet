@@ -3,7 +3,8 @@
 import error
 import server/http
 import server/private_rows { Private, Reader }
-import ./state { Draft, Published, Questionnaire, Role, State }
+import ./interview { Interview }
+import ./state { Draft, hash_token, Published, Questionnaire, ResponseKey, Role, State }
 
 pub type Action = look | draft | publish | manage_team
 
@@ -34,14 +35,14 @@ pub fn Viewer.permit(self, action: Action) {
   if not may(@role, action) { fail error.forbidden(code: "not_allowed") }
 }
 
-fn Viewer.open<T>(self, stored: Private<T>) -> read T {
+fn open<T>(stored: Private<T>, reader: Reader) -> read T {
   from stored
 
-  stored.read(@reader) else panic("a row is keyed by the questionnaire that owns it")
+  stored.read(reader) else panic("a row is keyed by the questionnaire that owns it")
 }
 
 pub fn Viewer.questionnaire(self, state: State) -> Questionnaire {
-  @open(state.questionnaires.get(@reader.owner) else panic("a team has a questionnaire"))
+  open(state.questionnaires.get(@reader.owner) else panic("a team has a questionnaire"), @reader)
 }
 
 // Returns each member's id and role.
@@ -50,9 +51,31 @@ pub fn Viewer.team(self, state: State) -> List<(Text, Role)> {
 }
 
 pub fn Viewer.draft(self, state: State) -> Draft {
-  @open(state.drafts.get(@reader.owner) else panic("a questionnaire has a draft"))
+  open(state.drafts.get(@reader.owner) else panic("a questionnaire has a draft"), @reader)
 }
 
 pub fn Viewer.published(self, state: State, number: Int) -> Published {
-  @open(error.found(state.editions.get((@reader.owner, number))))
+  open(error.found(state.editions.get((@reader.owner, number))), @reader)
+}
+
+// Anyone who knows a questionnaire's id may begin its latest edition.
+pub fn new_interview(state: State, id: Str) -> Interview {
+  stored = error.found(state.editions.get((id, state.edition_count(id))))
+  Interview.begin(open(stored, private_rows.read_as(id)).edition)
+}
+
+pub data OwnResponse { key: ResponseKey, interview: Interview }
+
+// Whoever has a response's token may continue it, in the edition that it was begun in.
+pub fn own_response(state: State, token: Str) -> OwnResponse {
+  (key, stored) = error.found(state.responses.find(it => it.token_hash, hash_token(token)))
+  (id, number, _) = key
+  reader = private_rows.read_as(id)
+  published = state.editions.get((id, number)) else panic("editions are never removed")
+  var interview = Interview.begin(open(published, reader).edition)
+  for _, answer in open(stored, reader).answers {
+    if not interview.answer(answer) { panic("this edition accepted the answer before") }
+  }
+
+  OwnResponse { key, interview }
 }

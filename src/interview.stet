@@ -1,4 +1,5 @@
 // One respondent's progress through one edition.
+import json { Json }
 import ./edition { Edition }
 import ./flow { is_route }
 import ./form { Jump, Question }
@@ -6,6 +7,7 @@ import ./id { Id }
 
 pub type OwnWords = Text where 1 <= it.size <= 2_000
 pub type Answer = choice(Id) | text(OwnWords)
+pub Answer is Json
 
 // `route` ends with the step that the respondent is at.
 pub type Interview {

@@ -15,11 +15,18 @@ import ./accounts
 import ./drafts
 import ./editions
 import ./questionnaires
+import ./responses
 import ./state { database }
 import ./team
 
-// A questionnaire's rows can only be read for a member of its team.
-claim never uses private_rows.read_as except [access.viewer_for]
+// A questionnaire's rows can only be read for a member of its team, for a respondent, and by the
+// rules that judge a change.
+claim never uses private_rows.read_as except [
+  access.viewer_for,
+  access.new_interview,
+  access.own_response,
+  state.State.rules,
+]
 
 fn add_routes(edit router: http.Router<Text>) {
   accounts.add_routes(edit router)
@@ -27,6 +34,7 @@ fn add_routes(edit router: http.Router<Text>) {
   team.add_routes(edit router)
   drafts.add_routes(edit router)
   editions.add_routes(edit router)
+  responses.add_routes(edit router)
   router.health("/healthz", () => true)
 }
 

@@ -176,11 +176,82 @@ test "a lead who retries with an idempotency key gets the same edition" {
   })
 }
 
+// A respondent, with the path of their response.
+data Respondent { path: Text }
+
+fn Study.begin(self) -> Respondent {
+  token = anonymous().post("{@path}/responses", "").text_at("token")
+  Respondent { path: "/responses/{token}" }
+}
+
+fn Respondent.choose(self, question: Str, choice: Str) -> Reply {
+  anonymous().put("{@path}/answers/{question}", "\{\"choice\":\"{choice}\"}")
+}
+
+test "a respondent finishes the edition that they began" {
+  with_server(() => {
+    study = new_study()
+    expect anonymous().post("{study.path}/responses", "").status() == 404
+    expect study.publish(travel).status() == 201
+    early = study.begin()
+    expect early.choose("mode", "car").text_at("text") == "Where do you park?"
+
+    expect study.publish(travel.replace("parking", "garage").replace("Thank you", "Bye")).status()
+      == 201
+    kill()
+    start([])
+    expect study.begin().choose("mode", "car").text_at("step") == "garage"
+    expect anonymous().get(early.path).text_at("step") == "parking"
+    expect anonymous().put("{early.path}/answers/parking", `{"text":"Here"}`).status() == 200
+    expect early.choose("happy", "no").body
+      == `{"edition":1,"step":"end","text":"Thank you.","choices":[],"finished":true}`
+  })
+}
+
+test "an answer has to fit the question being asked, and can be repeated but not changed" {
+  with_server(() => {
+    study = new_study()
+    expect study.publish(travel).status() == 201
+    respondent = study.begin()
+    expect respondent.choose("happy", "yes").text_at("error") == "wrong_question"
+    expect respondent.choose("mode", "yes").text_at("error") == "not_offered"
+    for _ in 0..2 {
+      expect respondent.choose("mode", "walk").text_at("step") == "happy"
+    }
+
+    expect respondent.choose("mode", "car").text_at("error") == "already_answered"
+    expect respondent.choose("happy", "yes").text_at("step") == "walker"
+    expect respondent.choose("walker", "yes").text_at("error") == "wrong_question"
+    expect anonymous().get("/responses/guess").status() == 404
+  })
+}
+
+test "of two different answers sent at once, only one is taken" {
+  with_server(() => {
+    study = new_study()
+    expect study.publish(travel).status() == 201
+    (respondent, choices) = (study.begin(), ["car", "walk"])
+    statuses = simulate(only: [], () => {
+      tasks.map_index(2, i => respondent.choose("mode", choices[i]).status())
+    })
+
+    expect statuses.sorted() == [200, 409]
+    expected = if statuses[0] == 200 { "parking" } else { "happy" }
+    expect anonymous().get(respondent.path).text_at("step") == expected
+  })
+}
+
 // The searches below find each route by themselves. If one can't make a request work, send that
 // route one here.
 fn set_up_customer(name: Str) -> Customer {
   study = new_study(name)
   expect study.publish(travel.replace("work", "{name}'s office")).status() == 201
+  (finished, unfinished) = (study.begin(), study.begin())
+  expect finished.choose("mode", "car").status() == 200
+  words = "\{\"text\":\"Outside {name}'s office\"}"
+  expect anonymous().put("{finished.path}/answers/parking", words).status() == 200
+  expect finished.choose("happy", "yes").status() == 200
+  expect anonymous().get(unfinished.path).status() == 200
 
   Study { path, lead, author, analyst } = study
   spare = sign_up("{name}-spare")
@@ -195,6 +266,12 @@ test "each route keeps teams apart" {
   set_time_limit(5m)
   access_test.run(with_server, set_up_customer, [
     :shared_input("PUT /questionnaires/:id/team/:name", "name"),  // A lead may add any account.
+    // Anyone may be a respondent, on the team or not.
+    :shared_input("POST /questionnaires/:id/responses", "id"),
+    :shared_input("GET /responses/:token", "token"),
+    :shared_input("PUT /responses/:token/answers/:question", "token"),
+    :outlives_removal("POST /questionnaires/:id/responses"),
+    :outlives_removal("/responses/*"),
   ])
 }
 

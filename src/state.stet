@@ -1,11 +1,14 @@
 // The stored data, and the rules that it follows. Rows are kept in memory, and each change is
 // synced to a log on disk before its response is sent.
 import json { Json }
+import sha256
 import server/private_rows { Private }
 import server/saved_state { Tx }
 import server/store
 import ./edition { Edition }
 import ./form { Form }
+import ./id { Id }
+import ./interview { Answer }
 
 pub type Title = Text where 1 <= it.char_count() <= 200
 
@@ -32,6 +35,32 @@ pub data Draft { revision: Int, form: Form }
 
 pub data Published { edition: Frozen<Edition>, at: Moment }
 
+// The questionnaire, the edition that the respondent began, and the response's own id.
+pub type ResponseKey = (Text, Int, Text)
+
+// `answers` are in the order that they were given.
+pub data SavedResponse {
+  token_hash: [u8; 32],
+  answers: Map<Id, Answer> = Map(),
+  is_finished: Bool = false,
+}
+
+fn SavedResponse.continues(self, earlier: SavedResponse) -> Bool {
+  if earlier.is_finished { return self == earlier }
+  @token_hash == earlier.token_hash
+    and earlier.answers.all((question, answer) => @answers.get(question) == some(answer))
+}
+
+pub fn hash_token(token: Str) -> [u8; 32] { sha256.sha256(token) }
+
+pub data ResponseIndexes { token_hash: store.Index<[u8; 32]> }
+
+pub ResponseIndexes is store.Indexes<ResponseKey, Private<SavedResponse>> {
+  fn add_keys(edit self, _key: ResponseKey, stored: Private<SavedResponse>) {
+    @token_hash.add_unique(stored.read_for_index(@token_hash).token_hash)
+  }
+}
+
 // Every key begins with a questionnaire's id, and a `Private` row's owner is that id too.
 pub type State {
   pub questionnaires: store.Table<Text, Private<Questionnaire>, store.InMemory, QuestionnaireIndexes> =
@@ -39,6 +68,8 @@ pub type State {
   pub drafts: store.Table<Text, Private<Draft>> = store.Table(),
   // By number, from 1.
   pub editions: store.Table<(Text, Int), Private<Published>> = store.Table(),
+  pub responses: store.Table<ResponseKey, Private<SavedResponse>, store.InMemory, ResponseIndexes> =
+    store.Table(),
   // By member.
   pub team: store.Table<(Text, Text), Role, store.InMemory, TeamIndexes> = store.Table(),
 }
@@ -58,7 +89,7 @@ pub State is saved_state.Stored {
   // This runs after every change, whichever route made it. If a rule is broken, nothing is saved.
   fn rules(before: State, after: State, edit tx: Tx) {
     // A new table won't compile until it's listed here.
-    State { questionnaires, drafts, editions, team } = after
+    State { questionnaires, drafts, editions, responses, team } = after
 
     tx.guard_rule(
       "a member creates at most 1,000 questionnaires",
@@ -105,5 +136,14 @@ pub State is saved_state.Stored {
       editions.all_changes(before.editions, ((_, number), _, _) => number <= 200),
       message: "This questionnaire has too many editions.",
     )
+
+    answers_are_kept = responses.all_changes(before.responses, (_, old_row, new_row) => {
+      earlier = old_row else return true
+      later = new_row else return false
+      reader = private_rows.read_as(earlier.owner)
+      earlier.read(reader) is some(a) and later.read(reader) is some(b) and b.continues(a)
+    })
+
+    tx.guard_rule("a response keeps its edition and its answers", answers_are_kept)
   }
 }

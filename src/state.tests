@@ -2,13 +2,14 @@
 // would notice if a rule were weakened or removed.
 
 // Returns whether the rules let `user_id` make this edit to Ann's questionnaire "q", on which Bo is
-// an author and Cy an analyst. It has one edition.
+// an author and Cy an analyst. It has one edition and one response.
 fn is_allowed(user_id: Str, make_edit: fn(edit State)) -> Bool {
   var before = State {}
   add_questionnaire(edit before, "q")
   before.team.insert(("q", "bo"), :author)
   before.team.insert(("q", "cy"), :analyst)
   publish(edit before, 1)
+  respond(edit before, 1, "car")
   var after = copy before, tx = saved_state.fake_tx(user_id, Moment.epoch())
   make_edit(edit after)
   saved_state.run_rules(before, after, edit tx)
@@ -59,4 +60,20 @@ test "an edition never changes, and no number is skipped" {
   expect not is_allowed("ann", state => publish(edit state, 1, Moment.epoch() + 1s))
   expect not is_allowed("ann", state => state.editions.remove(("q", 1)))
   expect not is_allowed("ann", state => publish(edit state, 3))
+}
+
+fn respond(edit state: State, edition: Int, mode: Id, happy: Id? = none) {
+  var saved = SavedResponse { token_hash: hash_token("token") }
+  saved.answers["mode"] = :choice(mode)
+  if happy is some(choice) { saved.answers["happy"] = :choice(choice) }
+  state.responses.put(("q", edition, "r"), Private("q", saved))
+}
+
+test "a response keeps its edition and its answers" {
+  expect is_allowed("", state => respond(edit state, 1, "car", "yes"))
+  expect not is_allowed("", state => respond(edit state, 1, "walk"))
+  expect not is_allowed("ann", state => {
+    state.responses.remove(("q", 1, "r"))
+    respond(edit state, 2, "car")
+  })
 }

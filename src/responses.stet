@@ -1,0 +1,111 @@
+// The routes that respondents use. They have no account, and a response is theirs by its token.
+import error
+import format
+import json { Json }
+import uuid
+import server/http { Anyone, Created, Reply, Request, Response }
+import server/private_rows { Private }
+import server/rate
+import server/rules
+import server/verbs { Verbs }
+import ./access
+import ./id { Id }
+import ./interview { Answer, Interview }
+import ./state { database, hash_token, SavedResponse }
+
+// The parameter isn't called :id, because that's logged.
+pub fn add_routes(edit router: http.Router<Text>) {
+  router.write("POST /questionnaires/:id/responses", begin)
+  router.read("GET /responses/:token", show)
+  router.write("PUT /responses/:token/answers/:question", answer)
+}
+
+// These are for each address, which a whole school or office may share.
+type Beginnings {}
+Beginnings is http.Limit { rate = rate.Rate { name: "beginnings", n: 2_000, per: 1h } }
+type Answers {}
+Answers is http.Limit { rate = rate.Rate { name: "answers", n: 100_000, per: 1h } }
+
+// What the respondent sees now. It leaves out the jumps, which could sway their answer.
+data Prompt is Json { edition: Int, step: Id, text: Text, choices: List<Option>, finished: Bool }
+data Option { id: Id, label: Text }
+
+fn prompt(edition: Int, interview: Interview) -> Prompt {
+  question = interview.question()
+  choices = if question is some(asked) {
+    asked.choices.map(choice => Option { id: choice.id, label: choice.label })
+  } else {
+    []
+  }
+
+  Prompt {
+    edition,
+    step: interview.step(),
+    text: interview.text(),
+    choices,
+    finished: question is none,
+  }
+}
+
+data Begun is Json { token: Text, prompt: format.Flat<Prompt> }
+
+fn begin(_: Anyone<Beginnings>, request: Request, id: Str) -> Response {
+  token = "{uuid.v4(Random.bytes(16))}"
+  database.write(request, rules.no_caller(), (state, tx) => {
+    interview = access.new_interview(state, id)
+    edition = state.edition_count(id)
+    saved = SavedResponse { token_hash: hash_token(token) }
+    state.responses.insert((id, edition, tx.new_id()), Private(id, saved))
+    tx.mark_response_secret()
+    Created(Begun { token, prompt: format.Flat(prompt(edition, interview)) }).respond()
+  })
+}
+
+fn show(_: Anyone, request: Request, token: Str) -> Prompt {
+  database.read(request, state => {
+    own = access.own_response(state, token)
+    prompt(own.key.1, own.interview)
+  })
+}
+
+fn answer(
+  _: Anyone<Answers>,
+  request: Request,
+  token: Str,
+  question: Id,
+  given: Answer,
+) -> Response {
+  database.write(request, rules.no_caller(), (state, _) => {
+    own = access.own_response(state, token)
+    (id, edition, _) = own.key
+    var interview = copy own.interview
+
+    // Sending the same answer again does nothing, so it's safe to retry.
+    if interview.answers.get(question) != some(given) {
+      record(edit interview, question, given)
+      saved = SavedResponse {
+        token_hash: hash_token(token),
+        answers: interview.answers,
+        is_finished: interview.question() is none,
+      }
+
+      state.responses.put(own.key, Private(id, saved))
+    }
+
+    http.json_of(200, prompt(edition, interview))
+  })
+}
+
+fn record(edit interview: Interview, question: Id, given: Answer) {
+  if interview.answers.has(question) {
+    fail error.conflict("That question has a different answer.", code: "already_answered")
+  }
+
+  if interview.step() != question or interview.question() is none {
+    fail error.conflict("That isn't the question being asked.", code: "wrong_question")
+  }
+
+  if not interview.answer(given) {
+    fail error.bad_request("The question doesn't offer that answer.", code: "not_offered")
+  }
+}
