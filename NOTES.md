@@ -32,3 +32,5 @@
   only by how two questions' answers combine may go unreported.
 - Every question needs exactly one answer. A respondent can't go back, and a response never expires.
 - A jump that tests a question which the respondent skipped doesn't apply.
+- A question that's left out of an edition and later comes back counts as a new one.
+- Publishing an unchanged draft makes a new edition.

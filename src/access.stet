@@ -3,6 +3,7 @@
 import error
 import server/http
 import server/private_rows { Private, Reader }
+import ./edition { Edition }
 import ./interview { Interview }
 import ./state { Draft, hash_token, Published, Questionnaire, ResponseKey, Role, State }
 
@@ -56,6 +57,11 @@ pub fn Viewer.draft(self, state: State) -> Draft {
 
 pub fn Viewer.published(self, state: State, number: Int) -> Published {
   open(error.found(state.editions.get((@reader.owner, number))), @reader)
+}
+
+pub fn Viewer.latest_edition(self, state: State) -> Frozen<Edition>? {
+  id = @reader.owner
+  open(try state.editions.get((id, state.edition_count(id))), @reader).edition
 }
 
 // Anyone who knows a questionnaire's id may begin its latest edition.

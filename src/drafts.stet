@@ -20,8 +20,10 @@ data DraftView is Json { revision: Int, form: Form, problems: List<Problem> }
 
 fn show(caller: SignedIn<Text>, request: Request, id: Str) -> DraftView {
   database.read(request, state => {
-    draft = access.viewer_for(state, caller, id).draft(state)
-    DraftView { revision: draft.revision, form: draft.form, problems: problems.of_form(draft.form) }
+    viewer = access.viewer_for(state, caller, id)
+    draft = viewer.draft(state)
+    found = problems.of_draft(draft.form, viewer.latest_edition(state))
+    DraftView { revision: draft.revision, form: draft.form, problems: found }
   })
 }
 

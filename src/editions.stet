@@ -7,6 +7,7 @@ import ./access
 import ./drafts
 import ./edition { Edition }
 import ./form { Form }
+import ./lineage
 import ./problems { Problem }
 import ./state { database, Draft, Published }
 
@@ -29,7 +30,7 @@ fn publish(caller: SignedIn<Text>, request: Request, id: Str, approval: Approval
     viewer = access.viewer_for(state, caller, id)
     viewer.permit(:publish)
     draft = viewer.draft(state)
-    (draft.revision, judge(draft.form))
+    (draft.revision, judge(draft.form, viewer.latest_edition(state)))
   })
 
   database.write(request, caller, (state, tx) => {
@@ -46,13 +47,16 @@ fn publish(caller: SignedIn<Text>, request: Request, id: Str, approval: Approval
 
     number = state.edition_count(id) + 1
     state.editions.insert((id, number), Private(id, Published { edition, at: tx.now }))
-    state.drafts.put(id, Private(id, Draft { revision: revision + 1, form: edition.form }))
+
+    // The new revision also stops anything that was checked against the previous edition.
+    draft = Draft { revision: revision + 1, form: lineage.next_draft(edition.form) }
+    state.drafts.put(id, Private(id, draft))
     Created(Summary { edition: number, published_at: tx.now }).respond()
   })
 }
 
-fn judge(form: Form) -> Verdict {
-  found = problems.of_form(form)
+fn judge(form: Form, latest: Frozen<Edition>?) -> Verdict {
+  found = problems.of_draft(form, latest)
   if not found.is_empty() { return :refused(found) }
   :ready(Frozen.of(Edition.of(form) else panic("a form with no problems is safe")))
 }

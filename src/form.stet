@@ -8,7 +8,9 @@ pub type Label = Text
   where 1 <= it.size <= 500, "must have 1 to 500 bytes",
     not it.contains(wording.opening_mark), "can't quote an answer"
 
-pub data Choice { id: Id, label: Label }
+// `was` lists the previous edition's choices that the people who pick this one would have picked.
+// A choice that keeps its id and label needn't list itself.
+pub data Choice { id: Id, label: Label, was: List<Id> = [] }
 
 pub type Choices = List<Choice>
   where it.size <= 300, "may have at most 300 choices",
@@ -20,7 +22,16 @@ pub data Jump { question: Id, choices: List<Id>, to: Id }
 
 // A question with no choices is answered in the respondent's own words. After the answer, the first
 // jump that applies is taken, and if none does, the respondent goes to `next`.
-pub data Question { text: Wording, choices: Choices = [], jumps: List<Jump> = [], next: Id }
+//
+// `comparable` says whether it still asks what the previous edition's question of the same id did.
+// That's assumed only if the text is the same.
+pub data Question {
+  text: Wording,
+  choices: Choices = [],
+  jumps: List<Jump> = [],
+  next: Id,
+  comparable: Bool? = none,
+}
 
 // Questions and endings are both called steps.
 pub data Form { start: Id, questions: Map<Id, Question>, endings: Map<Id, Wording> }

@@ -3,7 +3,7 @@ import tasks
 import server/access_test { Customer }
 import server/request_search
 import server/scenarios { Reply, TestClient, anonymous, as_user, kill, start }
-import ./samples { travel }
+import ./samples { bus_and_train, travel, travel_with }
 
 with scenarios
 
@@ -173,6 +173,18 @@ test "a lead who retries with an idempotency key gets the same edition" {
     for _ in 0..2 {
       expect lead.post("{study.path}/editions", approval_of(1)).int_at("edition") == 1
     }
+  })
+}
+
+test "a change has to be explained before it's published, and only once" {
+  with_server(() => {
+    study = new_study()
+    expect study.publish(travel).status() == 201
+    expect study.publish(travel_with(`{"id": "transit", "label": "Bus"}`)).json_at("problems.0")
+      == `{"problem":"unexplained_choice","question":"mode","choice":"transit"}`
+
+    expect study.publish(travel_with(bus_and_train)).int_at("edition") == 2
+    expect study.author.get("{study.path}/draft").int_at("problems.size") == 0
   })
 }
 

@@ -1,8 +1,10 @@
 // Everything that's wrong with a draft. A draft that has a problem can't be published.
 import json { Json }
+import ./edition { Edition }
 import ./flow
 import ./form { Form }
 import ./id { Id }
+import ./lineage
 import ./quotes
 import ./reach
 
@@ -16,6 +18,11 @@ pub type Problem =
   | unconnected(Step)
   | unknown_quote(Quote)
   | skippable_quote(quotes.Skip)
+  | nothing_to_compare(QuestionAt)
+  | reworded(QuestionAt)
+  | unexplained_choice(ChoiceAt)
+  | unknown_origin(ChoiceAt)
+  | dropped_choice(ChoiceAt)
 
 pub Problem is Json { tag = :member("problem") }
 
@@ -23,8 +30,28 @@ pub data Step { step: Id }
 pub data Exit { question: Id, to: Id }
 pub data Quote { step: Id, quoted: Id }
 pub data Loop { questions: List<Id> }
+pub data QuestionAt { question: Id }
+pub data ChoiceAt { question: Id, choice: Id }
 
-pub fn of_form(form: Form) -> List<Problem> {
+// `latest` is the edition that the draft would follow.
+pub fn of_draft(draft: Form, latest: Frozen<Edition>?) -> List<Problem> {
+  var problems = of_form(draft)
+  for question, later in draft.questions {
+    for gap in lineage.gaps(latest?.form.questions.get(question), later) {
+      problems.push(match gap {
+        :nothing_to_compare => :nothing_to_compare(QuestionAt { question })
+        :reworded => :reworded(QuestionAt { question })
+        :unexplained_choice(choice) => :unexplained_choice(ChoiceAt { question, choice })
+        :unknown_origin(choice) => :unknown_origin(ChoiceAt { question, choice })
+        :dropped_choice(choice) => :dropped_choice(ChoiceAt { question, choice })
+      })
+    }
+  }
+
+  problems
+}
+
+fn of_form(form: Form) -> List<Problem> {
   var problems = List<Problem>()
   if form.questions.is_empty() { problems.push(:no_questions) }
   problems += unknown_names(form)

@@ -1,4 +1,3 @@
-import ./edition { Edition }
 import ./samples { all_routes, form_of, id_of, sketched, Sketches, travel }
 
 // The problems of the travel questionnaire after one edit, as JSON.

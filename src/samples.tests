@@ -30,6 +30,16 @@ pub const travel: Str = `
   }
   `
 
+// The travel questionnaire, with its choice of "Bus or train" replaced by these.
+pub fn travel_with(choices: Str) -> Text {
+  travel.replace(`{"id": "transit", "label": "Bus or train"}`, choices)
+}
+
+pub const bus_and_train: Str = `
+  {"id": "bus", "label": "Bus", "was": ["transit"]},
+  {"id": "train", "label": "Train", "was": ["transit"]}
+  `
+
 pub fn form_of(text: Str) -> Form { json.decode<Form>(text) }
 
 pub fn id_of(text: Str) -> Id { Id.of(text) else panic("not an id") }

@@ -1,0 +1,49 @@
+import ./samples { bus_and_train, form_of, travel, travel_with }
+
+fn mode(form: Str) -> Question { form_of(form).questions["mode"] }
+
+fn gaps_after(form: Str) -> List<Gap> { gaps(mode(travel), mode(form)) }
+
+expect gaps_after(travel).is_empty()
+expect gaps_after(travel_with(bus_and_train)).is_empty()
+
+test "a choice that keeps its id under a new label isn't taken for the old one" {
+  split = `{"id": "transit", "label": "Bus"}, {"id": "train", "label": "Train", "was": ["transit"]}`
+  expect gaps_after(travel_with(split)) == [:unexplained_choice("transit")]
+}
+
+test "an unchanged choice still comes from itself, whatever else it lists" {
+  later = mode(travel.replace(`"On foot"`, `"On foot", "was": ["car"]`))
+  expect (try links(mode(travel), later))["walk"] == ["car", "walk"]
+}
+
+test "a choice can't appear, vanish, or come from one that wasn't there" {
+  expect gaps_after(travel_with(`{"id": "bike", "label": "Bike"}`))
+    == [:unexplained_choice("bike"), :dropped_choice("transit")]
+
+  expect gaps_after(travel_with(`{"id": "bus", "label": "Bus", "was": ["transit", "tram"]}`))
+    == [:unknown_origin("tram")]
+}
+
+test "a reworded question has to say whether it's comparable" {
+  expect gaps_after(travel.replace("get to", "travel to")) == [:reworded]
+  said = `travel to work?", "comparable": ` + each("true", "false")
+  expect gaps_after(travel.replace(`get to work?"`, said)).is_empty()
+}
+
+test "a question that isn't comparable needs no explanation" {
+  form =
+    travel_with(`{"id": "bike", "label": "Bike"}`).replace(`work?"`, `work?", "comparable": false`)
+  expect gaps_after(form).is_empty() and links(mode(travel), mode(form)) is none
+}
+
+test "a new question can't claim a past" {
+  expect gaps(none, mode(travel)).is_empty()
+  expect gaps(none, mode(travel_with(bus_and_train))) == [:nothing_to_compare]
+}
+
+test "the next draft says nothing about the edition before last" {
+  form = form_of(travel_with(bus_and_train).replace(`work?"`, `work?", "comparable": false`))
+  draft = next_draft(form).questions["mode"]
+  expect draft.comparable is none and draft.choices.all(choice => choice.was.is_empty())
+}
