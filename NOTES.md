@@ -34,3 +34,4 @@
 - A jump that tests a question which the respondent skipped doesn't apply.
 - A question that's left out of an edition and later comes back counts as a new one.
 - Publishing an unchanged draft makes a new edition.
+- Only finished responses are counted.

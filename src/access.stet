@@ -4,16 +4,18 @@ import error
 import server/http
 import server/private_rows { Private, Reader }
 import ./edition { Edition }
+import ./id { Id }
 import ./interview { Interview }
 import ./state { Draft, hash_token, Published, Questionnaire, ResponseKey, Role, State }
 
-pub type Action = look | draft | publish | manage_team
+pub type Action = look | draft | publish | analyze | manage_team
 
 table may(role: Role, action: Action) -> Bool {
-  :lead   | _      => true
-  :author | :draft => true
-  _       | :look  => true
-  _       | _      => false
+  :lead    | _        => true
+  :author  | :draft   => true
+  :analyst | :analyze => true
+  _        | :look    => true
+  _        | _        => false
 }
 
 // A member of one questionnaire's team. The fields are private, so that handlers can't read a row
@@ -62,6 +64,20 @@ pub fn Viewer.published(self, state: State, number: Int) -> Published {
 pub fn Viewer.latest_edition(self, state: State) -> Frozen<Edition>? {
   id = @reader.owner
   open(try state.editions.get((id, state.edition_count(id))), @reader).edition
+}
+
+// A viewer who may see what respondents answered.
+pub check Analyst { reader: Reader }
+
+pub fn Viewer.as_analyst(self) -> Analyst {
+  claim succeeds == (@role is :lead | :analyst)
+
+  @permit(:analyze)
+  Analyst { reader: @reader }
+}
+
+pub fn Analyst.tally(self, state: State, edition: Int, question: Id, choice: Id) -> Int {
+  state.tally(@reader, edition, question, choice)
 }
 
 // Anyone who knows a questionnaire's id may begin its latest edition.

@@ -16,6 +16,7 @@ import ./drafts
 import ./editions
 import ./questionnaires
 import ./responses
+import ./results
 import ./state { database }
 import ./team
 
@@ -35,6 +36,7 @@ fn add_routes(edit router: http.Router<Text>) {
   drafts.add_routes(edit router)
   editions.add_routes(edit router)
   responses.add_routes(edit router)
+  results.add_routes(edit router)
   router.health("/healthz", () => true)
 }
 

@@ -253,11 +253,62 @@ test "of two different answers sent at once, only one is taken" {
   })
 }
 
+fn Respondent.finish(self, mode: Str) {
+  expect @choose("mode", mode).status() == 200
+  expect @choose("happy", "yes").text_at("finished") == "true"
+}
+
+test "answers to a split choice are counted with both halves, and never with one" {
+  with_server(() => {
+    study = new_study()
+    expect study.publish(travel).status() == 201
+    study.begin().finish("transit")
+    (slow, unfinished) = (study.begin(), study.begin())
+    expect unfinished.choose("mode", "transit").status() == 200
+
+    expect study.publish(travel_with(bus_and_train)).status() == 201
+    expect slow.choose("mode", "bus").status() == 400
+    slow.finish("transit")
+    study.begin().finish("bus")
+
+    map = study.analyst.get("{study.path}/comparison?from=1&to=2")
+    expect map.json_at("questions.0.groups.1")
+      == `{"from":[{"id":"transit","label":"Bus or train","count":2}],`
+        + `"to":[{"id":"bus","label":"Bus","count":1},{"id":"train","label":"Train","count":0}],`
+        + `"total":3}`
+
+    expect study.author.get("{study.path}/comparison?from=1&to=2").status() == 403
+    expect study.analyst.get("{study.path}/comparison?from=2&to=2").status() == 400
+    expect study.analyst.get("{study.path}/comparison?from=1&to={Int.max_value()}").status() == 404
+  })
+}
+
+// This runs many times, each with a different crash, power loss or disk fault inside `simulate`.
+test "whatever fails, an accepted answer is kept, and a retry isn't counted twice" {
+  with_server(() => {
+    study = new_study()
+    for _ in 0..2 { expect study.publish(travel).status() == 201 }
+    respondents = [study.begin(), study.begin()]
+    for respondent in respondents { expect respondent.choose("mode", "walk").status() == 200 }
+
+    replies = simulate(() => tasks.map_index(3, i => respondents[i % 2].choose("happy", "yes")))
+    for i, reply in replies {
+      if reply.end is :status(200) {
+        expect anonymous().get(respondents[i % 2].path).text_at("step") == "walker"
+      }
+    }
+
+    for respondent in respondents { expect respondent.choose("happy", "yes").status() == 200 }
+    map = study.analyst.get("{study.path}/comparison?from=1&to=2")
+    expect map.int_at("questions.0.groups.2.total") == 2
+  })
+}
+
 // The searches below find each route by themselves. If one can't make a request work, send that
 // route one here.
 fn set_up_customer(name: Str) -> Customer {
   study = new_study(name)
-  expect study.publish(travel.replace("work", "{name}'s office")).status() == 201
+  expect study.publish(travel.replace("Car", "{name}'s car")).status() == 201
   (finished, unfinished) = (study.begin(), study.begin())
   expect finished.choose("mode", "car").status() == 200
   words = "\{\"text\":\"Outside {name}'s office\"}"
@@ -265,11 +316,15 @@ fn set_up_customer(name: Str) -> Customer {
   expect finished.choose("happy", "yes").status() == 200
   expect anonymous().get(unfinished.path).status() == 200
 
+  expect study.publish(travel_with(bus_and_train).replace("Car", "{name}'s car")).status() == 201
+  expect study.lead.get("{study.path}/comparison?from=1&to=2").status() == 200
+
   Study { path, lead, author, analyst } = study
   spare = sign_up("{name}-spare")
   expect lead.put("{path}/team/{name}-spare", `{"role":"lead"}`).status() == 200
   Customer {
     people: [lead, author, analyst],
+    refused: [(author, "GET /questionnaires/:id/comparison")],
     leavers: [(spare, lead.new_request("DELETE", "{path}/team/{name}-spare", ""))],
   }
 }

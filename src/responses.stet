@@ -77,7 +77,7 @@ fn answer(
 ) -> Response {
   database.write(request, rules.no_caller(), (state, _) => {
     own = access.own_response(state, token)
-    (id, edition, _) = own.key
+    (_, edition, _) = own.key
     var interview = copy own.interview
 
     // Sending the same answer again does nothing, so it's safe to retry.
@@ -89,7 +89,7 @@ fn answer(
         is_finished: interview.question() is none,
       }
 
-      state.responses.put(own.key, Private(id, saved))
+      state.save_response(own.key, saved)
     }
 
     http.json_of(200, prompt(edition, interview))

@@ -2,7 +2,7 @@
 // synced to a log on disk before its response is sent.
 import json { Json }
 import sha256
-import server/private_rows { Private }
+import server/private_rows { Private, Reader }
 import server/saved_state { Tx }
 import server/store
 import ./edition { Edition }
@@ -70,6 +70,8 @@ pub type State {
   pub editions: store.Table<(Text, Int), Private<Published>> = store.Table(),
   pub responses: store.Table<ResponseKey, Private<SavedResponse>, store.InMemory, ResponseIndexes> =
     store.Table(),
+  // How many finished responses have each choice, by edition, question and choice.
+  tallies: store.Table<(Text, Int, Text, Text), Int> = store.Table(),
   // By member.
   pub team: store.Table<(Text, Text), Role, store.InMemory, TeamIndexes> = store.Table(),
 }
@@ -81,6 +83,24 @@ pub fn State.role(self, id: Str, member: Str) -> Role? { @team.get((id, member))
 // This is also the latest edition's number.
 pub fn State.edition_count(self, id: Str) -> Int { @editions.count_under(id) }
 
+// Saves a response that has a new answer, and counts it if that was its last.
+pub fn State.save_response(edit self, key: ResponseKey, take saved: SavedResponse) {
+  (id, edition, _) = key
+  if saved.is_finished {
+    for question, answer in saved.answers {
+      :choice(choice) = answer else continue
+      count = @tallies.get((id, edition, question, choice)) else 0
+      @tallies.put((id, edition, question, choice), count + 1)
+    }
+  }
+
+  @responses.put(key, Private(id, saved))
+}
+
+pub fn State.tally(self, reader: Reader, edition: Int, question: Id, choice: Id) -> Int {
+  @tallies.get((reader.owner, edition, question, choice)) else 0
+}
+
 pub const database = saved_state.Database<State>.new()
 
 pub State is saved_state.Stored {
@@ -89,7 +109,7 @@ pub State is saved_state.Stored {
   // This runs after every change, whichever route made it. If a rule is broken, nothing is saved.
   fn rules(before: State, after: State, edit tx: Tx) {
     // A new table won't compile until it's listed here.
-    State { questionnaires, drafts, editions, responses, team } = after
+    State { questionnaires, drafts, editions, responses, tallies: _, team } = after
 
     tx.guard_rule(
       "a member creates at most 1,000 questionnaires",
