@@ -35,3 +35,4 @@
 - A question that's left out of an edition and later comes back counts as a new one.
 - Publishing an unchanged draft makes a new edition.
 - Only finished responses are counted.
+- Jumps that were rearranged may have a question called rerouted although the same people get it.

@@ -28,3 +28,42 @@ test "a break in an edition in between isn't mended by later ones" {
   expect compared([travel, broken, travel])[2] == Match { question: "happy", status: :redefined }
   expect compared([broken, travel])[2].status == :comparable
 }
+
+test "a question that's put to other people is rerouted, and what follows the branch isn't" {
+  expect statuses([travel, travel.replace(`["car"]`, `["car", "transit"]`)])
+    == "mode comparable, parking rerouted, happy comparable"
+}
+
+test "a jump may follow both halves of a split, but not just one" {
+  earlier = travel.replace(`["car"]`, `["transit"]`)
+  split = travel_with(bus_and_train)
+  both =
+    each(`["bus", "train"]`, `["bus"], "to": "parking"}, {"question": "mode", "choices": ["train"]`)
+
+  expect compared([earlier, split.replace(`["car"]`, both)])[1].status == :comparable
+  expect compared([earlier, split.replace(`["car"]`, `["bus"]`)])[1].status == :rerouted
+}
+
+test "a question that depends on a redefined one is rerouted" {
+  expect statuses([travel, travel.replace(`work?"`, `work?", "comparable": false`)])
+    == "mode redefined, parking rerouted, happy comparable"
+}
+
+test "a new first question changes nobody's audience, unless it screens people out" {
+  screener = `
+    "questions": {"age": {
+      "text": "Are you over 18?",
+      "choices": [{"id": "yes", "label": "Yes"}, {"id": "no", "label": "No"}],
+      "jumps": [],
+      "next": "mode"
+    },
+    `
+
+  open = travel.replace(`"start": "mode"`, `"start": "age"`).replace(`"questions": {`, screener)
+  expect statuses([travel, open])
+    == "age added, mode comparable, parking comparable, happy comparable"
+
+  screened = open.replace("[]", `[{"question": "age", "choices": ["no"], "to": "end"}]`)
+  expect statuses([travel, screened])
+    == "age added, mode rerouted, parking rerouted, happy rerouted"
+}

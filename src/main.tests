@@ -283,6 +283,18 @@ test "answers to a split choice are counted with both halves, and never with one
   })
 }
 
+test "a question that's put to other people has no totals" {
+  with_server(() => {
+    study = new_study()
+    expect study.publish(travel).status() == 201
+    drivers_leave = travel.replace(`park?", "next": "happy"`, `park?", "next": "end"`)
+    expect study.publish(drivers_leave).status() == 201
+    happy = study.analyst.get("{study.path}/comparison?from=1&to=2").json_at("questions.2")
+    expect happy.contains(`"status":"rerouted"`) and happy.contains(`"label":"Yes"`)
+    expect not happy.contains("total")
+  })
+}
+
 // This runs many times, each with a different crash, power loss or disk fault inside `simulate`.
 test "whatever fails, an accepted answer is kept, and a retry isn't counted twice" {
   with_server(() => {

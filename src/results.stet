@@ -17,7 +17,9 @@ data Span is http.Query { from: Int, to: Int }
 
 data ComparisonView is Json { from: Int, to: Int, questions: List<QuestionView> }
 data QuestionView { question: Id, status: Status, groups: List<GroupView> }
-data GroupView { from: List<ChoiceCount>, to: List<ChoiceCount>, total: Int }
+
+// Only a comparable question's groups have a total.
+data GroupView { from: List<ChoiceCount>, to: List<ChoiceCount>, total: Int? }
 data ChoiceCount { id: Id, label: Text, count: Int }
 
 fn compare(caller: SignedIn<Text>, request: Request, id: Str, span: Span) -> ComparisonView {
@@ -50,7 +52,8 @@ fn view_of(state: State, found: Match, earlier: Side, later: Side) -> QuestionVi
   groups = found.groups.map(group => {
     from = earlier.counts(state, found.question, group.old_choices)
     to = later.counts(state, found.question, group.new_choices)
-    GroupView { from, to, total: from.sum(it => it.count) + to.sum(it => it.count) }
+    total = from.sum(it => it.count) + to.sum(it => it.count)
+    GroupView { from, to, total: if found.status is :comparable { total } else { none } }
   })
 
   QuestionView { question: found.question, status: found.status, groups }
