@@ -5,8 +5,10 @@ import server/http
 import server/private_rows { Private, Reader }
 import ./edition { Edition }
 import ./id { Id }
-import ./interview { Interview }
-import ./state { Draft, hash_token, Published, Questionnaire, ResponseKey, Role, State }
+import ./interview { Answer, Interview }
+import ./state {
+  Draft, hash_token, Published, Questionnaire, ResponseKey, Role, SavedResponse, State,
+}
 
 pub type Action = look | draft | publish | analyze | manage_team
 
@@ -78,6 +80,11 @@ pub fn Viewer.as_analyst(self) -> Analyst {
 
 pub fn Analyst.tally(self, state: State, edition: Int, question: Id, choice: Id) -> Int {
   state.tally(@reader, edition, question, choice)
+}
+
+pub fn Analyst.finished_answers(self, stored: Private<SavedResponse>) -> Map<Id, Answer>? {
+  saved = open(stored, @reader)
+  if saved.is_finished { saved.answers } else { none }
 }
 
 // Anyone who knows a questionnaire's id may begin its latest edition.

@@ -295,6 +295,26 @@ test "a question that's put to other people has no totals" {
   })
 }
 
+test "an analyst pages through an edition's finished responses" {
+  with_server(() => {
+    study = new_study()
+    expect study.publish(travel).status() == 201
+    study.begin().finish("transit")
+    expect study.begin().choose("mode", "car").status() == 200
+    study.begin().finish("walk")
+
+    path = "{study.path}/editions/1/responses"
+    first = study.analyst.get("{path}?limit=1")
+    expect first.json_at("responses.0.answers")
+      == `{"mode":{"choice":"transit"},"happy":{"choice":"yes"}}`
+
+    rest = study.analyst.get("{path}?from={first.text_at("next")}")
+    expect rest.int_at("responses.size") == 1 and rest.contains("walk")
+    expect study.author.get(path).status() == 403
+    expect study.analyst.get("{study.path}/editions/2/responses").status() == 404
+  })
+}
+
 // This runs many times, each with a different crash, power loss or disk fault inside `simulate`.
 test "whatever fails, an accepted answer is kept, and a retry isn't counted twice" {
   with_server(() => {
@@ -336,7 +356,10 @@ fn set_up_customer(name: Str) -> Customer {
   expect lead.put("{path}/team/{name}-spare", `{"role":"lead"}`).status() == 200
   Customer {
     people: [lead, author, analyst],
-    refused: [(author, "GET /questionnaires/:id/comparison")],
+    refused: [
+      (author, "GET /questionnaires/:id/comparison"),
+      (author, "GET /questionnaires/:id/editions/:number/responses"),
+    ],
     leavers: [(spare, lead.new_request("DELETE", "{path}/team/{name}-spare", ""))],
   }
 }

@@ -7,10 +7,13 @@ import ./access { Analyst }
 import ./comparison { Match, Status }
 import ./edition { Edition }
 import ./id { Id }
+import ./interview { Answer }
+import ./paging
 import ./state { database, State }
 
 pub fn add_routes(edit router: http.Router<Text>) {
   router.read("GET /questionnaires/:id/comparison", compare)
+  router.read("GET /questionnaires/:id/editions/:number/responses", list_responses)
 }
 
 data Span is http.Query { from: Int, to: Int }
@@ -57,4 +60,27 @@ fn view_of(state: State, found: Match, earlier: Side, later: Side) -> QuestionVi
   })
 
   QuestionView { question: found.question, status: found.status, groups }
+}
+
+data ResponseView { id: Text, answers: Map<Id, Answer> }
+data Responses is Json { responses: List<ResponseView>, next: Text? }
+
+// Lists an edition's finished responses, as they were given.
+fn list_responses(
+  caller: SignedIn<Text>,
+  request: Request,
+  id: Str,
+  number: Int,
+  wanted: paging.Wanted,
+) -> Responses {
+  database.read(request, state => {
+    analyst = access.viewer_for(state, caller, id).as_analyst()
+    _ = error.found(state.editions.get((id, number)))
+    rows = state.responses.all().under((id, number))
+    page = rows.page(wanted.from, wanted.limit, ((_, _, response_id), stored) => {
+      ResponseView { id: response_id, answers: try analyst.finished_answers(stored) }
+    })
+
+    Responses { responses: page.items, next: page.next }
+  })
 }
