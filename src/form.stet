@@ -41,6 +41,10 @@ pub data Form { start: Id, questions: Map<Id, Question>, endings: Map<Id, Wordin
 
 pub Form is Json
 
+// So a draft comes back no larger than it was sent, and can always be sent again.
+pub Question is Json { omits_defaults = true }
+pub Choice is Json { omits_defaults = true }
+
 pub fn Form.blank() -> Form {
   var endings = Map<Id, Wording>()
   endings["end"] = Wording.parse("Thank you.") else panic("it has no quotes")

@@ -12,7 +12,11 @@ import ./paging
 import ./state { database, State }
 
 pub fn add_routes(edit router: http.Router<Text>) {
-  router.read("GET /questionnaires/:id/comparison", compare)
+  // The largest comparisons take a couple of seconds.
+  router.with(http.Options { slow: :cut }, group => {
+    group.read("GET /questionnaires/:id/comparison", compare)
+  })
+
   router.read("GET /questionnaires/:id/editions/:number/responses", list_responses)
 }
 

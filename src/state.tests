@@ -77,3 +77,15 @@ test "a response keeps its edition and its answers" {
     respond(edit state, 2, "car")
   })
 }
+
+test "a questionnaire has at most 200 editions" {
+  count = each(199, 200)
+  var before = State {}, tx = saved_state.fake_tx("ann", Moment.epoch())
+  add_questionnaire(edit before, "q")
+  for number in 1..=count { publish(edit before, number) }
+
+  var after = copy before
+  publish(edit after, count + 1)
+  saved_state.run_rules(before, after, edit tx)
+  expect (tx.broken_rule is none) == (count == 199)
+}

@@ -1,0 +1,82 @@
+// Takes the largest questionnaire through the built server: 500 questions, with as many jumps as
+// fit in a request. It starts in an empty folder, with the program in PROGRAM and its address in
+// URL.
+import exec
+import json
+import settings
+import web
+
+const question_count = 500
+const jumps_each = 29
+
+fn step(number: Int) -> Text {
+  if number < question_count { "{number}" } else { "end" }
+}
+
+// The last choice goes on to the next question, and each other one jumps a different distance.
+fn question(number: Int) -> Text {
+  jump_count = min(jumps_each, question_count - 1 - number)
+  choices = List.filled_by(jump_count + 1, i => "\{\"id\":\"{i}\",\"label\":\"x\"}").join(",")
+  jumps = List.filled_by(jump_count, i => {
+    "\{\"question\":\"{number}\",\"choices\":[\"{i}\"],\"to\":\"{step(number + 2 + i)}\"}"
+  })
+
+  listed = if jumps.is_empty() { "" } else { "\"jumps\":[{jumps.join(",")}]," }
+  "\"{number}\":\{\"text\":\"t\",\"choices\":[{choices}],{listed}\"next\":\"{step(number + 1)}\"}"
+}
+
+fn form(ending: Str) -> Text {
+  questions = List.filled_by(question_count, number => question(number)).join(",")
+  "\{\"start\":\"0\",\"questions\":\{{questions}},\"endings\":\{\"end\":\"{ending}\"}}"
+}
+
+// Starts the server, and waits until it says that it's ready.
+fn start() -> exec.Child {
+  program = settings.program("PROGRAM") else panic("PROGRAM isn't set")
+  options = exec.Start { output: :pipe, error: :inherit, overrides: exec.any_environment() }
+  :started(server) = exec.start(program, options) else panic("the server didn't start")
+  if Exec.stream(server, :output)?.next() is none { panic("the server didn't start") }
+  server
+}
+
+fn call(api: web.Client, method: Str, path: Url, body: Str) -> json.Tree {
+  api.request(path, web.Request { method, body: :json(body) }).parse_json<json.Tree>()
+}
+
+fn main() {
+  url = settings.url("URL") else panic("URL isn't set")
+  var api = web.Client { site: web.site(url) }, server = start()
+  joined = call(api, "POST", "/join", `{"name":"ann","password":"a long password"}`)
+  api.auth = web.bearer_from_secret(joined.at("token").text(), url)
+  id = call(api, "POST", "/questionnaires", `{"title":"Largest"}`).at("id").text()
+
+  // Every question but the first can be skipped on the way to the ending.
+  quoting = form(List.filled_by(question_count, number => "\{\{{number}}}").join(""))
+  _ = call(api, "PUT", "/questionnaires/{id}/draft", "\{\"revision\":0,\"form\":{quoting}}")
+  draft = api.get_json<json.Tree>("/questionnaires/{id}/draft")
+  if draft.at("problems").items().count() != question_count - 1 { panic("wrong problems") }
+  if draft.at("form").json() != quoting { panic("the draft didn't come back as it was sent") }
+
+  _ = call(api, "PUT", "/questionnaires/{id}/draft", "\{\"revision\":1,\"form\":{form("Bye")}}")
+  for revision in [2, 3] {
+    _ = call(api, "POST", "/questionnaires/{id}/editions", "\{\"revision\":{revision}}")
+  }
+
+  // The longest route, with the server killed halfway along it.
+  token = call(api, "POST", "/questionnaires/{id}/responses", "\{}").at("token").text()
+  for number in 0..question_count {
+    if number == question_count / 2 {
+      _ = exec.stop(server, :kill, 0s)
+      server = start()
+    }
+
+    choice = min(jumps_each, question_count - 1 - number)
+    _ = call(api, "PUT", "/responses/{token}/answers/{number}", "\{\"choice\":\"{choice}\"}")
+  }
+
+  map = api.get_json<json.Tree>("/questionnaires/{id}/comparison?from=1&to=2")
+  last = map.at("questions").item(question_count - 1)
+  if last.at("groups").item(0).at("total").int() != 1 { panic("the response wasn't counted") }
+
+  if exec.stop(server, :term, 10s) is not :exited(0) { panic("the server didn't stop cleanly") }
+}
