@@ -1,4 +1,147 @@
 # Branching Questionnaire Editions
 
 An HTTP service that checks a questionnaire's skip logic before publication, and keeps track of which
-questions remain comparable between editions.
+questions remain comparable between editions. Authors draft, a lead publishes, respondents finish
+the edition that they began, and analysts get a map of the choices that can be counted together.
+
+## Running it
+
+    stet build
+    tmp/main
+
+It listens on `HOST` and `PORT` (127.0.0.1:8080), and saves its data in the folder `DATA` (data/).
+All of the data is also kept in memory.
+
+This publishes a question, takes an answer, splits a choice, and compares the two editions:
+
+```sh
+api=http://127.0.0.1:8080
+field() { sed -E "s/.*\"$1\":\"([^\"]*)\".*/\1/"; }
+key=$(curl -s $api/join --json '{"name": "ann", "password": "a long password"}' | field token)
+as_ann() { curl -s -w '\n' -H "Authorization: Bearer $key" "$@"; }
+study=$api/questionnaires/$(as_ann $api/questionnaires --json '{"title": "Travel"}' | field id)
+
+as_ann -X PUT $study/draft --json '{"revision": 0, "form": {
+  "start": "mode",
+  "questions": {"mode": {
+    "text": "How do you get to work?",
+    "choices": [{"id": "car", "label": "Car"}, {"id": "transit", "label": "Bus or train"}],
+    "jumps": [{"question": "mode", "choices": ["car"], "to": "driver"}],
+    "next": "end"}},
+  "endings": {"driver": "Drive safely.", "end": "You said: {{mode}}. Thank you."}}}'
+as_ann $study/editions --json '{"revision": 1}'
+
+token=$(curl -s -X POST $study/responses | field token)
+curl -s -w '\n' -X PUT $api/responses/$token/answers/mode --json '{"choice": "transit"}'
+
+as_ann -X PUT $study/draft --json '{"revision": 2, "form": {
+  "start": "mode",
+  "questions": {"mode": {
+    "text": "How do you get to work?",
+    "choices": [
+      {"id": "car", "label": "Car"},
+      {"id": "bus", "label": "Bus", "was": ["transit"]},
+      {"id": "train", "label": "Train", "was": ["transit"]}],
+    "next": "end"}},
+  "endings": {"end": "Thank you."}}}'
+as_ann $study/editions --json '{"revision": 3}'
+as_ann "$study/comparison?from=1&to=2"
+```
+
+In the map, the old answer is counted with bus and train together, and with neither alone:
+
+```json
+{"from": [{"id": "transit", "label": "Bus or train", "count": 1}],
+ "to": [{"id": "bus", "label": "Bus", "count": 0}, {"id": "train", "label": "Train", "count": 0}],
+ "total": 1}
+```
+
+## Routes
+
+`Q` stands for `/questionnaires/:id`. A lead may do all that an author or an analyst may.
+
+| Route | Who | What it does |
+|-|-|-|
+| `POST /join`, `POST /login` | anyone | Takes `name` and `password`, and returns a bearer `token` |
+| `POST /logout` | a member | Ends the session |
+| `POST /questionnaires` | a member | Creates one, with a `title` |
+| `GET /questionnaires` | a member | Lists theirs, in pages |
+| `GET Q/team` | the team | Lists the team |
+| `PUT`, `DELETE Q/team/:name` | a lead | Gives someone a `role` (`lead`, `author` or `analyst`), or removes them |
+| `GET Q/draft` | the team | Returns the draft's `revision`, `form` and `problems` |
+| `PUT Q/draft` | an author | Saves a `form` over that `revision`, or gets 409 if the draft has moved on |
+| `POST Q/editions` | a lead | Publishes that `revision`, or gets 422 with its `problems`. The draft's revision goes up by one |
+| `GET Q/editions`, `GET Q/editions/:number` | the team | Shows what was published |
+| `POST Q/responses` | anyone | Begins the latest edition, and returns the first question and a secret `token` |
+| `GET /responses/:token` | the respondent | Shows their current question, or their ending |
+| `PUT /responses/:token/answers/:question` | the respondent | Takes a `choice` or a `text`, and shows what comes next. It's safe to repeat |
+| `GET Q/comparison?from=1&to=2` | an analyst | Returns the map between any two editions |
+| `GET Q/editions/:number/responses` | an analyst | Lists finished responses, in pages |
+| `GET /healthz` | anyone | Says that the server is up |
+
+For the following page, pass a reply's `next` as `?from=`. Errors have an `error` code and a `message`.
+
+## Writing a form
+
+After each answer, the question's first jump that applies is taken, or else its `next`. A jump may
+test that answer or an earlier one. A question with no `choices` is answered in the respondent's own
+words. `{{id}}` in a question or an ending quotes an earlier answer.
+
+A question is the same one across editions if it has the same id. If you change its text, say
+`"comparable": true` or `false`. Give a new or relabeled choice a `was`, which lists the previous
+edition's choices that its people would have picked. A question with `"comparable": false` needs none.
+Both are cleared from the draft when it's published.
+
+| Problem | Meaning |
+|-|-|
+| `no_questions` | There's nothing to ask |
+| `unknown_start`, `unknown_target`, `unknown_test`, `unknown_quote` | It names a step or a choice that doesn't exist |
+| `loop` | These questions lead back to one another |
+| `unconnected` | Nobody can reach this question or ending |
+| `dead_jump` | Nobody can take this jump. They're numbered from 0 |
+| `skippable_quote` | These steps quote a question that can be skipped, as `route` shows |
+| `reworded` | The text changed, and `comparable` is missing |
+| `unexplained_choice`, `dropped_choice` | A new choice has no `was`, or no choice comes from an old one |
+| `unknown_origin`, `nothing_to_compare` | The previous edition didn't have that choice, or that question |
+
+## Reading the map
+
+| A question's status | Meaning |
+|-|-|
+| `comparable` | Each group's old and new choices can be counted together, and it has a `total` |
+| `rerouted` | The choices still match, but the jumps may send other people to it. Its groups have no `total` |
+| `redefined` | An author marked it as not comparable, or an edition in between left it out |
+| `added`, `removed` | Only one of the two editions has it |
+
+## Limits
+
+A form has up to 1 MiB, 500 questions, 100 endings and 300 choices for each question. A text has up
+to 4,000 bytes, a label 500 and a typed answer 2,000. A member can create 1,000 questionnaires, each
+with 200 editions. One address can begin 2,000 responses an hour, and send 100,000 answers.
+
+## What's proved, and what's tested
+
+Proved, for every form and every set of answers:
+- No route through an edition repeats a step or leads to a missing one, so each reaches an ending.
+  Every route to a quote passes the question that it quotes. Both are checked when an edition is
+  published or loaded, and the proof is that the check lets nothing else through.
+- A respondent stays on such a route, is never asked a question twice, and has given every answer
+  that's quoted to them. A later answer doesn't change an earlier one.
+- Given which choices came from which, over any number of editions, a group has an old choice exactly
+  when it has each new one that came from it. So a split choice is never grouped with one half alone.
+  Every old choice is in a group, and no choice is in two.
+- A team's view of a questionnaire is only given to someone on that team, and its view of the
+  answers only to a lead or an analyst.
+
+Checked on every change to the data: an edition never changes, only a lead publishes or changes the
+team, only a lead or an author changes the draft, and a response keeps its edition and its answers.
+
+Only tested:
+- Against a listing of every route or answer, on generated forms: the loops, unconnected steps, dead
+  jumps and skippable quotes that are reported, which jump is taken, that groups are as small as they
+  can be, and that a `comparable` question is put to the same people.
+- By example: reading `was` and `comparable`, finding and filling in quotes, the counts and totals,
+  and that what's published is the revision that the lead named.
+- On a simulated server: races, crashes, disk faults, and that each route keeps teams apart.
+
+Nothing can check that an author's `was` or `comparable` is true.
