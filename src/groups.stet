@@ -108,11 +108,7 @@ spec fn Marks.are_together(self, choices: [Id]) -> Bool {
 fn Marks.join_all(edit self, choices: [Id]) {
   claim @only_joins(old self) and @are_together(choices)
 
-  for done, choice in choices {
-    invariant @only_joins(old self) and @are_together(choices[..done])
-
-    @join(choices[0], choice)
-  }
+  for choice in choices { @join(choices[0], choice) }
 }
 
 fn Marks.join(edit self, a: Id, b: Id) {

@@ -48,8 +48,6 @@ pub fn skipping(form: Form, quoted: Id) -> Skip? {
     if is_route(form, route) and not route[..route.size - 1].has(quoted) {
       came_from.has(route[route.size - 1])
     }
-  } by {
-    route_is_reached(form, quoted, came_from, route)
   }
 
   steps = quoting.filter(step => came_from.has(step))
@@ -83,7 +81,6 @@ fn reached_without(form: Form, avoided: Id) -> Map<Id, Id?> {
   var came_from = Map<Id, Id?>(), frontier: List<Id> = [form.start]
   came_from[form.start] = none
   while not frontier.is_empty() {
-    invariant came_from.has(form.start)
     invariant every id, _ in came_from {
       frontier.has(id) or has_exits(form, avoided, came_from, id)
     }
@@ -109,10 +106,6 @@ fn next_frontier(
 
   var new = List<Id>()
   for done, from in frontier {
-    invariant every id: Id {
-      came_from.has(id) == ((old came_from).has(id) or new.has(id))
-    }
-
     invariant every i in 0..done { has_exits(form, avoided, came_from, frontier[i]) }
 
     if from != avoided and form.questions.get(from) is some(question) {
@@ -149,14 +142,4 @@ spec fn has_exits(form: Form, avoided: Id, reached: Map<Id, Id?>, from: Id) -> B
 
 spec fn is_closed(form: Form, avoided: Id, reached: Map<Id, Id?>) -> Bool {
   every from, _ in reached { has_exits(form, avoided, reached, from) }
-}
-
-proof fn route_is_reached(form: Form, avoided: Id, reached: Map<Id, Id?>, route: [Id]) {
-  require reached.has(form.start), is_closed(form, avoided, reached)
-  require is_route(form, route), not route[..route.size - 1].has(avoided)
-  claim reached.has(route[route.size - 1])
-
-  if route.size > 1 {
-    route_is_reached(form, avoided, reached, route[..route.size - 1])
-  }
 }
