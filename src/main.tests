@@ -283,6 +283,159 @@ test "answers to a split choice are counted with both halves, and never with one
   })
 }
 
+fn Study.comparison(self, from: Int, to: Int) -> Reply {
+  @analyst.get("{@path}/comparison?from={from}&to={to}")
+}
+
+// One question of a map, as in "comparable: car 0 = car 1 (1); transit 2 = bus 1, train 0 (3)".
+fn summary(map: Reply, question: Int) -> Text {
+  at = "questions.{question}"
+  groups = List.filled_by(map.int_at("{at}.groups.size"), i => {
+    group = "{at}.groups.{i}"
+    total = if map.json_at(group).contains("total") {
+      " ({map.int_at("{group}.total")})"
+    } else {
+      ""
+    }
+
+    "{counts(map, "{group}.from")} = {counts(map, "{group}.to")}{total}"
+  })
+
+  "{map.text_at("{at}.status")}: {groups.join("; ")}"
+}
+
+fn counts(map: Reply, at: Str) -> Text {
+  choices = List.filled_by(map.int_at("{at}.size"), i => {
+    "{map.text_at("{at}.{i}.id")} {map.int_at("{at}.{i}.count")}"
+  })
+
+  choices.join(", ")
+}
+
+test "a map follows the editions in between, and counts only the two that were asked for" {
+  with_server(() => {
+    study = new_study()
+    train_or_walk = travel_with(`{"id": "bus", "label": "Bus"}`)
+      .replace(`"On foot"`, `"Train or on foot", "was": ["train", "walk"]`)
+
+    editions = [travel, travel_with(bus_and_train), train_or_walk]
+    modes: List<List<Text>> = [
+      ["transit", "transit", "walk"],
+      ["bus", "bus", "bus", "train", "train", "train", "train"],
+      ["bus", "walk", "walk", "walk", "walk", "walk"],
+    ]
+
+    for i, form in editions {
+      expect study.publish(form).status() == 201
+      for mode in modes[i] { study.begin().finish(mode) }
+    }
+
+    expect summary(study.comparison(1, 2), 0)
+      == "comparable: car 0 = car 0 (0); transit 2 = bus 3, train 4 (9); walk 1 = walk 0 (1)"
+
+    expect summary(study.comparison(2, 3), 0)
+      == "comparable: car 0 = car 0 (0); bus 3 = bus 1 (4); train 4, walk 0 = walk 5 (9)"
+
+    // Half of the split went into "walk", so the old "transit" can't be counted with "bus" alone.
+    expect summary(study.comparison(1, 3), 0)
+      == "comparable: car 0 = car 0 (0); transit 2, walk 1 = bus 1, walk 5 (9)"
+
+    expect study.comparison(1, 3).text_at("questions.0.groups.1.from.1.label") == "On foot"
+    expect study.comparison(1, 3).text_at("questions.0.groups.1.to.1.label") == "Train or on foot"
+    expect summary(study.comparison(2, 3), 2) == "comparable: yes 7 = yes 6 (13); no 0 = no 0 (0)"
+  })
+}
+
+test "a question that's redefined has no counts across that edition, and has them after it" {
+  with_server(() => {
+    study = new_study()
+    for form in [travel, travel.replace(`that?"`, `that?", "comparable": false`), travel] {
+      expect study.publish(form).status() == 201
+      study.begin().finish("walk")
+    }
+
+    expect summary(study.comparison(1, 3), 2) == "redefined: "
+    expect summary(study.comparison(2, 3), 2) == "comparable: yes 1 = yes 1 (2); no 0 = no 0 (0)"
+  })
+}
+
+// Each respondent takes the bus or the train. An edition may or may not tell those apart.
+type Vehicle = bus | train
+type Action = publish(is_split: Bool) | begin(Vehicle) | finish(respondent: u8) | crash
+type Actions = List<Action> where it.size <= 16
+
+data Rider { respondent: Respondent, edition: Int, vehicle: Vehicle, is_finished: Bool = false }
+
+fn transit_form(was_split: Bool, is_split: Bool) -> Text {
+  match (was_split, is_split) {
+    (false, false) => travel
+    (false, true) => travel_with(bus_and_train)
+    (true, true) => travel_with(bus_and_train.replace(`, "was": ["transit"]`, ""))
+    (true, false) => travel.replace(`"Bus or train"`, `"Bus or train", "was": ["bus", "train"]`)
+  }
+}
+
+// The summary that the map should have. `splits` says which editions tell bus and train apart.
+fn expected_modes(splits: [Bool], riders: [Rider], from: Int, to: Int) -> Text {
+  always_split = splits[from - 1..to].all(is_split => is_split)
+  groups: List<List<Vehicle>> = if always_split { [[:bus], [:train]] } else { [[:bus, :train]] }
+  lines = groups.map(vehicles => {
+    counted = riders.filter(rider => rider.is_finished and vehicles.has(rider.vehicle))
+    sides = [from, to].map(edition => {
+      own = counted.filter(rider => rider.edition == edition)
+      if not splits[edition - 1] { return "transit {own.size}" }
+      vehicles.map(it => "{it.name} {own.count(rider => rider.vehicle == it)}").join(", ")
+    })
+
+    total = counted.count(rider => rider.edition == from or rider.edition == to)
+    "{sides[0]} = {sides[1]} ({total})"
+  })
+
+  "comparable: car 0 = car 0 (0); {lines.join("; ")}; walk 0 = walk 0 (0)"
+}
+
+test "every map agrees with a plain list of who answered what" (actions: Actions) {
+  with_server(() => {
+    study = new_study()
+    expect study.publish(travel).status() == 201
+    var splits: List<Bool> = [false], riders = List<Rider>()
+    for action in actions + [:publish(is_split: true)] {
+      was_split = splits[splits.size - 1]
+      match action {
+        :publish(is_split) => {
+          expect study.publish(transit_form(was_split, is_split)).status() == 201
+          splits.push(is_split)
+        }
+        :begin(vehicle) => {
+          respondent = study.begin()
+          mode = if was_split { vehicle.name } else { "transit" }
+          expect respondent.choose("mode", mode).status() == 200
+          riders.push(Rider { respondent, edition: splits.size, vehicle })
+        }
+        // They may have finished already.
+        :finish(pick) => if not riders.is_empty() {
+          edit rider = riders[Int(pick) % riders.size]
+          expect rider.respondent.choose("happy", "yes").int_at("edition") == rider.edition
+          rider.is_finished = true
+        }
+        :crash => {
+          kill()
+          start([])
+        }
+      }
+    }
+
+    for to in 1..=splits.size {
+      expect study.analyst.get("{study.path}/editions/{to}/responses").int_at("responses.size")
+        == riders.count(rider => rider.is_finished and rider.edition == to)
+
+      for from in 1..to {
+        expect summary(study.comparison(from, to), 0) == expected_modes(splits, riders, from, to)
+      }
+    }
+  })
+}
+
 test "a question that's put to other people has no totals" {
   with_server(() => {
     study = new_study()
