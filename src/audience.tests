@@ -1,18 +1,6 @@
-import ./reach
-import ./samples { all_journeys, Journey, Sketch, sketched, Sketches }
+import ./samples { all_journeys, Journey, Sketch, sketched, Sketches, without_dead_jumps }
 
-fn without_dead_jumps(sketches: Sketches) -> Form {
-  form = sketched(sketches, forward: true)
-  (reached, all) = (reach.of_form(form), form.questions)
-  var questions = copy all
-  for id, edit question in questions {
-    if not reached.steps.has(id) { question.jumps.clear() }
-  }
-
-  for dead in reverse reached.dead_jumps { _ = questions[dead.question].jumps.remove(dead.jump) }
-
-  Form { ..form, questions }
-}
+fn live_form(sketches: Sketches) -> Form { without_dead_jumps(sketched(sketches, forward: true)) }
 
 fn each_question(form: Form, groups: [List<Id>]) -> Map<Id, List<Group>> {
   same = groups.map(choices => Group { old_choices: choices, new_choices: choices })
@@ -40,7 +28,7 @@ test "a question whose audience is called unchanged is asked of the same people"
     sketches[i]
   })
 
-  (earlier, later) = (without_dead_jumps(sketches), without_dead_jumps(edited))
+  (earlier, later) = (live_form(sketches), live_form(edited))
   groups: List<List<Id>> = if is_coarse { [["c0", "c1"], ["c2"]] } else { [["c0"], ["c1"], ["c2"]] }
   same = unchanged(earlier, later, each_question(later, groups))
   new_journeys = all_journeys(later)
@@ -53,7 +41,7 @@ test "a question whose audience is called unchanged is asked of the same people"
 }
 
 test "with the same jumps, every question that's asked has the same audience" (sketches: Sketches) {
-  form = without_dead_jumps(sketches)
+  form = live_form(sketches)
   same = unchanged(form, form, each_question(form, [["c0"], ["c1"], ["c2"]]))
   for id in flow.last_to_first(form) { expect same.has(id) == form.questions.has(id) }
 }

@@ -1,4 +1,11 @@
-import ./samples { bus_and_train, form_of, travel, travel_with }
+import ./form { Choice, Form, Jump, Question }
+import ./problems
+import ./reach
+import ./samples {
+  all_journeys, bus_and_train, form_of, id_of, Journey, JumpSketch, Place, Sketch, Sketches, travel,
+  travel_with, without_dead_jumps,
+}
+import ./wording { Wording }
 
 fn compared(forms: [Text]) -> List<Match> {
   compare(forms.map(form => Frozen.of(Edition.of(form_of(form)) else panic("it isn't safe"))))
@@ -44,6 +51,26 @@ test "a jump may follow both halves of a split, but not just one" {
   expect compared([earlier, split.replace(`["car"]`, `["bus"]`)])[1].status == :rerouted
 }
 
+test "a jump that goes first takes people from the later ones, even if it tests another question" {
+  parking = `{"question": "mode", "choices": ["walk"], "to": "parking"}`
+  content = `{"question": "happy", "choices": ["yes"], "to": "end"}`
+  form = travel
+    .replace(`[{"question": "mode", "choices": ["car"], "to": "parking"}]`, "[]")
+    .replace(`park?", "next": "happy"`, `park?", "next": "walker"`)
+
+  walk = `{"question": "mode", "choices": ["walk"], "to": "walker"}`
+  expect statuses([form.replace(walk, parking), form.replace(walk, "{content}, {parking}")])
+    == "mode comparable, parking rerouted, happy comparable"
+}
+
+test "a jump that moves to another choice reroutes, and reordering the choices doesn't" {
+  expect compared([travel, travel.replace(`["car"]`, `["walk"]`)])[1].status == :rerouted
+
+  (car, walk) = (`{"id": "car", "label": "Car"}`, `{"id": "walk", "label": "On foot"}`)
+  reordered = travel.replace(car, "CAR").replace(walk, car).replace("CAR", walk)
+  expect compared([travel, reordered])[1].status == :comparable
+}
+
 test "a question that depends on a redefined one is rerouted" {
   expect statuses([travel, travel.replace(`work?"`, `work?", "comparable": false`)])
     == "mode redefined, parking rerouted, happy comparable"
@@ -66,4 +93,179 @@ test "a new first question changes nobody's audience, unless it screens people o
   screened = open.replace("[]", `[{"question": "age", "choices": ["no"], "to": "end"}]`)
   expect statuses([travel, screened])
     == "age added, mode rerouted, parking rerouted, happy rerouted"
+}
+
+// Each question has three kinds of people, and `Picks` says which choice each kind makes. So two
+// editions can split, merge and relabel choices in any way, and the truth is still known.
+type Pick = Int where 0 <= it <= 2
+type Picks = [Pick; 3]
+const kinds = [0, 1, 2]
+
+// What an author has in mind for one question. Its jumps name kinds of people, and not choices.
+data Plan {
+  id: Id,
+  exits: Sketch,
+  picks: Picks = [0, 1, 2],
+  is_asked: Bool = true,
+  is_redefined: Bool = false,
+}
+
+fn Plan.choice(self, kind: Int) -> Id { id_of("c{@picks[kind]}") }
+
+type Change =
+  | regroup(Picks)
+  | reroute(Sketch)
+  | add_first_jump(JumpSketch)
+  | reverse_jumps
+  | add_or_remove
+  | redefine
+  | move_up
+
+type Changes = List<(Place, Change)> where it.size <= 3
+
+fn revised(earlier: [Plan], changes: Changes) -> List<Plan> {
+  var plans = earlier.map(plan => Plan { ..plan, is_redefined: false })
+  for (place, change) in changes {
+    at = place % plans.size
+    match change {
+      :regroup(picks) => plans[at].picks = picks
+      :reroute(exits) => plans[at].exits = exits
+      :add_first_jump(jump) => {
+        exits = plans[at].exits
+        plans[at].exits = Sketch { ..exits, jumps: [jump] + exits.jumps.first_items(2) }
+      }
+      :reverse_jumps => plans[at].exits.jumps.reverse()
+      :add_or_remove => plans[at].is_asked = not plans[at].is_asked
+      :redefine => plans[at].is_redefined = true
+      :move_up => plans.swap(at, max(at - 1, 0))
+    }
+  }
+
+  plans
+}
+
+// A form, and the plan of each question that's in it.
+data Version { form: Form, plans: Map<Id, Plan> }
+
+// The form that an honest author would write. It leaves out whatever nobody reaches.
+fn version_of(plans: [Plan], previous: Version?) -> Version {
+  var questions = Map<Id, Question>()
+  for at, plan in plans {
+    if not plan.is_asked { continue }
+    jumps = plan.exits.jumps.filter_map(jump => {
+      tested = try plans.first_where(it => it.is_asked and it.id == "q{jump.question % plans.size}")
+      choices = Set.of(kinds.filter(kind => jump.choices[kind]).map(kind => tested.choice(kind)))
+      Jump {
+        question: tested.id,
+        choices: choices.keys(),
+        to: step_at(plans, max(jump.to, at + 1)),
+      }
+    })
+
+    questions[plan.id] = Question {
+      text: Wording.parse("Which?") else panic("not wording"),
+      choices: choices_of(plan, previous?.plans.get(plan.id)),
+      jumps,
+      next: step_at(plans, max(plan.exits.next, at + 1)),
+      comparable: if plan.is_redefined { false } else { none },
+    }
+  }
+
+  whole = Form { start: step_at(plans, 0), questions, endings: Form.blank().endings }
+  form = without_unreached(without_dead_jumps(whole))
+  kept = plans.filter(plan => form.questions.has(plan.id))
+  Version { form, plans: Map.of(kept, plan => (plan.id, plan)) }
+}
+
+// The first question that's asked from this place on, or else the ending.
+fn step_at(plans: [Plan], place: Int) -> Id {
+  plans[min(place, plans.size)..].first_where(plan => plan.is_asked)?.id else "end"
+}
+
+// A label lists the choice's kinds of people, so an id may be reused for other people.
+fn choices_of(plan: Plan, earlier: Plan?) -> List<Choice> {
+  Set.of(kinds.map(kind => plan.choice(kind))).keys().map(id => {
+    own = kinds.filter(kind => plan.choice(kind) == id)
+    was = if earlier is some(before) and own != kinds.filter(kind => before.choice(kind) == id) {
+      own.map(kind => before.choice(kind))
+    } else {
+      []
+    }
+
+    Choice { id, label: "Kinds {own}", was }
+  })
+}
+
+fn without_unreached(form: Form) -> Form {
+  reached = reach.of_form(form).steps
+  var questions = form.questions.filter((id, _) => reached.has(id))
+  for _, edit question in questions {
+    if not reached.has(question.next) { question.next = "end" }
+  }
+
+  Form { ..form, questions }
+}
+
+// Whether the question means the same thing in all of these.
+fn is_unbroken(versions: [Version], question: Id) -> Bool {
+  versions.all(version => version.plans.has(question))
+    and not versions[1..].any(version => version.plans[question].is_redefined)
+}
+
+// One person could take both journeys, unless their two answers to some question rule that out.
+fn may_be_one_person(versions: [Version], before: Journey, after: Journey) -> Bool {
+  (first, last) = (versions[0], versions[versions.size - 1])
+  before.chosen.all((question, old_choice) => {
+    new_choice = after.chosen.get(question) else return true
+    not is_unbroken(versions, question) or kinds.any(kind => {
+      first.plans[question].choice(kind) == old_choice
+        and last.plans[question].choice(kind) == new_choice
+    })
+  })
+}
+
+type Revisions = List<Changes> where 1 <= it.size <= 3
+
+test "however a form is revised, a group with a total counts the same people in both editions" (
+  sketches: Sketches,
+  set_up: Changes,
+  revisions: Revisions,
+) {
+  var plans = List.filled_by(sketches.size, i => Plan { id: id_of("q{i}"), exits: sketches[i] })
+  var versions = List<Version>(), editions = List<Frozen<Edition>>()
+  for changes in [set_up] + revisions {
+    plans = revised(plans, changes)
+    version = version_of(plans, versions.last())
+    expect problems.of_draft(version.form, editions.last()).all(problem => problem is :no_questions)
+    editions.push(Frozen.of(Edition.of(version.form) else panic("it isn't safe")))
+    versions.push(version)
+  }
+
+  (first, last, matches) = (versions[0], versions[versions.size - 1], compare(editions))
+  expect matches.map(found => found.question).sorted()
+    == Set.of(first.plans.keys() + last.plans.keys()).keys().sorted()
+
+  for Match { question, status, groups } in matches {
+    expect (status is :added) == not first.plans.has(question)
+    expect (status is :removed) == not last.plans.has(question)
+    expect (status is :comparable | :rerouted) == is_unbroken(versions, question)
+    expect groups.is_empty() == not is_unbroken(versions, question)
+  }
+
+  comparable = matches.filter(found => found.status is :comparable)
+  new_journeys = all_journeys(last.form)
+  for before in all_journeys(first.form) {
+    for after in new_journeys {
+      if not may_be_one_person(versions, before, after) { continue }
+      for Match { question, groups, .. } in comparable {
+        old_group = groups.find_where(group => was_counted(before, question, group.old_choices))
+        new_group = groups.find_where(group => was_counted(after, question, group.new_choices))
+        expect old_group == new_group and (old_group is not none) == before.route.has(question)
+      }
+    }
+  }
+}
+
+fn was_counted(journey: Journey, question: Id, choices: [Id]) -> Bool {
+  journey.chosen.get(question) is some(choice) and choices.has(choice)
 }

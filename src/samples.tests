@@ -2,6 +2,7 @@
 import json
 import ./form { Choice, Form, Jump, Question }
 import ./id { Id }
+import ./reach
 import ./wording { Wording }
 
 pub const travel: Str = `
@@ -76,6 +77,18 @@ pub fn sketched(sketches: Sketches, forward: Bool = false) -> Form {
 
 fn id_at(place: Int, sketches: Sketches) -> Id {
   if place < sketches.size { id_of("q{place}") } else { "end" }
+}
+
+pub fn without_dead_jumps(form: Form) -> Form {
+  reached = reach.of_form(form)
+  var questions = copy form.questions
+  for id, edit question in questions {
+    if not reached.steps.has(id) { question.jumps.clear() }
+  }
+
+  for dead in reverse reached.dead_jumps { _ = questions[dead.question].jumps.remove(dead.jump) }
+
+  Form { ..form, questions }
 }
 
 // Every route from the start, each cut off where it first repeats a step.
