@@ -101,10 +101,8 @@ pub fn own_response(state: State, token: Str) -> OwnResponse {
   (id, number, _) = key
   reader = private_rows.read_as(id)
   published = state.editions.get((id, number)) else panic("editions are never removed")
-  var interview = Interview.begin(open(published, reader).edition)
-  for _, answer in open(stored, reader).answers {
-    if not interview.answer(answer) { panic("this edition accepted the answer before") }
-  }
+  interview = Interview.resume(open(published, reader).edition, open(stored, reader).answers)
+    else panic("this edition accepted those answers before")
 
   OwnResponse { key, interview }
 }

@@ -48,3 +48,17 @@ test "every respondent takes the route that a plain model does" (sketches: Sketc
     expect interview.route == journey.route and interview.question() is none
   }
 }
+
+fn resumed(answers: [(Id, Answer)]) -> Interview? {
+  Interview.resume(interview_of(travel).edition, Map.of_pairs(answers))
+}
+
+test "answers are only resumed if they're a route through the edition" {
+  walk: (Id, Answer) = ("mode", :choice("walk"))
+  expect resumed([])?.route == ["mode"]
+  expect resumed([("happy", :choice("no")), walk])?.route == ["mode", "happy", "walker"]
+  expect resumed([("happy", :choice("no"))]) is none
+  expect resumed([walk, ("parking", :text("Here"))]) is none
+  expect resumed([walk, ("happy", :choice("car"))]) is none
+  expect resumed([walk, ("happy", :choice("no")), ("walker", :text("Bye"))]) is none
+}
