@@ -97,12 +97,19 @@ pub data OwnResponse { key: ResponseKey, interview: Interview }
 
 // Whoever has a response's token may continue it, in the edition that it was begun in.
 pub fn own_response(state: State, token: Str) -> OwnResponse {
+  claim if succeeds {
+    state.response(result.key) is some(saved)
+      and saved.token_hash == hash_token(token)
+      and saved.records(result.interview)
+      and identical(state.edition(result.key.0, result.key.1), some(result.interview.edition))
+  }
+
   (key, stored) = error.found(state.responses.find(it => it.token_hash, hash_token(token)))
   (id, number, _) = key
   reader = private_rows.read_as(id)
   published = state.editions.get((id, number)) else panic("editions are never removed")
-  interview = Interview.resume(open(published, reader).edition, open(stored, reader).answers)
-    else panic("this edition accepted those answers before")
+  interview = open(stored, reader).resume(open(published, reader).edition)
+    else panic("a response follows its edition")
 
   OwnResponse { key, interview }
 }

@@ -11,7 +11,7 @@ import server/verbs { Verbs }
 import ./access
 import ./id { Id }
 import ./interview { Answer, Interview }
-import ./state { database, hash_token, SavedResponse }
+import ./state { database, SavedResponse }
 
 // The parameter isn't called :id, because that's logged.
 pub fn add_routes(edit router: http.Router<Text>) {
@@ -54,7 +54,7 @@ fn begin(_: Anyone<Beginnings>, request: Request, id: Str) -> Response {
   database.write(request, rules.no_caller(), (state, tx) => {
     interview = access.new_interview(state, id)
     edition = state.edition_count(id)
-    saved = SavedResponse { token_hash: hash_token(token) }
+    saved = SavedResponse.of(token, interview)
     state.responses.insert((id, edition, tx.new_id()), Private(id, saved))
     tx.mark_response_secret()
     Created(Begun { token, prompt: format.Flat(prompt(edition, interview)) }).respond()
@@ -83,12 +83,11 @@ fn answer(
     // Sending the same answer again does nothing, so it's safe to retry.
     if interview.answers.get(question) != some(given) {
       record(edit interview, question, given)
-      saved = SavedResponse {
-        token_hash: hash_token(token),
-        answers: interview.answers,
-        is_finished: interview.question() is none,
-      }
-
+      saved = SavedResponse.of(token, interview)
+      prove identical(interview.edition, own.interview.edition)
+      prove identical(state.edition(own.key.0, own.key.1), some(interview.edition))
+      prove state.response(own.key) is some(earlier) and not earlier.is_finished
+      prove state.response(own.key) is some(earlier) and saved.continues(earlier)
       state.save_response(own.key, saved)
     }
 
@@ -97,6 +96,12 @@ fn answer(
 }
 
 fn record(edit interview: Interview, question: Id, given: Answer) {
+  claim identical(interview.edition, old interview.edition)
+  claim every id, earlier in old interview.answers { interview.answers.get(id) == some(earlier) }
+  claim if succeeds {
+    (old interview).question() is not none and interview.answers.get(question) == some(given)
+  }
+
   if interview.answers.has(question) {
     fail error.conflict("That question has a different answer.", code: "already_answered")
   }

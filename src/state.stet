@@ -8,7 +8,7 @@ import server/store
 import ./edition { Edition }
 import ./form { Form }
 import ./id { Id }
-import ./interview { Answer }
+import ./interview { Answer, Interview }
 
 pub type Title = Text where 1 <= it.char_count() <= 200
 
@@ -45,7 +45,40 @@ pub data SavedResponse {
   is_finished: Bool = false,
 }
 
-fn SavedResponse.continues(self, earlier: SavedResponse) -> Bool {
+pub fn SavedResponse.of(token: Str, interview: Interview) -> SavedResponse {
+  claim result.records(interview) and result.follows(interview.edition)
+  claim result.token_hash == hash_token(token)
+
+  SavedResponse {
+    token_hash: hash_token(token),
+    answers: interview.answers,
+    is_finished: interview.question() is none,
+  }
+}
+
+pub spec fn SavedResponse.records(self, interview: Interview) -> Bool {
+  @answers == interview.answers
+    and @is_finished == interview.edition.form.endings.has(interview.step())
+}
+
+// It's a route through `edition`, and is finished exactly if that has come to an ending.
+pub spec fn SavedResponse.follows(self, edition: Frozen<Edition>) -> Bool {
+  opaque
+
+  any interview: Interview {
+    identical(interview.edition, edition) and @records(interview)
+  }
+}
+
+pub fn SavedResponse.resume(self, edition: Frozen<Edition>) -> Interview? {
+  claim (result is not none) == @follows(edition)
+  claim if result is some(resumed) { identical(resumed.edition, edition) and @records(resumed) }
+
+  interview = try Interview.resume(edition, @answers)
+  if @is_finished == edition.form.endings.has(interview.step()) { interview } else { none }
+}
+
+pub fn SavedResponse.continues(self, earlier: SavedResponse) -> Bool {
   if earlier.is_finished { return self == earlier }
   @token_hash == earlier.token_hash
     and earlier.answers.all((question, answer) => @answers.get(question) == some(answer))
@@ -83,8 +116,20 @@ pub fn State.role(self, id: Str, member: Str) -> Role? { @team.get((id, member))
 // This is also the latest edition's number.
 pub fn State.edition_count(self, id: Str) -> Int { @editions.count_under(id) }
 
+// Claims read the private rows through these two.
+pub spec fn State.edition(self, id: Str, number: Int) -> Frozen<Edition>? {
+  @editions.row((id, number))?.read(private_rows.read_as(id))?.edition
+}
+
+pub spec fn State.response(self, key: ResponseKey) -> SavedResponse? {
+  @responses.row(key)?.read(private_rows.read_as(key.0))
+}
+
 // Saves a response that has a new answer, and counts it if that was its last.
 pub fn State.save_response(edit self, key: ResponseKey, take saved: SavedResponse) {
+  claim @responses.differs_only_at(old @responses, key)
+  claim identical(@response(key), some(old saved))
+
   (id, edition, _) = key
   if saved.is_finished {
     for question, answer in saved.answers {
@@ -164,6 +209,19 @@ pub State is saved_state.Stored {
       earlier.read(reader) is some(a) and later.read(reader) is some(b) and b.continues(a)
     })
 
-    tx.guard_rule("a response keeps its edition and its answers", answers_are_kept)
+    kept_answers = tx.keeps_rule("a response keeps its edition and its answers", answers_are_kept)
+    proved require kept_answers
+
+    on_route = responses.all_changes(before.responses, ((id, number, _), _, new_row) => {
+      stored = new_row else return true
+      reader = private_rows.read_as(id)
+      stored.read(reader) is some(saved)
+        and editions.get((id, number))?.read(reader) is some(published)
+        and saved.resume(published.edition) is not none
+    })
+
+    kept_on_route =
+      tx.keeps_rule("a response follows its edition, and is finished at an ending", on_route)
+    proved require kept_on_route
   }
 }

@@ -1,19 +1,29 @@
 // These tests break each rule in `State.rules` on purpose. The routes never do, so nothing else
 // would notice if a rule were weakened or removed.
+import ./samples { form_of, id_of, travel }
 
-// Returns whether the rules let `user_id` make this edit to Ann's questionnaire "q", on which Bo is
-// an author and Cy an analyst. It has one edition and one response.
-fn is_allowed(user_id: Str, make_edit: fn(edit State)) -> Bool {
-  var before = State {}
-  add_questionnaire(edit before, "q")
-  before.team.insert(("q", "bo"), :author)
-  before.team.insert(("q", "cy"), :analyst)
-  publish(edit before, 1)
-  respond(edit before, 1, "car")
+// Ann's questionnaire "q", on which Bo is an author and Cy an analyst. It has one edition, and one
+// response from a driver who hasn't finished.
+fn sample_state() -> State {
+  var state = State {}
+  add_questionnaire(edit state, "q")
+  state.team.insert(("q", "bo"), :author)
+  state.team.insert(("q", "cy"), :analyst)
+  publish(edit state, 1)
+  respond(edit state, "r", "mode=car")
+  state
+}
+
+// Returns the first rule that `user_id` breaks by making this edit, or "" if there's none.
+fn broken_rule(before: State, user_id: Str, make_edit: fn(edit State)) -> Text {
   var after = copy before, tx = saved_state.fake_tx(user_id, Moment.epoch())
   make_edit(edit after)
   saved_state.run_rules(before, after, edit tx)
-  tx.broken_rule is none
+  if tx.broken_rule is some(rule) { "{rule}" } else { "" }
+}
+
+fn is_allowed(user_id: Str, make_edit: fn(edit State)) -> Bool {
+  broken_rule(sample_state(), user_id, make_edit).is_empty()
 }
 
 fn add_questionnaire(edit state: State, id: Str) {
@@ -47,7 +57,7 @@ test "only a lead or an author changes the draft" {
 }
 
 fn publish(edit state: State, number: Int, at: Moment = Moment.epoch()) {
-  edition = Frozen.of(Edition.of(Form.blank()) else panic("it's safe"))
+  edition = Frozen.of(Edition.of(form_of(travel)) else panic("it's safe"))
   state.editions.put(("q", number), Private("q", Published { edition, at }))
 }
 
@@ -62,20 +72,54 @@ test "an edition never changes, and no number is skipped" {
   expect not is_allowed("ann", state => publish(edit state, 3))
 }
 
-fn respond(edit state: State, edition: Int, mode: Id, happy: Id? = none) {
-  var saved = SavedResponse { token_hash: hash_token("token") }
-  saved.answers["mode"] = :choice(mode)
-  if happy is some(choice) { saved.answers["happy"] = :choice(choice) }
-  state.responses.put(("q", edition, "r"), Private("q", saved))
+// Reads answers such as "mode=car parking:Here", where a colon comes before someone's own words.
+fn response_of(id: Str, answers: Str, is_finished: Bool) -> SavedResponse {
+  var saved = SavedResponse { token_hash: hash_token(id), is_finished }
+  for word in answers.words() {
+    (question, choice) = word.cut('=')
+    if choice is some(chosen) {
+      saved.answers[id_of(question)] = :choice(id_of(chosen))
+    } else {
+      saved.answers[id_of(word.cut(':').0)] = :text("Here")
+    }
+  }
+
+  saved
+}
+
+fn respond(edit state: State, id: Str, answers: Str, is_finished: Bool = false, edition: Int = 1) {
+  state.save_response(("q", edition, id), response_of(id, answers, is_finished))
 }
 
 test "a response keeps its edition and its answers" {
-  expect is_allowed("", state => respond(edit state, 1, "car", "yes"))
-  expect not is_allowed("", state => respond(edit state, 1, "walk"))
-  expect not is_allowed("ann", state => {
+  var before = sample_state()
+  publish(edit before, 2)
+  rule = "a response keeps its edition and its answers"
+  expect broken_rule(before, "", state => respond(edit state, "r", "mode=car parking:Here")) == ""
+  expect broken_rule(before, "", state => respond(edit state, "r", each("mode=walk", ""))) == rule
+  expect rule == broken_rule(before, "ann", state => {
     state.responses.remove(("q", 1, "r"))
-    respond(edit state, 2, "car")
+    respond(edit state, "r", "mode=car", edition: 2)
   })
+}
+
+const route_rule = "a response follows its edition, and is finished at an ending"
+
+test "a response is a route through its own edition" {
+  before = sample_state()
+  wrong = each("mode=bus", "happy=yes", "mode=walk parking:Here", "mode=car happy=yes", "mode:Here")
+  expect broken_rule(before, "", state => respond(edit state, "s", wrong)) == route_rule
+  expect broken_rule(before, "", state => respond(edit state, "s", "", edition: 2)) == route_rule
+  expect route_rule == broken_rule(before, "", state => {
+    state.responses.put(("q", 1, "s"), Private("other", response_of("s", "", false)))
+  })
+}
+
+test "a response is finished exactly when it's at an ending" {
+  (answers, is_at_ending) = each(("", false), ("mode=walk", false), ("mode=walk happy=no", true))
+  is_finished = each(false, true)
+  expect broken_rule(sample_state(), "", state => respond(edit state, "s", answers, is_finished))
+    == if is_finished == is_at_ending { "" } else { route_rule }
 }
 
 test "a questionnaire has at most 200 editions" {
