@@ -4,7 +4,6 @@ import format
 import json { Json }
 import uuid
 import server/http { Anyone, Created, Reply, Request, Response }
-import server/private_rows { Private }
 import server/rate
 import server/rules
 import server/verbs { Verbs }
@@ -55,7 +54,7 @@ fn begin(_: Anyone<Beginnings>, request: Request, id: Str) -> Response {
     interview = access.new_interview(state, id)
     edition = state.edition_count(id)
     saved = SavedResponse.of(token, interview)
-    state.responses.insert((id, edition, tx.new_id()), Private(id, saved))
+    state.begin_response((id, edition, tx.new_id()), saved)
     tx.mark_response_secret()
     Created(Begun { token, prompt: format.Flat(prompt(edition, interview)) }).respond()
   })

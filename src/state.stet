@@ -1,5 +1,7 @@
 // The stored data, and the rules that it follows. Rows are kept in memory, and each change is
 // synced to a log on disk before its response is sent.
+part tallies
+
 import json { Json }
 import sha256
 import server/private_rows { Private, Reader }
@@ -47,7 +49,7 @@ pub data SavedResponse {
 
 pub fn SavedResponse.of(token: Str, interview: Interview) -> SavedResponse {
   claim result.records(interview) and result.follows(interview.edition)
-  claim result.token_hash == hash_token(token)
+  claim result.token_hash == hash_token(token) and identical(result.answers, interview.answers)
 
   SavedResponse {
     token_hash: hash_token(token),
@@ -123,27 +125,6 @@ pub spec fn State.edition(self, id: Str, number: Int) -> Frozen<Edition>? {
 
 pub spec fn State.response(self, key: ResponseKey) -> SavedResponse? {
   @responses.row(key)?.read(private_rows.read_as(key.0))
-}
-
-// Saves a response that has a new answer, and counts it if that was its last.
-pub fn State.save_response(edit self, key: ResponseKey, take saved: SavedResponse) {
-  claim @responses.differs_only_at(old @responses, key)
-  claim identical(@response(key), some(old saved))
-
-  (id, edition, _) = key
-  if saved.is_finished {
-    for question, answer in saved.answers {
-      :choice(choice) = answer else continue
-      count = @tallies.get((id, edition, question, choice)) else 0
-      @tallies.put((id, edition, question, choice), count + 1)
-    }
-  }
-
-  @responses.put(key, Private(id, saved))
-}
-
-pub fn State.tally(self, reader: Reader, edition: Int, question: Id, choice: Id) -> Int {
-  @tallies.get((reader.owner, edition, question, choice)) else 0
 }
 
 pub const database = saved_state.Database<State>.new()
@@ -223,5 +204,13 @@ pub State is saved_state.Stored {
     kept_on_route =
       tx.keeps_rule("a response follows its edition, and is finished at an ending", on_route)
     proved require kept_on_route
+
+    tx.guard_rule(
+      "the tallies count each finished response once",
+      after.tallies_follow_responses(before),
+    )
+    if not tx.skips_proof {
+      proved require if before.tallies_are_exact() { after.tallies_are_exact() }
+    }
   }
 }

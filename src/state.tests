@@ -122,6 +122,40 @@ test "a response is finished exactly when it's at an ending" {
     == if is_finished == is_at_ending { "" } else { route_rule }
 }
 
+const tally_rule = "the tallies count each finished response once"
+
+fn finish(edit state: State, id: Str) { respond(edit state, id, "mode=walk happy=no", true) }
+
+test "a finished response is counted once, and not again when it's saved again" {
+  var before = sample_state()
+  finish(edit before, "s")
+  expect broken_rule(before, "", state => for id in ["t", "u"] { finish(edit state, id) }) == ""
+  expect broken_rule(before, "", state => finish(edit state, "s")) == tally_rule
+  expect broken_rule(before, "", state => for _ in 0..2 { finish(edit state, "t") }) == tally_rule
+}
+
+test "a finished response can't be left out of the tallies, or counted in the wrong one" {
+  expect tally_rule == broken_rule(sample_state(), "", state => {
+    finish(edit state, "s")
+    state.tallies.remove(("q", 1, "happy", "no"))
+    if each(none, some((1, "yes")), some((2, "no"))) is some((edition, choice)) {
+      state.tallies.put(("q", edition, "happy", choice), 1)
+    }
+  })
+}
+
+test "a tally only moves when a response is finished" {
+  var before = sample_state()
+  finish(edit before, "s")
+  walkers: TallyKey = ("q", 1, "mode", "walk")
+  expect broken_rule(before, "ann", state => state.tallies.put(walkers, each(0, 2))) == tally_rule
+  expect broken_rule(before, "ann", state => state.tallies.remove(walkers)) == tally_rule
+  expect tally_rule == broken_rule(before, "", state => {
+    respond(edit state, "t", "mode=walk")
+    state.tallies.put(walkers, 2)
+  })
+}
+
 test "a questionnaire has at most 200 editions" {
   count = each(199, 200)
   var before = State {}, tx = saved_state.fake_tx("ann", Moment.epoch())
