@@ -56,6 +56,14 @@ pub fn gaps(earlier: Question?, later: Question) -> List<Gap> {
   gaps
 }
 
+pub fn has_no_gaps(earlier: Form, later: Form) -> Bool {
+  later.questions.all((id, question) => gaps(earlier.questions.get(id), question).is_empty())
+}
+
+pub fn says_nothing_of_past(question: Question) -> Bool {
+  question.comparable is none and question.choices.all(choice => choice.was.is_empty())
+}
+
 // The draft that follows an edition. What the edition said about the one before it mustn't be taken
 // as said about itself.
 pub fn next_draft(take form: Form) -> Form {

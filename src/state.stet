@@ -11,6 +11,7 @@ import ./edition { Edition }
 import ./form { Form }
 import ./id { Id }
 import ./interview { Answer, Interview }
+import ./lineage
 
 pub type Title = Text where 1 <= it.char_count() <= 200
 
@@ -163,6 +164,17 @@ pub State is saved_state.Stored {
 
     tx.guard_rule("only a lead or an author changes the draft", by_author)
 
+    // So a revision's number names just one form, and a lead's approval of it can't go stale
+    // unseen.
+    is_revised = drafts.all_changes(before.drafts, (id, old_row, new_row) => {
+      reader = private_rows.read_as(id)
+      draft = new_row?.read(reader) else return false
+      earlier = old_row?.read(reader) else return true
+      draft.revision > earlier.revision
+    })
+
+    tx.guard_rule("each change to a draft makes a later revision", is_revised)
+
     tx.guard_rule("an edition never changes", editions.all_old_rows(before.editions, _ => false))
 
     published_by_lead = editions.all_changes(before.editions, ((id, _), _, _) => {
@@ -182,6 +194,35 @@ pub State is saved_state.Stored {
       editions.all_changes(before.editions, ((_, number), _, _) => number <= 200),
       message: "This questionnaire has too many editions.",
     )
+
+    is_the_draft = editions.all_changes(before.editions, ((id, _), _, new_row) => {
+      reader = private_rows.read_as(id)
+      published = new_row?.read(reader) else return false
+      before.drafts.get(id)?.read(reader)?.form == published.edition.form
+    })
+
+    tx.guard_rule("a new edition is the draft that stood before it", is_the_draft)
+
+    // A draft's `was` and `comparable` are about the edition that was the latest when they were
+    // written.
+    starts_afresh = editions.all_changes(before.editions, ((id, _), _, _) => {
+      reader = private_rows.read_as(id)
+      drafts.get(id)?.read(reader) is some(draft)
+        and before.drafts.get(id)?.read(reader) is some(earlier)
+        and draft.revision > earlier.revision
+        and draft.form.questions.all((_, question) => lineage.says_nothing_of_past(question))
+    })
+
+    tx.guard_rule("the draft after an edition says nothing of the one before", starts_afresh)
+
+    is_explained = editions.all_changes(before.editions, ((id, number), _, new_row) => {
+      reader = private_rows.read_as(id)
+      published = new_row?.read(reader) else return false
+      previous = editions.get((id, number - 1))?.read(reader) else return number == 1
+      lineage.has_no_gaps(previous.edition.form, published.edition.form)
+    })
+
+    tx.guard_rule("a new edition accounts for each change since the last", is_explained)
 
     answers_are_kept = responses.all_changes(before.responses, (_, old_row, new_row) => {
       earlier = old_row else return true

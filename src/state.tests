@@ -1,6 +1,6 @@
 // These tests break each rule in `State.rules` on purpose. The routes never do, so nothing else
 // would notice if a rule were weakened or removed.
-import ./samples { form_of, id_of, travel }
+import ./samples { bus_and_train, form_of, id_of, travel, travel_with }
 
 // Ann's questionnaire "q", on which Bo is an author and Cy an analyst. It has one edition, and one
 // response from a driver who hasn't finished.
@@ -50,15 +50,33 @@ test "a team has a lead" {
   expect not is_allowed("ann", state => state.team.put(("q", "ann"), :author))
 }
 
-test "only a lead or an author changes the draft" {
-  user = each("ann", "bo", "cy", "stranger", "")
-  draft = Private("q", Draft { revision: 1, form: Form.blank() })
-  expect is_allowed(user, state => state.drafts.put("q", draft)) == (user is "ann" | "bo")
+fn put_draft(edit state: State, revision: Int, form: Form) {
+  state.drafts.put("q", Private("q", Draft { revision, form }))
 }
 
-fn publish(edit state: State, number: Int, at: Moment = Moment.epoch()) {
-  edition = Frozen.of(Edition.of(form_of(travel)) else panic("it's safe"))
+test "only a lead or an author changes the draft" {
+  user = each("ann", "bo", "cy", "stranger", "")
+  expect is_allowed(user, state => put_draft(edit state, 11, Form.blank()))
+    == (user is "ann" | "bo")
+}
+
+test "each change to a draft makes a later revision" {
+  rule = "each change to a draft makes a later revision"
+  before = sample_state()
+  expect broken_rule(before, "bo", state => put_draft(edit state, each(9, 10), Form.blank()))
+    == rule
+  expect broken_rule(before, "bo", state => state.drafts.remove("q")) == rule
+}
+
+fn put_edition(edit state: State, number: Int, form: Str, at: Moment = Moment.epoch()) {
+  edition = Frozen.of(Edition.of(form_of(form)) else panic("it's safe"))
   state.editions.put(("q", number), Private("q", Published { edition, at }))
+}
+
+// Publishes `form` as edition `number`, and starts the next draft.
+fn publish(edit state: State, number: Int, form: Str = travel) {
+  put_edition(edit state, number, form)
+  put_draft(edit state, 10 * number, lineage.next_draft(form_of(form)))
 }
 
 test "only a lead publishes" {
@@ -67,9 +85,54 @@ test "only a lead publishes" {
 }
 
 test "an edition never changes, and no number is skipped" {
-  expect not is_allowed("ann", state => publish(edit state, 1, Moment.epoch() + 1s))
-  expect not is_allowed("ann", state => state.editions.remove(("q", 1)))
-  expect not is_allowed("ann", state => publish(edit state, 3))
+  before = sample_state()
+  later = Moment.epoch() + 1s
+  rule = "an edition never changes"
+  expect broken_rule(before, "ann", state => put_edition(edit state, 1, travel, later)) == rule
+  expect broken_rule(before, "ann", state => state.editions.remove(("q", 1))) == rule
+  expect broken_rule(before, "ann", state => publish(edit state, 3))
+    == "editions are numbered in order"
+}
+
+// The rule that Ann breaks by publishing `form` when the draft is `draft`.
+fn publishing(draft: Str, form: Str) -> Text {
+  var before = sample_state()
+  put_draft(edit before, 11, form_of(draft))
+  broken_rule(before, "ann", state => publish(edit state, 2, form))
+}
+
+test "a new edition is the draft that stood before it" {
+  split = travel_with(bus_and_train)
+  other = each(travel, split.replace("Thank you", "Bye"), split.replace(`["car"]`, `["bus"]`))
+  expect publishing(split, split) == ""
+  expect publishing(split, other) == "a new edition is the draft that stood before it"
+}
+
+test "a new edition accounts for each change since the last" {
+  form = each(
+    travel_with(`{"id": "transit", "label": "Bus"}`),
+    travel_with(`{"id": "bus", "label": "Bus", "was": ["transit", "tram"]}`),
+    travel.replace(`{"id": "yes", "label": "Yes"}, `, ""),
+    travel.replace("work", "school"),
+  )
+
+  expect publishing(form, form) == "a new edition accounts for each change since the last"
+}
+
+test "the draft after an edition is a new revision, and says nothing of the edition before" {
+  (form, revision) = each(
+    (travel, 11),
+    (travel_with(bus_and_train), 12),
+    (travel.replace(`work?"`, `work?", "comparable": true`), 12),
+  )
+
+  var before = sample_state()
+  put_draft(edit before, 11, form_of(form))
+  expect "the draft after an edition says nothing of the one before"
+    == broken_rule(before, "ann", state => {
+      put_edition(edit state, 2, form)
+      put_draft(edit state, revision, form_of(form))
+    })
 }
 
 // Reads answers such as "mode=car parking:Here", where a colon comes before someone's own words.
