@@ -3,6 +3,7 @@
 import error
 import server/http
 import server/private_rows { Private, Reader }
+import server/saved_state { Tx }
 import ./edition { Edition }
 import ./id { Id }
 import ./interview { Answer, Interview }
@@ -26,11 +27,26 @@ pub check Viewer { reader: Reader, role: Role }
 
 // Someone who isn't on the team gets 404, as if the questionnaire didn't exist.
 pub fn viewer_for(state: State, caller: http.SignedIn<Text>, id: Str) -> Viewer {
+  claim succeeds == (state.role(id, caller.id) is not none)
   claim if succeeds {
     result.reader.owner == id and state.role(id, caller.id) == result.role
   }
 
-  role = error.found(state.role(id, caller.id))
+  admit(state, caller.id, id)
+}
+
+// The same inside a change, for the member whom `State.rules` will hold to account for it.
+pub fn writer_for(state: State, tx: Tx, id: Str) -> Viewer {
+  claim succeeds == (state.role(id, tx.user_id) is not none)
+  claim if succeeds {
+    result.reader.owner == id and state.role(id, tx.user_id) == result.role
+  }
+
+  admit(state, tx.user_id, id)
+}
+
+fn admit(state: State, member: Str, id: Str) -> Viewer {
+  role = error.found(state.role(id, member))
   Viewer { reader: private_rows.read_as(id), role }
 }
 

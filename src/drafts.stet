@@ -33,8 +33,8 @@ data Edit is Json { revision: Int, form: Form }
 data Saved is Json { revision: Int }
 
 fn replace_draft(caller: SignedIn<Text>, request: Request, id: Str, new: Edit) -> Response {
-  database.write(request, caller, (state, _) => {
-    viewer = access.viewer_for(state, caller, id)
+  database.write(request, caller, (state, tx) => {
+    viewer = access.writer_for(state, tx, id)
     viewer.permit(:draft)
     if viewer.draft(state).revision != new.revision { fail stale_revision() }
 

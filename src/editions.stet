@@ -34,7 +34,7 @@ fn publish(caller: SignedIn<Text>, request: Request, id: Str, approval: Approval
   })
 
   database.write(request, caller, (state, tx) => {
-    viewer = access.viewer_for(state, caller, id)
+    viewer = access.writer_for(state, tx, id)
     viewer.permit(:publish)
     if approval.revision != revision or viewer.draft(state).revision != revision {
       fail drafts.stale_revision()

@@ -67,6 +67,8 @@ pub fn says_nothing_of_past(question: Question) -> Bool {
 // The draft that follows an edition. What the edition said about the one before it mustn't be taken
 // as said about itself.
 pub fn next_draft(take form: Form) -> Form {
+  claim every _, question in result.questions { says_nothing_of_past(question) }
+
   var questions = take form.questions
   for _, edit question in questions {
     question.comparable = none

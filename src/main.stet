@@ -24,6 +24,7 @@ import ./team
 // rules that judge a change.
 claim never uses private_rows.read_as except [
   access.viewer_for,
+  access.writer_for,
   access.new_interview,
   access.own_response,
   state.State.rules,

@@ -145,13 +145,15 @@ pub State is saved_state.Stored {
     )
 
     is_fixed = questionnaires.all_old_rows(before.questionnaires, _ => false)
-    tx.guard_rule("a questionnaire is never renamed or removed", is_fixed)
+    kept_questionnaires = tx.keeps_rule("a questionnaire is never renamed or removed", is_fixed)
+    proved require kept_questionnaires
 
     by_lead = team.all_changes(before.team, ((id, _), _, _) => {
       before.role(id, tx.user_id) == :lead or not before.questionnaires.has(id)
     })
 
-    tx.guard_rule("only a lead changes the team", by_lead)
+    kept_team = tx.keeps_rule("only a lead changes the team", by_lead)
+    proved require kept_team
 
     has_lead =
       team.all_changes(before.team, ((id, _), _, _) => { team.all().under(id).values().has(:lead) })
@@ -162,7 +164,8 @@ pub State is saved_state.Stored {
       after.role(id, tx.user_id) is some(:lead | :author)
     })
 
-    tx.guard_rule("only a lead or an author changes the draft", by_author)
+    kept_drafts = tx.keeps_rule("only a lead or an author changes the draft", by_author)
+    proved require kept_drafts
 
     // So a revision's number names just one form, and a lead's approval of it can't go stale
     // unseen.
@@ -173,21 +176,26 @@ pub State is saved_state.Stored {
       draft.revision > earlier.revision
     })
 
-    tx.guard_rule("each change to a draft makes a later revision", is_revised)
+    kept_revisions = tx.keeps_rule("each change to a draft makes a later revision", is_revised)
+    proved require kept_revisions
 
-    tx.guard_rule("an edition never changes", editions.all_old_rows(before.editions, _ => false))
+    are_fixed = editions.all_old_rows(before.editions, _ => false)
+    kept_editions = tx.keeps_rule("an edition never changes", are_fixed)
+    proved require kept_editions
 
     published_by_lead = editions.all_changes(before.editions, ((id, _), _, _) => {
       before.role(id, tx.user_id) == :lead
     })
 
-    tx.guard_rule("only a lead publishes", published_by_lead)
+    kept_publisher = tx.keeps_rule("only a lead publishes", published_by_lead)
+    proved require kept_publisher
 
     in_order = editions.all_changes(before.editions, ((id, number), _, _) => {
       number == before.edition_count(id) + 1
     })
 
-    tx.guard_rule("editions are numbered in order", in_order)
+    kept_order = tx.keeps_rule("editions are numbered in order", in_order)
+    proved require kept_order
 
     tx.guard_rule(
       "a questionnaire has at most 200 editions",
@@ -213,7 +221,9 @@ pub State is saved_state.Stored {
         and draft.form.questions.all((_, question) => lineage.says_nothing_of_past(question))
     })
 
-    tx.guard_rule("the draft after an edition says nothing of the one before", starts_afresh)
+    kept_afresh =
+      tx.keeps_rule("the draft after an edition says nothing of the one before", starts_afresh)
+    proved require kept_afresh
 
     is_explained = editions.all_changes(before.editions, ((id, number), _, new_row) => {
       reader = private_rows.read_as(id)

@@ -36,7 +36,7 @@ fn set_role(
   new: NewRole,
 ) -> Response {
   database.write(request, caller, (state, tx) => {
-    access.viewer_for(state, caller, id).permit(:manage_team)
+    access.writer_for(state, tx, id).permit(:manage_team)
     member = error.found(tx.members.by_name(name))
     if state.role(id, member.id) is some(role) and role != new.role {
       tx.withhold_stored_responses(member.id)
@@ -49,7 +49,7 @@ fn set_role(
 
 fn remove(caller: SignedIn<Text>, request: Request, id: Str, name: Str) -> Response {
   database.write(request, caller, (state, tx) => {
-    access.viewer_for(state, caller, id).permit(:manage_team)
+    access.writer_for(state, tx, id).permit(:manage_team)
     member = error.found(tx.members.by_name(name))
     _ = error.found(state.role(id, member.id))
     state.team.remove((id, member.id))
