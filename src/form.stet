@@ -69,6 +69,10 @@ pub fn Form.quotes(self, step: Id, question: Id) -> Bool {
   @wording(step) is some(text) and text.quoted.has(question)
 }
 
+pub spec fn Question.has_choice(self, id: Id) -> Bool {
+  any choice in @choices { choice.id == id }
+}
+
 pub fn Question.choice(self, id: Id) -> read Choice? {
   from self
 

@@ -34,11 +34,7 @@ spec fn step_after(form: Form, answers: Map<Id, Answer>, asked: [Id]) -> Id? {
 }
 
 spec fn is_offered(question: Question, answer: Answer) -> Bool {
-  if answer is :choice(id) {
-    any choice in question.choices { choice.id == id }
-  } else {
-    question.choices.is_empty()
-  }
+  if answer is :choice(id) { question.has_choice(id) } else { question.choices.is_empty() }
 }
 
 spec fn is_met(jump: Jump, answers: Map<Id, Answer>) -> Bool {

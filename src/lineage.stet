@@ -9,13 +9,52 @@ import ./id { Id }
 // For each new choice, the old choices that the people who pick it would have picked.
 pub type Links = Map<Id, List<Id>>
 
+// The author has listed `origin` for the new choice `id`, or it's the same choice with the same
+// label.
+pub spec fn comes_from(earlier: Question, later: Question, origin: Id, id: Id) -> Bool {
+  opaque
+
+  any choice in later.choices { choice.id == id and is_origin(earlier, choice, origin) }
+}
+
+spec fn is_origin(earlier: Question, choice: Choice, origin: Id) -> Bool {
+  choice.was.has(origin)
+    or (origin == choice.id
+      and any kept in earlier.choices { kept.id == choice.id and kept.label == choice.label })
+}
+
+pub spec fn are_links(earlier: Question, later: Question, links: Links) -> Bool {
+  every id: Id {
+    links.has(id) == later.has_choice(id) and every origin: Id {
+      (links.get(id) is some(origins) and origins.has(origin))
+        == comes_from(earlier, later, origin, id)
+    }
+  }
+}
+
 // Returns none if the author has said that the two can't be compared.
 pub fn links(earlier: Question, later: Question) -> Links? {
+  claim (result is none) == (later.comparable == false)
+  claim if result is some(found) { are_links(earlier, later, found) }
+
   if later.comparable == false { return none }
 
   old_labels = Map.of(earlier.choices, choice => (choice.id, choice.label))
+  prove earlier.choices.all_distinct(choice => choice.id)
+  prove later.choices.all_distinct(choice => choice.id)
+  prove every kept in earlier.choices { old_labels.get(kept.id) == some(kept.label) }
   var found = Links()
-  for choice in later.choices {
+  for done, choice in later.choices {
+    invariant every id, _ in found {
+      any i in 0..done { later.choices[i].id == id }
+    }
+
+    invariant every i in 0..done {
+      found.get(later.choices[i].id) is some(origins) and every origin: Id {
+        origins.has(origin) == is_origin(earlier, later.choices[i], origin)
+      }
+    }
+
     var origins = copy choice.was
     if old_labels.get(choice.id) == some(choice.label) { origins.push_unique(choice.id) }
     found[choice.id] = origins
@@ -33,7 +72,26 @@ pub type Gap =
   | unknown_origin(Id)
   | dropped_choice(Id)
 
+// Each new choice comes from old ones and nothing else, and each old one leads to a new one.
+pub spec fn is_accounted_for(earlier: Question, later: Question) -> Bool {
+  (every choice in later.choices {
+    any origin: Id { comes_from(earlier, later, origin, choice.id) }
+  })
+    and every origin: Id {
+      earlier.has_choice(origin) == any id: Id { comes_from(earlier, later, origin, id) }
+    }
+}
+
+// The author has either said that the two can't be compared, or has explained each difference.
+pub spec fn is_explained(earlier: Question, later: Question) -> Bool {
+  later.comparable == false
+    or (is_accounted_for(earlier, later)
+      and (later.text == earlier.text or later.comparable == true))
+}
+
 pub fn gaps(earlier: Question?, later: Question) -> List<Gap> {
+  claim if earlier is some(previous) { result.is_empty() == is_explained(previous, later) }
+
   previous = earlier else {
     claims_a_past =
       later.comparable == true or later.choices.any(choice => not choice.was.is_empty())
@@ -41,22 +99,74 @@ pub fn gaps(earlier: Question?, later: Question) -> List<Gap> {
   }
 
   found = links(previous, later) else return []
-  var gaps = List<Gap>(), continued = Set<Id>()
-  if later.text != previous.text and later.comparable is none { gaps.push(:reworded) }
+  old_choices = previous.choices.map(choice => choice.id)
+  proof accounted_links_connect(previous, later, old_choices, found)
+  is_reworded = later.text != previous.text and later.comparable is none
+  if is_reworded { [:reworded] + gaps_in(old_choices, found) } else { gaps_in(old_choices, found) }
+}
 
-  for choice, origins in found {
+fn gaps_in(old_choices: [Id], links: Links) -> List<Gap> {
+  claim result.is_empty() == connects(old_choices, links)
+
+  var gaps = List<Gap>(), continued = Set<Id>()
+  for choice, origins in links {
+    invariant gaps.is_empty() == every id, done in links { _rest.has(id) or not done.is_empty() }
+    invariant every origin: Id {
+      continued.has(origin) == any id, done in links { not _rest.has(id) and done.has(origin) }
+    }
+
     if origins.is_empty() { gaps.push(:unexplained_choice(choice)) }
     continued.extend(origins)
   }
 
-  old_choices = Set.of(previous.choices.map(choice => choice.id))
-  for id in continued.difference(old_choices) { gaps.push(:unknown_origin(id)) }
-  for id in old_choices.difference(continued) { gaps.push(:dropped_choice(id)) }
+  known = Set.of(old_choices)
+  (unknown, dropped) = (continued.difference(known), known.difference(continued))
+  prove unknown.is_empty() == every id in continued { old_choices.has(id) }
+  prove dropped.is_empty() == every id in old_choices { continued.has(id) }
+  gaps + unknown.map(id => Gap.unknown_origin(id)) + dropped.map(id => Gap.dropped_choice(id))
+}
 
-  gaps
+pub spec fn connects(old_choices: [Id], links: Links) -> Bool {
+  (every _, origins in links {
+    not origins.is_empty() and every origin in origins { old_choices.has(origin) }
+  })
+    and every choice in old_choices {
+      any _, origins in links { origins.has(choice) }
+    }
+}
+
+pub proof fn accounted_links_connect(
+  earlier: Question,
+  later: Question,
+  old_choices: [Id],
+  links: Links,
+) {
+  require are_links(earlier, later, links)
+  require every id: Id { old_choices.has(id) == earlier.has_choice(id) }
+  claim connects(old_choices, links) == is_accounted_for(earlier, later)
+
+  prove every id, origins in links {
+    every origin in origins { comes_from(earlier, later, origin, id) }
+  }
+
+  prove every id, origins in links {
+    origins.is_empty() or comes_from(earlier, later, origins[0], id)
+  }
+
+  prove every choice in later.choices { links.has(choice.id) }
+  prove if connects(old_choices, links) { is_accounted_for(earlier, later) }
+  prove if is_accounted_for(earlier, later) { connects(old_choices, links) }
+}
+
+pub spec fn follows_on(earlier: Form, later: Form) -> Bool {
+  every id, question in later.questions {
+    if earlier.questions.get(id) is some(previous) { is_explained(previous, question) }
+  }
 }
 
 pub fn has_no_gaps(earlier: Form, later: Form) -> Bool {
+  claim if result { follows_on(earlier, later) }
+
   later.questions.all((id, question) => gaps(earlier.questions.get(id), question).is_empty())
 }
 
