@@ -12,8 +12,19 @@ pub spec fn becomes(history: [Links], first: Id, last: Id) -> Bool {
     and any origin in origins { becomes(history[..history.size - 1], first, origin) }
 }
 
-// `history` has the links into each later edition, in order. Every origin in it has to be a choice
-// of the edition before.
+// The choices that there are after the changes in `history`.
+pub spec fn choices_after(old_choices: [Id], history: [Links]) -> [Id] {
+  if history.last() is some(latest) { latest.keys() } else { old_choices }
+}
+
+// Each edition's links connect its choices with just those of the edition before.
+pub spec fn is_connected(old_choices: [Id], history: [Links]) -> Bool {
+  every i in 0..history.size {
+    lineage.connects(choices_after(old_choices, history[..i]), history[i])
+  }
+}
+
+// `history` has the links into each later edition, in order.
 pub fn of_history(old_choices: [Id], history: [Links]) -> List<Group> {
   // So a group with a choice that was split has both halves, and one with a merged choice has all
   // that went into it.
@@ -32,13 +43,50 @@ pub fn of_history(old_choices: [Id], history: [Links]) -> List<Group> {
     any group in result { group.old_choices.has(choice) }
   }
 
+  claim if is_connected(old_choices, history) {
+    every choice in choices_after(old_choices, history) {
+      any group in result { group.new_choices.has(choice) }
+    }
+  }
+
+  claim every group in result {
+    group.old_choices.all_distinct(id => id) and group.new_choices.all_distinct(id => id)
+  }
+
   claim every i in 0..result.size {
     every j in 0..i { are_apart(result[i], result[j]) }
+  }
+
+  // Connected links are all that it needs: each choice that it looks up is there.
+  claim before Marks.join(joined, a, b) {
+    if is_connected(old_choices, history) { joined.last.has(a) and joined.last.has(b) }
+  }
+
+  claim before inherited(known, next) {
+    if is_connected(old_choices, history) {
+      every _, origins in next {
+        every origin in origins { known.has(origin) }
+      }
+    }
   }
 
   var marks = Marks.new(old_choices)
   for done, links in history {
     invariant marks.follow(old_choices, history[..done])
+    invariant marks.have_old_choices()
+    invariant if is_connected(old_choices, history) {
+      every choice in choices_after(old_choices, history[..done]) { marks.last.has(choice) }
+    }
+
+    prove if is_connected(old_choices, history) {
+      lineage.connects(choices_after(old_choices, history[..done]), links)
+    }
+
+    prove if is_connected(old_choices, history) {
+      every _, origins in links {
+        every origin in origins { marks.last.has(origin) }
+      }
+    }
 
     marks.advance(links)
   }
@@ -62,8 +110,14 @@ spec fn Marks.follow(self, old_choices: [Id], history: [Links]) -> Bool {
   }
 }
 
+// Every group has a choice of the first edition.
+spec fn Marks.have_old_choices(self) -> Bool {
+  every _, mark in @last { @first.get(mark) == some(mark) }
+}
+
 fn Marks.new(choices: [Id]) -> Marks {
-  claim result.follow(choices, [])
+  claim result.follow(choices, []) and result.have_old_choices()
+  claim every choice in choices { result.last.has(choice) }
 
   var own = Map<Id, Id>()
   for choice in choices { own[choice] = choice }
@@ -72,6 +126,8 @@ fn Marks.new(choices: [Id]) -> Marks {
 }
 
 fn Marks.advance(edit self, links: Links) {
+  claim if (old self).have_old_choices() { @have_old_choices() }
+  claim every choice, origins in links { origins.is_empty() or @last.has(choice) }
   claim every first, mark in old @first {
     @first.has(first) and every last, origins in links {
       every origin in origins {
@@ -92,12 +148,16 @@ fn Marks.advance(edit self, links: Links) {
 
 // Whatever shared a group in `earlier` still does.
 spec fn Marks.only_joins(self, earlier: Marks) -> Bool {
-  (every id: Id { @first.has(id) == earlier.first.has(id) }) and every a: Id {
-    every b: Id {
-      (earlier.first.get(a) != earlier.last.get(b) or @first.get(a) == @last.get(b))
-        and (earlier.last.get(a) != earlier.last.get(b) or @last.get(a) == @last.get(b))
+  (every id: Id {
+    @first.has(id) == earlier.first.has(id) and @last.has(id) == earlier.last.has(id)
+  })
+    and (not earlier.have_old_choices() or @have_old_choices())
+    and every a: Id {
+      every b: Id {
+        (earlier.first.get(a) != earlier.last.get(b) or @first.get(a) == @last.get(b))
+          and (earlier.last.get(a) != earlier.last.get(b) or @last.get(a) == @last.get(b))
+      }
     }
-  }
 }
 
 spec fn Marks.are_together(self, choices: [Id]) -> Bool {
@@ -108,7 +168,11 @@ spec fn Marks.are_together(self, choices: [Id]) -> Bool {
 fn Marks.join_all(edit self, choices: [Id]) {
   claim @only_joins(old self) and @are_together(choices)
 
-  for choice in choices { @join(choices[0], choice) }
+  for done, choice in choices {
+    invariant @only_joins(old self) and @are_together(choices[..done])
+
+    @join(choices[0], choice)
+  }
 }
 
 fn Marks.join(edit self, a: Id, b: Id) {
@@ -123,7 +187,11 @@ fn Marks.join(edit self, a: Id, b: Id) {
 // Gives each new choice the mark of its first origin.
 fn inherited(marks: Map<Id, Id>, links: Links) -> Map<Id, Id> {
   claim every choice, origins in links {
-    origins.is_empty() or result.get(choice) == marks.get(origins[0])
+    origins.is_empty() or (result.has(choice) and result.get(choice) == marks.get(origins[0]))
+  }
+
+  claim every choice, _ in result {
+    links.get(choice) is some(origins) and not origins.is_empty()
   }
 
   var new = Map<Id, Id>()
@@ -148,6 +216,32 @@ fn remarked(marks: Map<Id, Id>, from: Id, to: Id) -> Map<Id, Id> {
 }
 
 fn Marks.groups(self) -> List<Group> {
+  claim every choice, _ in @first {
+    any group in result { group.old_choices.has(choice) }
+  }
+
+  claim if @have_old_choices() {
+    every choice, _ in @last {
+      any group in result { group.new_choices.has(choice) }
+    }
+  }
+
+  claim every i in 0..result.size {
+    every j in 0..i { are_apart(result[i], result[j]) }
+  }
+
+  claim every group in result {
+    group.old_choices.all_distinct(id => id) and group.new_choices.all_distinct(id => id)
+  }
+
+  claim every group in result {
+    every a, mark in @first {
+      every b: Id {
+        @last.get(b) != some(mark) or group.old_choices.has(a) == group.new_choices.has(b)
+      }
+    }
+  }
+
   Set.of(@first.values())
     .keys()
     .map(mark => Group { old_choices: marked(@first, mark), new_choices: marked(@last, mark) })
@@ -155,6 +249,7 @@ fn Marks.groups(self) -> List<Group> {
 
 fn marked(marks: Map<Id, Id>, wanted: Id) -> List<Id> {
   claim every id: Id { result.has(id) == (marks.get(id) == some(wanted)) }
+  claim result.all_distinct(id => id)
 
   marks.filter((_, mark) => mark == wanted).keys()
 }
