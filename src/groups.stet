@@ -49,13 +49,7 @@ pub fn of_history(old_choices: [Id], history: [Links]) -> List<Group> {
     }
   }
 
-  claim every group in result {
-    group.old_choices.all_distinct(id => id) and group.new_choices.all_distinct(id => id)
-  }
-
-  claim every i in 0..result.size {
-    every j in 0..i { are_apart(result[i], result[j]) }
-  }
+  claim list_nothing_twice(result)
 
   // Connected links are all that it needs: each choice that it looks up is there.
   claim before Marks.join(joined, a, b) {
@@ -94,7 +88,15 @@ pub fn of_history(old_choices: [Id], history: [Links]) -> List<Group> {
   marks.groups()
 }
 
-pub spec fn are_apart(a: Group, b: Group) -> Bool {
+pub spec fn list_nothing_twice(groups: [Group]) -> Bool {
+  every i, group in groups {
+    group.old_choices.all_distinct(id => id)
+      and group.new_choices.all_distinct(id => id)
+      and every j in 0..i { are_apart(group, groups[j]) }
+  }
+}
+
+spec fn are_apart(a: Group, b: Group) -> Bool {
   (every choice in a.old_choices { not b.old_choices.has(choice) })
     and every choice in a.new_choices { not b.new_choices.has(choice) }
 }
@@ -226,14 +228,7 @@ fn Marks.groups(self) -> List<Group> {
     }
   }
 
-  claim every i in 0..result.size {
-    every j in 0..i { are_apart(result[i], result[j]) }
-  }
-
-  claim every group in result {
-    group.old_choices.all_distinct(id => id) and group.new_choices.all_distinct(id => id)
-  }
-
+  claim list_nothing_twice(result)
   claim every group in result {
     every a, mark in @first {
       every b: Id {
