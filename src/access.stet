@@ -50,6 +50,9 @@ fn admit(state: State, member: Str, id: Str) -> Viewer {
   Viewer { reader: private_rows.read_as(id), role }
 }
 
+// The questionnaire's id.
+pub fn Viewer.id(self) -> Str { @reader.owner }
+
 pub fn Viewer.permit(self, action: Action) {
   claim succeeds == may(@role, action)
 
@@ -76,6 +79,11 @@ pub fn Viewer.draft(self, state: State) -> Draft {
 }
 
 pub fn Viewer.published(self, state: State, number: Int) -> Published {
+  claim succeeds == (state.editions.row((@id(), number)) is not none)
+  claim if succeeds {
+    identical(state.edition(@id(), number), some(result.edition))
+  }
+
   open(error.found(state.editions.get((@reader.owner, number))), @reader)
 }
 
@@ -89,10 +97,13 @@ pub check Analyst { reader: Reader }
 
 pub fn Viewer.as_analyst(self) -> Analyst {
   claim succeeds == (@role is :lead | :analyst)
+  claim if succeeds { result.id() == @id() }
 
   @permit(:analyze)
   Analyst { reader: @reader }
 }
+
+pub fn Analyst.id(self) -> Str { @reader.owner }
 
 pub fn Analyst.tally(self, state: State, edition: Int, question: Id, choice: Id) -> Int {
   state.tally(@reader, edition, question, choice)

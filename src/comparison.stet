@@ -71,6 +71,13 @@ pub spec fn are_sound(editions: [Frozen<Edition>], question: Id, found: [Group])
     }
 }
 
+pub spec fn is_in_either(editions: [Frozen<Edition>], question: Id) -> Bool {
+  editions.size > 0
+    and (editions[0].form.questions.has(question)
+      or editions[editions.size - 1].form.questions.has(question))
+}
+
+// It doesn't say whether a question is comparable or rerouted.
 pub spec fn is_right(editions: [Frozen<Edition>], found: Match) -> Bool {
   earlier = editions.first() else return false
   later = editions.last() else return false
@@ -93,10 +100,7 @@ pub fn compare(editions: [Frozen<Edition>]) -> List<Match> {
   require editions.size >= 2
   claim every found in result { is_right(editions, found) }
   claim every question: Id {
-    if editions[0].form.questions.has(question)
-        or editions[editions.size - 1].form.questions.has(question) {
-      any found in result { found.question == question }
-    }
+    is_in_either(editions, question) == any found in result { found.question == question }
   }
 
   (earlier, later) = (editions[0].form, editions[editions.size - 1].form)

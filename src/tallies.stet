@@ -2,7 +2,7 @@
 part of state
 
 // The questionnaire, the edition, the question and the choice.
-type TallyKey = (Text, Int, Text, Text)
+pub type TallyKey = (Text, Int, Text, Text)
 
 // How many of the stored responses are finished, and have this choice in this edition.
 pub spec fn State.finished_with(self, tally: TallyKey) -> Int {
