@@ -3,6 +3,7 @@ import tasks
 import server/access_test { Customer }
 import server/request_search
 import server/scenarios { Reply, TestClient, anonymous, as_user, kill, start }
+import server/two_worlds
 import ./samples { bus_and_train, travel, travel_with }
 
 with scenarios
@@ -486,6 +487,85 @@ test "whatever fails, an accepted answer is kept, and a retry isn't counted twic
     for respondent in respondents { expect respondent.choose("happy", "yes").status() == 200 }
     map = study.analyst.get("{study.path}/comparison?from=1&to=2")
     expect map.int_at("questions.0.groups.2.total") == 2
+  })
+}
+
+// Each word in a scene is tried in each input of each route, so this has as few as it can.
+// Answering "a" finishes a response, and "b" doesn't.
+const tiny: Str = `
+  {
+    "start": "a",
+    "questions": {
+      "a": {
+        "text": "a",
+        "choices": [{"id": "a", "label": "a"}, {"id": "b", "label": "b"}],
+        "jumps": [{"question": "a", "choices": ["a"], "to": "end"}],
+        "next": "b"
+      },
+      "b": {"text": "b", "next": "end"}
+    },
+    "endings": {"end": "end"}
+  }
+  `
+
+// A questionnaire with two editions, whose lead is its whole team.
+fn tiny_study(name: Str) -> Study {
+  lead = sign_up(name)
+  id = lead.post("/questionnaires", `{"title":"a"}`).text_at("id")
+  study = Study { path: "/questionnaires/{id}", lead, author: lead, analyst: lead }
+  for _ in 0..2 { expect study.publish(tiny).status() == 201 }
+  expect study.comparison(1, 2).status() == 200
+  study
+}
+
+// Bo may see the answers to his own questionnaire, but not to Ann's. The search also hands him the
+// respondent's token, so both routes have one ending, and he isn't to send answers with it.
+test "neither an author nor an outsider can tell what was answered" {
+  set_time_limit(10m)
+  bo_is_author = each(true, false)
+  two_worlds.run(
+    with_server,
+    worlds => {
+      (ann, bo) = (tiny_study("ann"), tiny_study("bo"))
+      if bo_is_author {
+        expect ann.lead.put("{ann.path}/team/bo", `{"role":"author"}`).status() == 200
+      }
+
+      respondent = ann.begin()
+      _ = worlds.secretly_either(
+        owner: ann.lead,
+        outsiders: [bo.lead],
+        () => respondent.choose("a", "a"),
+        () => {
+          expect respondent.choose("a", "b").status() == 200
+          anonymous().put("{respondent.path}/answers/b", `{"text":"b"}`)
+        },
+      )
+
+      // The search can't make up a removal that works.
+      expect bo.lead.put("{bo.path}/team/ann", `{"role":"author"}`).status() == 200
+      expect bo.lead.delete("{bo.path}/team/ann").status() == 204
+    },
+    except: ["PUT /responses/:token/answers/:question"],
+  )
+}
+
+test "nothing that an author or an outsider reads changes when people answer" {
+  with_server(() => {
+    (ann, bo) = (tiny_study("ann"), tiny_study("bo"))
+    if each(true, false) {
+      expect ann.lead.put("{ann.path}/team/bo", `{"role":"author"}`).status() == 200
+    }
+
+    parts = [
+      "team", "draft", "editions", "editions/2", "editions/2/responses", "comparison?from=1&to=2",
+    ]
+    paths = [ann.path, bo.path].flat_map(study => parts.map(part => "{study}/{part}"))
+      + ["/questionnaires"]
+    before = paths.map(path => bo.lead.get(path).body)
+    for choice in ["a", "b"] { expect ann.begin().choose("a", choice).status() == 200 }
+    expect paths.map(path => bo.lead.get(path).body) == before
+    expect summary(ann.comparison(1, 2), 0) == "comparable: a 0 = a 1 (1); b 0 = b 0 (0)"
   })
 }
 
