@@ -87,6 +87,12 @@ pub fn Viewer.published(self, state: State, number: Int) -> Published {
   open(error.found(state.editions.get((@reader.owner, number))), @reader)
 }
 
+// Returns each edition's number, and when it was published.
+pub fn Viewer.publications(self, state: State) -> List<(Int, Moment)> {
+  rows = state.editions.all().under(@reader.owner).to_list()
+  rows.map((((_, number), stored)) => (number, open(stored, @reader).at))
+}
+
 pub fn Viewer.latest_edition(self, state: State) -> Frozen<Edition>? {
   id = @reader.owner
   open(try state.editions.get((id, state.edition_count(id))), @reader).edition

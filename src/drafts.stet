@@ -7,7 +7,7 @@ import server/verbs { Verbs }
 import ./access
 import ./form { Form }
 import ./problems { Problem }
-import ./state { database, Draft }
+import ./state { database, Draft, State }
 
 pub fn add_routes(edit router: http.Router<Text>) {
   router.read("GET /questionnaires/:id/draft", show)
@@ -16,15 +16,17 @@ pub fn add_routes(edit router: http.Router<Text>) {
   })
 }
 
-data DraftView is Json { revision: Int, form: Form, problems: List<Problem> }
+pub data DraftView is Json { revision: Int, form: Form, problems: List<Problem> }
 
 fn show(caller: SignedIn<Text>, request: Request, id: Str) -> DraftView {
-  database.read(request, state => {
-    viewer = access.viewer_for(state, caller, id)
-    draft = viewer.draft(state)
-    found = problems.of_draft(draft.form, viewer.latest_edition(state))
-    DraftView { revision: draft.revision, form: draft.form, problems: found }
-  })
+  database.read(request, state => view_for(state, caller, id))
+}
+
+pub fn view_for(state: State, caller: SignedIn<Text>, id: Str) -> DraftView {
+  viewer = access.viewer_for(state, caller, id)
+  draft = viewer.draft(state)
+  found = problems.of_draft(draft.form, viewer.latest_edition(state))
+  DraftView { revision: draft.revision, form: draft.form, problems: found }
 }
 
 // `revision` is the one that the author began from, so that they can't overwrite a colleague's work

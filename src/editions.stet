@@ -9,7 +9,7 @@ import ./edition { Edition }
 import ./form { Form }
 import ./lineage
 import ./problems { Problem }
-import ./state { database, Draft, Published }
+import ./state { database, Draft, Published, State }
 
 pub fn add_routes(edit router: http.Router<Text>) {
   router.write("POST /questionnaires/:id/editions", publish)
@@ -19,7 +19,7 @@ pub fn add_routes(edit router: http.Router<Text>) {
 
 // `revision` is the draft that the lead has looked at.
 data Approval is Json { revision: Int }
-data Summary is Json { edition: Int, published_at: Moment }
+pub data Summary is Json { edition: Int, published_at: Moment }
 data Refusal is Json { error: Text, message: Text, problems: List<Problem> }
 
 type Verdict = ready(Frozen<Edition>) | refused(List<Problem>)
@@ -66,24 +66,26 @@ fn refusal(problems: List<Problem>) -> Response {
   http.json(422, json.encode(Refusal { error: "has_problems", message, problems }))
 }
 
-data Summaries is Json { editions: List<Summary> }
+pub data Summaries is Json { editions: List<Summary> }
 
 fn list(caller: SignedIn<Text>, request: Request, id: Str) -> Summaries {
-  database.read(request, state => {
-    viewer = access.viewer_for(state, caller, id)
-    editions = List.filled_by(state.edition_count(id), i => {
-      Summary { edition: i + 1, published_at: viewer.published(state, i + 1).at }
-    })
-
-    Summaries { editions }
-  })
+  database.read(request, state => list_for(state, caller, id))
 }
 
-data EditionView is Json { edition: Int, published_at: Moment, form: Form }
+pub fn list_for(state: State, caller: SignedIn<Text>, id: Str) -> Summaries {
+  publications = access.viewer_for(state, caller, id).publications(state)
+  Summaries {
+    editions: publications.map(((edition, published_at)) => Summary { edition, published_at }),
+  }
+}
+
+pub data EditionView is Json { edition: Int, published_at: Moment, form: Form }
 
 fn show(caller: SignedIn<Text>, request: Request, id: Str, number: Int) -> EditionView {
-  database.read(request, state => {
-    published = access.viewer_for(state, caller, id).published(state, number)
-    EditionView { edition: number, published_at: published.at, form: published.edition.form }
-  })
+  database.read(request, state => view_for(state, caller, id, number))
+}
+
+pub fn view_for(state: State, caller: SignedIn<Text>, id: Str, number: Int) -> EditionView {
+  published = access.viewer_for(state, caller, id).published(state, number)
+  EditionView { edition: number, published_at: published.at, form: published.edition.form }
 }

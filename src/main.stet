@@ -14,6 +14,7 @@ import ./access
 import ./accounts
 import ./drafts
 import ./editions
+import ./privacy
 import ./questionnaires
 import ./responses
 import ./results

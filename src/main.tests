@@ -341,6 +341,7 @@ test "a map follows the editions in between, and counts only the two that were a
     expect summary(study.comparison(1, 3), 0)
       == "comparable: car 0 = car 0 (0); transit 2, walk 1 = bus 1, walk 5 (9)"
 
+    expect study.author.get("{study.path}/editions").int_at("editions.2.edition") == 3
     expect study.comparison(1, 3).text_at("questions.0.groups.1.from.1.label") == "On foot"
     expect study.comparison(1, 3).text_at("questions.0.groups.1.to.1.label") == "Train or on foot"
     expect summary(study.comparison(2, 3), 2) == "comparable: yes 7 = yes 6 (13); no 0 = no 0 (0)"

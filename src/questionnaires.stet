@@ -6,7 +6,7 @@ import server/verbs { Verbs }
 import ./access
 import ./form { Form }
 import ./paging
-import ./state { database, Draft, Questionnaire, Role, Title }
+import ./state { database, Draft, Questionnaire, Role, State, Title }
 
 pub fn add_routes(edit router: http.Router<Text>) {
   router.write("POST /questionnaires", create)
@@ -14,7 +14,7 @@ pub fn add_routes(edit router: http.Router<Text>) {
 }
 
 data NewQuestionnaire is Json { title: Title }
-data Summary is Json { id: Text, title: Text, role: Role }
+pub data Summary is Json { id: Text, title: Text, role: Role }
 
 fn create(caller: SignedIn<Text>, request: Request, new: NewQuestionnaire) -> Response {
   database.write(request, caller, (state, tx) => {
@@ -27,15 +27,17 @@ fn create(caller: SignedIn<Text>, request: Request, new: NewQuestionnaire) -> Re
   })
 }
 
-data Summaries is Json { questionnaires: List<Summary>, next: Text? }
+pub data Summaries is Json { questionnaires: List<Summary>, next: Text? }
 
 fn list(caller: SignedIn<Text>, request: Request, wanted: paging.Wanted) -> Summaries {
-  database.read(request, state => {
-    teams = state.team.all_with_key(it => it.member, caller.id)
-    page = teams.page(wanted.from, wanted.limit, ((id, _), role) => {
-      Summary { id, title: access.viewer_for(state, caller, id).questionnaire(state).title, role }
-    })
+  database.read(request, state => list_for(state, caller, wanted))
+}
 
-    Summaries { questionnaires: page.items, next: page.next }
+pub fn list_for(state: State, caller: SignedIn<Text>, wanted: paging.Wanted) -> Summaries {
+  teams = state.team.all_with_key(it => it.member, caller.id)
+  page = teams.page(wanted.from, wanted.limit, ((id, _), role) => {
+    Summary { id, title: access.viewer_for(state, caller, id).questionnaire(state).title, role }
   })
+
+  Summaries { questionnaires: page.items, next: page.next }
 }

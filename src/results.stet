@@ -8,7 +8,7 @@ import ./id { Id }
 import ./interview { Answer }
 import ./maps { ComparisonView, Span }
 import ./paging
-import ./state { database }
+import ./state { database, State }
 
 pub fn add_routes(edit router: http.Router<Text>) {
   // The largest comparisons take a couple of seconds.
@@ -23,8 +23,8 @@ fn compare(caller: SignedIn<Text>, request: Request, id: Str, span: Span) -> Com
   database.read(request, state => maps.between(state, caller, id, span))
 }
 
-data ResponseView { id: Text, answers: Map<Id, Answer> }
-data Responses is Json { responses: List<ResponseView>, next: Text? }
+pub data ResponseView { id: Text, answers: Map<Id, Answer> }
+pub data Responses is Json { responses: List<ResponseView>, next: Text? }
 
 // Lists an edition's finished responses, as they were given.
 fn list_responses(
@@ -34,14 +34,22 @@ fn list_responses(
   number: Int,
   wanted: paging.Wanted,
 ) -> Responses {
-  database.read(request, state => {
-    analyst = access.viewer_for(state, caller, id).as_analyst()
-    _ = error.found(state.editions.get((id, number)))
-    rows = state.responses.all().under((id, number))
-    page = rows.page(wanted.from, wanted.limit, ((_, _, response_id), stored) => {
-      ResponseView { id: response_id, answers: try analyst.finished_answers(stored) }
-    })
+  database.read(request, state => responses_for(state, caller, id, number, wanted))
+}
 
-    Responses { responses: page.items, next: page.next }
+pub fn responses_for(
+  state: State,
+  caller: SignedIn<Text>,
+  id: Str,
+  number: Int,
+  wanted: paging.Wanted,
+) -> Responses {
+  analyst = access.viewer_for(state, caller, id).as_analyst()
+  _ = error.found(state.editions.get((id, number)))
+  rows = state.responses.all().under((id, number))
+  page = rows.page(wanted.from, wanted.limit, ((_, _, response_id), stored) => {
+    ResponseView { id: response_id, answers: try analyst.finished_answers(stored) }
   })
+
+  Responses { responses: page.items, next: page.next }
 }

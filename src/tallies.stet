@@ -123,3 +123,8 @@ fn tallies_of(key: ResponseKey, row: Private<SavedResponse>?) -> List<TallyKey> 
     if answer is :choice(choice) { (id, edition, question, choice) } else { none }
   })
 }
+
+// Nothing calls this but the proof in privacy.stet.
+pub fn State.take_answers_from(edit self, other: State) {
+  (@responses, @tallies) = (copy other.responses, copy other.tallies)
+}

@@ -4,7 +4,7 @@ import json { Json }
 import server/http { Request, Response, SignedIn }
 import server/verbs { Verbs }
 import ./access
-import ./state { database, Role }
+import ./state { database, Role, State }
 
 pub fn add_routes(edit router: http.Router<Text>) {
   router.read("GET /questionnaires/:id/team", list)
@@ -16,7 +16,7 @@ data Colleague is Json { name: Text, role: Role }
 data Team is Json { team: List<Colleague> }
 
 fn list(caller: SignedIn<Text>, request: Request, id: Str) -> Team {
-  roles = database.read(request, state => access.viewer_for(state, caller, id).team(state))
+  roles = database.read(request, state => roles_for(state, caller, id))
   members = database.members()
   team = roles.map(((member_id, role)) => {
     member = members.get(member_id) else panic("accounts are never removed")
@@ -24,6 +24,10 @@ fn list(caller: SignedIn<Text>, request: Request, id: Str) -> Team {
   })
 
   Team { team }
+}
+
+pub fn roles_for(state: State, caller: SignedIn<Text>, id: Str) -> List<(Text, Role)> {
+  access.viewer_for(state, caller, id).team(state)
 }
 
 data NewRole is Json { role: Role }
