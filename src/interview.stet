@@ -33,7 +33,7 @@ spec fn step_after(form: Form, answers: Map<Id, Answer>, asked: [Id]) -> Id? {
   if taken is some(at) { question.jumps[at].to } else { question.next }
 }
 
-spec fn is_offered(question: Question, answer: Answer) -> Bool {
+pub spec fn is_offered(question: Question, answer: Answer) -> Bool {
   if answer is :choice(id) { question.has_choice(id) } else { question.choices.is_empty() }
 }
 

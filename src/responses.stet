@@ -9,8 +9,8 @@ import server/rules
 import server/verbs { Verbs }
 import ./access
 import ./id { Id }
-import ./interview { Answer, Interview }
-import ./state { database, SavedResponse }
+import ./interview { Answer, Interview, is_offered }
+import ./state { database, hash_token, ResponseKey, SavedResponse, State }
 
 // The parameter isn't called :id, because that's logged.
 pub fn add_routes(edit router: http.Router<Text>) {
@@ -75,31 +75,48 @@ fn answer(
   given: Answer,
 ) -> Response {
   database.write(request, rules.no_caller(), (state, _) => {
-    own = access.own_response(state, token)
-    (_, edition, _) = own.key
-    var interview = copy own.interview
-
-    // Sending the same answer again does nothing, so it's safe to retry.
-    if interview.answers.get(question) != some(given) {
-      record(edit interview, question, given)
-      saved = SavedResponse.of(token, interview)
-      prove identical(interview.edition, own.interview.edition)
-      prove identical(state.edition(own.key.0, own.key.1), some(interview.edition))
-      prove state.response(own.key) is some(earlier) and not earlier.is_finished
-      prove state.response(own.key) is some(earlier) and saved.continues(earlier)
-      state.save_response(own.key, saved)
-    }
-
-    http.json_of(200, prompt(edition, interview))
+    http.json_of(200, take_answer(edit state, token, question, given))
   })
 }
 
+fn take_answer(edit state: State, token: Str, question: Id, given: Answer) -> Prompt {
+  // An answer that's accepted is in the response that has this token.
+  claim if succeeds {
+    any key: ResponseKey {
+      state.response(key) is some(saved)
+        and saved.token_hash == hash_token(token)
+        and saved.answers.get(question) == some(given)
+    }
+  }
+
+  own = access.own_response(state, token)
+  (_, edition, _) = own.key
+  var interview = copy own.interview
+
+  // Sending the same answer again does nothing, so it's safe to retry.
+  if interview.answers.get(question) != some(given) {
+    record(edit interview, question, given)
+    saved = SavedResponse.of(token, interview)
+    prove identical(interview.edition, own.interview.edition)
+    prove identical(state.edition(own.key.0, own.key.1), some(interview.edition))
+    prove state.response(own.key) is some(earlier) and not earlier.is_finished
+    prove state.response(own.key) is some(earlier) and saved.continues(earlier)
+    state.save_response(own.key, saved)
+  }
+
+  prove state.response(own.key) is some(now) and now.answers.get(question) == some(given)
+  prompt(edition, interview)
+}
+
 fn record(edit interview: Interview, question: Id, given: Answer) {
+  // It accepts every answer that the current question offers, and no other.
+  claim succeeds
+    == ((old interview).step() == question
+      and (old interview).question() is some(asked)
+      and is_offered(asked, given))
+  claim if succeeds { interview.answers.get(question) == some(given) }
   claim identical(interview.edition, old interview.edition)
   claim every id, earlier in old interview.answers { interview.answers.get(id) == some(earlier) }
-  claim if succeeds {
-    (old interview).question() is not none and interview.answers.get(question) == some(given)
-  }
 
   if interview.answers.has(question) {
     fail error.conflict("That question has a different answer.", code: "already_answered")
