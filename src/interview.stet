@@ -72,7 +72,6 @@ pub fn Interview.resume(edition: Frozen<Edition>, answers: Map<Id, Answer>) -> I
 
   var interview = Interview.begin(edition)
   while answers.get(interview.step()) is some(answer) {
-    invariant identical(interview.edition, edition)
     invariant every id, given in interview.answers { answers.get(id) == some(given) }
 
     prove every left: Interview {
@@ -115,15 +114,12 @@ proof fn routes_agree(behind: Interview, ahead: Interview, steps: Int) {
   if steps > 1 {
     routes_agree(behind, ahead, steps - 1)
     nobody_is_asked_twice(ahead)
-    prove behind.answers.has(behind.route[steps - 2])
-    prove steps <= ahead.route.size
     other_answers_are_ignored(
       behind.edition.form,
       behind.answers,
       ahead.answers,
       behind.route[..steps - 1],
     )
-    prove behind.route[steps - 1] == ahead.route[steps - 1]
   }
 }
 

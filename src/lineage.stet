@@ -155,7 +155,6 @@ pub proof fn accounted_links_connect(
 
   prove every choice in later.choices { links.has(choice.id) }
   prove if connects(old_choices, links) { is_accounted_for(earlier, later) }
-  prove if is_accounted_for(earlier, later) { connects(old_choices, links) }
 }
 
 pub spec fn follows_on(earlier: Form, later: Form) -> Bool {

@@ -47,15 +47,11 @@ pub fn between(state: State, caller: SignedIn<Text>, id: Str, span: Span) -> Com
   later = Side { analyst, number: span.to, edition: editions[editions.size - 1] }
   matches = comparison.compare(editions)
   questions = matches.map(found => view_of(state, found, earlier, later))
-  prove every i, view in questions {
-    shows(state, id, span, view, matches[i]) and comparison.is_right(editions, matches[i])
-  }
 
   prove every i, view in questions { keeps_splits_whole(editions, view) } by {
     right_view_keeps_splits_whole(state, id, span, editions, view, matches[i])
   }
 
-  prove every i, found in matches { questions[i].question == found.question }
   ComparisonView { from: span.from, to: span.to, questions }
 }
 

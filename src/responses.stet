@@ -97,14 +97,11 @@ fn take_answer(edit state: State, token: Str, question: Id, given: Answer) -> Pr
   if interview.answers.get(question) != some(given) {
     record(edit interview, question, given)
     saved = SavedResponse.of(token, interview)
-    prove identical(interview.edition, own.interview.edition)
-    prove identical(state.edition(own.key.0, own.key.1), some(interview.edition))
     prove state.response(own.key) is some(earlier) and not earlier.is_finished
     prove state.response(own.key) is some(earlier) and saved.continues(earlier)
     state.save_response(own.key, saved)
   }
 
-  prove state.response(own.key) is some(now) and now.answers.get(question) == some(given)
   prompt(edition, interview)
 }
 

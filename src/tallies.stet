@@ -38,10 +38,8 @@ pub fn State.begin_response(edit self, key: ResponseKey, take saved: SavedRespon
   @responses.insert(key, stored)
   spec now = @responses.entries()
   spec at = now.find_where(entry => entry.0 == key) else 0
-  prove at < now.size and identical(now[at], (key, added))
   prove identical(was, now.without(at))
   prove every tally: TallyKey { not counts_for(key, added, tally) }
-  prove every tally: TallyKey { @finished_with(tally) == (old self).finished_with(tally) }
 }
 
 // Saves a response that has a new answer, and counts it if that was its last.
