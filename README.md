@@ -121,27 +121,65 @@ with 200 editions. One address can begin 2,000 responses an hour, and send 100,0
 
 ## What's proved, and what's tested
 
-Proved, for every form and every set of answers:
+The proofs take the store and the HTTP and JSON libraries on trust. They're about requests that get
+an answer, and don't rule out a 500 or a timeout.
+
+**Routes and quotes.** Proved, for every form and every set of answers:
 - No route through an edition repeats a step or leads to a missing one, so each reaches an ending.
   Every route to a quote passes the question that it quotes. Both are checked when an edition is
   published or loaded, and the proof is that the check lets nothing else through.
-- A respondent stays on such a route, is never asked a question twice, and has given every answer
-  that's quoted to them. A later answer doesn't change an earlier one.
-- Given which choices came from which, over any number of editions, a group has an old choice exactly
-  when it has each new one that came from it. So a split choice is never grouped with one half alone.
-  Every old choice is in a group, and no choice is in two.
+- A respondent takes the first jump that applies, or else `next`. They're never asked a question
+  twice, have given every answer that's quoted to them, and resume at the step where they left off.
+- The question being asked takes each answer that it offers, and no other. An accepted answer is put
+  in the response that has its token.
+
+**The map.** Proved, from the stored editions to the reply, for any two editions and all in between:
+- An old choice is in a group exactly when each new choice that came from it is. So a split choice
+  is never grouped with one half alone. "Came from" means that `was` lists it, or that the id and the
+  label are the same.
+- Every question of either edition is listed. It has groups only if every edition asks it and no
+  later one marks it as not comparable. Otherwise it's `added`, `removed` or `redefined`.
+- In a question's groups, every old choice is listed once, and no new one is listed twice.
+- A draft with no problems accounts for each new, relabeled and dropped choice. If the editions all
+  do, grouping has each link that it needs, and lists every new choice too.
+- A count is the number of that edition's finished responses with that choice. A group has a total
+  only if its question is `comparable`, and it's the sum of the group's counts.
+
+The proof doesn't say whether a question is `comparable` or `rerouted`, or that groups are as small as
+they can be, or that labels are right. Those are only tested.
+
+**Stored data.** Proved for every route, and checked again on every change:
+- Only a lead publishes or changes an existing team, and only a lead or an author changes the draft.
+- An edition never changes, and editions are numbered in order. Each change to a draft makes a later
+  revision. So does publishing, which also clears `was` and `comparable`.
+- A response keeps its edition and its answers. It's a route through that edition, and is finished
+  exactly when it's at an ending.
+- The counts equal the finished responses. That's proved of a new server and kept by every change.
+  Data that was saved before the rule isn't recounted.
+
+Checked on every change, but not proved: a new edition is the draft that stood before it, and accounts
+for each change since the last. A team has a lead, and the limits on questionnaires and editions hold.
+
+**Privacy.** Proved:
 - A team's view of a questionnaire is only given to someone on that team, and its view of the
   answers only to a lead or an analyst.
+- For anyone else, no response or count makes a difference to a GET under `/questionnaires`, even to
+  how it's refused. That covers the routes listed in src/privacy.stet, and trusts each handler to pass
+  on its real caller. It leaves out timing, writes, and the results of another questionnaire that the
+  caller may analyze. The last two are tested.
 
-Checked on every change to the data: an edition never changes, only a lead publishes or changes the
-team, only a lead or an author changes the draft, and a response keeps its edition and its answers.
+Whoever has a response's token can see where it is and what's quoted there, and can test a guess at
+an answer by sending it again.
 
 Only tested:
 - Against a listing of every route or answer, on generated forms: the loops, unconnected steps, dead
-  jumps and skippable quotes that are reported, which jump is taken, that groups are as small as they
-  can be, and that a `comparable` question is put to the same people.
-- By example: reading `was` and `comparable`, finding and filling in quotes, the counts and totals,
-  and that what's published is the revision that the lead named.
-- On a simulated server: races, crashes, disk faults, and that each route keeps teams apart.
+  jumps and skippable quotes that are reported, and that groups are as small as they can be.
+- On generated revisions that split, merge, add, remove, redefine, move and reroute: that a
+  `comparable` question is put to the same people, and each of its groups counts the same people.
+- By example: which gap in `was` or `comparable` is reported, finding and filling in quotes, the list
+  of finished responses, and that what's published is the revision that the lead named.
+- On a simulated server: every map against a plain list of who answered what, races, crashes, disk
+  faults, that each route keeps teams apart, and that two servers with different answers send an
+  author or an outsider the same replies.
 
 Nothing can check that an author's `was` or `comparable` is true.
