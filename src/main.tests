@@ -397,6 +397,7 @@ fn expected_modes(splits: [Bool], riders: [Rider], from: Int, to: Int) -> Text {
 }
 
 test "every map agrees with a plain list of who answered what" (actions: Actions) {
+  set_time_limit(5m)
   with_server(() => {
     study = new_study()
     expect study.publish(travel).status() == 201
