@@ -189,6 +189,21 @@ test "a change has to be explained before it's published, and only once" {
   })
 }
 
+test "a question that quotes a redefined one isn't taken to be the same question" {
+  with_server(() => {
+    study = new_study()
+    expect study.publish(travel).status() == 201
+    holiday = travel.replace(`get to work?"`, `go on holiday?", "comparable": false`)
+    refusal = study.publish(holiday)
+    expect refusal.status() == 422
+    expect refusal.json_at("problems") == `[{"problem":"redefined_quote","question":"happy"}]`
+
+    (said, status) = each(("true", "comparable"), ("false", "redefined"))
+    expect study.publish(holiday.replace(`that?"`, `that?", "comparable": ` + said)).status() == 201
+    expect study.comparison(1, 2).text_at("questions.2.status") == status
+  })
+}
+
 // A respondent, with the path of their response.
 data Respondent { path: Text }
 
