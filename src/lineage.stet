@@ -163,8 +163,20 @@ pub spec fn follows_on(earlier: Form, later: Form) -> Bool {
   }
 }
 
+// Wherever the author hasn't said whether a question is comparable, respondents read what they did
+// before: the same words, around answers to the same questions.
+pub spec fn has_no_silent_change(earlier: Form, later: Form) -> Bool {
+  every id, question in later.questions {
+    if question.comparable is none and earlier.questions.get(id) is some(previous) {
+      question.text == previous.text
+        and every quoted in question.text.quoted { later.questions.get(quoted)?.comparable != false }
+    }
+  }
+}
+
 pub fn has_no_gaps(earlier: Form, later: Form) -> Bool {
   claim if result { follows_on(earlier, later) }
+  claim if result { has_no_silent_change(earlier, later) }
 
   later.questions.all((id, question) => gaps(earlier.questions.get(id), question).is_empty())
 }

@@ -36,6 +36,9 @@ pub data ChoiceAt { question: Id, choice: Id }
 // `latest` is the edition that the draft would follow.
 pub fn of_draft(draft: Form, latest: Frozen<Edition>?) -> List<Problem> {
   claim if result.is_empty() and latest is some(edition) { lineage.follows_on(edition.form, draft) }
+  claim if result.is_empty() and latest is some(edition) {
+    lineage.has_no_silent_change(edition.form, draft)
+  }
 
   var problems = of_form(draft)
   for question, later in draft.questions {
