@@ -87,10 +87,10 @@ After each answer, the question's first jump that applies is taken, or else its 
 test that answer or an earlier one. A question with no `choices` is answered in the respondent's own
 words. `{{id}}` in a question or an ending quotes an earlier answer.
 
-A question is the same one across editions if it has the same id. If you change its text, say
-`"comparable": true` or `false`. Give a new or relabeled choice a `was`, which lists the previous
-edition's choices that its people would have picked. A question with `"comparable": false` needs none.
-Both are cleared from the draft when it's published.
+A question is the same one across editions if it has the same id. If you change its text, or
+redefine a question that it quotes, say `"comparable": true` or `false`. Give a new or relabeled
+choice a `was`, which lists the previous edition's choices that its people would have picked. A
+question with `"comparable": false` needs none. Both are cleared from the draft when it's published.
 
 | Problem | Meaning |
 |-|-|
@@ -101,6 +101,7 @@ Both are cleared from the draft when it's published.
 | `dead_jump` | Nobody can take this jump. They're numbered from 0 |
 | `skippable_quote` | These steps quote a question that can be skipped, as `route` shows |
 | `reworded` | The text changed, and `comparable` is missing |
+| `redefined_quote` | It quotes a question that's marked as not comparable, and its own `comparable` is missing |
 | `unexplained_choice`, `dropped_choice` | A new choice has no `was`, or no choice comes from an old one |
 | `unknown_origin`, `nothing_to_compare` | The previous edition didn't have that choice, or that question |
 

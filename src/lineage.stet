@@ -163,13 +163,23 @@ pub spec fn follows_on(earlier: Form, later: Form) -> Bool {
   }
 }
 
+// The same text can ask something else once a question that it quotes is redefined. Returns true if
+// that has happened to the question `id`, and the author hasn't said whether it's still comparable.
+pub fn has_redefined_quote(earlier: Form, later: Form, id: Id) -> Bool {
+  earlier.questions.has(id)
+    and later.questions.get(id) is some(question)
+    and question.comparable is none
+    and question.text.quoted.any(quoted => later.questions.get(quoted)?.comparable == false)
+}
+
 // Wherever the author hasn't said whether a question is comparable, respondents read what they did
 // before: the same words, around answers to the same questions.
 pub spec fn has_no_silent_change(earlier: Form, later: Form) -> Bool {
   every id, question in later.questions {
     if question.comparable is none and earlier.questions.get(id) is some(previous) {
-      question.text == previous.text
-        and every quoted in question.text.quoted { later.questions.get(quoted)?.comparable != false }
+      question.text == previous.text and every quoted in question.text.quoted {
+        later.questions.get(quoted)?.comparable != false
+      }
     }
   }
 }
@@ -178,7 +188,10 @@ pub fn has_no_gaps(earlier: Form, later: Form) -> Bool {
   claim if result { follows_on(earlier, later) }
   claim if result { has_no_silent_change(earlier, later) }
 
-  later.questions.all((id, question) => gaps(earlier.questions.get(id), question).is_empty())
+  later.questions.all((id, question) => {
+    gaps(earlier.questions.get(id), question).is_empty()
+      and not has_redefined_quote(earlier, later, id)
+  })
 }
 
 pub fn says_nothing_of_past(question: Question) -> Bool {

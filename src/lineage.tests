@@ -37,6 +37,19 @@ test "a question that isn't comparable needs no explanation" {
   expect gaps_after(form).is_empty() and links(mode(travel), mode(form)) is none
 }
 
+test "a redefined question only puts in doubt the old ones that quote it" {
+  redefined = travel.replace(`work?"`, `work?", "comparable": false`)
+  (later, in_doubt) = each(
+    (redefined, "happy"),
+    (redefined.replace(`"happy"`, `"glad"`), ""),
+    (redefined.replace("false", "true"), ""),
+  )
+
+  ids = form_of(later).questions.keys()
+  expect ids.filter(id => has_redefined_quote(form_of(travel), form_of(later), id)).join(",")
+    == in_doubt
+}
+
 test "a new question can't claim a past" {
   expect gaps(none, mode(travel)).is_empty()
   expect gaps(none, mode(travel_with(bus_and_train))) == [:nothing_to_compare]

@@ -20,6 +20,7 @@ pub type Problem =
   | skippable_quote(quotes.Skip)
   | nothing_to_compare(QuestionAt)
   | reworded(QuestionAt)
+  | redefined_quote(QuestionAt)
   | unexplained_choice(ChoiceAt)
   | unknown_origin(ChoiceAt)
   | dropped_choice(ChoiceAt)
@@ -50,6 +51,10 @@ pub fn of_draft(draft: Form, latest: Frozen<Edition>?) -> List<Problem> {
         :unknown_origin(choice) => :unknown_origin(ChoiceAt { question, choice })
         :dropped_choice(choice) => :dropped_choice(ChoiceAt { question, choice })
       })
+    }
+
+    if latest is some(edition) and lineage.has_redefined_quote(edition.form, draft, question) {
+      problems.push(:redefined_quote(QuestionAt { question }))
     }
   }
 
