@@ -4,7 +4,7 @@ import server/access_test { Customer }
 import server/request_search
 import server/scenarios { Reply, TestClient, anonymous, as_user, kill, start }
 import server/two_worlds
-import ./samples { bus_and_train, travel, travel_with }
+import ./samples { bus_and_train, long_form, travel, travel_with }
 
 with scenarios
 
@@ -272,6 +272,31 @@ test "of two different answers sent at once, only one is taken" {
 fn Respondent.finish(self, mode: Str) {
   expect @choose("mode", mode).status() == 200
   expect @choose("happy", "yes").text_at("finished") == "true"
+}
+
+test "one account can't use up the memory that everyone's answers need" {
+  set_time_limit(2m)
+  with_server(() => {
+    (study, greedy) = (new_study("ann"), new_study("bo"))
+    quotes = `{{0}}`.repeat(400)
+    expect greedy.save(long_form("\"text\":\"{quotes}\"")).status() == 200
+
+    // Each of these small requests stores over 10 MB.
+    var revision = 1
+    while greedy.lead.post("{greedy.path}/editions", approval_of(revision)).status() == 201 {
+      expect revision < 25
+      revision += 1
+    }
+
+    kill()
+    start([])
+    refusal = greedy.lead.post("{greedy.path}/editions", approval_of(revision))
+    expect refusal.status() == 409 and refusal.contains("no room")
+    expect greedy.save(travel).status() == 200
+    expect greedy.begin().choose("0", "a").status() == 200
+    expect study.publish(travel).status() == 201
+    study.begin().finish("walk")
+  })
 }
 
 test "answers to a split choice are counted with both halves, and never with one" {

@@ -41,6 +41,16 @@ pub const bus_and_train: Str = `
   {"id": "train", "label": "Train", "was": ["transit"]}
   `
 
+// 500 questions in a row, from "0" to "499". Each has `fields`, except for the first.
+pub fn long_form(fields: Str) -> Text {
+  questions = List.filled_by(500, i => {
+    own = if i == 0 { `"text":"Which?","choices":[{"id":"a","label":"A"}]` } else { fields }
+    "\"{i}\":\{{own},\"next\":\"{i + 1}\"}"
+  })
+
+  "\{\"start\":\"0\",\"questions\":\{{questions.join(",")}},\"endings\":\{\"500\":\"Bye\"}}"
+}
+
 pub fn form_of(text: Str) -> Form { json.decode<Form>(text) }
 
 pub fn id_of(text: Str) -> Id { Id.of(text) else panic("not an id") }
