@@ -1,6 +1,7 @@
 // These tests break each rule in `State.rules` on purpose. The routes never do, so nothing else
 // would notice if a rule were weakened or removed.
-import ./samples { bus_and_train, form_of, id_of, travel, travel_with }
+import bytes
+import ./samples { bus_and_train, form_of, id_of, long_form, travel, travel_with }
 
 // Ann's questionnaire "q", on which Bo is an author and Cy an analyst. It has one edition, and one
 // response from a driver who hasn't finished.
@@ -230,4 +231,73 @@ test "a questionnaire has at most 200 editions" {
   publish(edit after, count + 1)
   saved_state.run_rules(before, after, edit tx)
   expect (tx.broken_rule is none) == (count == 199)
+}
+
+// Each way to make a form large.
+type Bulk = words | quotes | choices | jumps | origins
+
+fn bulky_form(bulk: Bulk) -> Form {
+  choices = List.filled_by(80, i => "\{\"id\":\"{i}\",\"label\":\"A\"}").join(",")
+  jumps = List.filled(45, `{"question":"0","choices":["a"],"to":"500"}`).join(",")
+  origins = List.filled(480, `"a"`).join(",")
+  form_of(long_form(match bulk {
+    :words => `"text":"` + "word ".repeat(400) + `"`
+    :quotes => `"text":"` + `{{0}}`.repeat(400) + `"`
+    :choices => `"text":"Which?","choices":[` + choices + "]"
+    :jumps => `"text":"Which?","jumps":[` + jumps + "]"
+    :origins => `"text":"Which?","comparable":false,"choices":[{"id":"a","label":"A","was":[`
+      + origins
+      + `]}]`
+  }))
+}
+
+// Ann's questionnaire "q", whose draft is `form`, and has been published `count` times.
+fn with_editions(form: Form, count: Int) -> State {
+  var state = State {}
+  add_questionnaire(edit state, "q")
+  state.team.insert(("q", "bo"), :lead)
+  put_draft(edit state, 0, form)
+  edition = Frozen.of(Edition.of(form) else panic("it's safe"))
+  for number in 1..=count {
+    state.editions.insert(("q", number), Private("q", Published { edition, at: Moment.epoch() }))
+  }
+
+  state
+}
+
+fn publish_again(edit state: State, form: Form) {
+  first = state.editions.get(("q", 1)) else panic("it has been published")
+  state.editions.insert(("q", state.edition_count("q") + 1), first)
+  put_draft(edit state, 1, lineage.next_draft(form))
+}
+
+test "whatever makes forms large, and whoever stores them, their creator's take at most 256 MiB" {
+  set_time_limit(2m)
+  rule = "the forms of a member's questionnaires take at most 256 MiB"
+  form = bulky_form(each(Bulk.all))
+  fitting = (256 << 20) / (try bytes.memory_size(form))
+
+  // With the draft, that leaves room for one more form, or for none.
+  has_room = each(true, false)
+  var before = with_editions(form, if has_room { fitting - 2 } else { fitting - 1 })
+  add_questionnaire(edit before, "other")
+  before.team.insert(("other", "bo"), :lead)
+  expect (if has_room { "" } else { rule }) == broken_rule(before, "bo", state => {
+    state.drafts.put("other", Private("other", Draft { revision: 0, form }))
+  })
+}
+
+test "a member who is out of room can't publish, but can still shorten a draft" {
+  form = bulky_form(:quotes)
+  before = with_editions(form, 100)
+  expect broken_rule(before, "bo", state => publish_again(edit state, form))
+    == "the forms of a member's questionnaires take at most 256 MiB"
+  expect broken_rule(before, "bo", state => put_draft(edit state, 1, Form.blank())) == ""
+}
+
+test "there's room for 200 editions of 500 ordinary questions" {
+  scale = List.filled_by(5, i => "\{\"id\":\"{i}\",\"label\":\"Neither agree nor disagree\"}")
+  form = form_of(long_form("\"text\":\"{"word ".repeat(40)}\",\"choices\":[{scale.join(",")}]"))
+  expect broken_rule(with_editions(form, 199), "ann", state => publish_again(edit state, form))
+    == ""
 }
