@@ -120,6 +120,10 @@ A form has up to 1 MiB, 500 questions, 100 endings and 300 choices for each ques
 to 4,000 bytes, a label 500 and a typed answer 2,000. A member can create 1,000 questionnaires, each
 with 200 editions. One address can begin 2,000 responses an hour, and send 100,000 answers.
 
+The drafts and editions of all that one member created may take 256 MiB of memory, and a change that
+needs more gets 409. That's room for 200 editions of 500 ordinary questions, but for as few as 15 of
+a 1 MiB form.
+
 ## What's proved, and what's tested
 
 The proofs take the store and the HTTP and JSON libraries on trust. They're about requests that get

@@ -1,7 +1,8 @@
 // The stored data, and the rules that it follows. Rows are kept in memory, and each change is
 // synced to a log on disk before its response is sent.
-part tallies
+part quota, tallies
 
+import bytes
 import json { Json }
 import sha256
 import server/private_rows { Private, Reader }
@@ -101,9 +102,10 @@ pub ResponseIndexes is store.Indexes<ResponseKey, Private<SavedResponse>> {
 pub type State {
   pub questionnaires: store.Table<Text, Private<Questionnaire>, store.InMemory, QuestionnaireIndexes> =
     store.Table(),
-  pub drafts: store.Table<Text, Private<Draft>> = store.Table(),
+  pub drafts: store.Table<Text, Private<Draft>, store.InMemory, DraftIndexes> = store.Table(),
   // By number, from 1.
-  pub editions: store.Table<(Text, Int), Private<Published>> = store.Table(),
+  pub editions: store.Table<(Text, Int), Private<Published>, store.InMemory, EditionIndexes> =
+    store.Table(),
   pub responses: store.Table<ResponseKey, Private<SavedResponse>, store.InMemory, ResponseIndexes> =
     store.Table(),
   // How many finished responses have each choice, by edition, question and choice.
@@ -201,6 +203,13 @@ pub State is saved_state.Stored {
       "a questionnaire has at most 200 editions",
       editions.all_changes(before.editions, ((_, number), _, _) => number <= 200),
       message: "This questionnaire has too many editions.",
+    )
+
+    tx.guard_rule(
+      "the forms of a member's questionnaires take at most 256 MiB",
+      drafts.all_changes(before.drafts, (id, _, _) => after.keeps_quota(before, id))
+        and editions.all_changes(before.editions, ((id, _), _, _) => after.keeps_quota(before, id)),
+      message: "This questionnaire's creator has no room for more drafts and editions.",
     )
 
     is_the_draft = editions.all_changes(before.editions, ((id, _), _, new_row) => {

@@ -1,6 +1,5 @@
 // These tests break each rule in `State.rules` on purpose. The routes never do, so nothing else
 // would notice if a rule were weakened or removed.
-import bytes
 import ./samples { bus_and_train, form_of, id_of, long_form, travel, travel_with }
 
 // Ann's questionnaire "q", on which Bo is an author and Cy an analyst. It has one edition, and one
@@ -233,6 +232,8 @@ test "a questionnaire has at most 200 editions" {
   expect (tx.broken_rule is none) == (count == 199)
 }
 
+const no_room = "This questionnaire's creator has no room for more drafts and editions."
+
 // Each way to make a form large.
 type Bulk = words | quotes | choices | jumps | origins
 
@@ -273,7 +274,6 @@ fn publish_again(edit state: State, form: Form) {
 
 test "whatever makes forms large, and whoever stores them, their creator's take at most 256 MiB" {
   set_time_limit(2m)
-  rule = "the forms of a member's questionnaires take at most 256 MiB"
   form = bulky_form(each(Bulk.all))
   fitting = (256 << 20) / (try bytes.memory_size(form))
 
@@ -282,7 +282,7 @@ test "whatever makes forms large, and whoever stores them, their creator's take 
   var before = with_editions(form, if has_room { fitting - 2 } else { fitting - 1 })
   add_questionnaire(edit before, "other")
   before.team.insert(("other", "bo"), :lead)
-  expect (if has_room { "" } else { rule }) == broken_rule(before, "bo", state => {
+  expect (if has_room { "" } else { no_room }) == broken_rule(before, "bo", state => {
     state.drafts.put("other", Private("other", Draft { revision: 0, form }))
   })
 }
@@ -290,8 +290,7 @@ test "whatever makes forms large, and whoever stores them, their creator's take 
 test "a member who is out of room can't publish, but can still shorten a draft" {
   form = bulky_form(:quotes)
   before = with_editions(form, 100)
-  expect broken_rule(before, "bo", state => publish_again(edit state, form))
-    == "the forms of a member's questionnaires take at most 256 MiB"
+  expect broken_rule(before, "bo", state => publish_again(edit state, form)) == no_room
   expect broken_rule(before, "bo", state => put_draft(edit state, 1, Form.blank())) == ""
 }
 
