@@ -25,8 +25,20 @@ fn question(number: Int) -> Text {
   "\"{number}\":\{\"text\":\"t\",\"choices\":[{choices}],{listed}\"next\":\"{step(number + 1)}\"}"
 }
 
-fn form(ending: Str) -> Text {
-  questions = List.filled_by(question_count, number => question(number)).join(",")
+// It has as many jumps, but they all go to the next question, so any earlier one can be quoted.
+fn unskippable_question(number: Int, text: Str) -> Text {
+  choices = List.filled_by(jumps_each + 1, i => "\{\"id\":\"{i}\",\"label\":\"x\"}").join(",")
+  next = step(number + 1)
+  jumps = List.filled_by(jumps_each - 1, i => {
+    "\{\"question\":\"{number}\",\"choices\":[\"{i}\"],\"to\":\"{next}\"}"
+  })
+
+  fields = "\"choices\":[{choices}],\"jumps\":[{jumps.join(",")}],\"next\":\"{next}\""
+  "\"{number}\":\{\"text\":\"{text}\",{fields}}"
+}
+
+fn form(ending: Str, question_at: fn(Int) -> Text) -> Text {
+  questions = List.filled_by(question_count, number => question_at(number)).join(",")
   "\{\"start\":\"0\",\"questions\":\{{questions}},\"endings\":\{\"end\":\"{ending}\"}}"
 }
 
@@ -43,6 +55,43 @@ fn call(api: web.Client, method: Str, path: Url, body: Str) -> json.Tree {
   api.request(path, web.Request { method, body: :json(body) }).parse_json<json.Tree>()
 }
 
+fn publish_ten_times(api: web.Client, draft: Str) {
+  id = call(api, "POST", "/questionnaires", `{"title":"Often"}`).at("id").text()
+  _ = call(api, "PUT", "/questionnaires/{id}/draft", "\{\"revision\":0,\"form\":{draft}}")
+  for revision in 1..=10 {
+    _ = call(api, "POST", "/questionnaires/{id}/editions", "\{\"revision\":{revision}}")
+  }
+}
+
+// The best of three, since the machine may be busy.
+fn time_to_restart(edit server: exec.Child) -> Duration {
+  var best = 1h
+  for _ in 0..3 {
+    _ = exec.stop(server, :term, 10s)
+    began = Clock.monotonic()
+    server = start()
+    best = min(best, Clock.monotonic() - began)
+  }
+
+  best
+}
+
+// An edition's quotes are checked as it's saved, while other writers wait, and again at each start.
+fn check_that_quotes_are_cheap(api: web.Client, edit server: exec.Child) {
+  publish_ten_times(api, form("Bye", number => unskippable_question(number, "t")))
+  plain = time_to_restart(edit server)
+
+  publish_ten_times(api, form("Bye", number => {
+    unskippable_question(number, if number == 0 { "t" } else { "\{\{{number - 1}}}" })
+  }))
+
+  // There's now about twice as much to load.
+  quoting = time_to_restart(edit server)
+  if quoting > plain * 4 {
+    panic("a start took {quoting} with quotes, and {plain} without")
+  }
+}
+
 fn main() {
   url = settings.url("URL") else panic("URL isn't set")
   var api = web.Client { site: web.site(url) }, server = start()
@@ -51,13 +100,18 @@ fn main() {
   id = call(api, "POST", "/questionnaires", `{"title":"Largest"}`).at("id").text()
 
   // Every question but the first can be skipped on the way to the ending.
-  quoting = form(List.filled_by(question_count, number => "\{\{{number}}}").join(""))
+  quoting = form(List.filled_by(question_count, number => "\{\{{number}}}").join(""), question)
   _ = call(api, "PUT", "/questionnaires/{id}/draft", "\{\"revision\":0,\"form\":{quoting}}")
   draft = api.get_json<json.Tree>("/questionnaires/{id}/draft")
   if draft.at("problems").items().count() != question_count - 1 { panic("wrong problems") }
   if draft.at("form").json() != quoting { panic("the draft didn't come back as it was sent") }
 
-  _ = call(api, "PUT", "/questionnaires/{id}/draft", "\{\"revision\":1,\"form\":{form("Bye")}}")
+  _ = call(
+    api,
+    "PUT",
+    "/questionnaires/{id}/draft",
+    "\{\"revision\":1,\"form\":{form("Bye", question)}}",
+  )
   for revision in [2, 3] {
     _ = call(api, "POST", "/questionnaires/{id}/editions", "\{\"revision\":{revision}}")
   }
@@ -78,5 +132,6 @@ fn main() {
   last = map.at("questions").item(question_count - 1)
   if last.at("groups").item(0).at("total").int() != 1 { panic("the response wasn't counted") }
 
+  check_that_quotes_are_cheap(api, edit server)
   if exec.stop(server, :term, 10s) is not :exited(0) { panic("the server didn't stop cleanly") }
 }
