@@ -1,4 +1,5 @@
 // Finds wording that quotes an answer which a respondent may not have given.
+import bitset { BitSet }
 import ./flow { is_route, leads_to }
 import ./form { Form }
 import ./id { Id }
@@ -14,10 +15,102 @@ pub spec fn quotes_follow_answers(form: Form) -> Bool {
   }
 }
 
+// This runs each time that an edition is saved or loaded, so it takes all of the questions at once.
 pub fn are_safe(form: Form) -> Bool {
   claim if result { quotes_follow_answers(form) }
 
-  quotes_only_questions(form) and form.questions.all((id, _) => skipping(form, id) is none)
+  unanswered = find_unanswered(form)
+  prove every route: List<Id> {
+    every id: Id {
+      if is_route(form, route) and form.questions.has(id) and not route[..route.size - 1].has(id) {
+        may_lack(form, unanswered, route[route.size - 1], id)
+      }
+    }
+  } by {
+    every_skip_is_listed(form, unanswered, route, id)
+  }
+
+  quotes_only_questions(form) and form.steps().all(step => {
+    wording = form.wording(step) else panic("every step has wording")
+    not wording.quoted.any(id => may_lack(form, unanswered, step, id))
+  })
+}
+
+// For each step, the positions of the questions that some route to it doesn't pass.
+type Unanswered = Map<Id, BitSet>
+
+fn may_lack(form: Form, unanswered: Unanswered, step: Id, question: Id) -> Bool {
+  unanswered.get(step) is some(positions)
+    and form.questions.position(question) is some(at)
+    and positions.has(at)
+}
+
+fn find_unanswered(form: Form) -> Unanswered {
+  claim is_complete(form, result)
+
+  var unanswered = Unanswered()
+  unanswered[form.start] = BitSet().complement(form.questions.size)
+
+  // One round is enough, unless the form has a loop.
+  while not is_settled(form, unanswered) {
+    for from in reverse flow.last_to_first(form) {
+      left = on_leaving(form, unanswered, from) else continue
+      for to in form.questions[from].exits() {
+        unanswered.get_or_insert(to, BitSet()).add_all(left)
+      }
+    }
+  }
+
+  unanswered
+}
+
+// Returns none unless `from` is a question that has been reached.
+fn on_leaving(form: Form, unanswered: Unanswered, from: Id) -> BitSet? {
+  var left = copy try unanswered.get(from)
+  left.remove(try form.questions.position(from))
+  left
+}
+
+fn is_settled(form: Form, unanswered: Unanswered) -> Bool {
+  claim if result { is_complete(form, unanswered) }
+
+  form.questions.all((id, _) => {
+    may_lack(form, unanswered, form.start, id) and is_passed_on(form, unanswered, id)
+  })
+}
+
+fn is_passed_on(form: Form, unanswered: Unanswered, from: Id) -> Bool {
+  claim if result { carries_over(form, unanswered, from) }
+
+  left = on_leaving(form, unanswered, from) else return true
+  form.questions[from].exits().all(to => unanswered.get(to) is some(there) and there.has_all(left))
+}
+
+// Whatever else may be unanswered at `from` may still be at each step that it leads to.
+spec fn carries_over(form: Form, unanswered: Unanswered, from: Id) -> Bool {
+  every to: Id {
+    every id: Id {
+      if leads_to(form, from, to) and id != from and may_lack(form, unanswered, from, id) {
+        may_lack(form, unanswered, to, id)
+      }
+    }
+  }
+}
+
+spec fn is_complete(form: Form, unanswered: Unanswered) -> Bool {
+  every id, _ in form.questions {
+    may_lack(form, unanswered, form.start, id) and carries_over(form, unanswered, id)
+  }
+}
+
+proof fn every_skip_is_listed(form: Form, unanswered: Unanswered, route: [Id], id: Id) {
+  require is_complete(form, unanswered), is_route(form, route)
+  require form.questions.has(id), not route[..route.size - 1].has(id)
+  claim may_lack(form, unanswered, route[route.size - 1], id)
+
+  if route.size > 1 {
+    every_skip_is_listed(form, unanswered, route[..route.size - 1], id)
+  }
 }
 
 fn quotes_only_questions(form: Form) -> Bool {
