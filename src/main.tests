@@ -148,6 +148,19 @@ test "a draft with a problem isn't published" {
   })
 }
 
+test "a lead's approval publishes only the revision that it names" {
+  with_server(() => {
+    study = new_study()
+    for form in [travel, travel.replace("work", "school")] {
+      expect study.save(form).status() == 200
+    }
+
+    reply = study.lead.post("{study.path}/editions", approval_of(each(0, 1, 3)))
+    expect reply.status() == 409 and reply.text_at("error") == "stale_revision"
+    expect study.lead.post("{study.path}/editions", approval_of(2)).int_at("edition") == 1
+  })
+}
+
 test "an edit that races with publishing is neither published unseen nor lost" {
   with_server(() => {
     study = new_study()

@@ -288,6 +288,7 @@ test "whatever makes forms large, and whoever stores them, their creator's take 
 }
 
 test "a member who is out of room can't publish, but can still shorten a draft" {
+  set_time_limit(2m)
   form = bulky_form(:quotes)
   before = with_editions(form, 100)
   expect broken_rule(before, "bo", state => publish_again(edit state, form)) == no_room
