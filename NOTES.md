@@ -11,6 +11,18 @@
 - **Can it stay comparable if the jumps now send other people to it?** No. The map still pairs its
   choices, but gives no totals.
 - **Who may answer?** Anyone who has the questionnaire's id, with no account, and more than once.
+- **Who may sign up, and may anything be deleted?** Anyone may, and nothing is. Each account has a
+  quota, but someone with many accounts, or who sends long answers for days, can still fill the
+  server, and then nobody's answers are saved. Invitations and a cap on each questionnaire's responses
+  would stop that.
+- **Should a response's token stop working once it's finished?** It works for good, so that a retry is
+  safe. Whoever finds it can read what the ending quotes, and find each choice by guessing.
+- **Is a question still comparable if it quotes a choice that was split or relabeled?** Yes, unless
+  the author says not, although respondents now read the new label in it. The author could be made to
+  say, as they are when the quoted question is redefined.
+- **Must every question that nobody can reach be found?** One that's ruled out only by how two
+  questions' answers combine may be published, and is then never asked. Finding them all can take
+  exponential time, so it would need a search that sometimes gives up.
 
 ## What must always hold
 1. Whatever I answer, I reach an ending.
@@ -20,16 +32,20 @@
 5. Only a lead publishes, and what goes out is the draft that they looked at.
 6. An answer that was accepted is never lost, changed or counted twice.
 7. Nobody outside my team sees our drafts or results, and our authors don't see the answers.
+8. If a question's text changes, or it quotes a question that's redefined, its author has to say
+   whether it's still comparable.
+9. No one account's drafts and editions can grow past its quota.
 
 ## Other rules
 - Whoever creates a questionnaire is its first lead. A team may have several, and always has one.
 - A lead can add any account to the team, without its owner's consent.
 - Accounts and questionnaires can't be deleted.
+- A questionnaire counts toward its creator's quota, whoever edits it, and even if they've left its
+  team. At the quota, drafts can still be shortened, and respondents aren't affected.
 - Questions and endings can quote answers. A choice's label can't, and no text can have a plain `{{`.
 - Every problem blocks publication, including an ending that nobody reaches and a jump that nobody
   can take. A `next` that nobody takes isn't one, since every question has to have a `next`.
-- Dead jumps are only looked for once there are no loops or unknown names. A step that's ruled out
-  only by how two questions' answers combine may go unreported.
+- Dead jumps are only looked for once there are no loops or unknown names.
 - Every question needs exactly one answer. A respondent can't go back, and a response never expires.
 - A jump that tests a question which the respondent skipped doesn't apply.
 - A question that's left out of an edition and later comes back counts as a new one.

@@ -10,7 +10,8 @@ the edition that they began, and analysts get a map of the choices that can be c
     tmp/main
 
 It listens on `HOST` and `PORT` (127.0.0.1:8080), and saves its data in the folder `DATA` (data/).
-All of the data is also kept in memory.
+All of the data is also kept in memory. Behind a proxy, set `STET_BEHIND_PROXY` to `https` or `http`,
+or all respondents will share one address's limits.
 
 This publishes a question, takes an answer, splits a choice, and compares the two editions:
 
@@ -121,8 +122,11 @@ to 4,000 bytes, a label 500 and a typed answer 2,000. A member can create 1,000 
 with 200 editions. One address can begin 2,000 responses an hour, and send 100,000 answers.
 
 The drafts and editions of all that one member created may take 256 MiB of memory, and a change that
-needs more gets 409. That's room for 200 editions of 500 ordinary questions, but for as few as 15 of
-a 1 MiB form.
+needs more gets 409. That's room for 200 editions of 500 ordinary questions, but for as few as 14 of
+a 1 MiB form. Nothing limits the number of accounts or responses in all.
+
+A map usually takes well under a second. It can take 15 s if hundreds of jumps each list hundreds of
+choices, and then gets 504 if a busy server takes over 30 s.
 
 ## What's proved, and what's tested
 
@@ -132,7 +136,8 @@ an answer, and don't rule out a 500 or a timeout.
 **Routes and quotes.** Proved, for every form and every set of answers:
 - No route through an edition repeats a step or leads to a missing one, so each reaches an ending.
   Every route to a quote passes the question that it quotes. Both are checked when an edition is
-  published or loaded, and the proof is that the check lets nothing else through.
+  published or loaded, and the proof is that the check lets nothing else through. That it accepts
+  each form that's safe is only tested.
 - A respondent takes the first jump that applies, or else `next`. They're never asked a question
   twice, have given every answer that's quoted to them, and resume at the step where they left off.
 - The question being asked takes each answer that it offers, and no other. An accepted answer is put
@@ -147,6 +152,9 @@ an answer, and don't rule out a 500 or a timeout.
 - In a question's groups, every old choice is listed once, and no new one is listed twice.
 - A draft with no problems accounts for each new, relabeled and dropped choice. If the editions all
   do, grouping has each link that it needs, and lists every new choice too.
+- A draft with no problems says whether a question is comparable if its text has changed, or if it
+  quotes one that the draft redefines. Editions that are older than the rule about quotes aren't
+  checked again.
 - A count is the number of that edition's finished responses with that choice. A group has a total
   only if its question is `comparable`, and it's the sum of the group's counts.
 
@@ -163,7 +171,8 @@ they can be, or that labels are right. Those are only tested.
   Data that was saved before the rule isn't recounted.
 
 Checked on every change, but not proved: a new edition is the draft that stood before it, and accounts
-for each change since the last. A team has a lead, and the limits on questionnaires and editions hold.
+for each change since the last. A team has a lead, and the limits on questionnaires, editions and
+their memory hold.
 
 **Privacy.** Proved:
 - A team's view of a questionnaire is only given to someone on that team, and its view of the

@@ -11,7 +11,7 @@ import ./paging
 import ./state { database, State }
 
 pub fn add_routes(edit router: http.Router<Text>) {
-  // The largest comparisons take a couple of seconds.
+  // The largest comparisons take about 15 seconds.
   router.with(http.Options { slow: :cut }, group => {
     group.read("GET /questionnaires/:id/comparison", compare)
   })
