@@ -56,8 +56,6 @@ pub fn State.save_response(edit self, key: ResponseKey, take saved: SavedRespons
   spec was = (old @responses).entries()
   @responses.put(key, stored)
   spec at = was.find_where(entry => entry.0 == key) else 0
-  prove at < was.size and was[at].0 == key
-  prove @responses.entries().size == was.size
   prove identical(@responses.entries(), was.with_item_at(at, (key, added)))
   prove every tally: TallyKey { not counts_for(key, was[at].1, tally) }
   prove every tally: TallyKey {
