@@ -2,9 +2,9 @@
 import tasks
 import server/access_test { Customer }
 import server/request_search
-import server/scenarios { Reply, TestClient, anonymous, as_user, kill, start }
+import server/scenarios { Reply, TestClient, anonymous, as_user, day, kill, start, wait }
 import server/two_worlds
-import ./samples { bus_and_train, long_form, travel, travel_with }
+import ./samples { bus_and_train, long_form, sensitive, travel, travel_with }
 
 with scenarios
 
@@ -279,6 +279,61 @@ test "of two different answers sent at once, only one is taken" {
     expect statuses.sorted() == [200, 409]
     expected = if statuses[0] == 200 { "parking" } else { "happy" }
     expect anonymous().get(respondent.path).text_at("step") == expected
+  })
+}
+
+fn Respondent.look(self) -> Reply { anonymous().get(@path) }
+
+// Publishes the sensitive form, and answers its first question.
+fn Study.begin_as_sam(self) -> Respondent {
+  expect @publish(sensitive).status() == 201
+  sam = @begin()
+  expect anonymous().put("{sam.path}/answers/name", `{"text":"Sam"}`).status() == 200
+  sam
+}
+
+const thanks = "Thank you, Sam."
+
+fn is_expired(reply: Reply) -> Bool {
+  reply.status() == 410 and reply.body == `{"error":"expired","message":"This link has expired."}`
+}
+
+test "a token expires five minutes after its response finishes, and the answers stay" {
+  with_server(() => {
+    study = new_study()
+    sam = study.begin_as_sam()
+    expect sam.choose("drugs", "yes").status() == 200
+    expect sam.choose("more", "no").text_at("text") == thanks
+
+    wait(4m + 59s)
+    expect sam.look().text_at("text") == thanks
+    expect sam.choose("more", "no").text_at("text") == thanks
+
+    wait(1s)
+    for _ in 0..2 {
+      expect is_expired(sam.look())
+      expect is_expired(sam.choose("drugs", "yes")) and is_expired(sam.choose("drugs", "no"))
+      expect is_expired(sam.choose("zz", "yes"))
+      kill()
+      start([])
+    }
+
+    listed = study.analyst.get("{study.path}/editions/1/responses")
+    expect listed.int_at("responses.size") == 1
+    expect listed.json_at("responses.0.answers")
+      == `{"name":{"text":"Sam"},"drugs":{"choice":"yes"},"more":{"choice":"no"}}`
+  })
+}
+
+test "an unfinished response never expires" {
+  with_server(() => {
+    sam = new_study().begin_as_sam()
+    wait(day * 7)
+    expect sam.look().text_at("step") == "drugs"
+    expect sam.choose("drugs", "yes").status() == 200
+    expect sam.choose("more", "no").text_at("text") == thanks
+    wait(1m)
+    expect sam.look().text_at("text") == thanks
   })
 }
 

@@ -41,6 +41,27 @@ pub const bus_and_train: Str = `
   {"id": "train", "label": "Train", "was": ["transit"]}
   `
 
+// Its ending quotes an answer.
+pub const sensitive: Str = `
+  {
+    "start": "name",
+    "questions": {
+      "name": {"text": "What's your name?", "next": "drugs"},
+      "drugs": {
+        "text": "Have you taken drugs?",
+        "choices": [{"id": "yes", "label": "Yes"}, {"id": "no", "label": "No"}],
+        "next": "more"
+      },
+      "more": {
+        "text": "May we ask you again?",
+        "choices": [{"id": "yes", "label": "Yes"}, {"id": "no", "label": "No"}],
+        "next": "end"
+      }
+    },
+    "endings": {"end": "Thank you, {{name}}."}
+  }
+  `
+
 // 500 questions in a row, from "0" to "499". Each has `fields`, except for the first.
 pub fn long_form(fields: Str) -> Text {
   questions = List.filled_by(500, i => {
