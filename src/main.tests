@@ -2,7 +2,9 @@
 import tasks
 import server/access_test { Customer }
 import server/request_search
-import server/scenarios { Reply, TestClient, anonymous, as_user, day, kill, start, wait }
+import server/scenarios {
+  Reply, TestClient, anonymous, as_user, checkpoint, day, kill, start, wait,
+}
 import server/two_worlds
 import ./samples { bus_and_train, long_form, sensitive, travel, travel_with }
 
@@ -334,6 +336,65 @@ test "an unfinished response never expires" {
     expect sam.choose("more", "no").text_at("text") == thanks
     wait(1m)
     expect sam.look().text_at("text") == thanks
+  })
+}
+
+// Sends every kind of request that a token's holder can: right, wrong and unfitting answers, each
+// with and without an idempotency key, which is the question's id.
+fn Respondent.probe(self) -> List<Reply> {
+  var replies: List<Reply> = [@look()]
+  for question in ["name", "drugs", "more", "zz"] {
+    for answer in [`{"choice":"yes"}`, `{"choice":"no"}`, `{"text":"Sam"}`] {
+      for client in [anonymous(), anonymous().with_header("idempotency-key", question)] {
+        replies.push(client.put("{@path}/answers/{question}", answer))
+      }
+    }
+  }
+
+  replies
+}
+
+type Seconds = Int where 0 <= it <= 300
+type Interlude = pause(Seconds) | restart
+type Interludes = List<Interlude> where it.size <= 4
+
+test "a token's replies stay the same for five minutes, and then are all one refusal" (
+  drugs: Bool,
+  uses_keys: Bool,
+  interludes: Interludes,
+) {
+  set_time_limit(5m)
+  with_server(() => {
+    sam = new_study().begin_as_sam()
+    for question in ["drugs", "more"] {
+      client = if uses_keys {
+        anonymous().with_header("idempotency-key", question)
+      } else {
+        anonymous()
+      }
+
+      answer = if drugs { `{"choice":"yes"}` } else { `{"choice":"no"}` }
+      expect client.put("{sam.path}/answers/{question}", answer).status() == 200
+    }
+
+    finished_at = Moment.from_ms(checkpoint().at)
+    _ = sam.probe()  // Any key that will be stored now has been.
+    at_first = sam.probe().map(reply => reply.body)
+    for interlude in interludes + [:pause(300)] {
+      match interlude {
+        :pause(seconds) => wait(1s * seconds)
+        :restart => {
+          kill()
+          start([])
+        }
+      }
+
+      if Moment.from_ms(checkpoint().at) < finished_at + 5m {
+        expect sam.probe().map(reply => reply.body) == at_first
+      } else {
+        expect sam.probe().all(is_expired)
+      }
+    }
   })
 }
 
