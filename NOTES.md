@@ -15,8 +15,6 @@
   quota, but someone with many accounts, or who sends long answers for days, can still fill the
   server, and then nobody's answers are saved. Invitations and a cap on each questionnaire's responses
   would stop that.
-- **Should a response's token stop working once it's finished?** It works for good, so that a retry is
-  safe. Whoever finds it can read what the ending quotes, and find each choice by guessing.
 - **Is a question still comparable if it quotes a choice that was split or relabeled?** Yes, unless
   the author says not, although respondents now read the new label in it. The author could be made to
   say, as they are when the quoted question is redefined.
@@ -35,6 +33,7 @@
 8. If a question's text changes, or it quotes a question that's redefined, its author has to say
    whether it's still comparable.
 9. No one account's drafts and editions can grow past its quota.
+10. Five minutes after I finish, my link tells nobody what I answered.
 
 ## Other rules
 - Whoever creates a questionnaire is its first lead. A team may have several, and always has one.
@@ -46,7 +45,7 @@
 - Every problem blocks publication, including an ending that nobody reaches and a jump that nobody
   can take. A `next` that nobody takes isn't one, since every question has to have a `next`.
 - Dead jumps are only looked for once there are no loops or unknown names.
-- Every question needs exactly one answer. A respondent can't go back, and a response never expires.
+- Every question needs exactly one answer. A respondent can't go back.
 - A jump that tests a question which the respondent skipped doesn't apply.
 - A question that's left out of an edition and later comes back counts as a new one.
 - Publishing an unchanged draft makes a new edition.

@@ -82,6 +82,11 @@ In the map, the old answer is counted with bus and train together, and with neit
 
 For the following page, pass a reply's `next` as `?from=`. Errors have an `error` code and a `message`.
 
+A token works until five minutes after its response finishes, so that the last answer can be retried.
+From then on, each GET and each well-formed PUT with it gets the same 410 `expired`. So do the tokens
+of responses that finished before tokens could expire. Analysts still get every finished response.
+An unfinished response never expires.
+
 ## Writing a form
 
 After each answer, the question's first jump that applies is taken, or else its `next`. A jump may

@@ -128,8 +128,15 @@ pub fn new_interview(state: State, id: Str) -> Interview {
 
 pub data OwnResponse { key: ResponseKey, interview: Interview }
 
+pub fn refuse_if_expired(state: State, token: Str, now: Moment) {
+  (key, stored) = state.responses.find(it => it.token_hash, hash_token(token)) else return
+  if open(stored, private_rows.read_as(key.0)).has_expired(now) {
+    fail error.new(410, "This link has expired.", code: "expired")
+  }
+}
+
 // Whoever has a response's token may continue it, in the edition that it was begun in.
-pub fn own_response(state: State, token: Str) -> OwnResponse {
+pub fn own_response(state: State, token: Str, now: Moment) -> OwnResponse {
   claim if succeeds {
     state.response(result.key) is some(saved)
       and saved.token_hash == hash_token(token)
@@ -137,6 +144,12 @@ pub fn own_response(state: State, token: Str) -> OwnResponse {
       and identical(state.edition(result.key.0, result.key.1), some(result.interview.edition))
   }
 
+  // A token opens nothing from five minutes after its response finished.
+  claim if succeeds and state.response(result.key) is some(saved) and saved.is_finished {
+    saved.finished_at is some(finished_at) and now < finished_at + 5m
+  }
+
+  refuse_if_expired(state, token, now)
   (key, stored) = error.found(state.responses.find(it => it.token_hash, hash_token(token)))
   (id, number, _) = key
   reader = private_rows.read_as(id)

@@ -309,6 +309,7 @@ test "a token expires five minutes after its response finishes, and the answers 
 
     wait(4m + 59s)
     expect sam.look().text_at("text") == thanks
+    expect sam.look().header("cache-control").contains("no-store")
     expect sam.choose("more", "no").text_at("text") == thanks
 
     wait(1s)

@@ -53,18 +53,22 @@ fn begin(_: Anyone<Beginnings>, request: Request, id: Str) -> Response {
   database.write(request, rules.no_caller(), (state, tx) => {
     interview = access.new_interview(state, id)
     edition = state.edition_count(id)
-    saved = SavedResponse.of(token, interview)
+    saved = SavedResponse.of(token, interview, tx.now)
     state.begin_response((id, edition, tx.new_id()), saved)
     tx.mark_response_secret()
     Created(Begun { token, prompt: format.Flat(prompt(edition, interview)) }).respond()
   })
 }
 
-fn show(_: Anyone, request: Request, token: Str) -> Prompt {
-  database.read(request, state => {
-    own = access.own_response(state, token)
+fn show(_: Anyone, request: Request, token: Str) -> Response {
+  now = Clock.now()
+  shown = database.read(request, state => {
+    own = access.own_response(state, token, now)
     prompt(own.key.1, own.interview)
   })
+
+  // Otherwise a shared computer's browser could show it after the token has expired.
+  http.json_of(200, shown).header("cache-control", "no-store")
 }
 
 fn answer(
@@ -74,12 +78,16 @@ fn answer(
   question: Id,
   given: Answer,
 ) -> Response {
-  database.write(request, rules.no_caller(), (state, _) => {
-    http.json_of(200, take_answer(edit state, token, question, given))
+  // A repeated idempotency key skips the change below, and gets a stored reply that may quote
+  // answers.
+  access.refuse_if_expired(database.state(), token, Clock.now())
+
+  database.write(request, rules.no_caller(), (state, tx) => {
+    http.json_of(200, take_answer(edit state, token, question, given, tx.now))
   })
 }
 
-fn take_answer(edit state: State, token: Str, question: Id, given: Answer) -> Prompt {
+fn take_answer(edit state: State, token: Str, question: Id, given: Answer, now: Moment) -> Prompt {
   // An answer that's accepted is in the response that has this token.
   claim if succeeds {
     any key: ResponseKey {
@@ -89,14 +97,14 @@ fn take_answer(edit state: State, token: Str, question: Id, given: Answer) -> Pr
     }
   }
 
-  own = access.own_response(state, token)
+  own = access.own_response(state, token, now)
   (_, edition, _) = own.key
   var interview = copy own.interview
 
   // Sending the same answer again does nothing, so it's safe to retry.
   if interview.answers.get(question) != some(given) {
     record(edit interview, question, given)
-    saved = SavedResponse.of(token, interview)
+    saved = SavedResponse.of(token, interview, now)
     prove state.response(own.key) is some(earlier) and not earlier.is_finished
     prove state.response(own.key) is some(earlier) and saved.continues(earlier)
     state.save_response(own.key, saved)

@@ -42,22 +42,40 @@ pub data Published { edition: Frozen<Edition>, at: Moment }
 // The questionnaire, the edition that the respondent began, and the response's own id.
 pub type ResponseKey = (Text, Int, Text)
 
-// `answers` are in the order that they were given.
+// `answers` are in the order that they were given. A response that finished before tokens could
+// expire has no `finished_at`.
 pub data SavedResponse {
   token_hash: [u8; 32],
   answers: Map<Id, Answer> = Map(),
   is_finished: Bool = false,
+  finished_at: Moment? = none,
 }
 
-pub fn SavedResponse.of(token: Str, interview: Interview) -> SavedResponse {
+pub fn SavedResponse.of(token: Str, interview: Interview, now: Moment) -> SavedResponse {
   claim result.records(interview) and result.follows(interview.edition)
   claim result.token_hash == hash_token(token) and identical(result.answers, interview.answers)
+  claim if result.is_finished { result.finished_at == now }
 
+  is_finished = interview.question() is none
   SavedResponse {
     token_hash: hash_token(token),
     answers: interview.answers,
-    is_finished: interview.question() is none,
+    is_finished,
+    finished_at: if is_finished { now } else { none },
   }
+}
+
+// How long a finished response's token goes on working, so that its last answer can be retried.
+const time_to_retry = 5m
+
+pub fn SavedResponse.has_expired(self, now: Moment) -> Bool {
+  claim if result { @is_finished }
+
+  if not @is_finished { return false }
+  finished_at = @finished_at else return true
+
+  // The lower bound keeps a token from lasting longer when a fast clock is put right.
+  not (finished_at - time_to_retry < now < finished_at + time_to_retry)
 }
 
 pub spec fn SavedResponse.records(self, interview: Interview) -> Bool {
@@ -252,6 +270,15 @@ pub State is saved_state.Stored {
 
     kept_answers = tx.keeps_rule("a response keeps its edition and its answers", answers_are_kept)
     proved require kept_answers
+
+    // A finished response never changes, so nothing can put off its token's expiry.
+    is_timed = responses.all_changes(before.responses, ((id, _, _), _, new_row) => {
+      saved = new_row?.read(private_rows.read_as(id)) else return true
+      not saved.is_finished or saved.finished_at == tx.now
+    })
+
+    kept_time = tx.keeps_rule("a response records when it finished", is_timed)
+    proved require kept_time
 
     on_route = responses.all_changes(before.responses, ((id, number, _), _, new_row) => {
       stored = new_row else return true

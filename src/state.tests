@@ -139,6 +139,7 @@ test "the draft after an edition is a new revision, and says nothing of the edit
 // Reads answers such as "mode=car parking:Here", where a colon comes before someone's own words.
 fn response_of(id: Str, answers: Str, is_finished: Bool) -> SavedResponse {
   var saved = SavedResponse { token_hash: hash_token(id), is_finished }
+  if is_finished { saved.finished_at = Moment.epoch() }
   for word in answers.words() {
     (question, choice) = word.cut('=')
     if choice is some(chosen) {
@@ -184,6 +185,30 @@ test "a response is finished exactly when it's at an ending" {
   is_finished = each(false, true)
   expect broken_rule(sample_state(), "", state => respond(edit state, "s", answers, is_finished))
     == if is_finished == is_at_ending { "" } else { route_rule }
+}
+
+test "a response records when it finished, and that's never put off" {
+  finished_at = each(none, some(Moment.epoch() - 1ms), some(Moment.epoch() + 1ms))
+  mistimed = SavedResponse { ..response_of("s", "mode=walk happy=no", true), finished_at }
+  var before = sample_state()
+  expect broken_rule(before, "", state => state.save_response(("q", 1, "s"), mistimed))
+    == "a response records when it finished"
+
+  finish(edit before, "s")
+  expect broken_rule(
+    before,
+    "",
+    state => state.responses.put(("q", 1, "s"), Private("q", mistimed)),
+  ) == "a response keeps its edition and its answers"
+}
+
+test "a token expires at five minutes exactly, or if the clock is set back that far" {
+  (since, is_late) =
+    each((0s, false), (5m - 1ms, false), (5m, true), (1_000_000h, true), (-1m, false), (-5m, true))
+
+  is_finished = each(true, false)
+  expect response_of("s", "", is_finished).has_expired(Moment.epoch() + since)
+    == (is_finished and is_late)
 }
 
 const tally_rule = "the tallies count each finished response once"
