@@ -211,11 +211,64 @@ test "a question that quotes a redefined one isn't taken to be the same question
     holiday = travel.replace(`get to work?"`, `go on holiday?", "comparable": false`)
     refusal = study.publish(holiday)
     expect refusal.status() == 422
-    expect refusal.json_at("problems") == `[{"problem":"redefined_quote","question":"happy"}]`
+    expect refusal.json_at("problems") == happy_is_in_doubt
 
     (said, status) = each(("true", "comparable"), ("false", "redefined"))
     expect study.publish(holiday.replace(`that?"`, `that?", "comparable": ` + said)).status() == 201
     expect study.comparison(1, 2).text_at("questions.2.status") == status
+  })
+}
+
+// Asks `mode`, which has these choices, and then a question that quotes it. So does the ending.
+fn reliability(choices: [Str]) -> Text {
+  form = `
+    {
+      "start": "mode",
+      "questions": {
+        "mode": {"text": "How do you get to work?", "choices": [CHOICES], "next": "happy"},
+        "happy": {"text": "How reliable is {{mode}}?", "next": "end"}
+      },
+      "endings": {"end": "Enjoy the {{mode}}."}
+    }
+    `
+
+  form.replace("CHOICES", choices.join(","))
+}
+
+const car: Str = `{"id": "car", "label": "Car"}`
+const transit: Str = `{"id": "transit", "label": "Transit"}`
+const happy_is_in_doubt: Str = `[{"problem":"redefined_quote","question":"happy"}]`
+
+test "a question that quotes a split choice has to say whether it's comparable" {
+  with_server(() => {
+    study = new_study()
+    expect study.publish(reliability([car, transit])).status() == 201
+    split = reliability([car, bus_and_train])
+    refusal = study.publish(split)
+    expect refusal.status() == 422 and refusal.json_at("problems") == happy_is_in_doubt
+
+    (said, status) = each(("true", "comparable"), ("false", "redefined"))
+    expect study.publish(split.replace(`}}?"`, `}}?", "comparable": ` + said)).status() == 201
+    expect study.comparison(1, 2).text_at("questions.0.status") == "comparable"
+    expect study.comparison(1, 2).text_at("questions.1.status") == status
+  })
+}
+
+test "a quoted choice's new label puts a question in doubt, and a new id or order doesn't" {
+  with_server(() => {
+    study = new_study()
+    expect study.publish(reliability([car, transit])).status() == 201
+    (form, is_in_doubt) = each(
+      (reliability([car, `{"id": "transit", "label": "Tram", "was": ["transit"]}`]), true),
+      (reliability([car, transit, `{"id": "taxi", "label": "Taxi", "was": ["car"]}`]), true),
+      (reliability([`{"id": "car", "label": "Car", "was": ["transit"]}`]), true),
+      (reliability([car, `{"id": "public", "label": "Transit", "was": ["transit"]}`]), false),
+      (reliability([transit, car]), false),
+    )
+
+    expect study.save(form).status() == 200
+    expect study.author.get("{study.path}/draft").json_at("problems")
+      == if is_in_doubt { happy_is_in_doubt } else { "[]" }
   })
 }
 
