@@ -173,15 +173,39 @@ pub fn has_redefined_quote(earlier: Form, later: Form, id: Id) -> Bool {
 }
 
 // Wherever the author hasn't said whether a question is comparable, respondents read what they did
-// before: the same words, around answers to the same questions.
+// before: the same words, around the same labels for answers to the same questions.
 pub spec fn has_no_silent_change(earlier: Form, later: Form) -> Bool {
   every id, question in later.questions {
     if question.comparable is none and earlier.questions.get(id) is some(previous) {
       question.text == previous.text and every quoted in question.text.quoted {
         later.questions.get(quoted)?.comparable != false
+          and if earlier.questions.get(quoted) is some(before)
+              and later.questions.get(quoted) is some(after) {
+                keeps_labels(before, after)
+              }
       }
     }
   }
+}
+
+// Whichever choice someone picks, any that they'd have picked before had the same label.
+spec fn keeps_labels(earlier: Question, later: Question) -> Bool {
+  every choice in later.choices {
+    every origin in earlier.choices {
+      if comes_from(earlier, later, origin.id, choice.id) { origin.label == choice.label }
+    }
+  }
+}
+
+// So no `was` can put a label in a question that never showed it, unless the author has a say.
+pub proof fn no_new_label_goes_unremarked(earlier: Form, later: Form, id: Id, quoted: Id) {
+  require follows_on(earlier, later), has_no_silent_change(earlier, later)
+  require earlier.questions.has(id), earlier.questions.has(quoted)
+  require later.questions.has(id), later.questions.has(quoted), later.quotes(id, quoted)
+  claim later.questions[id].comparable is not none
+    or every choice in later.questions[quoted].choices {
+      any shown in earlier.questions[quoted].choices { shown.label == choice.label }
+    }
 }
 
 pub fn has_no_gaps(earlier: Form, later: Form) -> Bool {
