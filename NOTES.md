@@ -15,9 +15,6 @@
   quota, but someone with many accounts, or who sends long answers for days, can still fill the
   server, and then nobody's answers are saved. Invitations and a cap on each questionnaire's responses
   would stop that.
-- **Is a question still comparable if it quotes a choice that was split or relabeled?** Yes, unless
-  the author says not, although respondents now read the new label in it. The author could be made to
-  say, as they are when the quoted question is redefined.
 - **Must every question that nobody can reach be found?** One that's ruled out only by how two
   questions' answers combine may be published, and is then never asked. Finding them all can take
   exponential time, so it would need a search that sometimes gives up.
@@ -30,8 +27,8 @@
 5. Only a lead publishes, and what goes out is the draft that they looked at.
 6. An answer that was accepted is never lost, changed or counted twice.
 7. Nobody outside my team sees our drafts or results, and our authors don't see the answers.
-8. If a question's text changes, or it quotes a question that's redefined, its author has to say
-   whether it's still comparable.
+8. If a question's text changes, or it quotes a question that's redefined, or respondents may read
+   another label in it, its author has to say whether it's still comparable.
 9. No one account's drafts and editions can grow past its quota.
 10. Five minutes after I finish, my link tells nobody what I answered.
 

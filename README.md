@@ -98,6 +98,10 @@ redefine a question that it quotes, say `"comparable": true` or `false`. Give a 
 choice a `was`, which lists the previous edition's choices that its people would have picked. A
 question with `"comparable": false` needs none. Both are cleared from the draft when it's published.
 
+A question also needs `comparable` if it quotes one in which any choice comes from an old choice with
+a different label, as after a split, a merge or a relabeling. A new id with the same label, or a new
+order, needs nothing. Nor does an ending.
+
 | Problem | Meaning |
 |-|-|
 | `no_questions` | There's nothing to ask |
@@ -107,7 +111,7 @@ question with `"comparable": false` needs none. Both are cleared from the draft 
 | `dead_jump` | Nobody can take this jump. They're numbered from 0 |
 | `skippable_quote` | These steps quote a question that can be skipped, as `route` shows |
 | `reworded` | The text changed, and `comparable` is missing |
-| `redefined_quote` | It quotes a question that's marked as not comparable, and its own `comparable` is missing |
+| `redefined_quote` | It quotes a question that's marked as not comparable, or whose choices come from ones with other labels, and its own `comparable` is missing |
 | `unexplained_choice`, `dropped_choice` | A new choice has no `was`, or no choice comes from an old one |
 | `unknown_origin`, `nothing_to_compare` | The previous edition didn't have that choice, or that question |
 

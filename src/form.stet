@@ -24,7 +24,7 @@ pub data Jump { question: Id, choices: List<Id>, to: Id }
 // jump that applies is taken, and if none does, the respondent goes to `next`.
 //
 // `comparable` says whether it still asks what the previous edition's question of the same id did.
-// That's assumed only if the text is the same.
+// That's assumed only if the text is the same, and so is what its quotes can show.
 pub data Question {
   text: Wording,
   choices: Choices = [],

@@ -163,13 +163,43 @@ pub spec fn follows_on(earlier: Form, later: Form) -> Bool {
   }
 }
 
-// The same text can ask something else once a question that it quotes is redefined. Returns true if
-// that has happened to the question `id`, and the author hasn't said whether it's still comparable.
-pub fn has_redefined_quote(earlier: Form, later: Form, id: Id) -> Bool {
-  earlier.questions.has(id)
-    and later.questions.get(id) is some(question)
-    and question.comparable is none
-    and question.text.quoted.any(quoted => later.questions.get(quoted)?.comparable == false)
+// The same text can ask something else once a question that it quotes is redefined, or has other
+// labels. Returns the questions that this has happened to, and whose author hasn't said whether
+// they're still comparable.
+pub fn redefined_quotes(earlier: Form, later: Form) -> Set<Id> {
+  claim every id, question in later.questions {
+    result.has(id)
+      == (earlier.questions.has(id)
+        and question.comparable is none
+        and any quoted in question.text.quoted { not is_quoted_alike(earlier, later, quoted) })
+  }
+
+  var changed = Set<Id>(), in_doubt = Set<Id>()
+  for id, question in later.questions {
+    invariant every done: Id {
+      changed.has(done) == not (_rest.has(done) or is_quoted_alike(earlier, later, done))
+    }
+
+    is_relabeled = earlier.questions.get(id) is some(previous) and relabels(previous, question)
+    if question.comparable == false or is_relabeled { changed.add(id) }
+  }
+
+  for id, question in later.questions {
+    is_assumed = earlier.questions.has(id) and question.comparable is none
+    if is_assumed and question.text.quoted.has_any(changed) { in_doubt.add(id) }
+  }
+
+  in_doubt
+}
+
+// Whether any choice comes from one that had a different label, as after a split or a merge.
+fn relabels(earlier: Question, later: Question) -> Bool {
+  claim result == not keeps_labels(earlier, later)
+
+  old_labels = Map.of(earlier.choices, choice => (choice.id, choice.label))
+  later.choices.any(choice => {
+    choice.was.any(origin => old_labels.get(origin) is some(label) and label != choice.label)
+  })
 }
 
 // Wherever the author hasn't said whether a question is comparable, respondents read what they did
@@ -177,15 +207,18 @@ pub fn has_redefined_quote(earlier: Form, later: Form, id: Id) -> Bool {
 pub spec fn has_no_silent_change(earlier: Form, later: Form) -> Bool {
   every id, question in later.questions {
     if question.comparable is none and earlier.questions.get(id) is some(previous) {
-      question.text == previous.text and every quoted in question.text.quoted {
-        later.questions.get(quoted)?.comparable != false
-          and if earlier.questions.get(quoted) is some(before)
-              and later.questions.get(quoted) is some(after) {
-                keeps_labels(before, after)
-              }
-      }
+      question.text == previous.text
+        and every quoted in question.text.quoted { is_quoted_alike(earlier, later, quoted) }
     }
   }
+}
+
+spec fn is_quoted_alike(earlier: Form, later: Form, id: Id) -> Bool {
+  opaque
+
+  question = later.questions.get(id) else return true
+  question.comparable != false
+    and if earlier.questions.get(id) is some(previous) { keeps_labels(previous, question) }
 }
 
 // Whichever choice someone picks, any that they'd have picked before had the same label.
@@ -212,10 +245,8 @@ pub fn has_no_gaps(earlier: Form, later: Form) -> Bool {
   claim if result { follows_on(earlier, later) }
   claim if result { has_no_silent_change(earlier, later) }
 
-  later.questions.all((id, question) => {
-    gaps(earlier.questions.get(id), question).is_empty()
-      and not has_redefined_quote(earlier, later, id)
-  })
+  later.questions.all((id, question) => gaps(earlier.questions.get(id), question).is_empty())
+    and redefined_quotes(earlier, later).is_empty()
 }
 
 pub fn says_nothing_of_past(question: Question) -> Bool {

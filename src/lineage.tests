@@ -45,9 +45,23 @@ test "a redefined question only puts in doubt the old ones that quote it" {
     (redefined.replace("false", "true"), ""),
   )
 
-  ids = form_of(later).questions.keys()
-  expect ids.filter(id => has_redefined_quote(form_of(travel), form_of(later), id)).join(",")
-    == in_doubt
+  expect redefined_quotes(form_of(travel), form_of(later)).keys().join(",") == in_doubt
+}
+
+test "a relabeled choice only puts in doubt the old questions that quote it" {
+  split = travel_with(bus_and_train)
+  (later, in_doubt) = each(
+    (split, "happy"),
+    (travel.replace(`"On foot"`, `"On foot", "was": ["walk", "car"]`), "happy"),
+    (travel.replace(`"On foot"`, `"On foot", "was": ["walk"]`), ""),
+    (split.replace(`"happy"`, `"glad"`), ""),
+    (travel.replace(`"Yes"`, `"Very", "was": ["yes"]`), ""),
+    // These two don't come from any old choice, which is a gap of its own.
+    (travel_with(`{"id": "transit", "label": "Bus"}`), ""),
+    (travel_with(`{"id": "bus", "label": "Bus", "was": ["tram"]}`), ""),
+  )
+
+  expect redefined_quotes(form_of(travel), form_of(later)).keys().join(",") == in_doubt
 }
 
 test "a new question can't claim a past" {

@@ -6,7 +6,7 @@ import server/scenarios {
   Reply, TestClient, anonymous, as_user, checkpoint, day, kill, start, wait,
 }
 import server/two_worlds
-import ./samples { bus_and_train, long_form, sensitive, travel, travel_with }
+import ./samples { bus_and_train, long_form, sensitive, travel, travel_with, vouched }
 
 with scenarios
 
@@ -199,7 +199,7 @@ test "a change has to be explained before it's published, and only once" {
     expect study.publish(travel_with(`{"id": "transit", "label": "Bus"}`)).json_at("problems.0")
       == `{"problem":"unexplained_choice","question":"mode","choice":"transit"}`
 
-    expect study.publish(travel_with(bus_and_train)).int_at("edition") == 2
+    expect study.publish(vouched(travel_with(bus_and_train))).int_at("edition") == 2
     expect study.author.get("{study.path}/draft").int_at("problems.size") == 0
   })
 }
@@ -490,7 +490,7 @@ test "answers to a split choice are counted with both halves, and never with one
     (slow, unfinished) = (study.begin(), study.begin())
     expect unfinished.choose("mode", "transit").status() == 200
 
-    expect study.publish(travel_with(bus_and_train)).status() == 201
+    expect study.publish(vouched(travel_with(bus_and_train))).status() == 201
     expect slow.choose("mode", "bus").status() == 400
     slow.finish("transit")
     study.begin().finish("bus")
@@ -542,7 +542,7 @@ test "a map follows the editions in between, and counts only the two that were a
     train_or_walk = travel_with(`{"id": "bus", "label": "Bus"}`)
       .replace(`"On foot"`, `"Train or on foot", "was": ["train", "walk"]`)
 
-    editions = [travel, travel_with(bus_and_train), train_or_walk]
+    editions = [travel, vouched(travel_with(bus_and_train)), vouched(train_or_walk)]
     modes: List<List<Text>> = [
       ["transit", "transit", "walk"],
       ["bus", "bus", "bus", "train", "train", "train", "train"],
@@ -594,9 +594,10 @@ data Rider { respondent: Respondent, edition: Int, vehicle: Vehicle, is_finished
 fn transit_form(was_split: Bool, is_split: Bool) -> Text {
   match (was_split, is_split) {
     (false, false) => travel
-    (false, true) => travel_with(bus_and_train)
+    (false, true) => vouched(travel_with(bus_and_train))
     (true, true) => travel_with(bus_and_train.replace(`, "was": ["transit"]`, ""))
-    (true, false) => travel.replace(`"Bus or train"`, `"Bus or train", "was": ["bus", "train"]`)
+    (true, false) =>
+      vouched(travel.replace(`"Bus or train"`, `"Bus or train", "was": ["bus", "train"]`))
   }
 }
 
@@ -806,7 +807,8 @@ fn set_up_customer(name: Str) -> Customer {
   expect finished.choose("happy", "yes").status() == 200
   expect anonymous().get(unfinished.path).status() == 200
 
-  expect study.publish(travel_with(bus_and_train).replace("Car", "{name}'s car")).status() == 201
+  split = vouched(travel_with(bus_and_train))
+  expect study.publish(split.replace("Car", "{name}'s car")).status() == 201
   expect study.lead.get("{study.path}/comparison?from=1&to=2").status() == 200
 
   Study { path, lead, author, analyst } = study

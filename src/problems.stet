@@ -41,6 +41,12 @@ pub fn of_draft(draft: Form, latest: Frozen<Edition>?) -> List<Problem> {
     lineage.has_no_silent_change(edition.form, draft)
   }
 
+  in_doubt = if latest is some(edition) {
+    lineage.redefined_quotes(edition.form, draft)
+  } else {
+    Set<Id>()
+  }
+
   var problems = of_form(draft)
   for question, later in draft.questions {
     for gap in lineage.gaps(latest?.form.questions.get(question), later) {
@@ -53,9 +59,7 @@ pub fn of_draft(draft: Form, latest: Frozen<Edition>?) -> List<Problem> {
       })
     }
 
-    if latest is some(edition) and lineage.has_redefined_quote(edition.form, draft, question) {
-      problems.push(:redefined_quote(QuestionAt { question }))
-    }
+    if in_doubt.has(question) { problems.push(:redefined_quote(QuestionAt { question })) }
   }
 
   problems

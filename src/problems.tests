@@ -1,4 +1,4 @@
-import ./samples { all_routes, form_of, id_of, sketched, Sketches, travel }
+import ./samples { all_routes, form_of, id_of, sensitive, sketched, Sketches, travel }
 
 // The problems of the travel questionnaire after one edit, as JSON.
 fn after_edit(old_text: Str, new_text: Str) -> List<Text> {
@@ -102,6 +102,17 @@ test "quotes agree with a list of every route" (sketches: Sketches) {
 
   has_problem = of_form(form).any(it => it is :unknown_quote(_) | :skippable_quote(_))
   expect quotes.are_safe(form) == not has_problem
+}
+
+test "a question is in doubt once, however many of its quotes have changed" {
+  earlier = sensitive.replace("May we", `{{name}}, {{drugs}} is {{drugs}}. May we`)
+  later = earlier
+    .replace(`name?"`, `name?", "comparable": false`)
+    .replace(`"Yes"`, `"Often", "was": ["yes"]`)
+    .replace(`"No"`, `"Never", "was": ["no"]`)
+
+  expect of_draft(form_of(later), Frozen.of(try Edition.of(form_of(earlier))))
+    == [:redefined_quote(QuestionAt { question: "more" })]
 }
 
 test "a form with no problems makes an edition" (sketches: Sketches, forward: Bool) {

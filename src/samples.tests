@@ -41,6 +41,9 @@ pub const bus_and_train: Str = `
   {"id": "train", "label": "Train", "was": ["transit"]}
   `
 
+// Says that `happy` is still comparable, as an author has to once it quotes other labels.
+pub fn vouched(form: Str) -> Text { form.replace(`that?"`, `that?", "comparable": true`) }
+
 // Its ending quotes an answer.
 pub const sensitive: Str = `
   {

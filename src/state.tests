@@ -1,6 +1,6 @@
 // These tests break each rule in `State.rules` on purpose. The routes never do, so nothing else
 // would notice if a rule were weakened or removed.
-import ./samples { bus_and_train, form_of, id_of, long_form, travel, travel_with }
+import ./samples { bus_and_train, form_of, id_of, long_form, travel, travel_with, vouched }
 
 // Ann's questionnaire "q", on which Bo is an author and Cy an analyst. It has one edition, and one
 // response from a driver who hasn't finished.
@@ -102,7 +102,7 @@ fn publishing(draft: Str, form: Str) -> Text {
 }
 
 test "a new edition is the draft that stood before it" {
-  split = travel_with(bus_and_train)
+  split = vouched(travel_with(bus_and_train))
   other = each(travel, split.replace("Thank you", "Bye"), split.replace(`["car"]`, `["bus"]`))
   expect publishing(split, split) == ""
   expect publishing(split, other) == "a new edition is the draft that stood before it"
@@ -115,6 +115,7 @@ test "a new edition accounts for each change since the last" {
     travel.replace(`{"id": "yes", "label": "Yes"}, `, ""),
     travel.replace("work", "school"),
     travel.replace(`work?"`, `work?", "comparable": false`),  // Another question quotes this one.
+    travel_with(bus_and_train),
   )
 
   expect publishing(form, form) == "a new edition accounts for each change since the last"
