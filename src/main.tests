@@ -3,7 +3,8 @@ import tasks
 import server/access_test { Customer }
 import server/request_search
 import server/scenarios {
-  Reply, TestClient, anonymous, as_user, checkpoint, day, kill, start, wait,
+  Reply, TestClient, anonymous, as_user, checkpoint, count_writes_containing, day, kill, start,
+  wait,
 }
 import server/two_worlds
 import ./samples { bus_and_train, long_form, sensitive, travel, travel_with, vouched }
@@ -22,6 +23,46 @@ test "a member creates a questionnaire, and a guest can't" {
     expect ann.post("/questionnaires", `{"title":"Travel"}`).text_at("title") == "Travel"
     expect ann.post("/questionnaires", `{"title":""}`).status() == 400
     expect anonymous().post("/questionnaires", `{"title":"Travel"}`).status() == 401
+  })
+}
+
+const join_code = "fieldwork-2027"
+const anns_login: Str = `{"name":"ann","password":"a long password"}`
+
+fn with_join_code(scenario: fn()) {
+  scenarios.run(main, settings: ["JOIN_CODE={join_code}"], scenario)
+}
+
+fn join_with(code: Str) -> Reply {
+  anonymous().with_header("Join-Code", code).post("/join", anns_login)
+}
+
+fn is_uninvited(reply: Reply) -> Bool {
+  reply.status() == 403 and reply.text_at("error") == "not_invited"
+}
+
+test "joining needs the join code, which goes nowhere, and logging in doesn't" {
+  with_join_code(() => {
+    since = checkpoint()
+    expect is_uninvited(anonymous().post("/join", anns_login))
+    expect is_uninvited(join_with("fieldwork"))
+    expect anonymous().post("/login", anns_login).status() == 401
+
+    expect join_with(join_code).text_at("name") == "ann"
+    expect is_uninvited(join_with("fieldwork"))  // A stranger isn't told that the name is taken.
+    kill()
+    start([])
+    ann = as_user("ann").with_login(anonymous().post("/login", anns_login))
+    expect ann.get("/questionnaires").status() == 200
+    expect since.places_reached("fieldwork").is_empty()
+    expect count_writes_containing("fieldwork") == 0
+  })
+}
+
+test "an empty join code lets anyone join" {
+  scenarios.run(main, settings: ["JOIN_CODE="], () => {
+    expect sign_up("bo").get("/questionnaires").status() == 200
+    expect join_with("anything").text_at("name") == "ann"
   })
 }
 
