@@ -4,6 +4,7 @@
 import cores
 import settings
 import system
+import server/account
 import server/auth
 import server/config
 import server/http
@@ -31,6 +32,9 @@ claim never uses private_rows.read_as except [
   access.refuse_if_expired,
   state.State.rules,
 ]
+
+// No other route signs anyone up, so none gets around the join code.
+claim never uses account.sign_up_with_rules except [accounts.join]
 
 fn add_routes(edit router: http.Router<Text>) {
   accounts.add_routes(edit router)

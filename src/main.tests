@@ -59,6 +59,19 @@ test "joining needs the join code, which goes nowhere, and logging in doesn't" {
   })
 }
 
+test "no part of the join code will do, and nor will anything that contains it" {
+  with_join_code(() => {
+    for at in 0..join_code.size {
+      (head, tail) = (join_code[..at], join_code[at + 1..])
+      for wrong in ["{head}", "{tail}", "{head}x{tail}"] { expect is_uninvited(join_with(wrong)) }
+    }
+
+    for wrong in ["{join_code}x", "x, {join_code}", join_code.upper_ascii()] {
+      expect is_uninvited(join_with(wrong))
+    }
+  })
+}
+
 test "an empty join code lets anyone join" {
   scenarios.run(main, settings: ["JOIN_CODE="], () => {
     expect sign_up("bo").get("/questionnaires").status() == 200
