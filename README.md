@@ -13,6 +13,10 @@ It listens on `HOST` and `PORT` (127.0.0.1:8080), and saves its data in the fold
 All of the data is also kept in memory. Behind a proxy, set `STET_BEHIND_PROXY` to `https` or `http`,
 or all respondents will share one address's limits.
 
+Anyone may sign up, unless `JOIN_CODE` is set and isn't empty. `POST /join` then needs the header
+`Join-Code` with that value, or gets 403 `not_invited`. The code is never logged, and logging in
+doesn't need it. Choose a long, random one, since a stranger can go on guessing.
+
 This publishes a question, takes an answer, splits a choice, and compares the two editions:
 
 ```sh

@@ -1,6 +1,8 @@
 // Who may do what. Handlers look inside rows only through these functions, and don't test the
 // caller themselves.
 import error
+import settings
+import sha256
 import server/http
 import server/private_rows { Private, Reader }
 import server/saved_state { Tx }
@@ -9,6 +11,24 @@ import ./id { Id }
 import ./interview { Answer, Interview }
 import ./state {
   Draft, hash_token, Published, Questionnaire, ResponseKey, Role, SavedResponse, State,
+}
+
+// What someone has to know to make an account. If there's no secret, anyone may.
+pub data JoinCode { secret: settings.Secret? }
+
+pub fn JoinCode.admit(self, request: http.Request) {
+  secret = @secret else return
+
+  // A header that's sent twice has no one value, and is refused like any wrong one.
+  sent = request.header_bytes("join-code") catch error.Error { status: 400, .. } { none }
+
+  // Comparing hashes hides the code's length too.
+  is_invited = sent is some(code)
+    and sha256.constant_time_eq(sha256.sha256(code), sha256.sha256(secret.expose()))
+
+  if not is_invited {
+    fail error.forbidden("Joining needs the right Join-Code.", code: "not_invited")
+  }
 }
 
 pub type Action = look | draft | publish | analyze | manage_team
