@@ -77,6 +77,8 @@ In the map, the old answer is counted with bus and train together, and with neit
 | `PUT Q/draft` | an author | Saves a `form` over that `revision`, or gets 409 if the draft has moved on |
 | `POST Q/editions` | a lead | Publishes that `revision`, or gets 422 with its `problems`. The draft's revision goes up by one |
 | `GET Q/editions`, `GET Q/editions/:number` | the team | Shows what was published |
+| `GET Q/limit` | the team | Returns the limit on responses, as `{"responses": 100000}` |
+| `PUT Q/limit` | a lead | Sets `responses` to a whole number from 0 to 1,000,000, and returns it |
 | `POST Q/responses` | anyone | Begins the latest edition, and returns the first question and a secret `token` |
 | `GET /responses/:token` | the respondent | Shows their current question, or their ending |
 | `PUT /responses/:token/answers/:question` | the respondent | Takes a `choice` or a `text`, and shows what comes next. It's safe to repeat |

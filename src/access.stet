@@ -10,7 +10,8 @@ import ./edition { Edition }
 import ./id { Id }
 import ./interview { Answer, Interview }
 import ./state {
-  Draft, hash_token, Published, Questionnaire, ResponseKey, Role, SavedResponse, State,
+  Draft, hash_token, Published, Questionnaire, ResponseKey, ResponseLimit, Role, SavedResponse,
+  State,
 }
 
 // What someone has to know to make an account. If there's no secret, anyone may.
@@ -31,7 +32,7 @@ pub fn JoinCode.admit(self, request: http.Request) {
   }
 }
 
-pub type Action = look | draft | publish | analyze | manage_team
+pub type Action = look | draft | publish | analyze | manage_team | set_limit
 
 table may(role: Role, action: Action) -> Bool {
   :lead    | _        => true
@@ -117,6 +118,8 @@ pub fn Viewer.latest_edition(self, state: State) -> Frozen<Edition>? {
   id = @reader.owner
   open(try state.editions.get((id, state.edition_count(id))), @reader).edition
 }
+
+pub fn Viewer.response_limit(self, state: State) -> ResponseLimit { state.response_limit(@reader) }
 
 // A viewer who may see what respondents answered.
 pub check Analyst { reader: Reader }

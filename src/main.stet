@@ -15,6 +15,7 @@ import ./access
 import ./accounts
 import ./drafts
 import ./editions
+import ./limit
 import ./privacy
 import ./questionnaires
 import ./responses
@@ -42,6 +43,7 @@ fn add_routes(edit router: http.Router<Text>) {
   team.add_routes(edit router)
   drafts.add_routes(edit router)
   editions.add_routes(edit router)
+  limit.add_routes(edit router)
   responses.add_routes(edit router)
   results.add_routes(edit router)
   router.health("/healthz", () => true)

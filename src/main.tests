@@ -511,6 +511,40 @@ fn Respondent.finish(self, mode: Str) {
   expect @choose("happy", "yes").text_at("finished") == "true"
 }
 
+fn limit_of(responses: Str) -> Text { "\{\"responses\":{responses}}" }
+
+fn Study.set_limit(self, responses: Int) {
+  reply = @lead.put("{@path}/limit", limit_of("{responses}"))
+  expect reply.status() == 200 and reply.body == limit_of("{responses}")
+}
+
+test "the team reads the limit on responses, and a lead sets it" {
+  with_server(() => {
+    (study, outsider) = (new_study(), sign_up("bo"))
+    path = "{study.path}/limit"
+    for other in [study.author, study.analyst] {
+      expect other.put(path, limit_of("5")).status() == 403
+    }
+
+    expect outsider.get(path).status() == 404 and outsider.put(path, limit_of("5")).status() == 404
+    for wrong in ["-1", "1000001", "2.5", `"5"`, "null"] {
+      expect study.lead.put(path, limit_of(wrong)).status() == 400
+    }
+
+    for member in [study.lead, study.author, study.analyst] {
+      reply = member.get(path)
+      expect reply.status() == 200 and reply.body == limit_of("100000")
+    }
+
+    for responses in [0, 1_000_000] {
+      study.set_limit(responses)
+      expect study.author.get(path).int_at("responses") == responses
+    }
+
+    expect study.revision() == 0
+  })
+}
+
 test "one account can't use up the memory that everyone's answers need" {
   set_time_limit(2m)
   with_server(() => {
@@ -839,6 +873,7 @@ test "nothing that an author or an outsider reads changes when people answer" {
 
     parts = [
       "team", "draft", "editions", "editions/2", "editions/2/responses", "comparison?from=1&to=2",
+      "limit",
     ]
     paths = [ann.path, bo.path].flat_map(study => parts.map(part => "{study}/{part}"))
       + ["/questionnaires"]

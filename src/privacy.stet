@@ -4,6 +4,7 @@ import error
 import server/http { SignedIn }
 import ./drafts
 import ./editions
+import ./limit
 import ./maps
 import ./paging
 import ./questionnaires
@@ -18,6 +19,7 @@ pub type Get =
   | draft
   | editions
   | edition(Int)
+  | limit
   | comparison(maps.Span)
   | responses(Int, paging.Wanted)
 
@@ -27,6 +29,7 @@ type Reply =
   | draft(drafts.DraftView)
   | editions(editions.Summaries)
   | edition(editions.EditionView)
+  | limit(limit.Limit)
   | comparison(maps.ComparisonView)
   | responses(results.Responses)
   | refused(error.Error)
@@ -40,6 +43,7 @@ fn reply_to(state: State, caller: SignedIn<Text>, id: Str, get: Get) -> Reply fa
       :draft => :draft(drafts.view_for(state, caller, id))
       :editions => :editions(editions.list_for(state, caller, id))
       :edition(number) => :edition(editions.view_for(state, caller, id, number))
+      :limit => :limit(limit.view_for(state, caller, id))
       :comparison(span) => :comparison(maps.between(state, caller, id, span))
       :responses(number, wanted) =>
         :responses(results.responses_for(state, caller, id, number, wanted))

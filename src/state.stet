@@ -39,6 +39,10 @@ pub data Draft { revision: Int, form: Form }
 
 pub data Published { edition: Frozen<Edition>, at: Moment }
 
+pub type ResponseLimit = Int where 0 <= it <= 1_000_000
+
+const first_response_limit = 100_000
+
 // The questionnaire, the edition that the respondent began, and the response's own id.
 pub type ResponseKey = (Text, Int, Text)
 
@@ -128,6 +132,8 @@ pub type State {
     store.Table(),
   // How many finished responses have each choice, by edition, question and choice.
   tallies: store.Table<(Text, Int, Text, Text), Int> = store.Table(),
+  // A questionnaire has no row here until a lead sets its limit on responses.
+  pub limits: store.Table<Text, Private<ResponseLimit>> = store.Table(),
   // By member.
   pub team: store.Table<(Text, Text), Role, store.InMemory, TeamIndexes> = store.Table(),
 }
@@ -138,6 +144,11 @@ pub fn State.role(self, id: Str, member: Str) -> Role? { @team.get((id, member))
 
 // This is also the latest edition's number.
 pub fn State.edition_count(self, id: Str) -> Int { @editions.count_under(id) }
+
+pub fn State.response_limit(self, reader: Reader) -> ResponseLimit {
+  stored = @limits.get(reader.owner) else return first_response_limit
+  stored.read(reader) else panic("a row is keyed by the questionnaire that owns it")
+}
 
 // Claims read the private rows through these two.
 pub spec fn State.edition(self, id: Str, number: Int) -> Frozen<Edition>? {
@@ -156,7 +167,7 @@ pub State is saved_state.Stored {
   // This runs after every change, whichever route made it. If a rule is broken, nothing is saved.
   fn rules(before: State, after: State, edit tx: Tx) {
     // A new table won't compile until it's listed here.
-    State { questionnaires, drafts, editions, responses, tallies: _, team } = after
+    State { questionnaires, drafts, editions, responses, tallies: _, limits, team } = after
 
     tx.guard_rule(
       "a member creates at most 1,000 questionnaires",
@@ -260,6 +271,12 @@ pub State is saved_state.Stored {
     })
 
     tx.guard_rule("a new edition accounts for each change since the last", is_explained)
+
+    limited_by_lead =
+      limits.all_changes(before.limits, (id, _, _) => before.role(id, tx.user_id) == :lead)
+
+    kept_limits = tx.keeps_rule("only a lead sets the limit on responses", limited_by_lead)
+    proved require kept_limits
 
     answers_are_kept = responses.all_changes(before.responses, (_, old_row, new_row) => {
       earlier = old_row else return true

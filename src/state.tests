@@ -137,6 +137,13 @@ test "the draft after an edition is a new revision, and says nothing of the edit
     })
 }
 
+fn set_limit(edit state: State, limit: ResponseLimit) { state.limits.put("q", Private("q", limit)) }
+
+test "only a lead sets the limit on responses" {
+  user = each("ann", "bo", "cy", "stranger", "")
+  expect is_allowed(user, state => set_limit(edit state, 0)) == (user == "ann")
+}
+
 // Reads answers such as "mode=car parking:Here", where a colon comes before someone's own words.
 fn response_of(id: Str, answers: Str, is_finished: Bool) -> SavedResponse {
   var saved = SavedResponse { token_hash: hash_token(id), is_finished }
