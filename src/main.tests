@@ -330,7 +330,7 @@ test "a quoted choice's new label puts a question in doubt, and a new id or orde
 data Respondent { path: Text }
 
 fn Study.begin(self) -> Respondent {
-  token = anonymous().post("{@path}/responses", "").text_at("token")
+  token = @try_to_begin().text_at("token")
   Respondent { path: "/responses/{token}" }
 }
 
@@ -542,6 +542,46 @@ test "the team reads the limit on responses, and a lead sets it" {
     }
 
     expect study.revision() == 0
+  })
+}
+
+fn Study.try_to_begin(self) -> Reply { anonymous().post("{@path}/responses", "") }
+
+fn is_full(reply: Reply) -> Bool { reply.status() == 409 and reply.text_at("error") == "full" }
+
+test "nobody begins past the limit, and whoever has begun can finish" {
+  set_time_limit(5m)
+  with_server(() => {
+    study = new_study()
+    study.set_limit(2)
+    respondents = List.filled_by(2, _ => {
+      expect study.publish(travel).status() == 201
+      study.begin()
+    })
+
+    expect is_full(study.try_to_begin())
+    study.set_limit(0)
+    for respondent in respondents { respondent.finish("walk") }
+    expect study.comparison(1, 2).int_at("questions.0.groups.2.total") == 2
+
+    study.set_limit(3)
+    kill()
+    start([])
+    replies = simulate(only: [], () => tasks.map_index(20, _ => study.try_to_begin()))
+    expect replies.count(reply => reply.status() == 201) == 1 and replies.count(is_full) == 19
+  })
+}
+
+test "a questionnaire is only past the limit by its own responses, and once it has an edition" {
+  with_server(() => {
+    (study, other) = (new_study("ann"), new_study("bo"))
+    study.set_limit(0)
+    expect study.try_to_begin().status() == 404
+    for it in [study, other] { expect it.publish(travel).status() == 201 }
+    expect is_full(study.try_to_begin()) and other.try_to_begin().status() == 201
+
+    study.set_limit(1)
+    expect study.try_to_begin().status() == 201
   })
 }
 
