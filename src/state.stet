@@ -278,6 +278,15 @@ pub State is saved_state.Stored {
     kept_limits = tx.keeps_rule("only a lead sets the limit on responses", limited_by_lead)
     proved require kept_limits
 
+    // It only looks at new rows, so whoever has begun can finish, however low the limit is now.
+    within_limit = responses.all_changes(before.responses, ((id, _, _), old_row, _) => {
+      old_row is not none
+        or responses.count_under(id) <= after.response_limit(private_rows.read_as(id))
+    })
+
+    kept_within = tx.keeps_rule("nobody begins a response past the limit", within_limit)
+    proved require kept_within
+
     answers_are_kept = responses.all_changes(before.responses, (_, old_row, new_row) => {
       earlier = old_row else return true
       later = new_row else return false

@@ -176,6 +176,20 @@ test "a response keeps its edition and its answers" {
   })
 }
 
+test "a response can't begin past the limit, but can go on" {
+  var before = sample_state()
+  publish(edit before, 2)
+  (limit, newcomers) = (each(0, 1, 2, 3), each(1, 2))
+  set_limit(edit before, limit)
+  broken = broken_rule(before, "", state => {
+    for i in 0..newcomers { respond(edit state, "{i}", "", edition: 2) }
+  })
+
+  expect broken
+    == if 1 + newcomers <= limit { "" } else { "nobody begins a response past the limit" }
+  expect broken_rule(before, "", state => respond(edit state, "r", "mode=car parking:Here")) == ""
+}
+
 const route_rule = "a response follows its edition, and is finished at an ending"
 
 test "a response is a route through its own edition" {
