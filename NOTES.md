@@ -31,6 +31,7 @@
    another label in it, its author has to say whether it's still comparable.
 9. No one account's drafts and editions can grow past its quota.
 10. Five minutes after I finish, my link tells nobody what I answered.
+11. Nobody begins a response past the limit, and whoever has begun can finish.
 
 ## Other rules
 - Whoever creates a questionnaire is its first lead. A team may have several, and always has one.

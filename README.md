@@ -79,7 +79,7 @@ In the map, the old answer is counted with bus and train together, and with neit
 | `GET Q/editions`, `GET Q/editions/:number` | the team | Shows what was published |
 | `GET Q/limit` | the team | Returns the limit on responses, as `{"responses": 100000}` |
 | `PUT Q/limit` | a lead | Sets `responses` to a whole number from 0 to 1,000,000, and returns it |
-| `POST Q/responses` | anyone | Begins the latest edition, and returns the first question and a secret `token` |
+| `POST Q/responses` | anyone | Begins the latest edition, and returns the first question and a secret `token`. At the limit, it gets 409 `full` |
 | `GET /responses/:token` | the respondent | Shows their current question, or their ending |
 | `PUT /responses/:token/answers/:question` | the respondent | Takes a `choice` or a `text`, and shows what comes next. It's safe to repeat |
 | `GET Q/comparison?from=1&to=2` | an analyst | Returns the map between any two editions |
@@ -138,7 +138,11 @@ with 200 editions. One address can begin 2,000 responses an hour, and send 100,0
 
 The drafts and editions of all that one member created may take 256 MiB of memory, and a change that
 needs more gets 409. That's room for 200 editions of 500 ordinary questions, but for as few as 14 of
-a 1 MiB form. Nothing limits the number of accounts or responses in all.
+a 1 MiB form.
+
+A questionnaire takes 100,000 responses, until a lead sets another limit. Every response that was
+ever begun counts, in any edition, finished or not. So 0 closes it to newcomers, and whoever has begun
+can still finish. Anyone with its id can learn that the limit is reached.
 
 A map usually takes well under a second. It can take 15 s if hundreds of jumps each list hundreds of
 choices, and then gets 504 if a busy server takes over 30 s.

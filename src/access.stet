@@ -143,10 +143,16 @@ pub fn Analyst.finished_answers(self, stored: Private<SavedResponse>) -> Map<Id,
   if saved.is_finished { saved.answers } else { none }
 }
 
-// Anyone who knows a questionnaire's id may begin its latest edition.
+// Anyone who knows a questionnaire's id may begin its latest edition, until it has as many
+// responses as its limit.
 pub fn new_interview(state: State, id: Str) -> Interview {
   stored = error.found(state.editions.get((id, state.edition_count(id))))
-  Interview.begin(open(stored, private_rows.read_as(id)).edition)
+  reader = private_rows.read_as(id)
+  if state.responses.count_under(id) >= state.response_limit(reader) {
+    fail error.conflict("This questionnaire is taking no more responses.", code: "full")
+  }
+
+  Interview.begin(open(stored, reader).edition)
 }
 
 pub data OwnResponse { key: ResponseKey, interview: Interview }
