@@ -92,6 +92,30 @@ fn check_that_quotes_are_cheap(api: web.Client, edit server: exec.Child) {
   }
 }
 
+// The first question has 300 choices with this label and `was`, and all of the others quote it.
+fn much_quoted(label: Str, was: Str) -> Text {
+  choices = List.filled_by(300, i => "\{\"id\":\"{i}\",\"label\":\"{label}\",\"was\":[{was}]}")
+  form("Bye", number => {
+    fields = if number == 0 { "\"t\",\"choices\":[{choices.join(",")}]" } else { "\"\{\{0}}\"" }
+    "\"{number}\":\{\"text\":{fields},\"next\":\"{step(number + 1)}\"}"
+  })
+}
+
+// Every choice comes from every old one, which makes 90,000 labels to compare.
+fn check_the_most_origins(api: web.Client) {
+  id = call(api, "POST", "/questionnaires", `{"title":"Origins"}`).at("id").text()
+  all = List.filled_by(300, i => "\"{i}\"").join(",")
+  for i, draft in [much_quoted("x", ""), much_quoted("x", all)] {
+    _ = call(api, "PUT", "/questionnaires/{id}/draft", "\{\"revision\":{2 * i},\"form\":{draft}}")
+    _ = call(api, "POST", "/questionnaires/{id}/editions", "\{\"revision\":{2 * i + 1}}")
+  }
+
+  relabeled = much_quoted("y", all)
+  _ = call(api, "PUT", "/questionnaires/{id}/draft", "\{\"revision\":4,\"form\":{relabeled}}")
+  draft = api.get_json<json.Tree>("/questionnaires/{id}/draft")
+  if draft.at("problems").items().count() != question_count - 1 { panic("wrong problems") }
+}
+
 fn main() {
   url = settings.url("URL") else panic("URL isn't set")
   var api = web.Client { site: web.site(url) }, server = start()
@@ -133,5 +157,6 @@ fn main() {
   if last.at("groups").item(0).at("total").int() != 1 { panic("the response wasn't counted") }
 
   check_that_quotes_are_cheap(api, edit server)
+  check_the_most_origins(api)
   if exec.stop(server, :term, 10s) is not :exited(0) { panic("the server didn't stop cleanly") }
 }
