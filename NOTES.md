@@ -1,23 +1,7 @@
 # Notes
 
 ## Open questions
-- **Is a route any chain of jumps, or only one that some answers lead along?** For loops and quotes,
-  it's any chain. That can refuse a questionnaire that's safe only because two jumps test the same
-  answer, but it never publishes an unsafe one. The author can move the quoting question into the
-  branch that it quotes.
-- **Can a question stay comparable if it gains or loses a choice?** Only if the author says where
-  those people's answers went before, or go now. Otherwise every other choice's count may have
-  shifted, so none is safe.
-- **Can it stay comparable if the jumps now send other people to it?** No. The map still pairs its
-  choices, but gives no totals.
-- **Who may answer?** Anyone who has the questionnaire's id, with no account, and more than once.
-- **Who may sign up, and may anything be deleted?** Anyone may, and nothing is. Each account has a
-  quota, but someone with many accounts, or who sends long answers for days, can still fill the
-  server, and then nobody's answers are saved. Invitations and a cap on each questionnaire's responses
-  would stop that.
-- **Must every question that nobody can reach be found?** One that's ruled out only by how two
-  questions' answers combine may be published, and is then never asked. Finding them all can take
-  exponential time, so it would need a search that sometimes gives up.
+None.
 
 ## What must always hold
 1. Whatever I answer, I reach an ending.
@@ -36,15 +20,27 @@
 ## Other rules
 - Whoever creates a questionnaire is its first lead. A team may have several, and always has one.
 - A lead can add any account to the team, without its owner's consent.
-- Accounts and questionnaires can't be deleted.
+- Nothing is deleted: no account, questionnaire, edition or response.
+- Anyone who has a questionnaire's id may answer it, with no account, and more than once.
 - A questionnaire counts toward its creator's quota, whoever edits it, and even if they've left its
   team. At the quota, drafts can still be shortened, and respondents aren't affected.
 - Questions and endings can quote answers. A choice's label can't, and no text can have a plain `{{`.
 - Every problem blocks publication, including an ending that nobody reaches and a jump that nobody
   can take. A `next` that nobody takes isn't one, since every question has to have a `next`.
+- For loops and quotes, a route is any chain of jumps, even one that no answers lead along. So a quote
+  that's safe only because two jumps test the same answer is refused. The author can move the quoting
+  question into the branch that it quotes.
+- A question that's ruled out only by how two questions' answers combine may be published, and is
+  then never asked.
 - Dead jumps are only looked for once there are no loops or unknown names.
 - Every question needs exactly one answer. A respondent can't go back.
+- A token's five minutes go by the server's clock, so setting that back into them opens it again. A
+  token is also refused while the clock is five minutes or more before its response finished.
 - A jump that tests a question which the respondent skipped doesn't apply.
+- A question that gains or loses a choice stays comparable only if the author says where those
+  people's answers went before, or go now.
+- A question isn't comparable if the jumps now send other people to it. The map still pairs its
+  choices, but gives no totals.
 - A question that's left out of an edition and later comes back counts as a new one.
 - Publishing an unchanged draft makes a new edition.
 - Only finished responses are counted.

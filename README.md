@@ -144,8 +144,20 @@ A questionnaire takes 100,000 responses, until a lead sets another limit. Every 
 ever begun counts, in any edition, finished or not. So 0 closes it to newcomers, and whoever has begun
 can still finish. Anyone with its id can learn that the limit is reached.
 
-A map usually takes well under a second. It can take 15 s if hundreds of jumps each list hundreds of
-choices, and then gets 504 if a busy server takes over 30 s.
+Nothing is deleted, and nothing limits the number of accounts or the size of all responses together.
+Once the server's memory is full, nobody's answers are saved. So set `JOIN_CODE`, and choose limits
+that fit: one response to 500 typed questions can hold 1 MB.
+
+An unfinished response's token still lets its holder guess answers, since the right one gets 200 and
+a wrong one 409. They can also see where it is, and what's quoted there. So can the holder of a
+finished response's token, for its five minutes.
+
+Extreme forms are costly:
+- A map usually takes well under a second. It can take 15 s if hundreds of jumps each list hundreds of
+  choices, and then gets 504 if a busy server takes over 30 s, as it did for twelve at once.
+- A text that quotes one long answer 800 times makes a reply of 9.6 MB, and a refused publication's
+  can be 16 MB. With 20 to 40 such clients, other writers waited 0.6 s.
+- Each answer writes its whole response to disk again. Six of the largest responses wrote 2.7 GB.
 
 ## What's proved, and what's tested
 
@@ -172,8 +184,9 @@ an answer, and don't rule out a 500 or a timeout.
 - A draft with no problems accounts for each new, relabeled and dropped choice. If the editions all
   do, grouping has each link that it needs, and lists every new choice too.
 - A draft with no problems says whether a question is comparable if its text has changed, or if it
-  quotes one that the draft redefines. Editions that are older than the rule about quotes aren't
-  checked again.
+  quotes one that the draft redefines, or in which a choice comes from one with another label. So a
+  quote shows no new label unless the author has had a say. Editions that are older than the rules
+  about quotes aren't checked again.
 - A count is the number of that edition's finished responses with that choice. A group has a total
   only if its question is `comparable`, and it's the sum of the group's counts.
 
@@ -181,11 +194,14 @@ The proof doesn't say whether a question is `comparable` or `rerouted`, or that 
 they can be, or that labels are right. Those are only tested.
 
 **Stored data.** Proved for every route, and checked again on every change:
-- Only a lead publishes or changes an existing team, and only a lead or an author changes the draft.
+- Only a lead publishes, sets the limit on responses or changes an existing team, and only a lead or
+  an author changes the draft.
+- No response is added that takes a questionnaire past its limit. That the limit is 100,000 or what
+  the lead sent, and that it stops nobody else, is only tested.
 - An edition never changes, and editions are numbered in order. Each change to a draft makes a later
   revision. So does publishing, which also clears `was` and `comparable`.
 - A response keeps its edition and its answers. It's a route through that edition, and is finished
-  exactly when it's at an ending.
+  exactly when it's at an ending. It records when it finished, and never changes after that.
 - The counts equal the finished responses. That's proved of a new server and kept by every change.
   Data that was saved before the rule isn't recounted.
 
@@ -200,9 +216,9 @@ their memory hold.
   how it's refused. That covers the routes listed in src/privacy.stet, and trusts each handler to pass
   on its real caller. It leaves out timing, writes, and the results of another questionnaire that the
   caller may analyze. The last two are tested.
-
-Whoever has a response's token can see where it is and what's quoted there, and can test a guess at
-an answer by sending it again.
+- Looking up a token gives no response that finished five minutes or more before, or at no recorded
+  time. That trusts each handler to pass on the real time. It's only tested that a token works until
+  then, and that each later request gets the same 410, even one that repeats an idempotency key.
 
 Only tested:
 - Against a listing of every route or answer, on generated forms: the loops, unconnected steps, dead
@@ -210,7 +226,8 @@ Only tested:
 - On generated revisions that split, merge, add, remove, redefine, move and reroute: that a
   `comparable` question is put to the same people, and each of its groups counts the same people.
 - By example: which gap in `was` or `comparable` is reported, finding and filling in quotes, the list
-  of finished responses, and that what's published is the revision that the lead named.
+  of finished responses, that what's published is the revision that the lead named, the join code,
+  and that data from before expiry and limits still loads.
 - On a simulated server: every map against a plain list of who answered what, races, crashes, disk
   faults, that each route keeps teams apart, and that two servers with different answers send an
   author or an outsider the same replies.
