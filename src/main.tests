@@ -572,6 +572,15 @@ test "nobody begins past the limit, and whoever has begun can finish" {
   })
 }
 
+test "of two who begin at once, only one gets the last place" {
+  with_server(() => {
+    study = tiny_study("ann")
+    study.set_limit(1)
+    statuses = simulate(only: [], () => tasks.map_index(2, _ => study.try_to_begin().status()))
+    expect statuses.sorted() == [201, 409]
+  })
+}
+
 test "a questionnaire is only past the limit by its own responses, and once it has an edition" {
   with_server(() => {
     (study, other) = (new_study("ann"), new_study("bo"))
