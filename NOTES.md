@@ -7,7 +7,8 @@ None.
 1. Whatever I answer, I reach an ending.
 2. No question quotes an answer that I haven't given.
 3. I finish the edition that I began, and it never changes under me.
-4. An answer to a choice that was later split is never counted with just one of the halves.
+4. An answer to a choice that was later split is never counted with just one of the halves, in a map, a
+   trend or an export.
 5. Only a lead publishes, and what goes out is the draft that they looked at.
 6. An answer that was accepted is never lost, changed or counted twice.
 7. Nobody outside my team sees our drafts or results, and our authors don't see the answers.
@@ -16,6 +17,9 @@ None.
 9. No one account's drafts and editions can grow past its quota.
 10. Five minutes after I finish, my link tells nobody what I answered.
 11. Nobody begins a response past the limit, and whoever has begun can finish.
+12. While nobody else finishes, counting an export column's codes gives the trend's counts.
+13. Each response that finished before my first page is in my export exactly once, whoever answers or
+    publishes meanwhile.
 
 ## Other rules
 - Whoever creates a questionnaire is its first lead. A team may have several, and always has one.
@@ -45,3 +49,10 @@ None.
 - Publishing an unchanged draft makes a new edition.
 - Only finished responses are counted.
 - Jumps that were rearranged may have a question called rerouted although the same people get it.
+- A series goes by each edition's map to the next. So a question that's rerouted and then routed back
+  has three series, although the map between the two ends calls it comparable.
+- As for a map, a negative edition is unknown (404), and one that doesn't fit in 64 bits gets 400.
+- An export's `from` is malformed unless it names a finished response in those editions, as each
+  `Next` does. An empty one asks for the first page.
+- A response that finishes between an export's pages is in it only if its place is after the rows that
+  were already sent.
