@@ -1,5 +1,6 @@
 // Questionnaires for the tests.
 import json
+import ./edition { Edition }
 import ./form { Choice, Form, Jump, Question }
 import ./id { Id }
 import ./reach
@@ -65,6 +66,58 @@ pub const sensitive: Str = `
   }
   `
 
+// Asks `mode`, which has "car" and `others`. Those who pick one of `paying` are asked `fare`, and
+// everyone then types a `note`.
+fn commute(others: Str, paying: Str) -> Text {
+  form = `
+    {
+      "start": "mode",
+      "questions": {
+        "mode": {
+          "text": "How do you get to work?",
+          "choices": [{"id": "car", "label": "Car"}, OTHERS],
+          "jumps": [{"question": "mode", "choices": PAYING, "to": "fare"}],
+          "next": "note"
+        },
+        "fare": {
+          "text": "How is the fare?",
+          "choices": [{"id": "low", "label": "Low"}, {"id": "high", "label": "High"}],
+          "next": "note"
+        },
+        "note": {"text": "Anything else?", "next": "end"}
+      },
+      "endings": {"end": "Thank you."}
+    }
+    `
+
+  form.replace("OTHERS", others).replace("PAYING", paying)
+}
+
+// Five editions. The second splits "transit", and the fourth alone doesn't ask bus riders the fare.
+pub fn commutes() -> List<Text> {
+  (halves, both) = (bus_and_train.replace(`, "was": ["transit"]`, ""), `["bus", "train"]`)
+  [
+    commute(`{"id": "transit", "label": "Transit"}`, `["transit"]`),
+    commute(bus_and_train, both),
+    commute(halves, both),
+    commute(halves, `["train"]`),
+    commute(halves, both),
+  ]
+}
+
+// Three editions. The second asks `town` in place of `job`, and the third redefines `age`.
+pub fn censuses() -> List<Text> {
+  form = `
+    {
+      "start": "age",
+      "questions": {"age": {"text": "Age?", "next": "job"}, "job": {"text": "?", "next": "end"}},
+      "endings": {"end": "Thank you."}
+    }
+    `
+
+  [form, form.replace("job", "town"), form.replace(`"Age?"`, `"Age?", "comparable": false`)]
+}
+
 // 500 questions in a row, from "0" to "499". Each has `fields`, except for the first.
 pub fn long_form(fields: Str) -> Text {
   questions = List.filled_by(500, i => {
@@ -76,6 +129,10 @@ pub fn long_form(fields: Str) -> Text {
 }
 
 pub fn form_of(text: Str) -> Form { json.decode<Form>(text) }
+
+pub fn editions_of(forms: [Text]) -> List<Frozen<Edition>> {
+  forms.map(form => Frozen.of(Edition.of(form_of(form)) else panic("it isn't safe")))
+}
 
 pub fn id_of(text: Str) -> Id { Id.of(text) else panic("not an id") }
 
