@@ -139,8 +139,8 @@ pub fn compare(editions: [Frozen<Edition>]) -> List<Match> {
   matches
 }
 
-fn groups_of(editions: [Frozen<Edition>], question: Id) -> List<Group>? {
-  proved require editions.size >= 2
+pub fn groups_of(editions: [Frozen<Edition>], question: Id) -> List<Group>? {
+  require editions.size >= 1, editions[0].form.questions.has(question)
   claim (result is not none) == is_unbroken(editions, question)
   claim if result is some(found) { are_sound(editions, question, found) }
   claim before groups.of_history(old_choices, links) {
@@ -175,7 +175,7 @@ fn groups_of(editions: [Frozen<Edition>], question: Id) -> List<Group>? {
 
 // Returns none if the question's line is broken anywhere.
 fn history(editions: [Frozen<Edition>], question: Id) -> List<Links>? {
-  proved require editions.size >= 2
+  proved require editions.size >= 1, editions[0].form.questions.has(question)
   claim (result is not none) == is_unbroken(editions, question)
   claim if result is some(links) { is_history(editions, question, links) }
 

@@ -118,6 +118,33 @@ pub fn censuses() -> List<Text> {
   [form, form.replace("job", "town"), form.replace(`"Age?"`, `"Age?", "comparable": false`)]
 }
 
+// Asks only `pet`, which has these choices.
+pub fn pet_form(choices: [Str]) -> Text {
+  form = `
+    {
+      "start": "pet",
+      "questions": {"pet": {"text": "Which pet?", "choices": [CHOICES], "next": "end"}},
+      "endings": {"end": "Thank you."}
+    }
+    `
+
+  form.replace("CHOICES", choices.join(","))
+}
+
+// Three editions. The second merges "cat" and "dog", and the third splits them again.
+pub fn pets() -> List<Text> {
+  fish = `{"id": "fish", "label": "Fish"}`
+  [
+    pet_form([`{"id": "cat", "label": "Cat"}`, `{"id": "dog", "label": "Dog"}`, fish]),
+    pet_form([`{"id": "furry", "label": "Furry", "was": ["cat", "dog"]}`, fish]),
+    pet_form([
+      fish,
+      `{"id": "dog", "label": "Dog", "was": ["furry"]}`,
+      `{"id": "cat", "label": "Cat", "was": ["furry"]}`,
+    ]),
+  ]
+}
+
 // 500 questions in a row, from "0" to "499". Each has `fields`, except for the first.
 pub fn long_form(fields: Str) -> Text {
   questions = List.filled_by(500, i => {
