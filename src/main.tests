@@ -1,4 +1,5 @@
 // These tests run the real server on a simulated network, disk and clock.
+import json
 import tasks
 import server/access_test { Customer }
 import server/request_search
@@ -7,7 +8,10 @@ import server/scenarios {
   wait,
 }
 import server/two_worlds
-import ./samples { bus_and_train, long_form, sensitive, travel, travel_with, vouched }
+import ./samples {
+  bus_and_train, censuses, commutes, long_form, pets, sensitive, travel, travel_with, vouched,
+}
+import ./trend { TrendView }
 
 with scenarios
 
@@ -832,6 +836,143 @@ test "an analyst pages through an edition's finished responses" {
   })
 }
 
+// Answers the questions as they come, each with a choice or in the respondent's own words.
+fn Respondent.say(self, answers: [Str]) {
+  var prompt = @look()
+  for answer in answers {
+    kind = if prompt.int_at("choices.size") == 0 { "text" } else { "choice" }
+    body = json.object().put(kind, answer).finish()
+    prompt = anonymous().put("{@path}/answers/{prompt.text_at("step")}", body)
+    expect prompt.status() == 200
+  }
+}
+
+// Publishes three editions of `commutes`, with four finished responses. Returns one more, which was
+// begun before them all.
+fn Study.run_commutes(self) -> Respondent {
+  forms = commutes()
+  expect @publish(forms[0]).status() == 201
+  slow = @begin()
+  slow.say(["transit"])
+  @begin().say(["transit", "high", "a"])
+  expect @publish(forms[1]).status() == 201
+  @begin().say(["bus", "low", "b"])
+  @begin().say(["car", "c"])
+  expect @publish(forms[2]).status() == 201
+  @begin().say(["train", "high", "d"])
+  slow
+}
+
+// Publishes the other two, and answers the first of them.
+fn Study.reroute_commutes(self) {
+  expect @publish(commutes()[3]).status() == 201
+  @begin().say(["train", "low", "e"])
+  expect @publish(commutes()[4]).status() == 201
+}
+
+fn Study.trend(self, first: Int, last: Int) -> Reply {
+  @analyst.get("{@path}/trend?first={first}&last={last}")
+}
+
+// A line for each series, as in "fare 2-3 first [1, 1]: low [1, 0], high [0, 1]".
+fn Study.trend_lines(self, first: Int, last: Int) -> List<Text> {
+  json.decode<TrendView>(@trend(first, last).body).questions.flat_map(listed => {
+    listed.series.map(it => {
+      groups = it.groups.map(group => "{group.code} {group.counts}").join(", ")
+      "{listed.question} {it.from}-{it.to} {it.begins.name} {it.answered}: {groups}"
+    })
+  })
+}
+
+test "a trend counts each finished response in the edition that it began" {
+  with_server(() => {
+    study = new_study()
+    slow = study.run_commutes()
+    expect study.trend(1, 3).json_at("questions.0")
+      == `{"question":"mode","series":[{"from":1,"to":3,"begins":"first","answered":[1,2,1],`
+        + `"groups":[{"code":"car","label":"Car","counts":[0,1,0],"total":1},`
+        + `{"code":"bus+train","label":"Bus / Train","counts":[1,1,1],"total":3}]}]}`
+
+    expect study.trend_lines(1, 3) == [
+      "mode 1-3 first [1, 2, 1]: car [0, 1, 0], bus+train [1, 1, 1]",
+      "fare 1-3 first [1, 1, 1]: low [0, 1, 0], high [1, 0, 1]",
+      "note 1-3 first [1, 2, 1]: ",
+    ]
+
+    expect study.trend(1, 3).json_at("questions.2.series.0.groups") == "[]"
+    expect study.trend_lines(2, 3)[0]
+      == "mode 2-3 first [2, 1]: car [1, 0], bus [1, 0], train [0, 1]"
+    expect study.trend_lines(1, 1)[0] == "mode 1-1 first [1]: car [0], transit [1]"
+
+    slow.say(["low", "z"])
+    expect study.trend(1, 3).json_at("questions.0.series.0.groups.1")
+      == `{"code":"bus+train","label":"Bus / Train","counts":[2,1,1],"total":4}`
+  })
+}
+
+test "nothing is pooled across an edition that reroutes a question" {
+  with_server(() => {
+    study = new_study()
+    _ = study.run_commutes()
+    study.reroute_commutes()
+    expect study.trend(1, 5).int_at("questions.1.series.size") == 3
+    expect study.trend_lines(1, 5) == [
+      "mode 1-5 first [1, 2, 1, 1, 0]: car [0, 1, 0, 0, 0], bus+train [1, 1, 1, 1, 0]",
+      "fare 1-3 first [1, 1, 1]: low [0, 1, 0], high [1, 0, 1]",
+      "fare 4-4 rerouted [1]: low [1], high [0]",
+      "fare 5-5 rerouted [0]: low [0], high [0]",
+      "note 1-5 first [1, 2, 1, 1, 0]: ",
+    ]
+  })
+}
+
+test "choices that were merged and split again are pooled" {
+  with_server(() => {
+    study = new_study()
+    for at, pet in ["cat", "furry", "dog"] {
+      expect study.publish(pets()[at]).status() == 201
+      study.begin().say([pet])
+    }
+
+    expect study.trend_lines(1, 3) == ["pet 1-3 first [1, 1, 1]: fish [0, 0, 0], dog+cat [1, 1, 1]"]
+    expect study.trend(1, 3).text_at("questions.0.series.0.groups.1.label") == "Dog / Cat"
+  })
+}
+
+test "a question that's redefined, or that comes back, begins a new series" {
+  with_server(() => {
+    study = new_study()
+    for form in censuses() { expect study.publish(form).status() == 201 }
+    expect study.trend_lines(1, 3) == [
+      "age 1-2 first [0, 0]: ",
+      "age 3-3 redefined [0]: ",
+      "job 1-1 first [0]: ",
+      "job 3-3 added [0]: ",
+      "town 2-2 added [0]: ",
+    ]
+  })
+}
+
+test "only a lead or an analyst pools editions, and only those that exist" {
+  with_server(() => {
+    (study, outsider) = (new_study(), sign_up("bo"))
+    _ = study.run_commutes()
+    path = "{study.path}/trend"
+    callers = [study.lead, study.analyst, study.author, outsider, anonymous()]
+    expect callers.map(it => it.get("{path}?first=1&last=3").status()) == [200, 200, 403, 404, 401]
+
+    for span in [
+      "first=3&last=1", "first=9&last=8", "first=x&last=3", "first=1&last=2.5", "first=1",
+    ] {
+      expect study.analyst.get("{path}?{span}").status() == 400
+    }
+
+    for (first, last) in [(0, 3), (1, 9), (4, 4), (1, Int.max_value()), (Int.min_value(), 3)] {
+      expect study.analyst.get("{path}?first={first}&last={last}").status() == 404
+    }
+  })
+}
+
 // This runs many times, each with a different crash, power loss or disk fault inside `simulate`.
 test "whatever fails, an accepted answer is kept, and a retry isn't counted twice" {
   with_server(() => {
@@ -878,6 +1019,7 @@ fn tiny_study(name: Str) -> Study {
   study = Study { path: "/questionnaires/{id}", lead, author: lead, analyst: lead }
   for _ in 0..2 { expect study.publish(tiny).status() == 201 }
   expect study.comparison(1, 2).status() == 200
+  expect study.trend(1, 2).status() == 200
   study
 }
 
@@ -922,7 +1064,7 @@ test "nothing that an author or an outsider reads changes when people answer" {
 
     parts = [
       "team", "draft", "editions", "editions/2", "editions/2/responses", "comparison?from=1&to=2",
-      "limit",
+      "limit", "trend?first=1&last=2",
     ]
     paths = [ann.path, bo.path].flat_map(study => parts.map(part => "{study}/{part}"))
       + ["/questionnaires"]
@@ -948,6 +1090,7 @@ fn set_up_customer(name: Str) -> Customer {
   split = vouched(travel_with(bus_and_train))
   expect study.publish(split.replace("Car", "{name}'s car")).status() == 201
   expect study.lead.get("{study.path}/comparison?from=1&to=2").status() == 200
+  expect study.trend(1, 2).status() == 200
 
   Study { path, lead, author, analyst } = study
   spare = sign_up("{name}-spare")
@@ -956,6 +1099,7 @@ fn set_up_customer(name: Str) -> Customer {
     people: [lead, author, analyst],
     refused: [
       (author, "GET /questionnaires/:id/comparison"),
+      (author, "GET /questionnaires/:id/trend"),
       (author, "GET /questionnaires/:id/editions/:number/responses"),
     ],
     leavers: [(spare, lead.new_request("DELETE", "{path}/team/{name}-spare", ""))],

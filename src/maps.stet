@@ -55,8 +55,8 @@ pub fn between(state: State, caller: SignedIn<Text>, id: Str, span: Span) -> Com
   ComparisonView { from: span.from, to: span.to, questions }
 }
 
-fn editions_in(state: State, viewer: Viewer, span: Span) -> List<Frozen<Edition>> {
-  proved require span.from < span.to
+pub fn editions_in(state: State, viewer: Viewer, span: Span) -> List<Frozen<Edition>> {
+  proved require span.from <= span.to
   claim succeeds
     == every number in span.from..=span.to { state.editions.row((viewer.id(), number)) is not none }
   claim if succeeds { are_stored(state, viewer.id(), span, result) }

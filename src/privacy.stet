@@ -11,6 +11,7 @@ import ./questionnaires
 import ./results
 import ./state { Role, State }
 import ./team
+import ./trend
 
 // Every GET route that a member signs in for. Add a case for each new one.
 pub type Get =
@@ -21,6 +22,7 @@ pub type Get =
   | edition(Int)
   | limit
   | comparison(maps.Span)
+  | trend(trend.Span)
   | responses(Int, paging.Wanted)
 
 type Reply =
@@ -31,6 +33,7 @@ type Reply =
   | edition(editions.EditionView)
   | limit(limit.Limit)
   | comparison(maps.ComparisonView)
+  | trend(trend.TrendView)
   | responses(results.Responses)
   | refused(error.Error)
 
@@ -45,6 +48,7 @@ fn reply_to(state: State, caller: SignedIn<Text>, id: Str, get: Get) -> Reply fa
       :edition(number) => :edition(editions.view_for(state, caller, id, number))
       :limit => :limit(limit.view_for(state, caller, id))
       :comparison(span) => :comparison(maps.between(state, caller, id, span))
+      :trend(span) => :trend(trend.view_for(state, caller, id, span))
       :responses(number, wanted) =>
         :responses(results.responses_for(state, caller, id, number, wanted))
     }

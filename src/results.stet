@@ -9,11 +9,13 @@ import ./interview { Answer }
 import ./maps { ComparisonView, Span }
 import ./paging
 import ./state { database, State }
+import ./trend { TrendView }
 
 pub fn add_routes(edit router: http.Router<Text>) {
   // The largest comparisons take about 15 seconds.
   router.with(http.Options { slow: :cut }, group => {
     group.read("GET /questionnaires/:id/comparison", compare)
+    group.read("GET /questionnaires/:id/trend", show_trend)
   })
 
   router.read("GET /questionnaires/:id/editions/:number/responses", list_responses)
@@ -21,6 +23,10 @@ pub fn add_routes(edit router: http.Router<Text>) {
 
 fn compare(caller: SignedIn<Text>, request: Request, id: Str, span: Span) -> ComparisonView {
   database.read(request, state => maps.between(state, caller, id, span))
+}
+
+fn show_trend(caller: SignedIn<Text>, request: Request, id: Str, span: trend.Span) -> TrendView {
+  database.read(request, state => trend.view_for(state, caller, id, span))
 }
 
 pub data ResponseView { id: Text, answers: Map<Id, Answer> }
