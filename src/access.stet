@@ -143,6 +143,17 @@ pub fn Analyst.finished_answers(self, stored: Private<SavedResponse>) -> Map<Id,
   if saved.is_finished { saved.answers } else { none }
 }
 
+// `edition` is the one that the response began.
+pub fn Analyst.finished_interview(
+  self,
+  stored: Private<SavedResponse>,
+  edition: Frozen<Edition>,
+) -> Interview? {
+  saved = open(stored, @reader)
+  if not saved.is_finished { return none }
+  saved.resume(edition) else panic("a response follows its edition")
+}
+
 // Anyone who knows a questionnaire's id may begin its latest edition, until it has as many
 // responses as its limit.
 pub fn new_interview(state: State, id: Str) -> Interview {

@@ -884,6 +884,35 @@ fn Study.trend_lines(self, first: Int, last: Int) -> List<Text> {
   })
 }
 
+fn Study.export(self, first: Int, last: Int) -> Reply {
+  @analyst.get("{@path}/export?first={first}&last={last}")
+}
+
+// The ids in these editions' lists of finished responses.
+fn Study.response_ids(self, first: Int, last: Int) -> List<Text> {
+  var ids = List<Text>()
+  for number in first..=last {
+    list = @analyst.get("{@path}/editions/{number}/responses")
+    for i in 0..list.int_at("responses.size") { ids.push(list.text_at("responses.{i}.id")) }
+  }
+
+  ids
+}
+
+// The export that has these columns after the first three, and these rows after each response's id.
+fn Study.file(self, first: Int, last: Int, columns: Str, rows: [Str]) -> Text {
+  ids = @response_ids(first, last)
+  expect ids.size == rows.size
+  lines = List.filled_by(ids.size, i => "{ids[i]},{rows[i]}\r\n")
+  "response,edition,ending,{columns}\r\n{lines.join("")}"
+}
+
+fn Study.file_of_commutes(self) -> Text {
+  @file(1, 3, "mode.1-3,fare.1-3,note.1-3", [
+    "1,end,bus+train,high,a", "2,end,bus+train,low,b", "2,end,car,,c", "3,end,bus+train,high,d",
+  ])
+}
+
 test "a trend counts each finished response in the edition that it began" {
   with_server(() => {
     study = new_study()
@@ -910,6 +939,50 @@ test "a trend counts each finished response in the edition that it began" {
   })
 }
 
+test "an export has a row for each finished response, and a column for each series" {
+  with_server(() => {
+    study = new_study()
+    _ = study.run_commutes()
+    expect study.export(1, 3).header("content-type") == "text/csv; charset=utf-8"
+    expect study.export(1, 3).body == study.file_of_commutes()
+    expect study.export(2, 2).body
+      == study.file(2, 2, "mode.2-2,fare.2-2,note.2-2", ["2,end,bus,low,b", "2,end,car,,c"])
+  })
+}
+
+const consent: Str = `
+  {
+    "start": "consent",
+    "questions": {
+      "consent": {
+        "text": "May we ask?",
+        "choices": [{"id": "yes", "label": "Yes"}, {"id": "no", "label": "No"}],
+        "jumps": [{"question": "consent", "choices": ["no"], "to": "out"}],
+        "next": "note"
+      },
+      "note": {"text": "Anything else?", "next": "end"}
+    },
+    "endings": {"end": "Thank you.", "out": "Goodbye."}
+  }
+  `
+
+test "an export has each response's ending, and its words as they were typed" {
+  with_server(() => {
+    study = new_study()
+    expect study.publish(consent).status() == 201
+    study.begin().say(["no"])
+    study.begin().say(["yes", `Café, "late"`])
+    study.begin().say(["yes", "a\nb"])
+    expect study.export(1, 1).body == study.file(1, 1, "consent.1-1,note.1-1", [
+      "1,out,no,",
+      `1,end,yes,"Café, ""late"""`,
+      "1,end,yes,\"a\nb\"",
+    ])
+
+    expect study.trend_lines(1, 1)[1] == "note 1-1 first [2]: "
+  })
+}
+
 test "nothing is pooled across an edition that reroutes a question" {
   with_server(() => {
     study = new_study()
@@ -923,6 +996,14 @@ test "nothing is pooled across an edition that reroutes a question" {
       "fare 5-5 rerouted [0]: low [0], high [0]",
       "note 1-5 first [1, 2, 1, 1, 0]: ",
     ]
+
+    columns = "mode.1-5,fare.1-3,fare.4-4,fare.5-5,note.1-5"
+    expect study.export(1, 5).body == study.file(1, 5, columns, [
+      "1,end,bus+train,high,,,a", "2,end,bus+train,low,,,b", "2,end,car,,,,c",
+      "3,end,bus+train,high,,,d", "4,end,bus+train,,low,,e",
+    ])
+
+    expect study.export(5, 5).body == "response,edition,ending,mode.5-5,fare.5-5,note.5-5\r\n"
   })
 }
 
@@ -936,6 +1017,8 @@ test "choices that were merged and split again are pooled" {
 
     expect study.trend_lines(1, 3) == ["pet 1-3 first [1, 1, 1]: fish [0, 0, 0], dog+cat [1, 1, 1]"]
     expect study.trend(1, 3).text_at("questions.0.series.0.groups.1.label") == "Dog / Cat"
+    expect study.export(1, 3).body
+      == study.file(1, 3, "pet.1-3", ["1,end,dog+cat", "2,end,dog+cat", "3,end,dog+cat"])
   })
 }
 
@@ -950,6 +1033,9 @@ test "a question that's redefined, or that comes back, begins a new series" {
       "job 3-3 added [0]: ",
       "town 2-2 added [0]: ",
     ]
+
+    expect study.export(1, 3).body
+      == "response,edition,ending,age.1-2,age.3-3,job.1-1,job.3-3,town.2-2\r\n"
   })
 }
 
@@ -957,7 +1043,7 @@ test "only a lead or an analyst pools editions, and only those that exist" {
   with_server(() => {
     (study, outsider) = (new_study(), sign_up("bo"))
     _ = study.run_commutes()
-    path = "{study.path}/trend"
+    path = "{study.path}/{each("trend", "export")}"
     callers = [study.lead, study.analyst, study.author, outsider, anonymous()]
     expect callers.map(it => it.get("{path}?first=1&last=3").status()) == [200, 200, 403, 404, 401]
 
@@ -1019,7 +1105,7 @@ fn tiny_study(name: Str) -> Study {
   study = Study { path: "/questionnaires/{id}", lead, author: lead, analyst: lead }
   for _ in 0..2 { expect study.publish(tiny).status() == 201 }
   expect study.comparison(1, 2).status() == 200
-  expect study.trend(1, 2).status() == 200
+  expect study.trend(1, 2).status() == 200 and study.export(1, 2).status() == 200
   study
 }
 
@@ -1064,7 +1150,7 @@ test "nothing that an author or an outsider reads changes when people answer" {
 
     parts = [
       "team", "draft", "editions", "editions/2", "editions/2/responses", "comparison?from=1&to=2",
-      "limit", "trend?first=1&last=2",
+      "limit", "trend?first=1&last=2", "export?first=1&last=2",
     ]
     paths = [ann.path, bo.path].flat_map(study => parts.map(part => "{study}/{part}"))
       + ["/questionnaires"]
@@ -1090,7 +1176,7 @@ fn set_up_customer(name: Str) -> Customer {
   split = vouched(travel_with(bus_and_train))
   expect study.publish(split.replace("Car", "{name}'s car")).status() == 201
   expect study.lead.get("{study.path}/comparison?from=1&to=2").status() == 200
-  expect study.trend(1, 2).status() == 200
+  expect study.trend(1, 2).status() == 200 and study.export(1, 2).status() == 200
 
   Study { path, lead, author, analyst } = study
   spare = sign_up("{name}-spare")
@@ -1100,6 +1186,7 @@ fn set_up_customer(name: Str) -> Customer {
     refused: [
       (author, "GET /questionnaires/:id/comparison"),
       (author, "GET /questionnaires/:id/trend"),
+      (author, "GET /questionnaires/:id/export"),
       (author, "GET /questionnaires/:id/editions/:number/responses"),
     ],
     leavers: [(spare, lead.new_request("DELETE", "{path}/team/{name}-spare", ""))],

@@ -4,6 +4,7 @@ import error
 import server/http { SignedIn }
 import ./drafts
 import ./editions
+import ./export
 import ./limit
 import ./maps
 import ./paging
@@ -23,6 +24,7 @@ pub type Get =
   | limit
   | comparison(maps.Span)
   | trend(trend.Span)
+  | export(trend.Span)
   | responses(Int, paging.Wanted)
 
 type Reply =
@@ -34,6 +36,7 @@ type Reply =
   | limit(limit.Limit)
   | comparison(maps.ComparisonView)
   | trend(trend.TrendView)
+  | export(Text)
   | responses(results.Responses)
   | refused(error.Error)
 
@@ -49,6 +52,7 @@ fn reply_to(state: State, caller: SignedIn<Text>, id: Str, get: Get) -> Reply fa
       :limit => :limit(limit.view_for(state, caller, id))
       :comparison(span) => :comparison(maps.between(state, caller, id, span))
       :trend(span) => :trend(trend.view_for(state, caller, id, span))
+      :export(span) => :export(export.file_for(state, caller, id, span))
       :responses(number, wanted) =>
         :responses(results.responses_for(state, caller, id, number, wanted))
     }

@@ -1,9 +1,10 @@
 // The routes that analysts use.
 import error
 import json { Json }
-import server/http { Request, SignedIn }
+import server/http { Request, Response, SignedIn }
 import server/verbs { Verbs }
 import ./access
+import ./export
 import ./id { Id }
 import ./interview { Answer }
 import ./maps { ComparisonView, Span }
@@ -16,6 +17,7 @@ pub fn add_routes(edit router: http.Router<Text>) {
   router.with(http.Options { slow: :cut }, group => {
     group.read("GET /questionnaires/:id/comparison", compare)
     group.read("GET /questionnaires/:id/trend", show_trend)
+    group.read("GET /questionnaires/:id/export", send_export)
   })
 
   router.read("GET /questionnaires/:id/editions/:number/responses", list_responses)
@@ -27,6 +29,11 @@ fn compare(caller: SignedIn<Text>, request: Request, id: Str, span: Span) -> Com
 
 fn show_trend(caller: SignedIn<Text>, request: Request, id: Str, span: trend.Span) -> TrendView {
   database.read(request, state => trend.view_for(state, caller, id, span))
+}
+
+fn send_export(caller: SignedIn<Text>, request: Request, id: Str, span: trend.Span) -> Response {
+  csv = database.read(request, state => export.file_for(state, caller, id, span))
+  http.bytes(200, "text/csv; charset=utf-8", csv.into_bytes())
 }
 
 pub data ResponseView { id: Text, answers: Map<Id, Answer> }
