@@ -1,27 +1,64 @@
 // The finished responses of several editions, as one CSV file with a column for each series.
+import error
 import server/http { SignedIn }
-import ./access
+import ./access { Analyst }
 import ./codebook { Codebook }
 import ./edition { Edition }
 import ./interview { Interview }
 import ./series { Series }
-import ./state { State }
+import ./state { ResponseKey, State }
 import ./trend { Span }
 
-pub fn file_for(state: State, caller: SignedIn<Text>, id: Str, span: Span) -> Text {
+type PageSize = Int where 1 <= it <= 5_000
+
+// A page takes no more rows once it has more bytes than this.
+const full_page_bytes = 4 << 20
+
+// Which page to send. `from` is the `next` of the page before.
+pub data Wanted is http.Query { from: Text = "", limit: PageSize = 1_000 }
+
+// If rows remain, `next` names the page's last row. A response never moves or goes back to being
+// unfinished, so that place means the same whatever happens between two pages.
+pub data Page { csv: Text, next: Text? }
+
+pub fn page_for(state: State, caller: SignedIn<Text>, id: Str, span: Span, wanted: Wanted) -> Page {
   viewer = access.viewer_for(state, caller, id)
   analyst = viewer.as_analyst()
   editions = span.editions(state, viewer)
+  var rows = state.responses.all().from((id, span.first)).through((id, span.last))
+  if not wanted.from.is_empty() {
+    rows = rows.after(
+      row_named(state, analyst, span, wanted.from)
+        else fail error.bad_request("`from` has to be the `Next` of a page of this export.")
+    )
+  }
+
   var sheet = Sheet { first: span.first, editions, columns: series.all_in(editions) }
-  sheet.add_column_names()
-  for row in state.responses.all().from((id, span.first)).through((id, span.last)) {
+  if wanted.from.is_empty() { sheet.add_column_names() }
+
+  var count = 0, last_row = ""
+  for row in take rows {
     (_, number, response) = row.key()
     edition = editions[number - span.first]
     interview = row.read(stored => analyst.finished_interview(stored, edition)) else continue
+    if count == wanted.limit or (count > 0 and sheet.csv.size > full_page_bytes) {
+      return Page { csv: sheet.csv, next: last_row }
+    }
+
     sheet.add_row(response, number, interview)
+    count += 1
+    last_row = "{number}.{response}"
   }
 
-  sheet.csv
+  Page { csv: sheet.csv, next: none }
+}
+
+// Returns none unless `name` is that of one of the export's rows.
+fn row_named(state: State, analyst: Analyst, span: Span, name: Str) -> ResponseKey? {
+  (digits, response) = name.cut('.')
+  key: ResponseKey = (analyst.id(), try digits.to_int(), try response)
+  is_finished = analyst.finished_answers(try state.responses.get(key)) is not none
+  if is_finished and span.first <= key.1 <= span.last { key } else { none }
 }
 
 // `first` is the number of the first of `editions`. A column gets its codebook once a row needs it.

@@ -884,9 +884,11 @@ fn Study.trend_lines(self, first: Int, last: Int) -> List<Text> {
   })
 }
 
-fn Study.export(self, first: Int, last: Int) -> Reply {
-  @analyst.get("{@path}/export?first={first}&last={last}")
+fn Study.export(self, first: Int, last: Int, paging: Str = "") -> Reply {
+  @analyst.get("{@path}/export?first={first}&last={last}{paging}")
 }
+
+fn has_next(page: Reply) -> Bool { page.header_text.lower_ascii().contains("next:") }
 
 // The ids in these editions' lists of finished responses.
 fn Study.response_ids(self, first: Int, last: Int) -> List<Text> {
@@ -944,7 +946,7 @@ test "an export has a row for each finished response, and a column for each seri
     study = new_study()
     _ = study.run_commutes()
     expect study.export(1, 3).header("content-type") == "text/csv; charset=utf-8"
-    expect study.export(1, 3).body == study.file_of_commutes()
+    expect study.export(1, 3).body == study.file_of_commutes() and not has_next(study.export(1, 3))
     expect study.export(2, 2).body
       == study.file(2, 2, "mode.2-2,fare.2-2,note.2-2", ["2,end,bus,low,b", "2,end,car,,c"])
   })
@@ -1036,6 +1038,55 @@ test "a question that's redefined, or that comes back, begins a new series" {
 
     expect study.export(1, 3).body
       == "response,edition,ending,age.1-2,age.3-3,job.1-1,job.3-3,town.2-2\r\n"
+  })
+}
+
+test "an export's pages join into one file, whatever happens between them" {
+  with_server(() => {
+    study = new_study()
+    slow = study.run_commutes()
+    file = study.file_of_commutes()
+    first = study.export(1, 3, "&limit=2")
+    expect first.body.lines() == file.lines()[..3]
+
+    if each(false, true) { slow.say(["low", "z"]) }
+    expect study.publish(commutes()[3]).status() == 201
+    kill()
+    start([])
+    second = study.export(1, 3, "&limit=2&from={first.header("next")}")
+    expect first.body + second.body == file and not has_next(second)
+  })
+}
+
+test "a page has a Next only if a finished response of the span remains" {
+  with_server(() => {
+    study = new_study()
+    _ = study.run_commutes()
+    study.begin().say(["car"])
+    expect has_next(study.export(1, 2, "&limit=2")) and not has_next(study.export(1, 2, "&limit=3"))
+    expect has_next(study.export(1, 3, "&limit=3")) and not has_next(study.export(1, 3, "&limit=4"))
+  })
+}
+
+test "an export refuses a limit that's out of range, and a `from` that isn't one of its rows" {
+  with_server(() => {
+    study = new_study()
+    _ = study.run_commutes()
+    for limit in ["0", "5001", "-1", "x", ""] {
+      expect study.export(1, 3, "&limit={limit}").status() == 400
+    }
+
+    expect study.export(1, 3, "&limit=5000&from=").body == study.file_of_commutes()
+    next = study.export(1, 3, "&limit=2").header("next")
+    for from in ["%21", "2", "2.", ".", "{next}0", "1{next[1..]}", "2.{"a".repeat(10_000)}"] {
+      expect study.export(1, 3, "&from={from}").status() == 400
+    }
+
+    for other in [1, 3] {
+      expect study.export(other, other, "&from={next}").status() == 400
+    }
+
+    expect study.author.get("{study.path}/export?first=1&last=3&from={next}").status() == 403
   })
 }
 
@@ -1176,7 +1227,10 @@ fn set_up_customer(name: Str) -> Customer {
   split = vouched(travel_with(bus_and_train))
   expect study.publish(split.replace("Car", "{name}'s car")).status() == 201
   expect study.lead.get("{study.path}/comparison?from=1&to=2").status() == 200
-  expect study.trend(1, 2).status() == 200 and study.export(1, 2).status() == 200
+  expect study.trend(1, 2).status() == 200
+  study.begin().finish("walk")
+  next = study.export(1, 2, "&limit=1").header("next")
+  expect study.export(1, 2, "&from={next}").status() == 200
 
   Study { path, lead, author, analyst } = study
   spare = sign_up("{name}-spare")

@@ -24,7 +24,7 @@ pub type Get =
   | limit
   | comparison(maps.Span)
   | trend(trend.Span)
-  | export(trend.Span)
+  | export(trend.Span, export.Wanted)
   | responses(Int, paging.Wanted)
 
 type Reply =
@@ -36,7 +36,7 @@ type Reply =
   | limit(limit.Limit)
   | comparison(maps.ComparisonView)
   | trend(trend.TrendView)
-  | export(Text)
+  | export(export.Page)
   | responses(results.Responses)
   | refused(error.Error)
 
@@ -52,7 +52,7 @@ fn reply_to(state: State, caller: SignedIn<Text>, id: Str, get: Get) -> Reply fa
       :limit => :limit(limit.view_for(state, caller, id))
       :comparison(span) => :comparison(maps.between(state, caller, id, span))
       :trend(span) => :trend(trend.view_for(state, caller, id, span))
-      :export(span) => :export(export.file_for(state, caller, id, span))
+      :export(span, wanted) => :export(export.page_for(state, caller, id, span, wanted))
       :responses(number, wanted) =>
         :responses(results.responses_for(state, caller, id, number, wanted))
     }

@@ -31,9 +31,16 @@ fn show_trend(caller: SignedIn<Text>, request: Request, id: Str, span: trend.Spa
   database.read(request, state => trend.view_for(state, caller, id, span))
 }
 
-fn send_export(caller: SignedIn<Text>, request: Request, id: Str, span: trend.Span) -> Response {
-  csv = database.read(request, state => export.file_for(state, caller, id, span))
-  http.bytes(200, "text/csv; charset=utf-8", csv.into_bytes())
+fn send_export(
+  caller: SignedIn<Text>,
+  request: Request,
+  id: Str,
+  span: trend.Span,
+  wanted: export.Wanted,
+) -> Response {
+  page = database.read(request, state => export.page_for(state, caller, id, span, wanted))
+  response = http.bytes(200, "text/csv; charset=utf-8", page.csv.into_bytes())
+  if page.next is some(next) { response.header("next", next) } else { response }
 }
 
 pub data ResponseView { id: Text, answers: Map<Id, Answer> }
