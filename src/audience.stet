@@ -4,98 +4,134 @@
 // compares the two. Equal conditions mean the same people. Jumps that were rearranged can give
 // different conditions for the same people, and then it errs on the safe side.
 import ./flow
-import ./form { Form, Jump, Question }
+import ./form { Form, Jump }
 import ./groups { Group }
 import ./id { Id }
 
 // `grouped` has the groups of each question whose meaning is unchanged. Neither form may have a
 // loop or a dead jump, so a question that a jump tests comes before it or is skipped altogether.
 pub fn unchanged(earlier: Form, later: Form, grouped: Map<Id, List<Group>>) -> Set<Id> {
-  var old_side = Side.new(earlier), new_side = Side.new(later)
+  old_side = Side.new(earlier, grouped, group => group.old_choices)
+  new_side = Side.new(later, grouped, group => group.new_choices)
 
   // A question's condition only tests questions that come before it, so those are decided first.
-  for id in reverse flow.last_to_first(later) {
-    groups = grouped.get(id) else continue
-    var tests = Set<Test>()
-    condition = old_side.condition_to_reach(id, edit tests)
-    if condition is :unknown or condition != new_side.condition_to_reach(id, edit tests) {
-      continue
+  var steady = Set<Id>()
+  for id in reverse new_side.last_to_first.keys() {
+    if not grouped.has(id) { continue }
+    var tests = Map<Test, Int>()
+    condition = old_side.condition_to_reach(id, steady, edit tests)
+    if condition is not :unknown
+        and condition == new_side.condition_to_reach(id, steady, edit tests) {
+      steady.add(id)
     }
-
-    old_side.steady[id] = Grouping.of(groups.map(group => group.old_choices))
-    new_side.steady[id] = Grouping.of(groups.map(group => group.new_choices))
   }
 
-  Set.of(new_side.steady.keys())
+  steady
 }
 
-// Who gets to a given question. `test` holds a position in a set of Tests, so that equal conditions
-// are equal values. `unknown` is one that can't be put in terms that both editions share.
+// Who gets to a given question. `test` holds a number that's given to a Test, so that equal
+// conditions are equal values. `unknown` is one that can't be put in terms that both editions
+// share.
 type Condition = nobody | everyone | test(Int) | unknown
 
 // `cases` has the condition that follows from an answer in each group of the question's choices.
 // Any other answer, or none, leads to `otherwise`.
 data Test { question: Id, cases: List<(Int, Condition)>, otherwise: Condition }
 
-// One of the two editions. `steady` has the questions that are known to be unchanged so far.
-type Side { form: read Form, last_to_first: List<Id>, steady: Map<Id, Grouping> = Map() }
+// One of the two editions. Its steps are walked once for each question, so each is known by its
+// position in `last_to_first`, and no id is looked up on the way. An ending has no exits.
+type Side { last_to_first: Set<Id>, exits: List<Exits?> }
+data Exits { runs: List<Run>, next: Int }
 
-fn Side.new(form: Form) -> Side { Side { form, last_to_first: flow.last_to_first(form) } }
+fn Side.new(form: Form, grouped: Map<Id, List<Group>>, own: fn(Group) -> List<Id>) -> Side {
+  steps = Set.of(flow.last_to_first(form))
+  var groupings = Map<Id, Grouping>()
+  exits = steps.keys().map(id => {
+    question = form.questions.get(id) else return none
+    runs = question.jumps.chunks_by(jump => jump.question).map(jumps => {
+      tested = jumps[0].question
+      groups = grouped.get(tested) else return Run.of(jumps, steps, none)
+      Run.of(jumps, steps, groupings.get_or_insert_by(tested, () => Grouping.of(groups.map(own))))
+    })
 
-fn Side.condition_to_reach(self, goal: Id, edit tests: Set<Test>) -> Condition {
-  var from = Map<Id, Condition>()
-  for id in @last_to_first {
-    from[id] = if id == goal {
-      :everyone
-    } else if @form.questions.get(id) is some(question) {
-      @condition_at(question, from, edit tests)
-    } else {
-      :nobody
+    Exits { runs, next: position_of(question.next, steps) }
+  })
+
+  Side { last_to_first: steps, exits }
+}
+
+fn position_of(step: Id, steps: Set<Id>) -> Int {
+  steps.position(step) else panic("the start leads to it")
+}
+
+// `steady` has the questions that are known to be unchanged so far.
+fn Side.condition_to_reach(
+  self,
+  goal: Id,
+  steady: Set<Id>,
+  edit tests: Map<Test, Int>,
+) -> Condition {
+  // The condition for getting to the goal from each step. None that comes after it leads there.
+  var from = List.filled(@exits.size, Condition.nobody)
+  goal_at = @last_to_first.position(goal) else return :nobody
+  from[goal_at] = :everyone
+  for at in goal_at + 1..from.size {
+    exits = @exits[at] else continue
+    var condition = from[exits.next]
+    for run in reverse exits.runs {
+      condition = run.condition(condition, from, steady, edit tests)
     }
+
+    from[at] = condition
   }
 
-  from[@form.start]
+  from[from.size - 1]
 }
 
-// `from` has the condition for getting to the goal from each step that may follow the question.
-fn Side.condition_at(
-  self,
-  question: Question,
-  from: Map<Id, Condition>,
-  edit tests: Set<Test>,
-) -> Condition {
-  var condition = from[question.next]
-  runs = question.jumps.chunks_by(jump => jump.question)
-  for run in reverse runs {
-    condition = @condition_of_run(run, condition, from, edit tests)
+// Some jumps in a row that test one question. `targets` has where each of them leads, and `ways`
+// has where each group that they mention is sent, in the order of the groups.
+type Run { question: Id, targets: List<Int>, ways: List<Way> }
+
+// `to` is none for those of the group's choices that take none of the run's jumps.
+data Way { group: Int, to: Int? }
+
+// A question that was added or redefined has no `grouping`, and is never steady.
+fn Run.of(jumps: [Jump], steps: Set<Id>, grouping: read Grouping?) -> Run {
+  targets = jumps.map(jump => position_of(jump.to, steps))
+  var by_choice = Map<Id, Int>()
+  for i, jump in jumps {
+    for choice in jump.choices { _ = by_choice.get_or_insert(choice, targets[i]) }
   }
 
-  condition
+  Run { question: jumps[0].question, targets, ways: grouping?.ways(by_choice) else [] }
 }
 
-// `run` is some jumps in a row that test one question, and `otherwise` applies if none is taken.
-fn Side.condition_of_run(
+// `otherwise` applies if none of the jumps is taken.
+fn Run.condition(
   self,
-  run: [Jump],
   otherwise: Condition,
-  from: Map<Id, Condition>,
-  edit tests: Set<Test>,
+  from: [Condition],
+  steady: Set<Id>,
+  edit tests: Map<Test, Int>,
 ) -> Condition {
-  if run.all(jump => from[jump.to] == otherwise) { return otherwise }
-  if otherwise is :unknown or run.any(jump => from[jump.to] is :unknown) { return :unknown }
+  if @targets.all(to => from[to] == otherwise) { return otherwise }
+  if otherwise is :unknown or @targets.any(to => from[to] is :unknown) { return :unknown }
+  if not steady.has(@question) { return :unknown }
 
-  var by_choice = Map<Id, Condition>()
-  for jump in run {
-    condition = from[jump.to]
-    for choice in jump.choices { _ = by_choice.get_or_insert(choice, condition) }
+  var cases = List<(Int, Condition)>(), previous = otherwise
+  for i, way in @ways {
+    condition = if way.to is some(to) { from[to] } else { otherwise }
+    if i > 0 and @ways[i - 1].group == way.group {
+      // The choices of one group may lead different ways, as the halves of a split can.
+      if condition != previous { return :unknown }
+    } else if condition != otherwise {
+      cases.push((way.group, condition))
+    }
+
+    previous = condition
   }
 
-  by_choice.retain((_, condition) => condition != otherwise)
-  question = run[0].question
-  cases = @steady.get(question)?.cases(by_choice) else return :unknown
-  test = Test { question, cases, otherwise }
-  tests.add(test)
-  :test(tests.position(test) else panic("it was just added"))
+  :test(tests.get_or_insert(Test { question: @question, cases, otherwise }, tests.size))
 }
 
 // The group that each of one edition's choices is in, and how many choices each group has.
@@ -110,11 +146,18 @@ fn Grouping.of(groups: [List<Id>]) -> Grouping {
   Grouping { group_of, sizes: groups.map(choices => Int(choices.size)) }
 }
 
-// Returns none if the choices of one group lead different ways, as the halves of a split may.
-fn Grouping.cases(self, by_choice: Map<Id, Condition>) -> List<(Int, Condition)>? {
-  var counts = Map<(Int, Condition), Int>()
-  for choice, condition in by_choice { counts.increment((@group_of[choice], condition)) }
+// `by_choice` has the step that each choice jumps to, if it does.
+fn Grouping.ways(self, by_choice: Map<Id, Int>) -> List<Way> {
+  var ways = Set<Way>(), jumping = Map<Int, Int>()
+  for choice, to in by_choice {
+    group = @group_of[choice]
+    ways.add(Way { group, to })
+    jumping.increment(group)
+  }
 
-  if counts.any(((group, _), count) => count != @sizes[group]) { return none }
-  counts.keys().sorted_by(((group, _)) => group)
+  for group, count in jumping {
+    if count < @sizes[group] { ways.add(Way { group, to: none }) }
+  }
+
+  ways.keys().sorted_by(way => way.group)
 }
