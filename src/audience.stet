@@ -13,6 +13,7 @@ import ./id { Id }
 pub fn unchanged(earlier: Form, later: Form, grouped: Map<Id, List<Group>>) -> Set<Id> {
   old_side = Side.new(earlier, grouped, group => group.old_choices)
   new_side = Side.new(later, grouped, group => group.new_choices)
+  if old_side.routes_like(new_side) { return new_side.last_to_first.filter(id => grouped.has(id)) }
 
   // A question's condition only tests questions that come before it, so those are decided first.
   var steady = Set<Id>()
@@ -64,6 +65,13 @@ fn position_of(step: Id, steps: Set<Id>) -> Int {
   steps.position(step) else panic("the start leads to it")
 }
 
+// Both send each group the same way at every step, so no condition can differ or be unknown.
+fn Side.routes_like(self, other: Side) -> Bool {
+  @last_to_first.keys() == other.last_to_first.keys()
+    and @exits == other.exits
+    and @exits.all(exits => exits?.runs.all(run => run.keeps_groups_whole()) else true)
+}
+
 // `steady` has the questions that are known to be unchanged so far.
 fn Side.condition_to_reach(
   self,
@@ -104,6 +112,10 @@ fn Run.of(jumps: [Jump], steps: Set<Id>, grouping: read Grouping?) -> Run {
   }
 
   Run { question: jumps[0].question, targets, ways: grouping?.ways(by_choice) else [] }
+}
+
+fn Run.keeps_groups_whole(self) -> Bool {
+  not @ways.is_empty() and Set.of(@ways.map(way => way.group)).size == @ways.size
 }
 
 // `otherwise` applies if none of the jumps is taken.
