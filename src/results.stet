@@ -10,12 +10,16 @@ import ./interview { Answer }
 import ./maps { ComparisonView, Span }
 import ./paging
 import ./state { database, State }
-import ./trend { TrendView }
+import ./trend
 
 pub fn add_routes(edit router: http.Router<Text>) {
-  // The largest comparisons take about 15 seconds.
+  // The largest comparisons take seconds.
   router.with(http.Options { slow: :cut }, group => {
     group.read("GET /questionnaires/:id/comparison", compare)
+  })
+
+  // These may have to group every choice that fits in the creator's quota.
+  router.with(http.Options { slow: :cut, memory: 1 << 30 }, group => {
     group.read("GET /questionnaires/:id/trend", show_trend)
     group.read("GET /questionnaires/:id/export", send_export)
   })
@@ -27,8 +31,9 @@ fn compare(caller: SignedIn<Text>, request: Request, id: Str, span: Span) -> Com
   database.read(request, state => maps.between(state, caller, id, span))
 }
 
-fn show_trend(caller: SignedIn<Text>, request: Request, id: Str, span: trend.Span) -> TrendView {
-  database.read(request, state => trend.view_for(state, caller, id, span))
+fn show_trend(caller: SignedIn<Text>, request: Request, id: Str, span: trend.Span) -> Response {
+  // Writing a large trend's JSON takes longer than a request may compute outside a read.
+  database.read(request, state => http.json_of(200, trend.view_for(state, caller, id, span)))
 }
 
 fn send_export(

@@ -64,7 +64,7 @@ fn Source.new(state: State, analyst: Analyst, number: Int, edition: Frozen<Editi
 
   if typed.is_empty() { return Source { number, typed } }
   for row in state.responses.all().under((analyst.id(), number)) {
-    answers = analyst.finished_answers(row.value()) else continue
+    answers = row.read(stored => analyst.finished_answers(stored)) else continue
     for id, answer in answers {
       if answer is :text(_) { typed[id] += 1 }
     }

@@ -116,6 +116,22 @@ fn check_the_most_origins(api: web.Client) {
   if draft.at("problems").items().count() != question_count - 1 { panic("wrong problems") }
 }
 
+// Pooling makes a map for each edition, and all of those have to fit in one request's time.
+fn check_pooling(api: web.Client, id: Str) {
+  for revision in 4..22 {
+    _ = call(api, "POST", "/questionnaires/{id}/editions", "\{\"revision\":{revision}}")
+  }
+
+  trend = api.get_json<json.Tree>("/questionnaires/{id}/trend?first=1&last=20")
+  series = trend.at("questions").item(question_count - 1).at("series").item(0)
+  if series.at("to").int() != 20 { panic("the series was cut short") }
+  if series.at("groups").item(0).at("total").int() != 1 { panic("the response wasn't pooled") }
+
+  export = api.get("/questionnaires/{id}/export?first=1&last=20")
+  [_, row] = export.text().lines() else panic("wrong rows")
+  if not row.ends_with(",3,2,1,0") { panic("wrong cells") }
+}
+
 fn main() {
   url = settings.url("URL") else panic("URL isn't set")
   var api = web.Client { site: web.site(url) }, server = start()
@@ -158,5 +174,6 @@ fn main() {
 
   check_that_quotes_are_cheap(api, edit server)
   check_the_most_origins(api)
+  check_pooling(api, id)
   if exec.stop(server, :term, 10s) is not :exited(0) { panic("the server didn't stop cleanly") }
 }
