@@ -1,4 +1,5 @@
 // These tests run the real server on a simulated network, disk and clock.
+import csv
 import json
 import tasks
 import server/access_test { Customer }
@@ -761,38 +762,47 @@ fn expected_modes(splits: [Bool], riders: [Rider], from: Int, to: Int) -> Text {
   "comparable: car 0 = car 0 (0); {lines.join("; ")}; walk 0 = walk 0 (0)"
 }
 
+// A study of `travel`, with a plain list of who answered what.
+data Fieldwork { study: Study, splits: List<Bool> = [false], riders: List<Rider> = [] }
+
+fn Fieldwork.new(actions: [Action]) -> Fieldwork {
+  var work = Fieldwork { study: new_study() }
+  expect work.study.publish(travel).status() == 201
+  for action in actions { work.apply(action) }
+
+  work
+}
+
+fn Fieldwork.apply(edit self, action: Action) {
+  was_split = @splits[@splits.size - 1]
+  match action {
+    :publish(is_split) => {
+      expect @study.publish(transit_form(was_split, is_split)).status() == 201
+      @splits.push(is_split)
+    }
+    :begin(vehicle) => {
+      respondent = @study.begin()
+      mode = if was_split { vehicle.name } else { "transit" }
+      expect respondent.choose("mode", mode).status() == 200
+      @riders.push(Rider { respondent, edition: @splits.size, vehicle })
+    }
+    // They may have finished already.
+    :finish(pick) => if not @riders.is_empty() {
+      edit rider = @riders[Int(pick) % @riders.size]
+      expect rider.respondent.choose("happy", "yes").int_at("edition") == rider.edition
+      rider.is_finished = true
+    }
+    :crash => {
+      kill()
+      start([])
+    }
+  }
+}
+
 test "every map agrees with a plain list of who answered what" (actions: Actions) {
   set_time_limit(5m)
   with_server(() => {
-    study = new_study()
-    expect study.publish(travel).status() == 201
-    var splits: List<Bool> = [false], riders = List<Rider>()
-    for action in actions + [:publish(is_split: true)] {
-      was_split = splits[splits.size - 1]
-      match action {
-        :publish(is_split) => {
-          expect study.publish(transit_form(was_split, is_split)).status() == 201
-          splits.push(is_split)
-        }
-        :begin(vehicle) => {
-          respondent = study.begin()
-          mode = if was_split { vehicle.name } else { "transit" }
-          expect respondent.choose("mode", mode).status() == 200
-          riders.push(Rider { respondent, edition: splits.size, vehicle })
-        }
-        // They may have finished already.
-        :finish(pick) => if not riders.is_empty() {
-          edit rider = riders[Int(pick) % riders.size]
-          expect rider.respondent.choose("happy", "yes").int_at("edition") == rider.edition
-          rider.is_finished = true
-        }
-        :crash => {
-          kill()
-          start([])
-        }
-      }
-    }
-
+    Fieldwork { study, splits, riders } = Fieldwork.new(actions + [:publish(is_split: true)])
     for to in 1..=splits.size {
       expect study.analyst.get("{study.path}/editions/{to}/responses").int_at("responses.size")
         == riders.count(rider => rider.is_finished and rider.edition == to)
@@ -1087,6 +1097,115 @@ test "an export refuses a limit that's out of range, and a `from` that isn't one
     }
 
     expect study.author.get("{study.path}/export?first=1&last=3&from={next}").status() == 403
+  })
+}
+
+// The whole export, in pages of one row. `meanwhile` runs between each two of them.
+fn Study.export_slowly(self, first: Int, last: Int, meanwhile: fn()) -> Text {
+  var page = @export(first, last, "&limit=1"), file = copy page.body
+  while has_next(page) {
+    meanwhile()
+    page = @export(first, last, "&limit=1&from={page.header("next")}")
+    file.add(page.body)
+  }
+
+  file
+}
+
+// The code of a vehicle's group. `splits` says which editions of the span tell bus and train apart.
+fn expected_code(splits: [Bool], vehicle: Vehicle) -> Text {
+  if splits.all(is_split => is_split) { return vehicle.name }
+  if splits[splits.size - 1] { "bus+train" } else { "transit" }
+}
+
+fn Fieldwork.check_span(self, first: Int, last: Int) {
+  splits = @splits[first - 1..last]
+  finished = @riders
+    .filter(rider => rider.is_finished and first <= rider.edition <= last)
+    .sorted_by(rider => rider.edition)
+    .map(rider => (rider.edition, expected_code(splits, rider.vehicle)))
+
+  file = @study.export_slowly(first, last, () => {})
+  columns = ["mode", "parking", "happy"].map(id => "{id}.{first}-{last}").join(",")
+  rows = finished.map(((edition, code)) => "{edition},end,{code},,yes")
+  expect file == @study.file(first, last, columns, rows)
+
+  codes = Set.of(Vehicle.all.map(vehicle => expected_code(splits, vehicle))).keys()
+  trend = json.decode<TrendView>(@study.trend(first, last).body)
+  expect trend.questions[0].series[0].groups.map(group => group.code) == ["car"] + codes + ["walk"]
+
+  // Counting each column of the file gives the trend.
+  cells = csv.rows(file, ',')
+  for column, series in trend.questions.flat_map(listed => listed.series) {
+    by_edition = List.filled_by(splits.size, at => {
+      cells.filter(row => row[1] == "{first + at}").map(row => row[3 + column])
+    })
+
+    expect series.answered == by_edition.map(own => Int(own.count(cell => cell != "")))
+    for group in series.groups {
+      expect group.counts == by_edition.map(own => Int(own.count(cell => cell == group.code)))
+      expect group.total == group.counts.sum()
+    }
+  }
+}
+
+test "every trend and export agrees with a plain list of who answered what" (actions: Actions) {
+  set_time_limit(5m)
+  with_server(() => {
+    work = Fieldwork.new(actions)
+    for last in 1..=work.splits.size {
+      for first in 1..=last { work.check_span(first, last) }
+    }
+  })
+}
+
+// It has each of `ids` once, and no row twice.
+fn has_each_once(file: Str, ids: [Text]) -> Bool {
+  listed = csv.rows(file, ',').map(row => row[0])
+  Set.of(listed).size == listed.size and listed.filter(id => ids.has(id)) == ids
+}
+
+test "whoever finished before the first page is exported once, whatever happens between pages" (
+  is_finished: [Bool; 6],
+  actions: Actions,
+) {
+  set_time_limit(5m)
+  with_server(() => {
+    three: List<Action> = [:begin(:bus), :begin(:train), :begin(:bus)]
+    var work = Fieldwork.new(three + [:publish(is_split: true)] + three), waiting = Deque<Action>()
+    for i in 0..6 {
+      if is_finished[i] { work.apply(:finish(respondent: u8(i))) }
+    }
+
+    for action in actions { waiting.push_back(action) }
+
+    study = copy work.study
+    ids = study.response_ids(1, 2)
+    file = study.export_slowly(1, 2, () => {
+      for _ in 0..4 { work.apply(waiting.pop_front() else break) }
+    })
+
+    expect has_each_once(file, ids)
+  })
+}
+
+test "an export has each earlier response once, while others finish and the lead publishes" {
+  with_server(() => {
+    study = new_study()
+    slow = study.run_commutes()
+    (late, ids) = (study.begin(), study.response_ids(1, 3))
+    files = simulate(only: [], () => tasks.map_index(4, task => {
+      match task {
+        0 => return study.export_slowly(1, 3, () => {})
+        1 => slow.say(["low", "z"])
+        2 => late.say(["car", "y"])
+        else => expect study.publish(commutes()[3]).status() == 201
+      }
+
+      ""
+    }))
+
+    expect has_each_once(files[0], ids)
   })
 }
 
