@@ -168,6 +168,16 @@ pub fn groups_of(editions: [Frozen<Edition>], question: Id) -> List<Group>? {
     if offers(editions, editions.size - 1, question, id) {
       groups.choices_after(old_choices, links).has(id)
     }
+  } by {
+    prove if links.size > 0 {
+      lineage.are_links(
+        editions[links.size - 1].form.questions[question],
+        editions[links.size].form.questions[question],
+        links[links.size - 1],
+      )
+    }
+
+    prove if links.size > 0 { links[links.size - 1].has(id) }
   }
 
   groups.of_history(old_choices, links)
