@@ -43,7 +43,6 @@ pub fn Codebook.of(editions: [Frozen<Edition>], question: Id) -> Codebook {
   var places: List<Map<Id, Int>> = [first_places(found)]
   prove keep_splits_whole(editions, question, places[0], named)
   for at in 1..editions.size {
-    invariant places.size == at
     invariant if comparison.are_explained(editions) {
       every i, done in places { keep_splits_whole(editions[i..], question, done, named) }
     }
@@ -53,7 +52,6 @@ pub fn Codebook.of(editions: [Frozen<Edition>], question: Id) -> Codebook {
     prove if comparison.are_explained(editions) {
       keep_splits_whole(editions[at..], question, next, named)
     } by {
-      prove lineage.follows_on(editions[at - 1].form, editions[at].form)
       passing_on_keeps_splits_whole(editions[at - 1..], question, places[at - 1], next, named)
     }
 

@@ -70,15 +70,12 @@ proof fn origin_may_become(
   claim comparison.may_become(editions, question, origin, half)
 
   at = editions.size - 1
-  if at == 1 {
-    prove comparison.may_become(editions[..1], question, origin, origin)
-  } else {
+  if at > 1 {
     prove every between: Id {
       if comparison.may_become(editions[1..][..at - 1], question, choice, between) {
         comparison.may_become(editions[..at], question, origin, between)
       }
     } by {
-      prove identical(editions[1..][..at - 1], editions[..at][1..])
       origin_may_become(editions[..at], question, origin, choice, between)
     }
   }
