@@ -1,7 +1,9 @@
 # Notes
 
 ## Open questions
-None.
+- An export has typed answers exactly as given, as the ticket asks. So a respondent can type a formula,
+  which a spreadsheet may run when an analyst opens the file. Should there be a form that's safe for
+  spreadsheets? For now, README.md warns of it.
 
 ## What must always hold
 1. Whatever I answer, I reach an ending.

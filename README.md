@@ -3,6 +3,7 @@
 An HTTP service that checks a questionnaire's skip logic before publication, and keeps track of which
 questions remain comparable between editions. Authors draft, a lead publishes, respondents finish
 the edition that they began, and analysts get a map of the choices that can be counted together.
+They can also pool many editions, as a trend or as one table.
 
 ## Running it
 
@@ -83,6 +84,8 @@ In the map, the old answer is counted with bus and train together, and with neit
 | `GET /responses/:token` | the respondent | Shows their current question, or their ending |
 | `PUT /responses/:token/answers/:question` | the respondent | Takes a `choice` or a `text`, and shows what comes next. It's safe to repeat |
 | `GET Q/comparison?from=1&to=2` | an analyst | Returns the map between any two editions |
+| `GET Q/trend?first=1&last=3` | an analyst | Returns each question's counts across those editions |
+| `GET Q/export?first=1&last=3` | an analyst | Returns their finished responses as CSV, in pages |
 | `GET Q/editions/:number/responses` | an analyst | Lists finished responses, in pages |
 | `GET /healthz` | anyone | Says that the server is up |
 
@@ -130,6 +133,57 @@ order, needs nothing. Nor does an ending.
 | `redefined` | An author marked it as not comparable, or an edition in between left it out |
 | `added`, `removed` | Only one of the two editions has it |
 
+## Pooling editions
+
+A trend and an export cover the editions from `first` to `last`, which may be equal. They count each
+finished response in the edition that it began.
+
+Both cut a question's history into *series*: the longest runs of editions in which each map to the
+next calls it `comparable`. A series `begins` with `first`, or else because its question was `added`,
+`redefined` or `rerouted`. Nothing is added up across series. Its choices fall into the smallest
+*groups* that keep each with those that it comes from, and a group is named after its choices in the
+series' last edition. So a span that leaves out a split keeps the halves apart.
+
+To go on with the example above:
+
+```sh
+as_ann "$study/trend?first=1&last=2"
+as_ann "$study/export?first=1&last=2"
+```
+
+`answered` and `counts` have a number for each edition of the series. A typed question has no groups.
+
+```json
+{"questions": [{"question": "mode", "series": [
+  {"from": 1, "to": 2, "begins": "first", "answered": [1, 0], "groups": [
+    {"code": "car", "label": "Car", "counts": [0, 0], "total": 0},
+    {"code": "bus+train", "label": "Bus / Train", "counts": [1, 0], "total": 1}]}]}]}
+```
+
+The export has a column for each series, in the trend's order: the last edition's questions, and then
+those that each earlier one adds. A cell has a group's code or a typed answer. It's empty if the
+question was skipped, or the response's edition is outside the series.
+
+```csv
+response,edition,ending,mode.1-2
+066468b1872f380f91068dd960504e7a,1,end,bus+train
+```
+
+A page has up to `limit` rows, which is 1 to 5,000, and 1,000 if it isn't given. It stops early once
+it has over 4 MiB. If rows remain, pass its header `Next` as `from`. Only the first page has the column
+names, so the pages join into one file. Typed answers are exactly as given, and a spreadsheet may run
+one that starts with `=`, so import those columns as text.
+
+These times are for all 200 editions of a study, on four cores. Each edition relabels a choice and
+changes a jump, and one question in ten is typed.
+
+| Questions | Responses | Trend | A page of 1,000 rows | The whole export, with `limit=5000` |
+|-|-|-|-|-|
+| 20 | 100,000 | 0.13 s | 0.03 s | 1.0 s, for 33 MB in 20 pages |
+| 500 | 1,600 | 1.1 s | 1.0 s | 1.2 s, for 4 MB in one page |
+
+Each page works out the series again, so with a large form, ask for large pages.
+
 ## Limits
 
 A form has up to 1 MiB, 500 questions, 100 endings and 300 choices for each question. A text has up
@@ -153,8 +207,12 @@ a wrong one 409. They can also see where it is, and what's quoted there. So can 
 finished response's token, for its five minutes.
 
 Extreme forms are costly:
-- A map usually takes well under a second. It can take 15 s if hundreds of jumps each list hundreds of
-  choices, and then gets 504 if a busy server takes over 30 s, as it did for twelve at once.
+- A map usually takes well under a second. It can take 2 s if hundreds of jumps each list hundreds of
+  choices, and the two editions' jumps differ.
+- A trend or a page of an export makes a map for each edition, and gets 504 after 30 s. That happened
+  for 39 such editions in a row, so ask for a shorter span of those.
+- A trend of a whole quota of choices took up to 6 s, and made a reply of up to 200 MB. A trend or a
+  page may use 1 GiB of memory.
 - A text that quotes one long answer 800 times makes a reply of 9.6 MB, and a refused publication's
   can be 16 MB. With 20 to 40 such clients, other writers waited 0.6 s.
 - Each answer writes its whole response to disk again. Six of the largest responses wrote 2.7 GB.
@@ -193,6 +251,11 @@ an answer, and don't rule out a 500 or a timeout.
 The proof doesn't say whether a question is `comparable` or `rerouted`, or that groups are as small as
 they can be, or that labels are right. Those are only tested.
 
+**Trends and exports.** Proved: the group that a series gives to a choice of any of its editions has,
+in its code, each choice of the last edition that came from that one. So it's never just one half of a
+split. That relies on each edition accounting for its changes, which is checked when it's published.
+Finding the series, and putting each answer's group in a count or a cell, are only tested.
+
 **Stored data.** Proved for every route, and checked again on every change:
 - Only a lead publishes, sets the limit on responses or changes an existing team, and only a lead or
   an author changes the draft.
@@ -213,9 +276,9 @@ their memory hold.
 - A team's view of a questionnaire is only given to someone on that team, and its view of the
   answers only to a lead or an analyst.
 - For anyone else, no response or count makes a difference to a GET under `/questionnaires`, even to
-  how it's refused. That covers the routes listed in src/privacy.stet, and trusts each handler to pass
-  on its real caller. It leaves out timing, writes, and the results of another questionnaire that the
-  caller may analyze. The last two are tested.
+  how it's refused. That covers the routes listed in src/privacy.stet, including the trend and the
+  export, and trusts each handler to pass on its real caller. It leaves out timing, writes, and the
+  results of another questionnaire that the caller may analyze. The last two are tested.
 - Looking up a token gives no response that finished five minutes or more before, or at no recorded
   time. That trusts each handler to pass on the real time. It's only tested that a token works until
   then, and that each later request gets the same 410, even one that repeats an idempotency key.
@@ -225,6 +288,11 @@ Only tested:
   jumps and skippable quotes that are reported, and that groups are as small as they can be.
 - On generated revisions that split, merge, add, remove, redefine, move and reroute: that a
   `comparable` question is put to the same people, and each of its groups counts the same people.
+- Against slow models, on generated editions: which questions are rerouted, and that a series' groups
+  are as small as they can be, and in order.
+- On a simulated server, with generated answers and editions: that every trend and export agrees with
+  a plain list of who answered what, that counting an export's codes gives the trend, and that each
+  response which finished before the first page is exported once, whatever happens between pages.
 - By example: which gap in `was` or `comparable` is reported, finding and filling in quotes, the list
   of finished responses, that what's published is the revision that the lead named, the join code,
   and that data from before expiry and limits still loads.
