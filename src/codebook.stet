@@ -16,7 +16,7 @@ pub type Codebook { pub readonly groups: List<NamedGroup>, pub readonly places: 
 
 // `editions` are those of one of the question's series.
 pub fn Codebook.of(editions: [Frozen<Edition>], question: Id) -> Codebook {
-  require editions.size >= 1
+  require editions.size >= 1, editions[0].form.questions.has(question)
   claim result.places.size == editions.size
   claim every group in result.groups { group.code == code_of(group.choices) }
 

@@ -140,7 +140,7 @@ pub fn compare(editions: [Frozen<Edition>]) -> List<Match> {
 }
 
 pub fn groups_of(editions: [Frozen<Edition>], question: Id) -> List<Group>? {
-  require editions.size >= 1, editions[0].form.questions.has(question)
+  proved require editions.size >= 1, editions[0].form.questions.has(question)
   claim (result is not none) == is_unbroken(editions, question)
   claim if result is some(found) { are_sound(editions, question, found) }
   claim before groups.of_history(old_choices, links) {
