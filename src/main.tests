@@ -1209,6 +1209,29 @@ test "an export has each earlier response once, while others finish and the lead
   })
 }
 
+// It's shorter than the test above, so more orders are tried.
+test "a response that finishes during an export moves no other row" {
+  with_server(() => {
+    study = tiny_study("ann")
+    respondents = List.filled_by(3, _ => study.begin())
+    late = each(0..3)
+    for i, respondent in respondents {
+      if i != late { expect respondent.choose("a", "a").status() == 200 }
+    }
+
+    ids = study.response_ids(1, 2)
+    bodies = simulate(only: [], () => tasks.map_index(2, task => {
+      if task == 0 {
+        study.export_slowly(1, 2, () => {})
+      } else {
+        respondents[late].choose("a", "a").body
+      }
+    }))
+
+    expect has_each_once(bodies[0], ids)
+  })
+}
+
 test "only a lead or an analyst pools editions, and only those that exist" {
   with_server(() => {
     (study, outsider) = (new_study(), sign_up("bo"))
