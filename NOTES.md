@@ -1,27 +1,30 @@
 # Notes
 
 ## Open questions
-- An export has typed answers exactly as given, as the ticket asks. So a respondent can type a formula,
-  which a spreadsheet may run when an analyst opens the file. Should there be a form that's safe for
-  spreadsheets? For now, README.md warns of it.
+- The ticket on declining doesn't say what a quote of a declined question shows, and rule 2 says that
+  there's never one. So a draft gets `skippable_quote` if someone who declines may reach such a quote.
+  Would authors rather give some wording to show in its place?
 
 ## What must always hold
 1. Whatever I answer, I reach an ending.
-2. No question quotes an answer that I haven't given.
+2. No question quotes an answer that I haven't given, whether I skipped its question or declined it.
 3. I finish the edition that I began, and it never changes under me.
 4. An answer to a choice that was later split is never counted with just one of the halves, in a map, a
    trend or an export.
 5. Only a lead publishes, and what goes out is the draft that they looked at.
-6. An answer that was accepted is never lost, changed or counted twice.
+6. An answer or a decline that was accepted is never lost, changed or counted twice.
 7. Nobody outside my team sees our drafts or results, and our authors don't see the answers.
-8. If a question's text changes, or it quotes a question that's redefined, or respondents may read
-   another label in it, its author has to say whether it's still comparable.
+8. If a question's text changes, or it's made optional or required, or it quotes a question that's
+   redefined, or respondents may read another label in it, its author has to say whether it's still
+   comparable.
 9. No one account's drafts and editions can grow past its quota.
 10. Five minutes after I finish, my link tells nobody what I answered.
 11. Nobody begins a response past the limit, and whoever has begun can finish.
 12. While nobody else finishes, counting an export column's codes gives the trend's counts.
 13. Each response that finished before my first page is in my export exactly once, whoever answers or
     publishes meanwhile.
+14. I can decline a question exactly when it's optional in the edition that I began.
+15. A question that I declined is never counted as answered, or as any of its choices.
 
 ## Other rules
 - Whoever creates a questionnaire is its first lead. A team may have several, and always has one.
@@ -36,13 +39,16 @@
 - For loops and quotes, a route is any chain of jumps, even one that no answers lead along. So a quote
   that's safe only because two jumps test the same answer is refused. The author can move the quoting
   question into the branch that it quotes.
+- An optional question can only be quoted where every route has also taken a jump that tests it.
 - A question that's ruled out only by how two questions' answers combine may be published, and is
   then never asked.
 - Dead jumps are only looked for once there are no loops or unknown names.
-- Every question needs exactly one answer. A respondent can't go back.
+- Every question needs exactly one answer, or a decline if it's optional. A respondent can't go back.
 - A token's five minutes go by the server's clock, so setting that back into them opens it again. A
   token is also refused while the clock is five minutes or more before its response finished.
-- A jump that tests a question which the respondent skipped doesn't apply.
+- A jump that tests a question which the respondent skipped or declined doesn't apply. A step that
+  only those who decline can reach is connected, and a jump that only they can take isn't dead.
+- Making a question optional or required reroutes no question, if its author says that it's comparable.
 - A question that gains or loses a choice stays comparable only if the author says where those
   people's answers went before, or go now.
 - A question isn't comparable if the jumps now send other people to it. The map still pairs its
@@ -54,6 +60,7 @@
 - A series goes by each edition's map to the next. So a question that's rerouted and then routed back
   has three series, although the map between the two ends calls it comparable.
 - As for a map, a negative edition is unknown (404), and one that doesn't fit in 64 bits gets 400.
+- An export has typed answers exactly as given, and no second form that's safe for spreadsheets.
 - An export's `from` is malformed unless it names a finished response in those editions, as each
   `Next` does. An empty one asks for the first page.
 - A response that finishes between an export's pages is in it only if its place is after the rows that
