@@ -21,15 +21,17 @@ pub type Choices = List<Choice>
 pub data Jump { question: Id, choices: List<Id>, to: Id }
 
 // A question with no choices is answered in the respondent's own words. After the answer, the first
-// jump that applies is taken, and if none does, the respondent goes to `next`.
+// jump that applies is taken, and if none does, the respondent goes to `next`. They may decline to
+// answer if it's `optional`.
 //
 // `comparable` says whether it still asks what the previous edition's question of the same id did.
-// That's assumed only if the text is the same, and so is what its quotes can show.
+// That's assumed only if `text` and `optional` are the same, and so is what its quotes can show.
 pub data Question {
   text: Wording,
   choices: Choices = [],
   jumps: List<Jump> = [],
   next: Id,
+  optional: Bool = false,
   comparable: Bool? = none,
 }
 

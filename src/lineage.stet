@@ -1,6 +1,6 @@
 // How a question's choices follow from those that it had in the previous edition.
 //
-// Everyone who's asked picks exactly one choice, so a choice that comes from nowhere, or vanishes,
+// Everyone who answers picks exactly one choice, so a choice that comes from nowhere, or vanishes,
 // shifts the counts of the others by an unknown amount. So for a question to stay comparable, each
 // new choice has to come from an old one, and each old one has to lead to a new one.
 import ./form { Choice, Form, Question }
@@ -86,7 +86,12 @@ pub spec fn is_accounted_for(earlier: Question, later: Question) -> Bool {
 pub spec fn is_explained(earlier: Question, later: Question) -> Bool {
   later.comparable == false
     or (is_accounted_for(earlier, later)
-      and (later.text == earlier.text or later.comparable == true))
+      and (is_worded_alike(earlier, later) or later.comparable == true))
+}
+
+// Making a question optional, or required again, counts as changing its text.
+spec fn is_worded_alike(earlier: Question, later: Question) -> Bool {
+  later.text == earlier.text and later.optional == earlier.optional
 }
 
 pub fn gaps(earlier: Question?, later: Question) -> List<Gap> {
@@ -101,7 +106,8 @@ pub fn gaps(earlier: Question?, later: Question) -> List<Gap> {
   found = links(previous, later) else return []
   old_choices = previous.choices.map(choice => choice.id)
   proof accounted_links_connect(previous, later, old_choices, found)
-  is_reworded = later.text != previous.text and later.comparable is none
+  is_changed = later.text != previous.text or later.optional != previous.optional
+  is_reworded = is_changed and later.comparable is none
   if is_reworded { [:reworded] + gaps_in(old_choices, found) } else { gaps_in(old_choices, found) }
 }
 
@@ -207,7 +213,7 @@ fn relabels(earlier: Question, later: Question) -> Bool {
 pub spec fn has_no_silent_change(earlier: Form, later: Form) -> Bool {
   every id, question in later.questions {
     if question.comparable is none and earlier.questions.get(id) is some(previous) {
-      question.text == previous.text
+      is_worded_alike(previous, question)
         and every quoted in question.text.quoted { is_quoted_alike(earlier, later, quoted) }
     }
   }

@@ -31,6 +31,14 @@ test "a reworded question has to say whether it's comparable" {
   expect gaps_after(travel.replace(`get to work?"`, said)).is_empty()
 }
 
+test "so does one that's made optional, or required again" {
+  (was_optional, is_optional) = (each(false, true), each(false, true))
+  comparable = each(none, some(true), some(false))
+  earlier = Question { ..mode(travel), optional: was_optional }
+  expect gaps(earlier, Question { ..earlier, optional: is_optional, comparable })
+    == if was_optional != is_optional and comparable is none { [:reworded] } else { [] }
+}
+
 test "a question that isn't comparable needs no explanation" {
   form =
     travel_with(`{"id": "bike", "label": "Bike"}`).replace(`work?"`, `work?", "comparable": false`)

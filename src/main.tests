@@ -10,7 +10,8 @@ import server/scenarios {
 }
 import server/two_worlds
 import ./samples {
-  bus_and_train, censuses, commutes, long_form, pets, sensitive, travel, travel_with, vouched,
+  bus_and_train, censuses, commutes, earnings, long_form, pets, sensitive, travel, travel_with,
+  vouched,
 }
 import ./trend { TrendView }
 
@@ -330,6 +331,32 @@ test "a quoted choice's new label puts a question in doubt, and a new id or orde
       == if is_in_doubt { happy_is_in_doubt } else { "[]" }
   })
 }
+
+test "a question is shown as optional only if it is, and stays so in the next draft" {
+  with_server(() => {
+    study = new_study()
+    expect study.publish(earnings).status() == 201
+    for part in ["editions/1", "draft"] {
+      shown = study.author.get("{study.path}/{part}")
+      for id in ["income", "note"] {
+        expect shown.json_at("form.questions.{id}.optional") == "true"
+      }
+
+      expect not shown.json_at("form.questions.tax").contains("optional")
+    }
+
+    expect study.problems() == "[]"
+    expect study.save(earnings.replace(`tax?"`, `tax?", "optional": false`)).status() == 200
+    expect study.problems() == "[]"
+    draft = study.author.get("{study.path}/draft")
+    expect not draft.json_at("form.questions.tax").contains("optional")
+    for wrong in [`"yes"`, "1", "null"] {
+      expect study.save(earnings.replace(`tax?"`, `tax?", "optional": ` + wrong)).status() == 400
+    }
+  })
+}
+
+fn Study.problems(self) -> Text { @author.get("{@path}/draft").json_at("problems") }
 
 // A respondent, with the path of their response.
 data Respondent { path: Text }

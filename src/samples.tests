@@ -145,6 +145,28 @@ pub fn pets() -> List<Text> {
   ]
 }
 
+// `income` and `note` are optional. Only those whose income is high are asked `tax`.
+pub const earnings: Str = `
+  {
+    "start": "income",
+    "questions": {
+      "income": {
+        "text": "What's your income?", "optional": true,
+        "choices": [{"id": "low", "label": "Low"}, {"id": "high", "label": "High"}],
+        "jumps": [{"question": "income", "choices": ["high"], "to": "tax"}],
+        "next": "note"
+      },
+      "tax": {
+        "text": "Do you pay tax?",
+        "choices": [{"id": "yes", "label": "Yes"}, {"id": "no", "label": "No"}],
+        "next": "note"
+      },
+      "note": {"text": "Anything else?", "optional": true, "next": "end"}
+    },
+    "endings": {"end": "Thank you."}
+  }
+  `
+
 // 500 questions in a row, from "0" to "499". Each has `fields`, except for the first.
 pub fn long_form(fields: Str) -> Text {
   questions = List.filled_by(500, i => {

@@ -114,6 +114,7 @@ test "a new edition accounts for each change since the last" {
     travel_with(`{"id": "bus", "label": "Bus", "was": ["transit", "tram"]}`),
     travel.replace(`{"id": "yes", "label": "Yes"}, `, ""),
     travel.replace("work", "school"),
+    travel.replace(`park?"`, `park?", "optional": true`),
     travel.replace(`work?"`, `work?", "comparable": false`),  // Another question quotes this one.
     travel_with(bus_and_train),
   )
