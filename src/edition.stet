@@ -7,6 +7,7 @@ import ./quotes
 pub type Edition { pub readonly form: Form }
   claim flow.always_ends(@form)
   claim quotes.quotes_follow_answers(@form)
+  claim quotes.quotes_no_decline(@form)
 
 pub fn Edition.of(take form: Form) -> Edition? {
   claim if result is some(edition) { identical(edition.form, old form) }
@@ -20,7 +21,7 @@ pub Edition is store.Row
 pub Edition is StandIn {
   fn stand_in(self) -> Form { copy @form }
 
-  rejection = "must end on every route, and quote only answers that can't be skipped"
+  rejection = "must end on every route, and quote only answers that can't be skipped or declined"
 
   fn from_stand_in(take form: Form) -> Edition? { Edition.of(form) }
 }

@@ -15,6 +15,19 @@ pub spec fn is_route(form: Form, route: [Id]) -> Bool {
     and every i in 1..route.size { leads_to(form, route[i - 1], route[i]) }
 }
 
+// It leads there without any jump that tests `id`, so someone who declined that may go this way.
+pub spec fn leads_without_testing(form: Form, id: Id, from: Id, to: Id) -> Bool {
+  form.questions.get(from) is some(question)
+    and (question.next == to
+      or any jump in question.jumps { jump.to == to and jump.question != id })
+}
+
+pub spec fn is_route_without_testing(form: Form, id: Id, route: [Id]) -> Bool {
+  route.size > 0
+    and route[0] == form.start
+    and every i in 1..route.size { leads_without_testing(form, id, route[i - 1], route[i]) }
+}
+
 // A route can't go on forever without repeating a step, and every question has a `next`. So if this
 // holds, the only place where a route can stop is an ending, and it gets to one.
 pub spec fn always_ends(form: Form) -> Bool {

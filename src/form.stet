@@ -71,6 +71,10 @@ pub fn Form.quotes(self, step: Id, question: Id) -> Bool {
   @wording(step) is some(text) and text.quoted.has(question)
 }
 
+pub fn Form.is_optional(self, question: Id) -> Bool {
+  @questions.get(question) is some(asked) and asked.optional
+}
+
 pub spec fn Question.has_choice(self, id: Id) -> Bool {
   any choice in @choices { choice.id == id }
 }

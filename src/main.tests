@@ -356,6 +356,19 @@ test "a question is shown as optional only if it is, and stays so in the next dr
   })
 }
 
+test "a question can't be made optional while everyone is quoted its answer" {
+  with_server(() => {
+    study = new_study()
+    expect study.publish(sensitive).status() == 201
+    refusal =
+      study.publish(sensitive.replace(`name?"`, `name?", "optional": true, "comparable": true`))
+    expect refusal.status() == 422
+      and refusal.json_at("problems")
+        == `[{"problem":"skippable_quote","quoted":"name","steps":["end"],`
+          + `"route":["name","drugs","more","end"]}]`
+  })
+}
+
 fn Study.problems(self) -> Text { @author.get("{@path}/draft").json_at("problems") }
 
 // A respondent, with the path of their response.

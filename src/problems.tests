@@ -1,4 +1,4 @@
-import ./samples { all_routes, form_of, id_of, sensitive, sketched, Sketches, travel }
+import ./samples { all_routes, earnings, form_of, id_of, sensitive, sketched, Sketches, travel }
 
 // The problems of the travel questionnaire after one edit, as JSON.
 fn after_edit(old_text: Str, new_text: Str) -> List<Text> {
@@ -83,12 +83,41 @@ test "a question can't quote itself, a later question, an ending or nothing" {
   expect after_edit("Where", each(`{{end}}`, `{{age}}`))[0].contains("unknown_quote")
 }
 
+test "a quote of an answer that can be declined is found, although every route passes it" {
+  quoting = earnings.replace("Anything else?", `{{income}}`).replace("Thank you.", `{{income}}`)
+  expect json.encode(of_form(form_of(quoting)))
+    == `[{"problem":"skippable_quote","quoted":"income",`
+      + `"steps":["note","end"],"route":["income","note"]}]`
+
+  expect Edition.of(form_of(quoting)) is none
+}
+
+test "an optional question can be quoted behind a jump that tests it, there or later" {
+  expect of_form(form_of(earnings.replace("Do you pay tax?", `{{income}}`))).is_empty()
+  form = travel.replace(`work?"`, `work?", "optional": true`).replace(`{{mode}}`, "something")
+  expect of_form(form_of(form.replace("Keep walking!", `{{mode}}`))).is_empty()
+  expect of_form(form_of(form.replace("Thank you.", `{{mode}}`))).size == 1
+}
+
+// Someone who declines `quoted` takes none of the jumps that test it.
+fn is_open_after_declining(form: Form, quoted: Id, route: [Id]) -> Bool {
+  for i in 1..route.size {
+    question = form.questions[route[i - 1]]
+    has_other_jump = question.jumps.any(jump => jump.to == route[i] and jump.question != quoted)
+    if question.next != route[i] and not has_other_jump { return false }
+  }
+
+  form.questions[quoted].optional
+}
+
 test "quotes agree with a list of every route" (sketches: Sketches) {
   form = sketched(sketches)
   routes = all_routes(form)
   for quoted, _ in form.questions {
     skipping = routes.filter(route => {
-      form.quotes(route[route.size - 1], quoted) and not route[..route.size - 1].has(quoted)
+      form.quotes(route[route.size - 1], quoted)
+        and (not route[..route.size - 1].has(quoted)
+          or is_open_after_declining(form, quoted, route))
     })
 
     match quotes.skipping(form, quoted) {

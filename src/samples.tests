@@ -189,7 +189,10 @@ pub fn id_of(text: Str) -> Id { Id.of(text) else panic("not an id") }
 // has the choices c0, c1 and c2. A place past the last question is the ending.
 pub type Place = Int where 0 <= it <= 5
 pub data JumpSketch { question: Place, choices: [Bool; 3], to: Place }
-pub data Sketch { jumps: List<JumpSketch>, next: Place, quote: Place? } where jumps.size <= 3
+
+pub data Sketch { jumps: List<JumpSketch>, next: Place, quote: Place?, is_optional: Bool }
+  where jumps.size <= 3
+
 pub type Sketches = List<Sketch> where 1 <= it.size <= 5
 
 // With `forward`, a jump to an earlier question goes to the following one, so there are no loops.
@@ -209,6 +212,7 @@ pub fn sketched(sketches: Sketches, forward: Bool = false) -> Form {
       choices: [0, 1, 2].map(i => Choice { id: id_of("c{i}"), label: "Choice {i}" }),
       jumps,
       next: id_at(max(sketch.next, earliest), sketches),
+      optional: sketch.is_optional,
     }
   }
 
