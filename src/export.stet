@@ -83,6 +83,7 @@ fn Sheet.add_row(edit self, response: Str, number: Int, interview: Interview) {
     @csv.push(',')
     if not (column.start <= at < column.end) { continue }
     match interview.answers.get(column.question) else continue {
+      :decline(_) => {}
       :text(words) => @csv.add(cell_of(words))
       :choice(choice) => {
         own = @editions[column.start..column.end]

@@ -6,7 +6,10 @@ import ./form { Form, Jump, Question }
 import ./id { Id }
 
 pub type OwnWords = Text where 1 <= it.size <= 2_000
-pub type Answer = choice(Id) | text(OwnWords)
+pub type True = Bool where it, "must be true"
+
+// A decline is sent and shown as {"decline": true}.
+pub type Answer = choice(Id) | text(OwnWords) | decline(True)
 pub Answer is Json
 
 // `route` ends with the step that the respondent is at.
@@ -34,7 +37,11 @@ spec fn step_after(form: Form, answers: Map<Id, Answer>, asked: [Id]) -> Id? {
 }
 
 pub spec fn is_offered(question: Question, answer: Answer) -> Bool {
-  if answer is :choice(id) { question.has_choice(id) } else { question.choices.is_empty() }
+  match answer {
+    :choice(id) => question.has_choice(id)
+    :text(_) => question.choices.is_empty()
+    :decline(_) => question.optional
+  }
 }
 
 spec fn is_met(jump: Jump, answers: Map<Id, Answer>) -> Bool {
@@ -173,6 +180,7 @@ fn offers(question: Question, answer: Answer) -> Bool {
   match answer {
     :choice(id) => question.choice(id) is not none
     :text(_) => question.choices.is_empty()
+    :decline(_) => question.optional
   }
 }
 
@@ -186,7 +194,7 @@ fn destination(question: Question, answers: Map<Id, Answer>) -> Id {
   question.jumps.first_where(jump => applies(jump, answers))?.to else question.next
 }
 
-// A jump that tests a skipped question doesn't apply.
+// A jump that tests a skipped or declined question doesn't apply.
 fn applies(jump: Jump, answers: Map<Id, Answer>) -> Bool {
   claim result == is_met(jump, answers)
 
@@ -219,5 +227,6 @@ fn Interview.quote(self, id: Id) -> Text {
       choice = @edition.form.questions[id].choice(chosen) else panic("the choice was offered")
       choice.label
     }
+    :decline(_) => panic("no edition quotes a question that may have been declined")
   }
 }

@@ -399,7 +399,7 @@ test "a respondent finishes the edition that they began" {
     expect anonymous().get(early.path).text_at("step") == "parking"
     expect anonymous().put("{early.path}/answers/parking", `{"text":"Here"}`).status() == 200
     expect early.choose("happy", "no").body
-      == `{"edition":1,"step":"end","text":"Thank you.","choices":[],"finished":true}`
+      == `{"edition":1,"step":"end","text":"Thank you.","choices":[],"finished":true,"optional":false}`
   })
 }
 
@@ -1292,6 +1292,154 @@ test "only a lead or an analyst pools editions, and only those that exist" {
   })
 }
 
+fn Respondent.decline(self, question: Str) -> Reply {
+  anonymous().put("{@path}/answers/{question}", `{"decline":true}`)
+}
+
+// What a respondent is shown, as in "note optional", or else the refusal, as in "400 not_offered".
+fn outcome(reply: Reply) -> Text {
+  if reply.status() != 200 { return "{reply.status()} {reply.text_at("error")}" }
+  marks = ["optional", "finished"].filter(mark => json.decode<Bool>(reply.json_at(mark)))
+  reply.text_at("step") + marks.map(mark => " {mark}").join("")
+}
+
+// Publishes `earnings`. One respondent declines all that they can, and another declines nothing.
+fn Study.run_earnings(self) {
+  expect @publish(earnings).status() == 201
+  first = @begin()
+  expect outcome(first.look()) == "income optional"
+  expect outcome(first.decline("income")) == "note optional"
+  expect outcome(first.decline("note")) == "end finished"
+
+  second = @begin()
+  expect outcome(second.choose("income", "high")) == "tax"
+  expect outcome(second.decline("tax")) == "400 not_offered" and outcome(second.look()) == "tax"
+  second.say(["yes", "a"])
+  expect outcome(second.look()) == "end finished"
+}
+
+test "a respondent declines optional questions, which are listed as that, and never counted" {
+  with_server(() => {
+    study = new_study()
+    study.run_earnings()
+    expect study.try_to_begin().json_at("optional") == "true"
+    expect study.analyst.get("{study.path}/editions/1/responses").json_at("responses.0.answers")
+      == `{"income":{"decline":true},"note":{"decline":true}}`
+
+    expect study.trend_lines(1, 1) == [
+      "income 1-1 first [1]: low [0], high [1]",
+      "tax 1-1 first [1]: yes [1], no [0]",
+      "note 1-1 first [1]: ",
+    ]
+
+    expect study.export(1, 1).body
+      == study.file(1, 1, "income.1-1,tax.1-1,note.1-1", ["1,end,,,", "1,end,high,yes,a"])
+  })
+}
+
+test "a decline has to be true, and sent alone" {
+  with_server(() => {
+    study = new_study()
+    expect study.publish(earnings).status() == 201
+    respondent = study.begin()
+    for (question, answer) in [("income", `"choice":"low"`), ("note", `"text":"a"`)] {
+      var bodies: List<Text> = [`"decline"`, `{}`]
+      for value in ["false", "null", "1", `"true"`, "[true]", `{}`, "true"] {
+        if value != "true" { bodies.push("\{\"decline\":{value}}") }
+        bodies += ["\{\"decline\":{value},{answer}}", "\{{answer},\"decline\":{value}}"]
+      }
+
+      for body in bodies {
+        expect anonymous().put("{respondent.path}/answers/{question}", body).status() == 400
+      }
+
+      expect outcome(respondent.look()) == "{question} optional"
+      expect respondent.decline(question).status() == 200
+    }
+  })
+}
+
+test "a decline is for the question being asked, and can be repeated but not changed" {
+  with_server(() => {
+    study = new_study()
+    expect study.publish(earnings).status() == 201
+    (third, fourth) = (study.begin(), study.begin())
+    expect outcome(third.decline("note")) == "409 wrong_question"
+    expect outcome(third.decline("income")) == "note optional"
+    kill()
+    start([])
+    expect outcome(third.decline("income")) == "note optional"
+    expect outcome(third.choose("income", "low")) == "409 already_answered"
+
+    expect outcome(fourth.choose("income", "low")) == "note optional"
+    expect outcome(fourth.decline("income")) == "409 already_answered"
+    expect study.trend_lines(1, 1)[0] == "income 1-1 first [0]: low [0], high [0]"
+  })
+}
+
+test "of a decline and an answer sent at once, only one is taken, and only an answer is counted" {
+  with_server(() => {
+    study = new_study()
+    expect study.publish(pets()[0].replace(`pet?"`, `pet?", "optional": true`)).status() == 201
+    respondent = study.begin()
+    statuses = simulate(only: [], () => tasks.map_index(2, i => {
+      if i == 0 {
+        respondent.decline("pet").status()
+      } else {
+        respondent.choose("pet", "cat").status()
+      }
+    }))
+
+    expect statuses.sorted() == [200, 409]
+    cats = Int(statuses[1] == 200)
+    expect study.trend_lines(1, 1) == ["pet 1-1 first [{cats}]: cat [{cats}], dog [0], fish [0]"]
+  })
+}
+
+test "a question that's made required is reworded, and stays optional for whoever has begun" {
+  with_server(() => {
+    study = new_study()
+    study.run_earnings()
+    fifth = study.begin()
+    required = earnings.replace(`income?", "optional": true`, `income?"`)
+    expect study.save(required).status() == 200
+    expect study.problems() == `[{"problem":"reworded","question":"income"}]`
+
+    is_comparable = each(true, false)
+    said = required.replace(`income?"`, "income?\", \"comparable\": {is_comparable}")
+    expect study.publish(said).int_at("edition") == 2
+    map = study.comparison(1, 2)
+    expect List.filled_by(3, question => summary(map, question))
+      == if is_comparable {
+        [
+          "comparable: low 0 = low 0 (0); high 1 = high 0 (1)",
+          "comparable: yes 1 = yes 0 (1); no 0 = no 0 (0)",
+          "comparable: ",
+        ]
+      } else {
+        ["redefined: ", "rerouted: yes 1 = yes 0; no 0 = no 0", "comparable: "]
+      }
+
+    expect outcome(fifth.decline("income")) == "note optional"
+    expect outcome(study.begin().decline("income")) == "400 not_offered"
+  })
+}
+
+test "a question that's made optional stays required for whoever has begun" {
+  with_server(() => {
+    study = new_study()
+    expect study.publish(earnings).status() == 201
+    early = study.begin()
+    optional = earnings.replace(`tax?"`, `tax?", "optional": true, "comparable": true`)
+    expect study.publish(optional).status() == 201
+    late = study.begin()
+    expect outcome(early.choose("income", "high")) == "tax"
+    expect outcome(late.choose("income", "high")) == "tax optional"
+    expect outcome(early.decline("tax")) == "400 not_offered"
+    expect outcome(late.decline("tax")) == "note optional"
+  })
+}
+
 // This runs many times, each with a different crash, power loss or disk fault inside `simulate`.
 test "whatever fails, an accepted answer is kept, and a retry isn't counted twice" {
   with_server(() => {
@@ -1394,20 +1542,30 @@ test "nothing that an author or an outsider reads changes when people answer" {
   })
 }
 
+fn own_form(form: Str, name: Str) -> Text {
+  form.replace("Car", "{name}'s car").replace(`park?"`, `park?", "optional": true`)
+}
+
 // The searches below find each route by themselves. If one can't make a request work, send that
 // route one here.
 fn set_up_customer(name: Str) -> Customer {
   study = new_study(name)
-  expect study.publish(travel.replace("Car", "{name}'s car")).status() == 201
+  expect study.publish(own_form(travel, name)).status() == 201
   (finished, unfinished) = (study.begin(), study.begin())
   expect finished.choose("mode", "car").status() == 200
   words = "\{\"text\":\"Outside {name}'s office\"}"
   expect anonymous().put("{finished.path}/answers/parking", words).status() == 200
   expect finished.choose("happy", "yes").status() == 200
   expect anonymous().get(unfinished.path).status() == 200
+  drivers = [study.begin(), study.begin()]
+  for driver in drivers {
+    expect outcome(driver.choose("mode", "car")) == "parking optional"
+  }
+
+  expect outcome(drivers[0].decline("parking")) == "happy"
 
   split = vouched(travel_with(bus_and_train))
-  expect study.publish(split.replace("Car", "{name}'s car")).status() == 201
+  expect study.publish(own_form(split, name)).status() == 201
   expect study.lead.get("{study.path}/comparison?from=1&to=2").status() == 200
   expect study.trend(1, 2).status() == 200
   study.begin().finish("walk")

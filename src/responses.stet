@@ -26,7 +26,15 @@ type Answers {}
 Answers is http.Limit { rate = rate.Rate { name: "answers", n: 100_000, per: 1h } }
 
 // What the respondent sees now. It leaves out the jumps, which could sway their answer.
-data Prompt is Json { edition: Int, step: Id, text: Text, choices: List<Option>, finished: Bool }
+data Prompt is Json {
+  edition: Int,
+  step: Id,
+  text: Text,
+  choices: List<Option>,
+  finished: Bool,
+  optional: Bool,
+}
+
 data Option { id: Id, label: Text }
 
 fn prompt(edition: Int, interview: Interview) -> Prompt {
@@ -43,6 +51,7 @@ fn prompt(edition: Int, interview: Interview) -> Prompt {
     text: interview.text(),
     choices,
     finished: question is none,
+    optional: question?.optional else false,
   }
 }
 

@@ -203,6 +203,16 @@ test "a response is a route through its own edition" {
   })
 }
 
+test "a response only declines a question that's optional in its own edition" {
+  var before = sample_state()
+  publish(edit before, 2, travel.replace(`park?"`, `park?", "optional": true, "comparable": true`))
+  var saved = response_of("s", "mode=car", false)
+  saved.answers["parking"] = :decline(true)
+  edition = each(1, 2)
+  expect broken_rule(before, "", state => state.save_response(("q", edition, "s"), saved))
+    == if edition == 2 { "" } else { route_rule }
+}
+
 test "a response is finished exactly when it's at an ending" {
   (answers, is_at_ending) = each(("", false), ("mode=walk", false), ("mode=walk happy=no", true))
   is_finished = each(false, true)
