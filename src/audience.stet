@@ -36,7 +36,7 @@ pub fn unchanged(earlier: Form, later: Form, grouped: Map<Id, List<Group>>) -> S
 type Condition = nobody | everyone | test(Int) | unknown
 
 // `cases` has the condition that follows from an answer in each group of the question's choices.
-// Any other answer, or none, leads to `otherwise`.
+// Any other answer, a decline or a skip leads to `otherwise`.
 data Test { question: Id, cases: List<(Int, Condition)>, otherwise: Condition }
 
 // One of the two editions. Its steps are walked once for each question, so each is known by its

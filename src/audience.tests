@@ -13,10 +13,12 @@ fn each_question(form: Form, groups: [List<Id>]) -> Map<Id, List<Group>> {
 }
 
 // One person could take both journeys if they agree on each question that's in both, up to its
-// group.
+// group, or decline it both times.
 fn may_be_one_person(a: Journey, b: Journey, groups: [List<Id>]) -> Bool {
-  a.chosen.all((question, choice) => {
-    other = b.chosen.get(question) else return true
+  a.route.all(question => {
+    if not b.route.has(question) { return true }
+    choice = a.chosen.get(question) else return not b.chosen.has(question)
+    other = b.chosen.get(question) else return false
     groups.any(group => group.has(choice) and group.has(other))
   })
 }

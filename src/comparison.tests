@@ -2,8 +2,8 @@ import ./form { Choice, Form, Jump, Question }
 import ./problems
 import ./reach
 import ./samples {
-  all_journeys, bus_and_train, form_of, id_of, Journey, JumpSketch, Place, Sketch, Sketches, travel,
-  travel_with, without_dead_jumps,
+  all_journeys, bus_and_train, earnings, form_of, id_of, Journey, JumpSketch, Place, Sketch,
+  Sketches, travel, travel_with, without_dead_jumps,
 }
 import ./wording { Wording }
 
@@ -76,6 +76,23 @@ test "a question that depends on a redefined one is rerouted" {
     == "mode redefined, parking rerouted, happy comparable"
 }
 
+test "making a question optional or required reroutes nothing, if it's said to be comparable" {
+  (was_optional, question) = (each(false, true), each(`work?"`, `park?"`, `that?"`))
+  form = travel.replace(`{{mode}}`, "so")
+  earlier = form.replace(question, "{question}, \"optional\": {was_optional}")
+  later =
+    form.replace(question, "{question}, \"optional\": {not was_optional}, \"comparable\": true")
+  expect statuses([earlier, later]) == "mode comparable, parking comparable, happy comparable"
+}
+
+test "sending those who decline another way reroutes, although every choice goes as it did" {
+  earlier = earnings.replace(`["high"]`, `["low", "high"]`)
+  var later = form_of(earlier)
+  later.questions["income"].next = "tax"
+  expect statuses([earlier, json.encode(later)])
+    == "income comparable, tax rerouted, note comparable"
+}
+
 test "a new first question changes nobody's audience, unless it screens people out" {
   screener = `
     "questions": {"age": {
@@ -119,6 +136,7 @@ type Change =
   | reverse_jumps
   | add_or_remove
   | redefine
+  | make_optional_or_required
   | move_up
 
 type Changes = List<(Place, Change)> where it.size <= 3
@@ -137,6 +155,10 @@ fn revised(earlier: [Plan], changes: Changes) -> List<Plan> {
       :reverse_jumps => plans[at].exits.jumps.reverse()
       :add_or_remove => plans[at].is_asked = not plans[at].is_asked
       :redefine => plans[at].is_redefined = true
+      :make_optional_or_required => {
+        exits = plans[at].exits
+        plans[at].exits = Sketch { ..exits, is_optional: not exits.is_optional }
+      }
       :move_up => plans.swap(at, max(at - 1, 0))
     }
   }
@@ -162,12 +184,15 @@ fn version_of(plans: [Plan], previous: Version?) -> Version {
       }
     })
 
+    optional = plan.exits.is_optional
+    is_reworded = previous?.plans.get(plan.id)?.exits.is_optional == not optional
     questions[plan.id] = Question {
       text: Wording.parse("Which?") else panic("not wording"),
       choices: choices_of(plan, previous?.plans.get(plan.id)),
       jumps,
       next: step_at(plans, max(plan.exits.next, at + 1)),
-      comparable: if plan.is_redefined { false } else { none },
+      optional,
+      comparable: if plan.is_redefined { false } else if is_reworded { true } else { none },
     }
   }
 
@@ -215,9 +240,11 @@ fn is_unbroken(versions: [Version], question: Id) -> Bool {
 // One person could take both journeys, unless their two answers to some question rule that out.
 fn may_be_one_person(versions: [Version], before: Journey, after: Journey) -> Bool {
   (first, last) = (versions[0], versions[versions.size - 1])
-  before.chosen.all((question, old_choice) => {
-    new_choice = after.chosen.get(question) else return true
-    not is_unbroken(versions, question) or kinds.any(kind => {
+  before.route.all(question => {
+    if not (after.route.has(question) and is_unbroken(versions, question)) { return true }
+    old_choice = before.chosen.get(question) else return after.declined(question)
+    new_choice = after.chosen.get(question) else return false
+    kinds.any(kind => {
       first.plans[question].choice(kind) == old_choice
         and last.plans[question].choice(kind) == new_choice
     })
@@ -260,7 +287,8 @@ test "however a form is revised, a group with a total counts the same people in 
       for Match { question, groups, .. } in comparable {
         old_group = groups.find_where(group => was_counted(before, question, group.old_choices))
         new_group = groups.find_where(group => was_counted(after, question, group.new_choices))
-        expect old_group == new_group and (old_group is not none) == before.route.has(question)
+        expect old_group == new_group and (old_group is not none) == before.chosen.has(question)
+        expect before.route.has(question) == after.route.has(question)
       }
     }
   }

@@ -41,8 +41,14 @@ test "every respondent takes the route that a plain model does" (sketches: Sketc
   edition = Frozen.of(Edition.of(form) else return)
   for journey in all_journeys(form) {
     var interview = Interview.begin(edition)
-    for _, choice in journey.chosen {
-      expect not interview.text().contains(`{{`) and interview.answer(:choice(choice))
+    for step in journey.route[..journey.route.size - 1] {
+      answer: Answer = if journey.chosen.get(step) is some(choice) {
+        :choice(choice)
+      } else {
+        :decline(true)
+      }
+
+      expect not interview.text().contains(`{{`) and interview.answer(answer)
     }
 
     expect interview.route == journey.route and interview.question() is none

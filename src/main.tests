@@ -1440,6 +1440,41 @@ test "a question that's made optional stays required for whoever has begun" {
   })
 }
 
+// Only those who decline `pet` reach `end`.
+const owners: Str = `
+  {
+    "start": "pet",
+    "questions": {
+      "pet": {
+        "text": "Which pet?", "optional": true,
+        "choices": [{"id": "cat", "label": "Cat"}, {"id": "dog", "label": "Dog"}],
+        "next": "age"
+      },
+      "age": {
+        "text": "Age?",
+        "choices": [{"id": "young", "label": "Young"}, {"id": "old", "label": "Old"}],
+        "jumps": [{"question": "pet", "choices": ["cat", "dog"], "to": "owner"}],
+        "next": "end"
+      }
+    },
+    "endings": {"owner": "Enjoy your pet.", "end": "Thank you."}
+  }
+  `
+
+test "a later jump on a declined question doesn't apply, and what that leads to is connected" {
+  with_server(() => {
+    study = new_study()
+    expect study.save(owners.replace("true", "false")).status() == 200
+    expect study.problems() == `[{"problem":"unconnected","step":"end"}]`
+    expect study.publish(owners).status() == 201
+
+    (owner, other) = (study.begin(), study.begin())
+    expect outcome(owner.choose("pet", "cat")) == "age" and outcome(other.decline("pet")) == "age"
+    expect outcome(owner.choose("age", "young")) == "owner finished"
+    expect outcome(other.choose("age", "young")) == "end finished"
+  })
+}
+
 // This runs many times, each with a different crash, power loss or disk fault inside `simulate`.
 test "whatever fails, an accepted answer is kept, and a retry isn't counted twice" {
   with_server(() => {

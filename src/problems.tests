@@ -1,3 +1,4 @@
+import ./form { Jump }
 import ./samples { all_routes, earnings, form_of, id_of, sensitive, sketched, Sketches, travel }
 
 // The problems of the travel questionnaire after one edit, as JSON.
@@ -67,6 +68,20 @@ test "jumps may cover every choice, as long as that strands nothing" {
 
   rest = `"walker"}, {"question": "happy", "choices": ["yes", "no"], "to": "end"}`
   expect after_edit(`"walker"}`, rest).is_empty()
+}
+
+test "a jump that only those who decline can take isn't dead" {
+  var form = form_of(earnings)
+  form.questions["income"].jumps[0].choices = ["low", "high"]
+  form.questions["income"].next = "tax"
+  form.questions["note"].jumps = [
+    Jump { question: "income", choices: ["low", "high"], to: "end" },
+    Jump { question: "tax", choices: ["yes"], to: "end" },
+  ]
+
+  expect of_form(form).is_empty()
+  form.questions["income"].optional = false
+  expect of_form(form) == [:dead_jump(reach.JumpAt { question: "note", jump: 1 })]
 }
 
 test "a quote of an answer that can be skipped is found, with a route that skips it" {

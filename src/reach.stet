@@ -17,14 +17,14 @@ pub data Reach { steps: Set<Id>, dead_jumps: List<JumpAt> }
 pub fn of_form(form: Form) -> Reach {
   bits = number_answers(form)
   var on_arrival = Map<Id, BitSet>(), dead_jumps = List<JumpAt>()
-  on_arrival[form.start] = BitSet.of(bits.map((_, own) => own.skipped))
+  on_arrival[form.start] = BitSet.of(bits.map((_, own) => own.unanswered))
 
   for id in reverse flow.last_to_first(form) {
     question = form.questions.get(id) else continue
     var possible = copy on_arrival.get(id) else continue
     if bits.get(id) is some(own) {
       possible.add_all(own.all)
-      possible.remove(own.skipped)
+      if not question.optional { possible.remove(own.unanswered) }
     }
 
     var is_anyone_left = true
@@ -51,8 +51,9 @@ pub fn of_form(form: Form) -> Reach {
   Reach { steps: Set.of(on_arrival.keys()), dead_jumps }
 }
 
-// The bits that stand for one question's answers. Not having been asked counts as an answer.
-type AnswerBits { skipped: Size, choices: Map<Id, Size>, all: BitSet }
+// The bits that stand for one question's answers. One more stands for having skipped or declined
+// it, which no jump can tell apart.
+type AnswerBits { unanswered: Size, choices: Map<Id, Size>, all: BitSet }
 
 fn AnswerBits.matching(self, jump: Jump) -> BitSet {
   BitSet.of(jump.choices.map(choice => @choices[choice]))
@@ -68,7 +69,7 @@ fn number_answers(form: Form) -> Map<Id, AnswerBits> {
       var choices = Map<Id, Size>()
       for at, choice in form.questions[jump.question].choices { choices[choice.id] = used + 1 + at }
       all = BitSet.of(choices.values() + [used])
-      bits[jump.question] = AnswerBits { skipped: used, choices, all }
+      bits[jump.question] = AnswerBits { unanswered: used, choices, all }
       used += 1 + choices.size
     }
   }

@@ -250,8 +250,13 @@ pub fn all_routes(form: Form) -> List<List<Id>> {
   routes
 }
 
-// One respondent's way through a form: their steps, their choices, and the jumps that they took.
+// One respondent's way through a form: their steps, their choices, and the jumps that they took. A
+// question that they declined is on their route, and has no choice.
 pub data Journey { route: List<Id>, chosen: Map<Id, Id>, jumps: List<(Id, Int)> }
+
+pub fn Journey.declined(self, question: Id) -> Bool {
+  @route[..@route.size - 1].has(question) and not @chosen.has(question)
+}
 
 // Every way to answer a form that has no loops, and whose questions all have choices.
 pub fn all_journeys(form: Form) -> List<Journey> {
@@ -264,9 +269,11 @@ pub fn all_journeys(form: Form) -> List<Journey> {
       continue
     }
 
-    for choice in question.choices {
+    var picks = question.choices.map(choice => some(choice.id))
+    if question.optional { picks.push(none) }
+    for pick in picks {
       var longer = copy journey
-      longer.chosen[id] = choice.id
+      if pick is some(choice) { longer.chosen[id] = choice }
       taken = question.jumps.find_where(jump => {
         longer.chosen.get(jump.question) is some(chosen) and jump.choices.has(chosen)
       })
