@@ -1,7 +1,7 @@
 // One respondent's progress through one edition.
 import json { Json }
 import ./edition { Edition }
-import ./flow { is_route }
+import ./flow { is_route, is_route_without_testing, leads_without_testing }
 import ./form { Form, Jump, Question }
 import ./id { Id }
 
@@ -143,6 +143,24 @@ pub proof fn nobody_is_asked_twice(interview: Interview) {
   claim not interview.answers.has(interview.step())
 }
 
+pub proof fn only_optional_is_declined(interview: Interview, id: Id) {
+  require interview.answers.get(id) is some(:decline(_))
+  claim interview.edition.form.is_optional(id)
+
+  at = interview.route[..interview.route.size - 1].find(id) else 0
+  prove step_after(interview.edition.form, interview.answers, interview.route[..at + 1]) is not none
+}
+
+proof fn no_jump_tests_a_decline(interview: Interview, id: Id) {
+  require interview.answers.get(id) is some(:decline(_))
+  claim is_route_without_testing(interview.edition.form, id, interview.route)
+
+  (form, route) = (interview.edition.form, interview.route)
+  prove every i in 1..route.size { leads_without_testing(form, id, route[i - 1], route[i]) } by {
+    prove step_after(form, interview.answers, route[..i]) == route[i]
+  }
+}
+
 // Returns false if this isn't one of the answers that the current question offers.
 pub fn Interview.answer(edit self, take answer: Answer) -> Bool {
   claim result == ((old self).question() is some(question) and is_offered(question, old answer))
@@ -210,6 +228,13 @@ pub fn Interview.text(self) -> Text {
       :words(words) => text.add(words)
       :quote(id) => {
         prove @edition.form.quotes(@step(), id)
+        prove if @answers.get(id) is some(:decline(_)) {
+          not @edition.form.quotes(@step(), id)
+        } by {
+          only_optional_is_declined(self, id)
+          no_jump_tests_a_decline(self, id)
+        }
+
         text.add(@quote(id))
       }
     }
@@ -219,7 +244,7 @@ pub fn Interview.text(self) -> Text {
 }
 
 fn Interview.quote(self, id: Id) -> Text {
-  proved require @answers.has(id)
+  proved require @answers.get(id) is some(:choice(_) | :text(_))
 
   match @answers[id] {
     :text(words) => words

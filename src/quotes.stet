@@ -257,7 +257,29 @@ fn reached_without(form: Form, reason: Reason, avoided: Id) -> Map<Id, Id?> {
     frontier = next_frontier(form, reason, avoided, edit came_from, frontier)
   }
 
+  prove every route: List<Id> {
+    if is_route_without(form, reason, avoided, route) { came_from.has(route[route.size - 1]) }
+  } by {
+    every_route_is_reached(form, reason, avoided, came_from, route)
+  }
+
   came_from
+}
+
+proof fn every_route_is_reached(
+  form: Form,
+  reason: Reason,
+  avoided: Id,
+  reached: Map<Id, Id?>,
+  route: [Id],
+) {
+  require reached.has(form.start), is_route_without(form, reason, avoided, route)
+  require every from, _ in reached { has_exits(form, reason, avoided, reached, from) }
+  claim reached.has(route[route.size - 1])
+
+  if route.size > 1 {
+    every_route_is_reached(form, reason, avoided, reached, route[..route.size - 1])
+  }
 }
 
 // Follows the exits of each step in `frontier`, and returns the steps that weren't reached before.
@@ -278,12 +300,20 @@ fn next_frontier(
   for done, from in frontier {
     invariant every i in 0..done { has_exits(form, reason, avoided, came_from, frontier[i]) }
 
-    for exits in exits_of(form, reason, from) {
-      if exits.rules_out != avoided { new.append(first_visits(edit came_from, from, exits.to)) }
-    }
+    new.append(first_visits(edit came_from, from, steps_without(form, reason, avoided, from)))
   }
 
   new
+}
+
+fn steps_without(form: Form, reason: Reason, avoided: Id, from: Id) -> List<Id> {
+  claim every to: Id {
+    if leads_without(form, reason, avoided, from, to) { result.has(to) }
+  }
+
+  exits_of(form, reason, from)
+    .filter(exits => exits.rules_out != avoided)
+    .flat_map(exits => exits.to)
 }
 
 // Notes how each of `exits` was reached, unless it had been already. Returns the new ones.

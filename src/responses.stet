@@ -9,7 +9,7 @@ import server/rules
 import server/verbs { Verbs }
 import ./access
 import ./id { Id }
-import ./interview { Answer, Interview, is_offered }
+import ./interview { Answer, Interview, is_offered, only_optional_is_declined }
 import ./state { database, hash_token, ResponseKey, SavedResponse, State }
 
 // The parameter isn't called :id, because that's logged.
@@ -38,6 +38,8 @@ data Prompt is Json {
 data Option { id: Id, label: Text }
 
 fn prompt(edition: Int, interview: Interview) -> Prompt {
+  claim result.optional == interview.edition.form.is_optional(result.step)
+
   question = interview.question()
   choices = if question is some(asked) {
     asked.choices.map(choice => Option { id: choice.id, label: choice.label })
@@ -106,6 +108,16 @@ fn take_answer(edit state: State, token: Str, question: Id, given: Answer, now: 
     }
   }
 
+  // A decline that's accepted is of a question that's optional in that response's own edition.
+  claim if succeeds and given is :decline(_) {
+    any key: ResponseKey {
+      state.response(key) is some(saved)
+        and saved.token_hash == hash_token(token)
+        and (old state).edition(key.0, key.1) is some(begun)
+        and begun.form.is_optional(question)
+    }
+  }
+
   own = access.own_response(state, token, now)
   (_, edition, _) = own.key
   var interview = copy own.interview
@@ -119,6 +131,10 @@ fn take_answer(edit state: State, token: Str, question: Id, given: Answer, now: 
     state.save_response(own.key, saved)
   }
 
+  prove if given is :decline(_) { interview.edition.form.is_optional(question) } by {
+    only_optional_is_declined(interview, question)
+  }
+
   prompt(edition, interview)
 }
 
@@ -128,6 +144,10 @@ fn record(edit interview: Interview, question: Id, given: Answer) {
     == ((old interview).step() == question
       and (old interview).question() is some(asked)
       and is_offered(asked, given))
+  claim if given is :decline(_) and (old interview).step() == question {
+    succeeds == interview.edition.form.is_optional(question)
+  }
+
   claim if succeeds { interview.answers.get(question) == some(given) }
   claim identical(interview.edition, old interview.edition)
   claim every id, earlier in old interview.answers { interview.answers.get(id) == some(earlier) }

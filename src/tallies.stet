@@ -49,6 +49,13 @@ pub fn State.save_response(edit self, key: ResponseKey, take saved: SavedRespons
   claim identical(@response(key), some(old saved))
   claim if (old self).tallies_are_exact() { @tallies_are_exact() }
 
+  // A question that was declined isn't counted as any choice.
+  claim every tally: TallyKey {
+    if (old saved).answers.get(tally.2) is some(:decline(_)) {
+      (@tallies.row(tally) else 0) == ((old @tallies).row(tally) else 0)
+    }
+  }
+
   (id, edition, _) = key
   if saved.is_finished { count_choices(edit @tallies, id, edition, saved.answers) }
   stored = Private(id, saved)
