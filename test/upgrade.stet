@@ -1,21 +1,19 @@
-// Starts the built server on old-data/, which was saved before tokens expired or responses had a
-// limit. It has Ann's questionnaire, whose form is `sensitive` in src/samples.tests, and two
-// responses. One is finished, and the other has only answered `name`.
+// Starts the built server on data that earlier builds saved.
 import exec
 import io
 import json
 import settings
 import web
 
+// This was saved before tokens expired or responses had a limit. It has Ann's questionnaire, whose
+// form is `sensitive` in src/samples.tests, and two responses. One is finished, and the other has
+// only answered `name`.
 const old_data = embed "old-data/"
 const study = "066468b1872f380f91068dd960504e7a"
 const finished = "37431a98-81a1-4eb3-8b39-1a755439ea02"
 const unfinished = "e54de615-9ea1-4f2c-98d0-193702d93499"
 
-fn start_on_old_data() -> exec.Child {
-  io.make_folders("data")
-  for (name, contents) in old_data { io.save("data/{name}", contents) }
-
+fn start() -> exec.Child {
   program = settings.program("PROGRAM") else panic("PROGRAM isn't set")
   options = exec.Start { output: :pipe, error: :inherit, overrides: exec.any_environment() }
   :started(server) = exec.start(program, options) else panic("the server didn't start")
@@ -32,9 +30,17 @@ fn call(api: web.Client, status: Int, method: Str, path: Url, body: Str? = none)
   json.decode<json.Tree>(reply.body)
 }
 
-fn main() {
-  url = settings.url("URL") else panic("URL isn't set")
-  server = start_on_old_data()
+fn log_in_as_ann(url: Url) -> web.Client {
+  guest = web.Client { site: web.site(url) }
+  login = call(guest, 200, "POST", "/login", `{"name":"ann","password":"a long password"}`)
+  web.Client { site: web.site(url), auth: web.bearer_from_secret(login.at("token").text(), url) }
+}
+
+fn check_data_from_before_expiry(url: Url) {
+  io.make_folders("data")
+  for (name, contents) in old_data { io.save("data/{name}", contents) }
+
+  server = start()
   guest = web.Client { site: web.site(url) }
   _ = call(guest, 410, "GET", "/responses/{finished}")
   _ = call(guest, 410, "PUT", "/responses/{finished}/answers/more", `{"choice":"no"}`)
@@ -44,12 +50,7 @@ fn main() {
   ending = call(guest, 200, "GET", "/responses/{unfinished}")
   if ending.at("text").text() != "Thank you, Sam." { panic("wrong ending") }
 
-  login = call(guest, 200, "POST", "/login", `{"name":"ann","password":"a long password"}`)
-  ann = web.Client {
-    site: web.site(url),
-    auth: web.bearer_from_secret(login.at("token").text(), url),
-  }
-
+  ann = log_in_as_ann(url)
   listed = call(ann, 200, "GET", "/questionnaires/{study}/editions/1/responses")
   if listed.at("responses").items().count() != 2 { panic("a response isn't listed") }
 
@@ -60,4 +61,53 @@ fn main() {
   if refusal.at("error").text() != "full" { panic("wrong refusal") }
 
   if exec.stop(server, :term, 10s) is not :exited(0) { panic("the server didn't stop cleanly") }
+}
+
+// This was saved before questions could be optional. Ann's questionnaire has two editions, with a
+// split and a quote, and three finished responses. One more is at `fare`, in the first edition.
+const before_declines = embed "before-declines/data/"
+const commutes = "06647380df89b063db56604cc381d6b0"
+const at_fare = "0ac9c8f9-73e0-4fc3-8708-ea0a4016576e"
+
+// What the build that saved it replied.
+const old_draft: [u8] = embed "before-declines/replies/draft.json"
+const old_edition: [u8] = embed "before-declines/replies/edition.json"
+const old_map: [u8] = embed "before-declines/replies/map.json"
+const old_trend: [u8] = embed "before-declines/replies/trend.json"
+const old_export: [u8] = embed "before-declines/replies/export.csv"
+
+fn check_reply(api: web.Client, path: Url, expected: [u8]) {
+  if api.get(path).text().bytes != expected { panic("a reply has changed") }
+}
+
+fn check_data_from_before_declines(url: Url) {
+  io.make_folders("data")
+  for (name, contents) in before_declines { io.save("data/{name}", contents) }
+
+  server = start()
+  (guest, ann) = (web.Client { site: web.site(url) }, log_in_as_ann(url))
+  check_reply(ann, "/questionnaires/{commutes}/draft", old_draft)
+  check_reply(ann, "/questionnaires/{commutes}/editions/2", old_edition)
+  check_reply(ann, "/questionnaires/{commutes}/comparison?from=1&to=2", old_map)
+  check_reply(ann, "/questionnaires/{commutes}/trend?first=1&last=2", old_trend)
+  check_reply(ann, "/questionnaires/{commutes}/export?first=1&last=2", old_export)
+
+  if call(guest, 200, "GET", "/responses/{at_fare}").at("optional").bool() {
+    panic("it's optional")
+  }
+
+  refusal = call(guest, 400, "PUT", "/responses/{at_fare}/answers/fare", `{"decline":true}`)
+  if refusal.at("error").text() != "not_offered" { panic("wrong refusal") }
+  _ = call(guest, 200, "PUT", "/responses/{at_fare}/answers/fare", `{"choice":"low"}`)
+  ending = call(guest, 200, "PUT", "/responses/{at_fare}/answers/note", `{"text":"z"}`)
+  if not ending.at("finished").bool() { panic("they haven't finished") }
+
+  if exec.stop(server, :term, 10s) is not :exited(0) { panic("the server didn't stop cleanly") }
+}
+
+fn main() {
+  url = settings.url("URL") else panic("URL isn't set")
+  check_data_from_before_expiry(url)
+  io.rename("data", "used")
+  check_data_from_before_declines(url)
 }

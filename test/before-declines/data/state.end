@@ -1,0 +1,2 @@
+
+2452066577 10876 24 2 4381
