@@ -10,8 +10,8 @@ import server/scenarios {
 }
 import server/two_worlds
 import ./samples {
-  bus_and_train, censuses, commutes, earnings, long_form, pets, sensitive, travel, travel_with,
-  vouched,
+  bus_and_train, censuses, commutes, earnings, form_of, long_form, pets, sensitive, travel,
+  travel_with, vouched,
 }
 import ./trend { TrendView }
 
@@ -1472,6 +1472,80 @@ test "a later jump on a declined question doesn't apply, and what that leads to 
     expect outcome(owner.choose("pet", "cat")) == "age" and outcome(other.decline("pet")) == "age"
     expect outcome(owner.choose("age", "young")) == "owner finished"
     expect outcome(other.choose("age", "young")) == "end finished"
+  })
+}
+
+const earnings_questions: List<Text> = ["income", "tax", "note"]
+
+// `optional` says which of the three are. After the first edition, each is said to be comparable.
+fn earnings_with(optional: [Bool; 3], is_first: Bool) -> Text {
+  var form = form_of(earnings)
+  for at, id in form.questions.keys() {
+    form.questions[id].optional = optional[at]
+    if not is_first { form.questions[id].comparable = true }
+  }
+
+  json.encode(form)
+}
+
+// What a respondent tries at one question. `last` picks the last choice, where there are any.
+type Attempt = decline | first | last
+data Round { optional: [Bool; 3], respondents: Attempts }
+type Attempts = List<[Attempt; 3]> where it.size <= 3
+type Rounds = List<Round> where 1 <= it.size <= 3
+
+// Returns what was taken for each question, with "" for a decline or a skip.
+fn Respondent.attempt(self, attempts: [Attempt; 3], optional: [Bool; 3]) -> List<Text> {
+  offered: List<List<Text>> = [["low", "high"], ["yes", "no"], ["a", "b"]]
+  var cells: List<Text> = ["", "", ""]
+  for at, question in earnings_questions {
+    if question == "tax" and cells[0] != "high" { continue }
+    expect outcome(@look()) == if optional[at] { "{question} optional" } else { question }
+    if attempts[at] is :decline {
+      expect @decline(question).status() == if optional[at] { 200 } else { 400 }
+      if optional[at] { continue }
+    }
+
+    cells[at] = offered[at][Int(attempts[at] is :last)]
+    @say([cells[at]])
+  }
+
+  expect outcome(@look()) == "end finished"
+  cells
+}
+
+test "whatever is optional in each edition, only that is declined, and only answers are counted" (
+  rounds: Rounds,
+) {
+  set_time_limit(5m)
+  with_server(() => {
+    study = new_study()
+    begun = List.filled_by(rounds.size, at => {
+      expect study.publish(earnings_with(rounds[at].optional, at == 0)).status() == 201
+      rounds[at].respondents.map(_ => study.begin())
+    })
+
+    // Nobody answers until the last edition is out.
+    var rows = List<Text>(), by_edition = List<List<List<Text>>>()
+    for at, round in rounds {
+      own = List.filled_by(
+        begun[at].size,
+        i => begun[at][i].attempt(round.respondents[i], round.optional),
+      )
+      rows += own.map(cells => "{at + 1},end,{cells.join(",")}")
+      by_edition.push(own)
+    }
+
+    columns = earnings_questions.map(id => "{id}.1-{rounds.size}").join(",")
+    expect study.export(1, rounds.size).body == study.file(1, rounds.size, columns, rows)
+    for at, listed in json.decode<TrendView>(study.trend(1, rounds.size).body).questions {
+      series = listed.series[0]
+      expect series.answered == by_edition.map(own => Int(own.count(cells => cells[at] != "")))
+      for group in series.groups {
+        expect group.counts
+          == by_edition.map(own => Int(own.count(cells => cells[at] == group.code)))
+      }
+    }
   })
 }
 

@@ -116,6 +116,38 @@ fn check_the_most_origins(api: web.Client) {
   if draft.at("problems").items().count() != question_count - 1 { panic("wrong problems") }
 }
 
+// Each question is optional, and quotes the one before. That's safe if those who decline go to the
+// ending, since every jump tests its own question.
+fn optional_form(after_decline: fn(Int) -> Text) -> Text {
+  form("Bye", number => {
+    unskippable_question(number, if number == 0 { "t" } else { "\{\{{number - 1}}}" }).replace(
+      "\"next\":\"{step(number + 1)}\"",
+      "\"next\":\"{after_decline(number)}\",\"optional\":true",
+    )
+  })
+}
+
+fn check_declines(api: web.Client) {
+  id = call(api, "POST", "/questionnaires", `{"title":"Optional"}`).at("id").text()
+  unsafe = optional_form(number => step(number + 1))
+  _ = call(api, "PUT", "/questionnaires/{id}/draft", "\{\"revision\":0,\"form\":{unsafe}}")
+  draft = api.get_json<json.Tree>("/questionnaires/{id}/draft")
+  if draft.at("problems").items().count() != question_count - 1 { panic("wrong problems") }
+  if draft.at("form").json() != unsafe { panic("the draft didn't come back as it was sent") }
+
+  safe = optional_form(_ => "end")
+  _ = call(api, "PUT", "/questionnaires/{id}/draft", "\{\"revision\":1,\"form\":{safe}}")
+  _ = call(api, "POST", "/questionnaires/{id}/editions", `{"revision":2}`)
+  token = call(api, "POST", "/questionnaires/{id}/responses", "\{}").at("token").text()
+  for number in 0..question_count {
+    answer = if number < question_count - 1 { `{"choice":"0"}` } else { `{"decline":true}` }
+    _ = call(api, "PUT", "/responses/{token}/answers/{number}", answer)
+  }
+
+  export = api.get("/questionnaires/{id}/export?first=1&last=1")
+  if not export.text().ends_with(",0,0,\r\n") { panic("wrong cells") }
+}
+
 // Pooling makes a map for each edition, and all of those have to fit in one request's time.
 fn check_pooling(api: web.Client, id: Str) {
   for revision in 4..22 {
@@ -175,5 +207,6 @@ fn main() {
   check_that_quotes_are_cheap(api, edit server)
   check_the_most_origins(api)
   check_pooling(api, id)
+  check_declines(api)
   if exec.stop(server, :term, 10s) is not :exited(0) { panic("the server didn't stop cleanly") }
 }
