@@ -306,14 +306,21 @@ fn next_frontier(
   new
 }
 
+// This runs at each step for each quoted question, where `exits_of` would take twice as long.
 fn steps_without(form: Form, reason: Reason, avoided: Id, from: Id) -> List<Id> {
   claim every to: Id {
     if leads_without(form, reason, avoided, from, to) { result.has(to) }
   }
 
-  exits_of(form, reason, from)
-    .filter(exits => exits.rules_out != avoided)
-    .flat_map(exits => exits.to)
+  question = form.questions.get(from) else return []
+  match reason {
+    :skipped => if from == avoided { [] } else { question.exits() }
+    :declined => {
+      open: List<Id> =
+        question.jumps.filter_map(jump => if jump.question == avoided { none } else { jump.to })
+      open + [question.next]
+    }
+  }
 }
 
 // Notes how each of `exits` was reached, unless it had been already. Returns the new ones.
