@@ -154,11 +154,6 @@ pub proof fn only_optional_is_declined(interview: Interview, id: Id) {
 proof fn no_jump_tests_a_decline(interview: Interview, id: Id) {
   require interview.answers.get(id) is some(:decline(_))
   claim is_route_without_testing(interview.edition.form, id, interview.route)
-
-  (form, route) = (interview.edition.form, interview.route)
-  prove every i in 1..route.size { leads_without_testing(form, id, route[i - 1], route[i]) } by {
-    prove step_after(form, interview.answers, route[..i]) == route[i]
-  }
 }
 
 // Returns false if this isn't one of the answers that the current question offers.

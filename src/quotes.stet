@@ -297,9 +297,7 @@ fn next_frontier(
   claim every from in frontier { has_exits(form, reason, avoided, came_from, from) }
 
   var new = List<Id>()
-  for done, from in frontier {
-    invariant every i in 0..done { has_exits(form, reason, avoided, came_from, frontier[i]) }
-
+  for from in frontier {
     new.append(first_visits(edit came_from, from, steps_without(form, reason, avoided, from)))
   }
 
