@@ -81,8 +81,8 @@ In the map, the old answer is counted with bus and train together, and with neit
 | `GET Q/limit` | the team | Returns the limit on responses, as `{"responses": 100000}` |
 | `PUT Q/limit` | a lead | Sets `responses` to a whole number from 0 to 1,000,000, and returns it |
 | `POST Q/responses` | anyone | Begins the latest edition, and returns the first question and a secret `token`. At the limit, it gets 409 `full` |
-| `GET /responses/:token` | the respondent | Shows their current question, or their ending |
-| `PUT /responses/:token/answers/:question` | the respondent | Takes a `choice` or a `text`, and shows what comes next. It's safe to repeat |
+| `GET /responses/:token` | the respondent | Shows their current question and whether it's `optional`, or their ending |
+| `PUT /responses/:token/answers/:question` | the respondent | Takes a `choice`, a `text` or `{"decline": true}`, and shows what comes next. It's safe to repeat |
 | `GET Q/comparison?from=1&to=2` | an analyst | Returns the map between any two editions |
 | `GET Q/trend?first=1&last=3` | an analyst | Returns each question's counts across those editions |
 | `GET Q/export?first=1&last=3` | an analyst | Returns their finished responses as CSV, in pages |
@@ -102,10 +102,16 @@ After each answer, the question's first jump that applies is taken, or else its 
 test that answer or an earlier one. A question with no `choices` is answered in the respondent's own
 words. `{{id}}` in a question or an ending quotes an earlier answer.
 
-A question is the same one across editions if it has the same id. If you change its text, or
-redefine a question that it quotes, say `"comparable": true` or `false`. Give a new or relabeled
-choice a `was`, which lists the previous edition's choices that its people would have picked. A
-question with `"comparable": false` needs none. Both are cleared from the draft when it's published.
+Mark a question `"optional": true` to let respondents decline it. Any other question refuses a decline
+with 400 `not_offered`. A jump that tests a declined question doesn't apply, there or later. So an
+optional question can only be quoted behind such a jump, where everyone has answered it. A decline is
+listed as `{"decline": true}`, and adds nothing to a map's or a trend's counts, or to `answered`.
+
+A question is the same one across editions if it has the same id. If you change its text, make it
+optional or required, or redefine a question that it quotes, say `"comparable": true` or `false`. Give
+a new or relabeled choice a `was`, which lists the previous edition's choices that its people would
+have picked. A question with `"comparable": false` needs none. Both are cleared from the draft when
+it's published.
 
 A question also needs `comparable` if it quotes one in which any choice comes from an old choice with
 a different label, as after a split, a merge or a relabeling. A new id with the same label, or a new
@@ -118,8 +124,8 @@ order, needs nothing. Nor does an ending.
 | `loop` | These questions lead back to one another |
 | `unconnected` | Nobody can reach this question or ending |
 | `dead_jump` | Nobody can take this jump. They're numbered from 0 |
-| `skippable_quote` | These steps quote a question that can be skipped, as `route` shows |
-| `reworded` | The text changed, and `comparable` is missing |
+| `skippable_quote` | These steps quote a question that can be skipped or declined, as `route` shows |
+| `reworded` | The text or `optional` changed, and `comparable` is missing |
 | `redefined_quote` | It quotes a question that's marked as not comparable, or whose choices come from ones with other labels, and its own `comparable` is missing |
 | `unexplained_choice`, `dropped_choice` | A new choice has no `was`, or no choice comes from an old one |
 | `unknown_origin`, `nothing_to_compare` | The previous edition didn't have that choice, or that question |
@@ -162,7 +168,7 @@ as_ann "$study/export?first=1&last=2"
 
 The export has a column for each series, in the trend's order: the last edition's questions, and then
 those that each earlier one adds. A cell has a group's code or a typed answer. It's empty if the
-question was skipped, or the response's edition is outside the series.
+question was skipped or declined, or the response's edition is outside the series.
 
 ```csv
 response,edition,ending,mode.1-2
@@ -224,13 +230,16 @@ an answer, and don't rule out a 500 or a timeout.
 
 **Routes and quotes.** Proved, for every form and every set of answers:
 - No route through an edition repeats a step or leads to a missing one, so each reaches an ending.
-  Every route to a quote passes the question that it quotes. Both are checked when an edition is
-  published or loaded, and the proof is that the check lets nothing else through. That it accepts
-  each form that's safe is only tested.
+  Every route to a quote passes the question that it quotes, and if that's optional, takes a jump that
+  tests it. These are checked when an edition is published or loaded, and the proof is that the check
+  lets nothing else through. That it accepts each form that's safe is only tested.
 - A respondent takes the first jump that applies, or else `next`. They're never asked a question
   twice, have given every answer that's quoted to them, and resume at the step where they left off.
+  They take no jump that tests a question which they declined.
 - The question being asked takes each answer that it offers, and no other. An accepted answer is put
   in the response that has its token.
+- The question being asked can be declined, and is shown as `optional`, exactly when it's optional in
+  the edition that the respondent began.
 
 **The map.** Proved, from the stored editions to the reply, for any two editions and all in between:
 - An old choice is in a group exactly when each new choice that came from it is. So a split choice
@@ -241,10 +250,10 @@ an answer, and don't rule out a 500 or a timeout.
 - In a question's groups, every old choice is listed once, and no new one is listed twice.
 - A draft with no problems accounts for each new, relabeled and dropped choice. If the editions all
   do, grouping has each link that it needs, and lists every new choice too.
-- A draft with no problems says whether a question is comparable if its text has changed, or if it
-  quotes one that the draft redefines, or in which a choice comes from one with another label. So a
-  quote shows no new label unless the author has had a say. Editions that are older than the rules
-  about quotes aren't checked again.
+- A draft with no problems says whether a question is comparable if its text or `optional` has
+  changed, or if it quotes one that the draft redefines, or in which a choice comes from one with
+  another label. So a quote shows no new label unless the author has had a say. Editions that are older
+  than the rules about quotes aren't checked again.
 - A count is the number of that edition's finished responses with that choice. A group has a total
   only if its question is `comparable`, and it's the sum of the group's counts.
 
@@ -266,7 +275,8 @@ Finding the series, and putting each answer's group in a count or a cell, are on
 - A response keeps its edition and its answers. It's a route through that edition, and is finished
   exactly when it's at an ending. It records when it finished, and never changes after that.
 - The counts equal the finished responses. That's proved of a new server and kept by every change.
-  Data that was saved before the rule isn't recounted.
+  Data that was saved before the rule isn't recounted. A declined question adds to no choice's count.
+  That it's left out of `answered` and of an export's cells is only tested.
 
 Checked on every change, but not proved: a new edition is the draft that stood before it, and accounts
 for each change since the last. A team has a lead, and the limits on questionnaires, editions and
@@ -293,9 +303,11 @@ Only tested:
 - On a simulated server, with generated answers and editions: that every trend and export agrees with
   a plain list of who answered what, that counting an export's codes gives the trend, and that each
   response which finished before the first page is exported once, whatever happens between pages.
+- On a simulated server, with generated editions and declines: that the export and the trend have
+  just the answers that were given, and that making a question optional or required reroutes nothing.
 - By example: which gap in `was` or `comparable` is reported, finding and filling in quotes, the list
   of finished responses, that what's published is the revision that the lead named, the join code,
-  and that data from before expiry and limits still loads.
+  which forms of a decline get 400, and that data from before expiry, limits and declines still loads.
 - On a simulated server: every map against a plain list of who answered what, races, crashes, disk
   faults, that each route keeps teams apart, and that two servers with different answers send an
   author or an outsider the same replies.
