@@ -1,7 +1,7 @@
 // One respondent's progress through one edition.
 import json { Json }
 import ./edition { Edition }
-import ./flow { is_route, is_route_without_testing, leads_without_testing }
+import ./flow { is_route, is_route_without_testing }
 import ./form { Form, Jump, Question }
 import ./id { Id }
 
