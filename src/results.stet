@@ -12,14 +12,13 @@ import ./paging
 import ./state { database, State }
 import ./trend
 
+// Maps, trends and exports can take seconds, which a signed-in read is allowed. Don't mark them
+// `slow`: with that, one that ends just inside the CPU limit gets 500 as its reply is handed on.
 pub fn add_routes(edit router: http.Router<Text>) {
-  // The largest comparisons take seconds.
-  router.with(http.Options { slow: :cut }, group => {
-    group.read("GET /questionnaires/:id/comparison", compare)
-  })
+  router.read("GET /questionnaires/:id/comparison", compare)
 
   // These may have to group every choice that fits in the creator's quota.
-  router.with(http.Options { slow: :cut, memory: 1 << 30 }, group => {
+  router.with(http.Options { memory: 1 << 30 }, group => {
     group.read("GET /questionnaires/:id/trend", show_trend)
     group.read("GET /questionnaires/:id/export", send_export)
   })
