@@ -230,9 +230,8 @@ an answer, and don't rule out a 500 or a timeout.
 
 **Routes and quotes.** Proved, for every form and every set of answers:
 - No route through an edition repeats a step or leads to a missing one, so each reaches an ending.
-  Every route to a quote passes the question that it quotes, and if that's optional, takes a jump that
-  tests it. These are checked when an edition is published or loaded, and the proof is that the check
-  lets nothing else through. That it accepts each form that's safe is only tested.
+- Every route to a quote passes the question that it quotes. If that question is optional, the route
+  also takes a jump that tests it.
 - A respondent takes the first jump that applies, or else `next`. They're never asked a question
   twice, have given every answer that's quoted to them, and resume at the step where they left off.
   They take no jump that tests a question which they declined.
@@ -241,29 +240,34 @@ an answer, and don't rule out a 500 or a timeout.
 - The question being asked can be declined, and is shown as `optional`, exactly when it's optional in
   the edition that the respondent began.
 
+The first two are checked whenever an edition is published or loaded, and the proof is that the check
+lets no other form through. That it accepts the safe ones is only tested. So is the rest of what a
+respondent is shown: the step, its text with the quotes filled in, and its choices.
+
 **The map.** Proved, from the stored editions to the reply, for any two editions and all in between:
 - An old choice is in a group exactly when each new choice that came from it is. So a split choice
   is never grouped with one half alone. "Came from" means that `was` lists it, or that the id and the
   label are the same.
 - Every question of either edition is listed. It has groups only if every edition asks it and no
   later one marks it as not comparable. Otherwise it's `added`, `removed` or `redefined`.
-- In a question's groups, every old choice is listed once, and no new one is listed twice.
-- A draft with no problems accounts for each new, relabeled and dropped choice. If the editions all
-  do, grouping has each link that it needs, and lists every new choice too.
-- A draft with no problems says whether a question is comparable if its text or `optional` has
-  changed, or if it quotes one that the draft redefines, or in which a choice comes from one with
-  another label. So a quote shows no new label unless the author has had a say. Editions that are older
-  than the rules about quotes aren't checked again.
+- In a question's groups, every old choice is listed once. So is every new one, given that each
+  edition accounts for its changes, which is checked when it's published.
 - A count is the number of that edition's finished responses with that choice. A group has a total
   only if its question is `comparable`, and it's the sum of the group's counts.
 
 The proof doesn't say whether a question is `comparable` or `rerouted`, or that groups are as small as
 they can be, or that labels are right. Those are only tested.
 
-**Trends and exports.** Proved: the group that a series gives to a choice of any of its editions has,
-in its code, each choice of the last edition that came from that one. So it's never just one half of a
-split. That relies on each edition accounting for its changes, which is checked when it's published.
-Finding the series, and putting each answer's group in a count or a cell, are only tested.
+**Revising a draft.** Proved of a draft with no problems, for each question that the last edition had:
+- It accounts for each new, relabeled and dropped choice, unless it's marked as not comparable.
+- Its author has said whether it's comparable, if its text or `optional` has changed.
+- They've also said so if a question that it quotes is redefined, or has a choice that comes from one
+  with another label. Editions that are older than this rule aren't checked again.
+
+**Trends and exports.** Proved: a choice's group has every choice that came from it in the series'
+last edition. So a split choice is never grouped with one half alone. This too relies on each edition
+accounting for its changes. The rest is only tested: finding the series, writing each group's code and
+label, and putting each answer in the right count or cell.
 
 **Stored data.** Proved for every route, and checked again on every change:
 - Only a lead publishes, sets the limit on responses or changes an existing team, and only a lead or
@@ -274,24 +278,27 @@ Finding the series, and putting each answer's group in a count or a cell, are on
   revision. So does publishing, which also clears `was` and `comparable`.
 - A response keeps its edition and its answers. It's a route through that edition, and is finished
   exactly when it's at an ending. It records when it finished, and never changes after that.
-- The counts equal the finished responses. That's proved of a new server and kept by every change.
-  Data that was saved before the rule isn't recounted. A declined question adds to no choice's count.
-  That it's left out of `answered` and of an export's cells is only tested.
+- Each choice's stored count is the number of finished responses that picked it. The map's counts
+  rely on this. Data that was saved before this rule isn't recounted.
+- A declined question adds to no choice's count. That it's left out of `answered` and of an export's
+  cells is only tested.
 
 Checked on every change, but not proved: a new edition is the draft that stood before it, and accounts
 for each change since the last. A team has a lead, and the limits on questionnaires, editions and
 their memory hold.
 
 **Privacy.** Proved:
-- A team's view of a questionnaire is only given to someone on that team, and its view of the
-  answers only to a lead or an analyst.
-- For anyone else, no response or count makes a difference to a GET under `/questionnaires`, even to
-  how it's refused. That covers the routes listed in src/privacy.stet, including the trend and the
-  export, and trusts each handler to pass on its real caller. It leaves out timing, writes, and the
-  results of another questionnaire that the caller may analyze. The last two are tested.
-- Looking up a token gives no response that finished five minutes or more before, or at no recorded
-  time. That trusts each handler to pass on the real time. It's only tested that a token works until
-  then, and that each later request gets the same 410, even one that repeats an idempotency key.
+- The check that opens a questionnaire lets in only its team, and the check that opens its answers
+  only a lead or an analyst. That each route keeps teams apart is only tested.
+- Unless you're a questionnaire's lead or analyst, its answers make no difference to what you get from
+  a GET under `/questionnaires`, or to how you're refused. That covers the routes listed in
+  src/privacy.stet, including the trend and the export. It leaves out timing, writes, and the results
+  of another questionnaire that you may analyze. The last two are tested.
+- A token opens nothing from five minutes after its response finished, or if it finished before tokens
+  could expire. It's only tested that a token works until then, and that each later request gets the
+  same 410, even one that repeats an idempotency key.
+
+These three trust each handler to pass on the real caller and the real time.
 
 Only tested:
 - Against a listing of every route or answer, on generated forms: the loops, unconnected steps, dead
