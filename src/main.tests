@@ -98,6 +98,12 @@ fn new_study(name: Str = "ann") -> Study {
   Study { path, lead, author, analyst }
 }
 
+// A new questionnaire, whose lead is its whole team.
+fn solo_study(lead: TestClient) -> Study {
+  id = lead.post("/questionnaires", `{"title":"a"}`).text_at("id")
+  Study { path: "/questionnaires/{id}", lead, author: lead, analyst: lead }
+}
+
 test "a lead says who is on the team" {
   with_server(() => {
     Study { path, lead, author, .. } = new_study()
@@ -111,6 +117,47 @@ test "a lead says who is on the team" {
     expect lead.delete("{path}/team/ann-author").status() == 204
     expect author.get("{path}/team").status() == 404
     expect author.get("/questionnaires").int_at("questionnaires.size") == 0
+  })
+}
+
+test "a member whose name is an email address is demoted and removed" {
+  with_server(() => {
+    (bob, ann) = (sign_up("bob@example.org"), sign_up("ann"))
+    study = solo_study(bob)
+    expect study.publish(travel).status() == 201
+    expect bob.put("{study.path}/team/ann", `{"role":"lead"}`).status() == 200
+
+    demoted = ann.put("{study.path}/team/bob@example.org", `{"role":"author"}`)
+    expect demoted.status() == 200 and demoted.body == `{"name":"bob@example.org","role":"author"}`
+    expect study.export(1, 1).status() == 403
+    expect ann.delete("{study.path}/team/bob%40example.org").status() == 204
+    expect study.export(1, 1).status() == 404
+    expect ann.get("{study.path}/team").json_at("team") == `[{"name":"ann","role":"lead"}]`
+
+    for name in ["eve@", "f@g"] { _ = sign_up(name) }
+    for name in ["BOB@example.org", "eve@", "f@g"] {
+      expect ann.put("{study.path}/team/{name}", `{"role":"analyst"}`).status() == 200
+    }
+
+    expect ann.put("{study.path}/team/nobody@example.org", `{"role":"analyst"}`).status() == 404
+  })
+}
+
+fn join_as(name: Str) -> Reply {
+  login = json.object().put("name", name).put("password", "a long password").finish()
+  anonymous().post("/join", login)
+}
+
+test "a name that no team route could reach can't join, and any other is added and removed" {
+  with_server(() => {
+    study = solo_study(sign_up("ann"))
+    for name in ["a/b", "a/b@example.org", ".", ".."] { expect join_as(name).status() == 400 }
+    for name in ["a+b@example.org", "É@example.org", "a@b@c", "@dan", "a%40b", "a b?#", "..."] {
+      expect join_as(name).status() == 200
+      path = "{study.path}/team/{name.percent_encode()}"
+      expect study.lead.put(path, `{"role":"lead"}`).text_at("name") == name
+      expect study.lead.delete(path).status() == 204
+    }
   })
 }
 
@@ -1590,9 +1637,7 @@ const tiny: Str = `
 
 // A questionnaire with two editions, whose lead is its whole team.
 fn tiny_study(name: Str) -> Study {
-  lead = sign_up(name)
-  id = lead.post("/questionnaires", `{"title":"a"}`).text_at("id")
-  study = Study { path: "/questionnaires/{id}", lead, author: lead, analyst: lead }
+  study = solo_study(sign_up(name))
   for _ in 0..2 { expect study.publish(tiny).status() == 201 }
   expect study.comparison(1, 2).status() == 200
   expect study.trend(1, 2).status() == 200 and study.export(1, 2).status() == 200

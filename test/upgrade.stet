@@ -30,9 +30,10 @@ fn call(api: web.Client, status: Int, method: Str, path: Url, body: Str? = none)
   json.decode<json.Tree>(reply.body)
 }
 
-fn log_in_as_ann(url: Url) -> web.Client {
+fn log_in(url: Url, name: Str) -> web.Client {
   guest = web.Client { site: web.site(url) }
-  login = call(guest, 200, "POST", "/login", `{"name":"ann","password":"a long password"}`)
+  body = json.object().put("name", name).put("password", "a long password").finish()
+  login = call(guest, 200, "POST", "/login", body)
   web.Client { site: web.site(url), auth: web.bearer_from_secret(login.at("token").text(), url) }
 }
 
@@ -50,7 +51,7 @@ fn check_data_from_before_expiry(url: Url) {
   ending = call(guest, 200, "GET", "/responses/{unfinished}")
   if ending.at("text").text() != "Thank you, Sam." { panic("wrong ending") }
 
-  ann = log_in_as_ann(url)
+  ann = log_in(url, "ann")
   listed = call(ann, 200, "GET", "/questionnaires/{study}/editions/1/responses")
   if listed.at("responses").items().count() != 2 { panic("a response isn't listed") }
 
@@ -85,7 +86,7 @@ fn check_data_from_before_declines(url: Url) {
   for (name, contents) in before_declines { io.save("data/{name}", contents) }
 
   server = start()
-  (guest, ann) = (web.Client { site: web.site(url) }, log_in_as_ann(url))
+  (guest, ann) = (web.Client { site: web.site(url) }, log_in(url, "ann"))
   check_reply(ann, "/questionnaires/{commutes}/draft", old_draft)
   check_reply(ann, "/questionnaires/{commutes}/editions/2", old_edition)
   check_reply(ann, "/questionnaires/{commutes}/comparison?from=1&to=2", old_map)
@@ -105,9 +106,32 @@ fn check_data_from_before_declines(url: Url) {
   if exec.stop(server, :term, 10s) is not :exited(0) { panic("the server didn't stop cleanly") }
 }
 
+// This was saved before an edition had a publisher, or an unfinished response a time. The leads are
+// bob@example.org and Ann, and one respondent has answered `income` with `high`, under the key "k".
+const before_publishers = embed "before-publishers/"
+const earnings = "066477e948ef886061d77811328418bd"
+
+fn check_data_from_before_publishers(url: Url) {
+  io.make_folders("data")
+  for (name, contents) in before_publishers { io.save("data/{name}", contents) }
+
+  server = start()
+  (ann, bob) = (log_in(url, "ann"), log_in(url, "bob@example.org"))
+  _ = call(bob, 200, "GET", "/questionnaires/{earnings}/team")
+  _ = ann.request("/questionnaires/{earnings}/team/bob@example.org", web.Request {
+    method: "DELETE",
+  })
+
+  _ = call(bob, 404, "GET", "/questionnaires/{earnings}/team")
+
+  if exec.stop(server, :term, 10s) is not :exited(0) { panic("the server didn't stop cleanly") }
+}
+
 fn main() {
   url = settings.url("URL") else panic("URL isn't set")
   check_data_from_before_expiry(url)
   io.rename("data", "used")
   check_data_from_before_declines(url)
+  io.rename("data", "used-too")
+  check_data_from_before_publishers(url)
 }

@@ -1,0 +1,2 @@
+
+3382419698 8573 13 2 4527

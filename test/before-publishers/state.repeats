@@ -1,0 +1,1 @@
+J+—«/¦bî°*I¿©†¶=¦°=ûÄ8€þøWÿ”q¬“½: 
