@@ -1,9 +1,7 @@
 # Notes
 
 ## Open questions
-- The ticket on declining doesn't say what a quote of a declined question shows, and rule 2 says that
-  there's never one. So a draft gets `skippable_quote` if someone who declines may reach such a quote.
-  Would authors rather give some wording to show in its place?
+None.
 
 ## What must always hold
 1. Whatever I answer, I reach an ending.
@@ -25,6 +23,7 @@
     publishes meanwhile.
 14. I can decline a question exactly when it's optional in the edition that I began.
 15. A question that I declined is never counted as answered, or as any of its choices.
+16. A lead can remove any other member, who then sees nothing of that questionnaire.
 
 ## Other rules
 - Whoever creates a questionnaire is its first lead. A team may have several, and always has one.
@@ -39,7 +38,8 @@
 - For loops and quotes, a route is any chain of jumps, even one that no answers lead along. So a quote
   that's safe only because two jumps test the same answer is refused. The author can move the quoting
   question into the branch that it quotes.
-- An optional question can only be quoted where every route has also taken a jump that tests it.
+- An optional question can only be quoted where every route has also taken a jump that tests it. No
+  wording can be given in the quote's place, so an optional typed question is never quoted.
 - A question that's ruled out only by how two questions' answers combine may be published, and is
   then never asked.
 - Dead jumps are only looked for once there are no loops or unknown names.

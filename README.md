@@ -18,6 +18,9 @@ Anyone may sign up, unless `JOIN_CODE` is set and isn't empty. `POST /join` then
 `Join-Code` with that value, or gets 403 `not_invited`. The code is never logged, and logging in
 doesn't need it. Choose a long, random one, since a stranger can go on guessing.
 
+A name is only a name, even if it looks like an email address. Nobody confirms an address, so anyone
+may have joined under your colleague's. Ask them which account is theirs before you add it to a team.
+
 This publishes a question, takes an answer, splits a choice, and compares the two editions:
 
 ```sh

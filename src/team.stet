@@ -2,6 +2,8 @@
 import error
 import json { Json }
 import server/http { Request, Response, SignedIn }
+import server/members { Member }
+import server/saved_state { Tx }
 import server/verbs { Verbs }
 import ./access
 import ./state { database, Role, State }
@@ -30,6 +32,10 @@ pub fn roles_for(state: State, caller: SignedIn<Text>, id: Str) -> List<(Text, R
   access.viewer_for(state, caller, id).team(state)
 }
 
+// A name is only a name. Nobody confirms one that looks like an email address, so `by_name` would
+// never find it.
+fn member_named(tx: Tx, name: Str) -> Member { error.found(tx.members.any_by_name(name)) }
+
 data NewRole is Json { role: Role }
 
 fn set_role(
@@ -41,7 +47,7 @@ fn set_role(
 ) -> Response {
   database.write(request, caller, (state, tx) => {
     access.writer_for(state, tx, id).permit(:manage_team)
-    member = error.found(tx.members.by_name(name))
+    member = member_named(tx, name)
     if state.role(id, member.id) is some(role) and role != new.role {
       tx.withhold_stored_responses(member.id)
     }
@@ -54,7 +60,7 @@ fn set_role(
 fn remove(caller: SignedIn<Text>, request: Request, id: Str, name: Str) -> Response {
   database.write(request, caller, (state, tx) => {
     access.writer_for(state, tx, id).permit(:manage_team)
-    member = error.found(tx.members.by_name(name))
+    member = member_named(tx, name)
     _ = error.found(state.role(id, member.id))
     state.team.remove((id, member.id))
     tx.withhold_stored_responses(member.id)
