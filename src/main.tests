@@ -1424,6 +1424,72 @@ test "a decline is for the question being asked, and can be repeated but not cha
   })
 }
 
+fn is_wrong_question(reply: Reply) -> Bool {
+  reply.status() == 409
+    and reply.body == `{"error":"wrong_question","message":"That isn't the question being asked."}`
+}
+
+test "an abandoned link's latest answer can be repeated for five minutes, and no longer" {
+  with_server(() => {
+    study = new_study()
+    expect study.publish(earnings).status() == 201
+    me = study.begin()
+    expect outcome(me.decline("income")) == "note optional"
+    kill()
+    start([])
+    wait(4m + 59s)
+    expect outcome(me.decline("income")) == "note optional"
+    expect outcome(me.choose("income", "low")) == "409 already_answered"
+
+    wait(1s)
+    expect is_wrong_question(me.decline("income"))
+    for (question, choice) in [
+      ("income", "low"),
+      ("income", "high"),
+      ("tax", "yes"),
+      ("zz", "yes"),
+    ] {
+      expect is_wrong_question(me.choose(question, choice))
+    }
+
+    wait(day * 7)
+    expect outcome(me.look()) == "note optional"
+    for _ in 0..2 {
+      expect outcome(me.send("note", `{"text":"a"}`)) == "end finished"
+    }
+
+    expect is_wrong_question(me.decline("income"))
+
+    wait(5m)
+    expect is_expired(me.send("note", `{"text":"a"}`)) and is_expired(me.decline("income"))
+  })
+}
+
+fn Respondent.send(self, question: Str, answer: Str, key: Str? = none) -> Reply {
+  var client = anonymous()
+  if key is some(text) { client = client.with_header("idempotency-key", text) }
+  client.put("{@path}/answers/{question}", answer)
+}
+
+test "an earlier answer can't be guessed, even with its idempotency key, and nor can a skip" {
+  with_server(() => {
+    study = new_study()
+    expect study.publish(earnings).status() == 201
+    (me, other) = (study.begin(), study.begin())
+    expect outcome(me.send("income", `{"choice":"high"}`, "k")) == "tax"
+    for _ in 0..2 { expect outcome(me.choose("tax", "yes")) == "note optional" }
+    expect outcome(me.choose("tax", "no")) == "409 already_answered"
+    for guess in [`{"choice":"high"}`, `{"choice":"low"}`] {
+      expect is_wrong_question(me.send("income", guess))
+      expect is_wrong_question(me.send("income", guess, "k"))
+    }
+
+    expect outcome(other.choose("income", "low")) == "note optional"
+    wait(5m)
+    for it in [me, other] { expect is_wrong_question(it.choose("tax", "yes")) }
+  })
+}
+
 test "of a decline and an answer sent at once, only one is taken, and only an answer is counted" {
   with_server(() => {
     study = new_study()

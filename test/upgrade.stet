@@ -107,9 +107,10 @@ fn check_data_from_before_declines(url: Url) {
 }
 
 // This was saved before an edition had a publisher, or an unfinished response a time. The leads are
-// bob@example.org and Ann, and one respondent has answered `income` with `high`, under the key "k".
+// bob@example.org and Ann, and one respondent has answered `income` with `high`.
 const before_publishers = embed "before-publishers/"
 const earnings = "066477e948ef886061d77811328418bd"
+const at_tax = "5053b8f7-8169-410a-acde-9e8e4a0ce2ff"
 
 fn check_data_from_before_publishers(url: Url) {
   io.make_folders("data")
@@ -123,6 +124,13 @@ fn check_data_from_before_publishers(url: Url) {
   })
 
   _ = call(bob, 404, "GET", "/questionnaires/{earnings}/team")
+
+  guest = web.Client { site: web.site(url) }
+  refusal = call(guest, 409, "PUT", "/responses/{at_tax}/answers/income", `{"choice":"high"}`)
+  if refusal.at("error").text() != "wrong_question" { panic("wrong refusal") }
+  _ = call(guest, 200, "PUT", "/responses/{at_tax}/answers/tax", `{"choice":"yes"}`)
+  ending = call(guest, 200, "PUT", "/responses/{at_tax}/answers/note", `{"text":"a"}`)
+  if not ending.at("finished").bool() { panic("they haven't finished") }
 
   if exec.stop(server, :term, 10s) is not :exited(0) { panic("the server didn't stop cleanly") }
 }
