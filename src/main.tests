@@ -1490,6 +1490,94 @@ test "an earlier answer can't be guessed, even with its idempotency key, and nor
   })
 }
 
+type Guess = low | high | yes | words | decline
+
+table Guess.body(self) -> Str {
+  :low     => `{"choice":"low"}`
+  :high    => `{"choice":"high"}`
+  :yes     => `{"choice":"yes"}`
+  :words   => `{"text":"a"}`
+  :decline => `{"decline":true}`
+}
+
+// A respondent of `earnings`, with a plain list of what they've said, and when they last did.
+data Witness { respondent: Respondent, said: List<(Text, Guess)> = [], at: Moment }
+
+fn Witness.step(self) -> Text {
+  (question, answer) = @said.last() else return "income"
+  if question == "note" { "end" } else if answer is :high { "tax" } else { "note" }
+}
+
+// Each of their answers has a key of its own, which a stranger can work out from a guess.
+fn Witness.send(self, question: Str, guess: Guess, uses_key: Bool) -> Reply {
+  key: Text? = if uses_key { "{@respondent.path}/{question}/{guess.name}" } else { none }
+  @respondent.send(question, guess.body(), key)
+}
+
+// Sends every guess at every step but the question being asked.
+fn Witness.check_guesses(self) {
+  is_recent = Moment.from_ms(checkpoint().at) < @at + 5m
+  for question in ["income", "tax", "note", "end", "zz"] {
+    if question == @step() and question != "end" { continue }
+    for guess in Guess.all {
+      for uses_key in [false, true] {
+        reply = @send(question, guess, uses_key)
+        if @step() == "end" and not is_recent {
+          expect is_expired(reply)
+        } else if is_recent and @said.last() is some((latest, answer)) and latest == question {
+          if guess == answer {
+            expect reply.status() == 200 and reply.body == @respondent.look().body
+          } else {
+            expect outcome(reply) == "409 already_answered"
+          }
+        } else {
+          expect is_wrong_question(reply)
+        }
+      }
+    }
+  }
+}
+
+type Turn = answer(Attempt, uses_key: Bool) | pause(Seconds) | restart
+type Turns = List<Turn> where it.size <= 6
+
+table answer_to(question: Str, attempt: Attempt) -> Guess {
+  "tax"    | _        => :yes
+  _        | :decline => :decline
+  "income" | :first   => :low
+  "income" | :last    => :high
+  _        | _        => :words
+}
+
+test "whatever was answered and whenever, only the latest answer can be told, for five minutes" (
+  turns: Turns,
+) {
+  set_time_limit(5m)
+  with_server(() => {
+    study = solo_study(sign_up("ann"))
+    expect study.publish(earnings).status() == 201
+    var witness = Witness { respondent: study.begin(), at: Moment.epoch() }
+    for turn in turns + [:pause(300)] {
+      match turn {
+        :answer(attempt, uses_key) => if witness.step() != "end" {
+          question = witness.step()
+          answer = answer_to(question, attempt)
+          expect witness.send(question, answer, uses_key).status() == 200
+          witness.said.push((question, answer))
+          witness.at = Moment.from_ms(checkpoint().at)
+        }
+        :pause(seconds) => wait(1s * seconds)
+        :restart => {
+          kill()
+          start([])
+        }
+      }
+
+      witness.check_guesses()
+    }
+  })
+}
+
 test "of a decline and an answer sent at once, only one is taken, and only an answer is counted" {
   with_server(() => {
     study = new_study()
