@@ -24,6 +24,8 @@ None.
 14. I can decline a question exactly when it's optional in the edition that I began.
 15. A question that I declined is never counted as answered, or as any of its choices.
 16. A lead can remove any other member, who then sees nothing of that questionnaire.
+17. Once I've given another answer, or five minutes have passed, no guess at an answer tells anyone
+    what I said.
 
 ## Other rules
 - Whoever creates a questionnaire is its first lead. A team may have several, and always has one.
@@ -44,8 +46,9 @@ None.
   then never asked.
 - Dead jumps are only looked for once there are no loops or unknown names.
 - Every question needs exactly one answer, or a decline if it's optional. A respondent can't go back.
-- A token's five minutes go by the server's clock, so setting that back into them opens it again. A
-  token is also refused while the clock is five minutes or more before its response finished.
+- An answer's five minutes go by the server's clock, so setting that back into them opens them again.
+  They also count as over while the clock is five minutes or more before the answer was accepted.
+- An answer's `Idempotency-Key` is ignored, so reusing one for another answer isn't refused.
 - A jump that tests a question which the respondent skipped or declined doesn't apply. A step that
   only those who decline can reach is connected, and a jump that only they can take isn't dead.
 - Making a question optional or required reroutes no question, if its author says that it's comparable.

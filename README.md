@@ -85,7 +85,7 @@ In the map, the old answer is counted with bus and train together, and with neit
 | `PUT Q/limit` | a lead | Sets `responses` to a whole number from 0 to 1,000,000, and returns it |
 | `POST Q/responses` | anyone | Begins the latest edition, and returns the first question and a secret `token`. At the limit, it gets 409 `full` |
 | `GET /responses/:token` | the respondent | Shows their current question and whether it's `optional`, or their ending |
-| `PUT /responses/:token/answers/:question` | the respondent | Takes a `choice`, a `text` or `{"decline": true}`, and shows what comes next. It's safe to repeat |
+| `PUT /responses/:token/answers/:question` | the respondent | Takes a `choice`, a `text` or `{"decline": true}`, and shows what comes next |
 | `GET Q/comparison?from=1&to=2` | an analyst | Returns the map between any two editions |
 | `GET Q/trend?first=1&last=3` | an analyst | Returns each question's counts across those editions |
 | `GET Q/export?first=1&last=3` | an analyst | Returns their finished responses as CSV, in pages |
@@ -93,6 +93,11 @@ In the map, the old answer is counted with bus and train together, and with neit
 | `GET /healthz` | anyone | Says that the server is up |
 
 For the following page, pass a reply's `next` as `?from=`. Errors have an `error` code and a `message`.
+
+A response's latest answer or decline can be repeated for five minutes after it was accepted, and
+meanwhile a different one gets 409 `already_answered`. A retry or a restart doesn't lengthen that. Any
+other well-formed PUT to a question that isn't being asked gets the same 409 `wrong_question`.
+Unfinished responses that were saved before this rule are past their five minutes.
 
 A token works until five minutes after its response finishes, so that the last answer can be retried.
 From then on, each GET and each well-formed PUT with it gets the same 410 `expired`. So do the tokens
@@ -211,9 +216,10 @@ Nothing is deleted, and nothing limits the number of accounts or the size of all
 Once the server's memory is full, nobody's answers are saved. So set `JOIN_CODE`, and choose limits
 that fit: one response to 500 typed questions can hold 1 MB.
 
-An unfinished response's token still lets its holder guess answers, since the right one gets 200 and
-a wrong one 409. They can also see where it is, and what's quoted there. So can the holder of a
-finished response's token, for its five minutes.
+Whoever holds an unfinished response's link can go on answering, and sees each step with the answers
+that it quotes. The step itself may show which way an earlier answer went. For five minutes after an
+answer, they can also guess that one, since the right guess gets 200 and a wrong one 409. The holder
+of a finished response's link sees its ending for those five minutes.
 
 Extreme forms are costly:
 - A map usually takes well under a second. It can take 2 s if hundreds of jumps each list hundreds of
@@ -280,7 +286,8 @@ label, and putting each answer in the right count or cell.
 - An edition never changes, and editions are numbered in order. Each change to a draft makes a later
   revision. So does publishing, which also clears `was` and `comparable`.
 - A response keeps its edition and its answers. It's a route through that edition, and is finished
-  exactly when it's at an ending. It records when it finished, and never changes after that.
+  exactly when it's at an ending. It only changes by a new answer, records when that was accepted,
+  and never changes once it's finished.
 - Each choice's stored count is the number of finished responses that picked it. The map's counts
   rely on this. Data that was saved before this rule isn't recounted.
 - A declined question adds to no choice's count. That it's left out of `answered` and of an export's
@@ -300,8 +307,11 @@ their memory hold.
 - A token opens nothing from five minutes after its response finished, or if it finished before tokens
   could expire. It's only tested that a token works until then, and that each later request gets the
   same 410, even one that repeats an idempotency key.
+- An answer to a question that isn't being asked gets 409 `wrong_question`, unless that's the last one
+  answered, and less than five minutes ago. It's only tested that those refusals have the same body,
+  that an idempotency key changes nothing, and that the latest answer can be repeated in time.
 
-These three trust each handler to pass on the real caller and the real time.
+These four trust each handler to pass on the real caller and the real time.
 
 Only tested:
 - Against a listing of every route or answer, on generated forms: the loops, unconnected steps, dead

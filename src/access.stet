@@ -166,14 +166,8 @@ pub fn new_interview(state: State, id: Str) -> Interview {
   Interview.begin(open(stored, reader).edition)
 }
 
-pub data OwnResponse { key: ResponseKey, interview: Interview }
-
-pub fn refuse_if_expired(state: State, token: Str, now: Moment) {
-  (key, stored) = state.responses.find(it => it.token_hash, hash_token(token)) else return
-  if open(stored, private_rows.read_as(key.0)).has_expired(now) {
-    fail error.new(410, "This link has expired.", code: "expired")
-  }
-}
+// `repeatable` is the one question whose answer may be sent again.
+pub data OwnResponse { key: ResponseKey, interview: Interview, repeatable: Id? }
 
 // Whoever has a response's token may continue it, in the edition that it was begun in.
 pub fn own_response(state: State, token: Str, now: Moment) -> OwnResponse {
@@ -186,16 +180,21 @@ pub fn own_response(state: State, token: Str, now: Moment) -> OwnResponse {
 
   // A token opens nothing from five minutes after its response finished.
   claim if succeeds and state.response(result.key) is some(saved) and saved.is_finished {
-    saved.finished_at is some(finished_at) and now < finished_at + 5m
+    saved.advanced_at is some(finished_at) and now < finished_at + 5m
   }
 
-  refuse_if_expired(state, token, now)
   (key, stored) = error.found(state.responses.find(it => it.token_hash, hash_token(token)))
   (id, number, _) = key
   reader = private_rows.read_as(id)
-  published = state.editions.get((id, number)) else panic("editions are never removed")
-  interview = open(stored, reader).resume(open(published, reader).edition)
-    else panic("a response follows its edition")
+  saved = open(stored, reader)
+  if saved.has_expired(now) {
+    fail error.new(410, "This link has expired.", code: "expired")
+  }
 
-  OwnResponse { key, interview }
+  published = state.editions.get((id, number)) else panic("editions are never removed")
+  interview =
+    saved.resume(open(published, reader).edition) else panic("a response follows its edition")
+
+  repeatable = if saved.can_retry(now) { interview.last_answered() } else { none }
+  OwnResponse { key, interview, repeatable }
 }

@@ -132,6 +132,8 @@ proof fn routes_agree(behind: Interview, ahead: Interview, steps: Int) {
 
 pub fn Interview.step(self) -> read Id { @route[@route.size - 1] }
 
+pub fn Interview.last_answered(self) -> Id? { @route.get(@route.size - 2) }
+
 // Returns none once the respondent has finished.
 pub fn Interview.question(self) -> read Question? {
   claim result is not none or @edition.form.endings.has(@step())

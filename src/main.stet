@@ -30,7 +30,6 @@ claim never uses private_rows.read_as except [
   access.writer_for,
   access.new_interview,
   access.own_response,
-  access.refuse_if_expired,
   state.State.rules,
 ]
 

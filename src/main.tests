@@ -1859,18 +1859,18 @@ fn own_form(form: Str, name: Str) -> Text {
 fn set_up_customer(name: Str) -> Customer {
   study = new_study(name)
   expect study.publish(own_form(travel, name)).status() == 201
-  (finished, unfinished) = (study.begin(), study.begin())
-  expect finished.choose("mode", "car").status() == 200
-  words = "\{\"text\":\"Outside {name}'s office\"}"
-  expect anonymous().put("{finished.path}/answers/parking", words).status() == 200
-  expect finished.choose("happy", "yes").status() == 200
-  expect anonymous().get(unfinished.path).status() == 200
-  drivers = [study.begin(), study.begin()]
+
+  // The searches copy the first answer of each kind, so each of those has to stay the latest.
+  drivers = List.filled_by(4, _ => study.begin())
   for driver in drivers {
     expect outcome(driver.choose("mode", "car")) == "parking optional"
   }
 
-  expect outcome(drivers[0].decline("parking")) == "happy"
+  words = "\{\"text\":\"Outside {name}'s office\"}"
+  expect outcome(drivers[1].decline("parking")) == "happy"
+  for driver in drivers[2..] { expect outcome(driver.send("parking", words)) == "happy" }
+  expect drivers[3].choose("happy", "yes").status() == 200
+  expect study.begin().look().status() == 200
 
   split = vouched(travel_with(bus_and_train))
   expect study.publish(own_form(split, name)).status() == 201

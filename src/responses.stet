@@ -89,11 +89,9 @@ fn answer(
   question: Id,
   given: Answer,
 ) -> Response {
-  // A repeated idempotency key skips the change below, and gets a stored reply that may quote
-  // answers.
-  access.refuse_if_expired(database.state(), token, Clock.now())
-
-  database.write(request, rules.no_caller(), (state, tx) => {
+  // A stored reply would confirm a guess at an answer, for as long as its key was kept. An answer
+  // is safe to repeat without one.
+  database.write(request, rules.no_caller().ignore_idempotency_key(), (state, tx) => {
     http.json_of(200, take_answer(edit state, token, question, given, tx.now))
   })
 }
@@ -118,15 +116,25 @@ fn take_answer(edit state: State, token: Str, question: Id, given: Answer, now: 
     }
   }
 
+  // Every guess at an answer that's over gets the same refusal, be it right or wrong, or skipped.
+  claim if is_out_of_reach(old state, token, question, now) {
+    fails error.Error { status: 409, code: "wrong_question", .. }
+  }
+
   own = access.own_response(state, token, now)
   (_, edition, _) = own.key
   var interview = copy own.interview
 
-  // Sending the same answer again does nothing, so it's safe to retry.
-  if interview.answers.get(question) != some(given) {
+  if own.repeatable == question {
+    if interview.answers.get(question) != some(given) {
+      fail error.conflict("That question has a different answer.", code: "already_answered")
+    }
+  } else {
     record(edit interview, question, given)
     saved = SavedResponse.of(token, interview, now)
     prove state.response(own.key) is some(earlier) and not earlier.is_finished
+    prove state.response(own.key) is some(earlier) and not earlier.answers.has(question)
+    prove state.response(own.key) is some(earlier) and saved.answers != earlier.answers
     prove state.response(own.key) is some(earlier) and saved.continues(earlier)
     state.save_response(own.key, saved)
   }
@@ -136,6 +144,16 @@ fn take_answer(edit state: State, token: Str, question: Id, given: Answer, now: 
   }
 
   prompt(edition, interview)
+}
+
+// The token works, but `question` isn't being asked. Nor is it the last that was answered, less
+// than five minutes ago.
+spec fn is_out_of_reach(state: State, token: Str, question: Id, now: Moment) -> Bool {
+  own = access.own_response(state, token, now) catch _ { return false }
+  route = own.interview.route
+  is_latest = route.size >= 2 and route[route.size - 2] == question
+  is_recent = state.response(own.key)?.advanced_at is some(at) and now < at + 5m
+  route[route.size - 1] != question and not (is_latest and is_recent)
 }
 
 fn record(edit interview: Interview, question: Id, given: Answer) {
@@ -149,12 +167,9 @@ fn record(edit interview: Interview, question: Id, given: Answer) {
   }
 
   claim if succeeds { interview.answers.get(question) == some(given) }
+  claim if succeeds { not (old interview).answers.has(question) }
   claim identical(interview.edition, old interview.edition)
   claim every id, earlier in old interview.answers { interview.answers.get(id) == some(earlier) }
-
-  if interview.answers.has(question) {
-    fail error.conflict("That question has a different answer.", code: "already_answered")
-  }
 
   if interview.step() != question or interview.question() is none {
     fail error.conflict("That isn't the question being asked.", code: "wrong_question")

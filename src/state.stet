@@ -46,40 +46,44 @@ const first_response_limit = 100_000
 // The questionnaire, the edition that the respondent began, and the response's own id.
 pub type ResponseKey = (Text, Int, Text)
 
-// `answers` are in the order that they were given. A response that finished before tokens could
-// expire has no `finished_at`.
+// `answers` are in the order that they were given. `advanced_at` is when the latest was accepted,
+// or when the response began. Earlier builds saved it only for a finished response, or for none.
 pub data SavedResponse {
   token_hash: [u8; 32],
   answers: Map<Id, Answer> = Map(),
   is_finished: Bool = false,
-  finished_at: Moment? = none,
+  advanced_at: Moment? = none,
 }
+
+pub SavedResponse is store.Row { advanced_at as "finished_at" }
 
 pub fn SavedResponse.of(token: Str, interview: Interview, now: Moment) -> SavedResponse {
   claim result.records(interview) and result.follows(interview.edition)
   claim result.token_hash == hash_token(token) and identical(result.answers, interview.answers)
-  claim if result.is_finished { result.finished_at == now }
+  claim result.advanced_at == now
 
-  is_finished = interview.question() is none
   SavedResponse {
     token_hash: hash_token(token),
     answers: interview.answers,
-    is_finished,
-    finished_at: if is_finished { now } else { none },
+    is_finished: interview.question() is none,
+    advanced_at: now,
   }
 }
 
-// How long a finished response's token goes on working, so that its last answer can be retried.
+// How long the latest answer can be retried. A finished response's token works only for that long.
 const time_to_retry = 5m
+
+pub fn SavedResponse.can_retry(self, now: Moment) -> Bool {
+  advanced_at = @advanced_at else return false
+
+  // The lower bound keeps the time from lasting longer when a fast clock is put right.
+  advanced_at - time_to_retry < now < advanced_at + time_to_retry
+}
 
 pub fn SavedResponse.has_expired(self, now: Moment) -> Bool {
   claim if result { @is_finished }
 
-  if not @is_finished { return false }
-  finished_at = @finished_at else return true
-
-  // The lower bound keeps a token from lasting longer when a fast clock is put right.
-  not (finished_at - time_to_retry < now < finished_at + time_to_retry)
+  @is_finished and not @can_retry(now)
 }
 
 pub spec fn SavedResponse.records(self, interview: Interview) -> Bool {
@@ -105,7 +109,7 @@ pub fn SavedResponse.resume(self, edition: Frozen<Edition>) -> Interview? {
 }
 
 pub fn SavedResponse.continues(self, earlier: SavedResponse) -> Bool {
-  if earlier.is_finished { return self == earlier }
+  if earlier.is_finished or @answers == earlier.answers { return self == earlier }
   @token_hash == earlier.token_hash
     and earlier.answers.all((question, answer) => @answers.get(question) == some(answer))
 }
@@ -297,13 +301,13 @@ pub State is saved_state.Stored {
     kept_answers = tx.keeps_rule("a response keeps its edition and its answers", answers_are_kept)
     proved require kept_answers
 
-    // A finished response never changes, so nothing can put off its token's expiry.
+    // A response only changes by a new answer, so nothing else can lengthen its time to retry.
     is_timed = responses.all_changes(before.responses, ((id, _, _), _, new_row) => {
       saved = new_row?.read(private_rows.read_as(id)) else return true
-      not saved.is_finished or saved.finished_at == tx.now
+      saved.advanced_at == tx.now
     })
 
-    kept_time = tx.keeps_rule("a response records when it finished", is_timed)
+    kept_time = tx.keeps_rule("a response records when it last advanced", is_timed)
     proved require kept_time
 
     on_route = responses.all_changes(before.responses, ((id, number, _), _, new_row) => {

@@ -147,8 +147,7 @@ test "only a lead sets the limit on responses" {
 
 // Reads answers such as "mode=car parking:Here", where a colon comes before someone's own words.
 fn response_of(id: Str, answers: Str, is_finished: Bool) -> SavedResponse {
-  var saved = SavedResponse { token_hash: hash_token(id), is_finished }
-  if is_finished { saved.finished_at = Moment.epoch() }
+  var saved = SavedResponse { token_hash: hash_token(id), is_finished, advanced_at: Moment.epoch() }
   for word in answers.words() {
     (question, choice) = word.cut('=')
     if choice is some(chosen) {
@@ -220,19 +219,18 @@ test "a response is finished exactly when it's at an ending" {
     == if is_finished == is_at_ending { "" } else { route_rule }
 }
 
-test "a response records when it finished, and that's never put off" {
-  finished_at = each(none, some(Moment.epoch() - 1ms), some(Moment.epoch() + 1ms))
-  mistimed = SavedResponse { ..response_of("s", "mode=walk happy=no", true), finished_at }
+test "a response records when it last advanced, and that's never put off" {
+  advanced_at = each(none, some(Moment.epoch() - 1ms), some(Moment.epoch() + 1ms))
+  (answers, is_finished) = each(("mode=walk", false), ("mode=walk happy=no", true))
+  mistimed = SavedResponse { ..response_of("s", answers, is_finished), advanced_at }
   var before = sample_state()
   expect broken_rule(before, "", state => state.save_response(("q", 1, "s"), mistimed))
-    == "a response records when it finished"
+    == "a response records when it last advanced"
 
-  finish(edit before, "s")
-  expect broken_rule(
-    before,
-    "",
-    state => state.responses.put(("q", 1, "s"), Private("q", mistimed)),
-  ) == "a response keeps its edition and its answers"
+  before.save_response(("q", 1, "s"), mistimed)
+  retimed = Private("q", response_of("s", answers, is_finished))
+  expect broken_rule(before, "", state => state.responses.put(("q", 1, "s"), retimed))
+    == "a response keeps its edition and its answers"
 }
 
 test "a token expires at five minutes exactly, or if the clock is set back that far" {
@@ -240,8 +238,8 @@ test "a token expires at five minutes exactly, or if the clock is set back that 
     each((0s, false), (5m - 1ms, false), (5m, true), (1_000_000h, true), (-1m, false), (-5m, true))
 
   is_finished = each(true, false)
-  expect response_of("s", "", is_finished).has_expired(Moment.epoch() + since)
-    == (is_finished and is_late)
+  (saved, now) = (response_of("s", "", is_finished), Moment.epoch() + since)
+  expect saved.has_expired(now) == (is_finished and is_late) and saved.can_retry(now) != is_late
 }
 
 const tally_rule = "the tallies count each finished response once"
