@@ -11,7 +11,7 @@ import server/scenarios {
 import server/two_worlds
 import ./samples {
   bus_and_train, censuses, commutes, earnings, form_of, long_form, pets, sensitive, travel,
-  travel_with, vouched,
+  travel_with, vouched, wide_form,
 }
 import ./trend { TrendView }
 
@@ -708,6 +708,49 @@ test "one account can't use up the memory that everyone's answers need" {
     expect greedy.begin().choose("0", "a").status() == 200
     expect study.publish(travel).status() == 201
     study.begin().finish("walk")
+  })
+}
+
+// Its lead makes `heir` a lead, who then removes them.
+fn Study.hand_over(self, heir: TestClient) -> Study {
+  expect @lead.put("{@path}/team/{heir.name}", `{"role":"lead"}`).status() == 200
+  expect heir.delete("{@path}/team/{@lead.name}").status() == 204
+  Study { path: @path, lead: heir, author: heir, analyst: heir }
+}
+
+fn is_out_of_room(reply: Reply, what: Str) -> Bool {
+  reply.status() == 409 and reply.text_at("message").starts_with("{what} is full")
+}
+
+test "a colleague's editions use up his own quota and the questionnaire's, and not its creator's" {
+  set_time_limit(10m)
+  with_server(() => {
+    (ann, bob, cyd) = (sign_up("ann"), sign_up("bob"), sign_up("cyd"))
+    (small, large) = (solo_study(ann), wide_form())
+    expect small.publish(pets()[0]).status() == 201
+    taken = solo_study(ann).hand_over(bob)
+    var revision = taken.save(large).int_at("revision")
+    while bob.post("{taken.path}/editions", approval_of(revision)).status() == 201 { revision += 1 }
+    expect revision < 100
+
+    for form in [consent, travel] {
+      expect small.publish(form).status() == 201
+      expect solo_study(ann).publish(large).status() == 201
+      if form == consent {
+        kill()
+        start([])
+      }
+    }
+
+    expect bob.put("{taken.path}/team/cyd", `{"role":"lead"}`).status() == 200
+    refusal = cyd.post("{taken.path}/editions", approval_of(revision))
+    expect is_out_of_room(refusal, "This questionnaire")
+    expect cyd.delete("{taken.path}/team/bob").status() == 204
+
+    own = solo_study(bob)
+    expect own.save(large).status() == 200
+    expect is_out_of_room(bob.post("{own.path}/editions", approval_of(1)), "Your quota")
+    expect cyd.put("{taken.path}/draft", edit_of(revision, travel)).status() == 200
   })
 }
 

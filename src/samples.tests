@@ -177,6 +177,16 @@ pub fn long_form(fields: Str) -> Text {
   "\{\"start\":\"0\",\"questions\":\{{questions.join(",")}},\"endings\":\{\"500\":\"Bye\"}}"
 }
 
+// 100 questions in a row, with 300 choices each. It takes over 3 MB of memory.
+pub fn wide_form() -> Text {
+  choices = List.filled_by(300, i => "\{\"id\":\"{i}\",\"label\":\"A\"}").join(",")
+  questions = List.filled_by(100, i => {
+    "\"{i}\":\{\"text\":\"Which?\",\"choices\":[{choices}],\"next\":\"{i + 1}\"}"
+  })
+
+  "\{\"start\":\"0\",\"questions\":\{{questions.join(",")}},\"endings\":\{\"100\":\"Bye\"}}"
+}
+
 pub fn form_of(text: Str) -> Form { json.decode<Form>(text) }
 
 pub fn editions_of(forms: [Text]) -> List<Frozen<Edition>> {
