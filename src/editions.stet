@@ -46,7 +46,8 @@ fn publish(caller: SignedIn<Text>, request: Request, id: Str, approval: Approval
     }
 
     number = state.edition_count(id) + 1
-    state.editions.insert((id, number), Private(id, Published { edition, at: tx.now }))
+    published = Published { edition, at: tx.now, publisher: tx.user_id }
+    state.editions.insert((id, number), Private(id, published))
 
     // The new revision also stops anything that was checked against the previous edition.
     draft = Draft { revision: revision + 1, form: lineage.next_draft(edition.form) }

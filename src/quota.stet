@@ -2,7 +2,7 @@
 // everyone's answers.
 part of state
 
-const max_memory_per_creator = 256 << 20
+const max_memory = 256 << 20
 
 // Each of these adds up the memory of a questionnaire's forms, under its id.
 pub data DraftIndexes { memory: store.Index<Text> }
@@ -23,11 +23,21 @@ pub EditionIndexes is store.Indexes<(Text, Int), Private<Published>> {
 // This can be over ten times the size of the form's JSON.
 fn memory_of(form: Form) -> Size { bytes.memory_size(form) else panic("a form holds no secret") }
 
+// Whose room a change has run out of.
+type Overrun = questionnaire | publisher | creator
+
+fn State.overrun(self, before: State, limit: Int) -> Overrun? {
+  fits = @drafts.all_changes(before.drafts, (id, _, _) => @keeps_quota(before, id, limit))
+    and @editions.all_changes(before.editions, ((id, _), _, _) => @keeps_quota(before, id, limit))
+
+  if fits { none } else { :creator }
+}
+
 // Whoever is over the quota already, as after an upgrade, may still make a draft smaller.
-fn State.keeps_quota(self, before: State, id: Str) -> Bool {
+fn State.keeps_quota(self, before: State, id: Str, limit: Int) -> Bool {
   questionnaire = @questionnaires.get(id)?.read(private_rows.read_as(id)) else return false
   used = @memory_used_by(questionnaire.creator)
-  used <= max_memory_per_creator or used <= before.memory_used_by(questionnaire.creator)
+  used <= limit or used <= before.memory_used_by(questionnaire.creator)
 }
 
 fn State.memory_used_by(self, creator: Str) -> Int {

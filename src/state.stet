@@ -37,7 +37,8 @@ pub TeamIndexes is store.Indexes<(Text, Text), Role> {
 
 pub data Draft { revision: Int, form: Form }
 
-pub data Published { edition: Frozen<Edition>, at: Moment }
+// Earlier builds didn't save the `publisher`.
+pub data Published { edition: Frozen<Edition>, at: Moment, publisher: Text? = none }
 
 pub type ResponseLimit = Int where 0 <= it <= 1_000_000
 
@@ -225,6 +226,14 @@ pub State is saved_state.Stored {
     kept_publisher = tx.keeps_rule("only a lead publishes", published_by_lead)
     proved require kept_publisher
 
+    is_signed = editions.all_changes(before.editions, ((id, _), _, new_row) => {
+      new_row?.read(private_rows.read_as(id)) is some(published)
+        and published.publisher == tx.user_id
+    })
+
+    kept_signed = tx.keeps_rule("an edition records who published it", is_signed)
+    proved require kept_signed
+
     in_order = editions.all_changes(before.editions, ((id, number), _, _) => {
       number == before.edition_count(id) + 1
     })
@@ -240,8 +249,7 @@ pub State is saved_state.Stored {
 
     tx.guard_rule(
       "the forms of a member's questionnaires take at most 256 MiB",
-      drafts.all_changes(before.drafts, (id, _, _) => after.keeps_quota(before, id))
-        and editions.all_changes(before.editions, ((id, _), _, _) => after.keeps_quota(before, id)),
+      after.overrun(before, max_memory) is none,
       message: "This questionnaire's creator has no room for more drafts and editions.",
     )
 
