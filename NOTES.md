@@ -15,7 +15,7 @@ None.
 8. If a question's text changes, or it's made optional or required, or it quotes a question that's
    redefined, or respondents may read another label in it, its author has to say whether it's still
    comparable.
-9. No one account's drafts and editions can grow past its quota.
+9. No one account's drafts and editions can grow past its quota, nor one questionnaire's past 256 MiB.
 10. Five minutes after I finish, my link tells nobody what I answered.
 11. Nobody begins a response past the limit, and whoever has begun can finish.
 12. While nobody else finishes, counting an export column's codes gives the trend's counts.
@@ -26,14 +26,17 @@ None.
 16. A lead can remove any other member, who then sees nothing of that questionnaire.
 17. Once I've given another answer, or five minutes have passed, no guess at an answer tells anyone
     what I said.
+18. Editions that someone else publishes never use up my quota, unless they were saved before this rule.
 
 ## Other rules
 - Whoever creates a questionnaire is its first lead. A team may have several, and always has one.
 - A lead can add any account to the team, without its owner's consent.
 - Nothing is deleted: no account, questionnaire, edition or response.
 - Anyone who has a questionnaire's id may answer it, with no account, and more than once.
-- A questionnaire counts toward its creator's quota, whoever edits it, and even if they've left its
-  team. At the quota, drafts can still be shortened, and respondents aren't affected.
+- A draft counts toward its creator's quota, whoever edits it, and even if they've left its team. At a
+  limit, respondents aren't affected.
+- A change that passes both a questionnaire's limit and a quota is told of the questionnaire's.
+- A draft is shorter if it takes no more memory. A quote takes more than the same bytes of plain text.
 - Questions and endings can quote answers. A choice's label can't, and no text can have a plain `{{`.
 - Every problem blocks publication, including an ending that nobody reaches and a jump that nobody
   can take. A `next` that nobody takes isn't one, since every question has to have a `next`.

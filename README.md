@@ -204,9 +204,12 @@ A form has up to 1 MiB, 500 questions, 100 endings and 300 choices for each ques
 to 4,000 bytes, a label 500 and a typed answer 2,000. A member can create 1,000 questionnaires, each
 with 200 editions. One address can begin 2,000 responses an hour, and send 100,000 answers.
 
-The drafts and editions of all that one member created may take 256 MiB of memory, and a change that
-needs more gets 409. That's room for 200 editions of 500 ordinary questions, but for as few as 14 of
-a 1 MiB form.
+Each member has a quota of 256 MiB of memory. An edition counts toward the quota of the lead who
+publishes it, wherever they publish, and even after they leave. A draft counts toward that of its
+questionnaire's creator, and so does an edition that was saved before this rule. One questionnaire's
+draft and editions together may also take 256 MiB. That's room for 200 editions of 500 ordinary
+questions, but for as few as 14 of a 1 MiB form. A change that would pass either limit gets 409, with
+a message that says which. Shortening a draft works at either.
 
 A questionnaire takes 100,000 responses, until a lead sets another limit. Every response that was
 ever begun counts, in any edition, finished or not. So 0 closes it to newcomers, and whoever has begun
@@ -283,8 +286,9 @@ label, and putting each answer in the right count or cell.
   an author changes the draft.
 - No response is added that takes a questionnaire past its limit. That the limit is 100,000 or what
   the lead sent, and that it stops nobody else, is only tested.
-- An edition never changes, and editions are numbered in order. Each change to a draft makes a later
-  revision. So does publishing, which also clears `was` and `comparable`.
+- An edition records who published it and never changes, and editions are numbered in order. Each
+  change to a draft makes a later revision. So does publishing, which also clears `was` and
+  `comparable`.
 - A response keeps its edition and its answers. It's a route through that edition, and is finished
   exactly when it's at an ending. It only changes by a new answer, records when that was accepted,
   and never changes once it's finished.
@@ -325,6 +329,9 @@ Only tested:
   response which finished before the first page is exported once, whatever happens between pages.
 - On a simulated server, with generated editions and declines: that the export and the trend have
   just the answers that were given, and that making a question optional or required reroutes nothing.
+- Against a plain list of who pays for each form, on generated saves and publications: whose quota
+  each one takes, and which limit refuses it.
+- On a simulated server, with generated answers, pauses and restarts: what every guess at a link gets.
 - By example: which gap in `was` or `comparable` is reported, finding and filling in quotes, the list
   of finished responses, that what's published is the revision that the lead named, the join code,
   which forms of a decline get 400, and that data from before expiry, limits and declines still loads.

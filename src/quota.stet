@@ -1,12 +1,18 @@
-// Limits the memory that one member's questionnaires take. Once the store is full, it refuses
-// everyone's answers.
+// Limits the memory that forms take, for each member and for each questionnaire. Once the store is
+// full, it refuses everyone's answers.
 part of state
 
 const max_memory = 256 << 20
 
-// Each of these adds up the memory of a questionnaire's forms, under its id.
+// `memory` adds up the memory of a questionnaire's forms, under its id.
 pub data DraftIndexes { memory: store.Index<Text> }
-pub data EditionIndexes { memory: store.Index<Text> }
+
+// An edition's memory is also under its publisher, or if it has none, in `unsigned` under that id.
+pub data EditionIndexes {
+  memory: store.Index<Text>,
+  publisher: store.Index<Text>,
+  unsigned: store.Index<Text>,
+}
 
 pub DraftIndexes is store.Indexes<Text, Private<Draft>> {
   fn add_keys(edit self, id: Text, stored: Private<Draft>) {
@@ -16,7 +22,13 @@ pub DraftIndexes is store.Indexes<Text, Private<Draft>> {
 
 pub EditionIndexes is store.Indexes<(Text, Int), Private<Published>> {
   fn add_keys(edit self, key: (Text, Int), stored: Private<Published>) {
-    @memory.add_amount(key.0, memory_of(stored.read_for_index(@memory).edition.form))
+    published = stored.read_for_index(@memory)
+    size = memory_of(published.edition.form)
+    @memory.add_amount(key.0, size)
+    match published.publisher {
+      some(member) => @publisher.add_amount(member, size)
+      none => @unsigned.add_amount(key.0, size)
+    }
   }
 }
 
@@ -27,21 +39,45 @@ fn memory_of(form: Form) -> Size { bytes.memory_size(form) else panic("a form ho
 type Overrun = questionnaire | publisher | creator
 
 fn State.overrun(self, before: State, limit: Int) -> Overrun? {
-  fits = @drafts.all_changes(before.drafts, (id, _, _) => @keeps_quota(before, id, limit))
-    and @editions.all_changes(before.editions, ((id, _), _, _) => @keeps_quota(before, id, limit))
+  forms_fit = @drafts.all_changes(before.drafts, (id, _, _) => @keeps_size(before, id, limit))
+    and @editions.all_changes(before.editions, ((id, _), _, _) => @keeps_size(before, id, limit))
 
-  if fits { none } else { :creator }
-}
+  if not forms_fit { return :questionnaire }
 
-// Whoever is over the quota already, as after an upgrade, may still make a draft smaller.
-fn State.keeps_quota(self, before: State, id: Str, limit: Int) -> Bool {
-  questionnaire = @questionnaires.get(id)?.read(private_rows.read_as(id)) else return false
-  used = @memory_used_by(questionnaire.creator)
-  used <= limit or used <= before.memory_used_by(questionnaire.creator)
-}
-
-fn State.memory_used_by(self, creator: Str) -> Int {
-  @questionnaires.all_with_key(it => it.creator, creator).keys().sum(id => {
-    @drafts.sum_by(it => it.memory, id) + @editions.sum_by(it => it.memory, id)
+  editions_fit = @editions.all_changes(before.editions, ((id, _), _, new_row) => {
+    publisher = new_row?.read(private_rows.read_as(id))?.publisher else return true
+    @keeps_quota(before, publisher, limit)
   })
+
+  if not editions_fit { return :publisher }
+
+  drafts_fit = @drafts.all_changes(before.drafts, (id, _, _) => {
+    questionnaire = @questionnaires.get(id)?.read(private_rows.read_as(id)) else return false
+    @keeps_quota(before, questionnaire.creator, limit)
+  })
+
+  if drafts_fit { none } else { :creator }
+}
+
+// What's over a limit already, as after an upgrade, may still be made smaller.
+fn State.keeps_size(self, before: State, id: Str, limit: Int) -> Bool {
+  used = @memory_used_in(id)
+  used <= limit or used <= before.memory_used_in(id)
+}
+
+fn State.keeps_quota(self, before: State, member: Str, limit: Int) -> Bool {
+  used = @memory_used_by(member)
+  used <= limit or used <= before.memory_used_by(member)
+}
+
+fn State.memory_used_in(self, id: Str) -> Int {
+  @drafts.sum_by(it => it.memory, id) + @editions.sum_by(it => it.memory, id)
+}
+
+fn State.memory_used_by(self, member: Str) -> Int {
+  as_creator = @questionnaires.all_with_key(it => it.creator, member).keys().sum(id => {
+    @drafts.sum_by(it => it.memory, id) + @editions.sum_by(it => it.unsigned, id)
+  })
+
+  as_creator + @editions.sum_by(it => it.publisher, member)
 }

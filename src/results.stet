@@ -17,7 +17,7 @@ import ./trend
 pub fn add_routes(edit router: http.Router<Text>) {
   router.read("GET /questionnaires/:id/comparison", compare)
 
-  // These may have to group every choice that fits in the creator's quota.
+  // These may have to group every choice that fits in a questionnaire's 256 MiB.
   router.with(http.Options { memory: 1 << 30 }, group => {
     group.read("GET /questionnaires/:id/trend", show_trend)
     group.read("GET /questionnaires/:id/export", send_export)

@@ -247,10 +247,23 @@ pub State is saved_state.Stored {
       message: "This questionnaire has too many editions.",
     )
 
+    overrun = after.overrun(before, max_memory)
     tx.guard_rule(
-      "the forms of a member's questionnaires take at most 256 MiB",
-      after.overrun(before, max_memory) is none,
-      message: "This questionnaire's creator has no room for more drafts and editions.",
+      "a questionnaire's forms take at most 256 MiB",
+      overrun is not some(:questionnaire),
+      message: "This questionnaire is full, and has no room for more editions or a longer draft.",
+    )
+
+    tx.guard_rule(
+      "an edition fits in its publisher's quota",
+      overrun is not some(:publisher),
+      message: "Your quota is full, and has no room for this edition.",
+    )
+
+    tx.guard_rule(
+      "a draft fits in its creator's quota",
+      overrun is not some(:creator),
+      message: "The creator's quota is full, and has no room for this draft.",
     )
 
     is_the_draft = editions.all_changes(before.editions, ((id, _), _, new_row) => {

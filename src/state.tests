@@ -302,7 +302,7 @@ test "a questionnaire has at most 200 editions" {
   expect (tx.broken_rule is none) == (count == 199)
 }
 
-const no_room = "This questionnaire's creator has no room for more drafts and editions."
+const no_room = "The creator's quota is full, and has no room for this draft."
 
 // Each way to make a form large.
 type Bulk = words | quotes | choices | jumps | origins
@@ -343,7 +343,7 @@ fn publish_again(edit state: State, form: Form, publisher: Str) {
   put_draft(edit state, 1, lineage.next_draft(form))
 }
 
-test "whatever makes forms large, and whoever stores them, their creator's take at most 256 MiB" {
+test "whatever makes forms large, a creator's drafts and old editions take at most 256 MiB" {
   set_time_limit(2m)
   form = bulky_form(each(Bulk.all))
   fitting = (256 << 20) / (try bytes.memory_size(form))
@@ -358,11 +358,12 @@ test "whatever makes forms large, and whoever stores them, their creator's take 
   })
 }
 
-test "a member who is out of room can't publish, but can still shorten a draft" {
+test "a questionnaire that's out of room takes no edition, but its draft can be shortened" {
   set_time_limit(2m)
   form = bulky_form(:quotes)
   before = with_editions(form, 100)
-  expect broken_rule(before, "bo", state => publish_again(edit state, form, "bo")) == no_room
+  expect broken_rule(before, "bo", state => publish_again(edit state, form, "bo"))
+    == "This questionnaire is full, and has no room for more editions or a longer draft."
   expect broken_rule(before, "bo", state => put_draft(edit state, 1, Form.blank())) == ""
 }
 
