@@ -78,6 +78,40 @@ test "no part of the join code will do, and nor will anything that contains it" 
   })
 }
 
+fn is_slowed(reply: Reply) -> Bool {
+  reply.status() == 429 and reply.header("retry-after").to_int() is some(1..=180)
+}
+
+fn login_of(name: Str) -> Text {
+  json.object().put("name", name).put("password", "a long password").finish()
+}
+
+test "an address has 20 wrong codes, and then can't join until it has regained one" {
+  scenarios.run(main, settings: ["JOIN_CODE=4821"], () => {
+    invited = anonymous().with_header("Join-Code", "4821")
+    joins = tasks.map_index(25, i => invited.post("/join", login_of("member{i}")))
+    expect joins.all(reply => reply.status() == 200)
+
+    guesses = tasks.map_index(30, i => join_with("{i}"))
+    expect guesses.count(is_uninvited) == 20 and guesses.count(is_slowed) == 10
+    expect is_slowed(invited.post("/join", login_of("eve")))
+    expect anonymous().post("/login", login_of("eve")).status() == 401
+    expect anonymous().post("/login", login_of("member0")).status() == 200
+
+    wait(3m)
+    expect invited.post("/join", login_of("eve")).text_at("name") == "eve"
+  })
+}
+
+test "with no join code, wrong ones aren't counted" {
+  with_server(() => {
+    stranger = anonymous().with_header("Join-Code", "wrong")
+    for i in 0..25 {
+      expect stranger.post("/join", login_of("member{i}")).status() == 200
+    }
+  })
+}
+
 test "an empty join code lets anyone join" {
   scenarios.run(main, settings: ["JOIN_CODE="], () => {
     expect sign_up("bo").get("/questionnaires").status() == 200
@@ -143,10 +177,7 @@ test "a member whose name is an email address is demoted and removed" {
   })
 }
 
-fn join_as(name: Str) -> Reply {
-  login = json.object().put("name", name).put("password", "a long password").finish()
-  anonymous().post("/join", login)
-}
+fn join_as(name: Str) -> Reply { anonymous().post("/join", login_of(name)) }
 
 test "a name that no team route could reach can't join, and any other is added and removed" {
   with_server(() => {
