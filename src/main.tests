@@ -103,6 +103,54 @@ test "an address has 20 wrong codes, and then can't join until it has regained o
   })
 }
 
+type Code = right | wrong | missing | twice
+type Tries = Int where 1 <= it <= 25
+type Knock = tries(Code, count: Tries, is_at_home: Bool) | pause(Seconds)
+type Knocks = List<Knock> where it.size <= 8
+
+fn client_with(code: Code, address: Str) -> TestClient {
+  client = anonymous().with_header("X-Forwarded-For", address)
+  match code {
+    :right => client.with_header("Join-Code", join_code)
+    :wrong => client.with_header("Join-Code", "4821")
+    :missing => client
+    :twice => TestClient {
+      ..client,
+      headers: client.headers + [("Join-Code", "4821"), ("Join-Code", join_code)],
+    }
+  }
+}
+
+test "whatever each address sends and whenever, it learns of a code only while it has a guess" (
+  knocks: Knocks,
+) {
+  set_time_limit(5m)
+  scenarios.run(main, settings: ["JOIN_CODE={join_code}", "STET_BEHIND_PROXY=http"], () => {
+    // When each address will have all of its guesses again.
+    var whole_at = [Moment.epoch(); 2], members = 0
+
+    // The drawn knocks come when one address has a single guess, and again once it has none.
+    for knock in [Knock.tries(:wrong, 19, true)] + knocks + [:tries(:wrong, 21, true)] + knocks {
+      match knock {
+        :pause(seconds) => wait(1s * seconds)
+        :tries(code, count, is_at_home) => for _ in 0..count {
+          (place, now) = (Int(is_at_home), Moment.from_ms(checkpoint().at))
+          reply = client_with(code, "192.0.2.{place}").post("/join", login_of("member{members}"))
+          if whole_at[place] > now + 3m * 19 {
+            expect is_slowed(reply)
+          } else if code is :right {
+            expect reply.status() == 200  // So no refusal has taken the name.
+            members += 1
+          } else {
+            expect is_uninvited(reply)
+            whole_at[place] = max(whole_at[place], now) + 3m
+          }
+        }
+      }
+    }
+  })
+}
+
 test "with no join code, wrong ones aren't counted" {
   with_server(() => {
     stranger = anonymous().with_header("Join-Code", "wrong")
