@@ -31,6 +31,7 @@ None.
 ## Other rules
 - Whoever creates a questionnaire is its first lead. A team may have several, and always has one.
 - A lead can add any account to the team, without its owner's consent.
+- A `Join-Code` that's sent twice is a wrong one. All of an IPv6 /48 shares one address's guesses.
 - Nothing is deleted: no account, questionnaire, edition or response.
 - Anyone who has a questionnaire's id may answer it, with no account, and more than once.
 - A draft counts toward its creator's quota, whoever edits it, and even if they've left its team. At a

@@ -12,11 +12,14 @@ They can also pool many editions, as a trend or as one table.
 
 It listens on `HOST` and `PORT` (127.0.0.1:8080), and saves its data in the folder `DATA` (data/).
 All of the data is also kept in memory. Behind a proxy, set `STET_BEHIND_PROXY` to `https` or `http`,
-or all respondents will share one address's limits.
+or everyone will share one address's limits.
 
 Anyone may sign up, unless `JOIN_CODE` is set and isn't empty. `POST /join` then needs the header
 `Join-Code` with that value, or gets 403 `not_invited`. The code is never logged, and logging in
-doesn't need it. Choose a long, random one, since a stranger can go on guessing.
+doesn't need it. An address may send 20 wrong or missing codes at once, and regains one every three
+minutes. While it has none left, its joins get 429 with `Retry-After`, even with the right code. A
+right code uses none, and a restart resets the count. Still choose a long, random code, since one
+address gets 480 guesses a day.
 
 A name is only a name, even if it looks like an email address. Nobody confirms an address, so anyone
 may have joined under your colleague's. Ask them which account is theirs before you add it to a team.
@@ -332,6 +335,7 @@ Only tested:
 - Against a plain list of who pays for each form, on generated saves and publications: whose quota
   each one takes, and which limit refuses it.
 - On a simulated server, with generated answers, pauses and restarts: what every guess at a link gets.
+  With generated joins from two addresses: when a code is judged, and when it gets 429.
 - By example: which gap in `was` or `comparable` is reported, finding and filling in quotes, the list
   of finished responses, that what's published is the revision that the lead named, the join code,
   which forms of a decline get 400, and that data from before expiry, limits and declines still loads.

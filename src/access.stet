@@ -5,6 +5,7 @@ import settings
 import sha256
 import server/http
 import server/private_rows { Private, Reader }
+import server/rate
 import server/saved_state { Tx }
 import ./edition { Edition }
 import ./id { Id }
@@ -17,6 +18,8 @@ import ./state {
 // What someone has to know to make an account. If there's no secret, anyone may.
 pub data JoinCode { secret: settings.Secret? }
 
+const wrong_codes = rate.Rate { name: "wrong_join_codes", n: 1, per: 3m, burst: 20 }
+
 pub fn JoinCode.admit(self, request: http.Request) {
   secret = @secret else return
 
@@ -27,6 +30,16 @@ pub fn JoinCode.admit(self, request: http.Request) {
   is_invited = sent is some(code)
     and sha256.constant_time_eq(sha256.sha256(code), sha256.sha256(secret.expose()))
 
+  // A right code uses no guess, but needs one to be left, or guessing could go on. It spends
+  // nothing, so it can't be refused for the sake of another right one that comes with it.
+  address = "{request.source()}"
+  has_guess = if is_invited {
+    rate.remaining(wrong_codes, address).n > 0
+  } else {
+    rate.spend(wrong_codes, address, 1)
+  }
+
+  if not has_guess { fail rate.over_limit_error(wrong_codes, address) }
   if not is_invited {
     fail error.forbidden("Joining needs the right Join-Code.", code: "not_invited")
   }

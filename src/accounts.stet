@@ -16,7 +16,7 @@ pub fn add_routes(edit router: http.Router<Text>) {
   })
 }
 
-// server/members limits the rate of these two itself.
+// server/members limits the rate of these two itself, and `admit` that of wrong codes.
 fn join(_: Anyone<NoLimit>, request: Request) -> Response {
   settings.Given<access.JoinCode>.get().admit(request)
   members.sign_up_by_name(request, database)

@@ -70,6 +70,7 @@ test "no part of the join code will do, and nor will anything that contains it" 
     for at in 0..join_code.size {
       (head, tail) = (join_code[..at], join_code[at + 1..])
       for wrong in ["{head}", "{tail}", "{head}x{tail}"] { expect is_uninvited(join_with(wrong)) }
+      wait(3m * 3)  // for those guesses to come back
     }
 
     for wrong in ["{join_code}x", "x, {join_code}", join_code.upper_ascii()] {
