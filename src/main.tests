@@ -1056,6 +1056,57 @@ test "an analyst pages through an edition's finished responses" {
   })
 }
 
+test "a list of responses goes on from its `next` after a restart, and refuses any other `from`" {
+  with_server(() => {
+    (study, outsider) = (new_study(), sign_up("bo"))
+    for count in [3, 1] {
+      expect study.publish(earnings).status() == 201
+      for _ in 0..count { study.begin().say(["low", "a"]) }
+    }
+
+    (path, ids) = ("{study.path}/editions/1/responses", study.response_ids(1, 1))
+    first = study.analyst.get("{path}?limit=2")
+    expect first.int_at("responses.size") == 2
+    next = first.text_at("next")
+    kill()
+    start([])
+    rest = study.analyst.get("{path}?limit=2&from={next}")
+    expect rest.int_at("responses.size") == 1 and rest.text_at("responses.0.id") == ids[2]
+    expect not rest.body.contains("next")
+
+    for from in [next[..next.size - 1], "zz"] {
+      expect study.analyst.get("{path}?from={from}").status() == 400
+    }
+
+    expect study.analyst.get("{study.path}/editions/2/responses?from={next}").status() == 400
+    expect study.analyst.get("{study.path}/editions/3/responses?from=zz").status() == 404
+    expect study.analyst.get("{path}?limit=2&from=").body == first.body
+    expect study.author.get("{path}?from=zz").status() == 403
+    expect outsider.get("{path}?from=zz").status() == 404
+  })
+}
+
+test "a list of questionnaires goes on from one that I've left, and refuses any other `from`" {
+  with_server(() => {
+    (ann, bo) = (sign_up("ann"), sign_up("bo"))
+    studies = List.filled_by(2, _ => solo_study(ann))
+    first = ann.get("/questionnaires?limit=1")
+    expect ann.get("/questionnaires?limit=1&from=").body == first.body
+    next = first.text_at("next")
+    for from in [next[..next.size - 1], "zz"] {
+      expect ann.get("/questionnaires?from={from}").status() == 400
+    }
+
+    expect bo.get("/questionnaires?from={next}").status() == 400
+    _ = studies[0].hand_over(bo)
+    kill()
+    start([])
+    rest = ann.get("/questionnaires?from={next}")
+    expect rest.int_at("questionnaires.size") == 1
+    expect studies[1].path.ends_with(rest.text_at("questionnaires.0.id"))
+  })
+}
+
 // Answers the questions as they come, each with a choice or in the respondent's own words.
 fn Respondent.say(self, answers: [Str]) {
   var prompt = @look()
