@@ -1361,6 +1361,75 @@ test "an export refuses a limit that's out of range, and a `from` that isn't one
   })
 }
 
+type Listing = questionnaires | responses | export
+type Damage = cut | drop | change | add
+type Mark = u8 where it.is_digit() or it.is_letter() or it is '.' | '-' | '_'
+
+// A page of one item, as that item's id and the `next`. It's none if `from` is refused.
+fn Study.page_of(self, listing: Listing, from: Str) -> (Text, Text?)? {
+  paging = "limit=1&from={from}"
+  reply = match listing {
+    :questionnaires => @lead.get("/questionnaires?{paging}")
+    :responses => @lead.get("{@path}/editions/1/responses?{paging}")
+    :export => @export(1, 1, "&{paging}")
+  }
+
+  if reply.status() == 400 { return none }
+  expect reply.status() == 200
+  if listing is :export {
+    row = try reply.body.lines().last()
+    return (row.cut(',').0, if has_next(reply) { reply.header("next") } else { none })
+  }
+
+  next: Text? = if reply.body.contains(`"next"`) { reply.text_at("next") } else { none }
+  (reply.text_at("{listing.name}.0.id"), next)
+}
+
+fn damaged(next: Str, damage: Damage, at: Int, mark: Mark) -> Text {
+  match damage {
+    :cut => next[..at + 1]
+    :drop => "{next[..at]}{next[at + 1..]}"
+    :change => "{next[..at]}{Char(mark)}{next[at + 1..]}"
+    :add => "{next[..at + 1]}{Char(mark)}{next[at + 1..]}"
+  }
+}
+
+test "every list's pages have each item once, and a `next` that's damaged anywhere gets 400" (
+  mark: Mark,
+) {
+  set_time_limit(5m)
+  listing = each(Listing.all)
+  with_server(() => {
+    ann = sign_up("ann")
+    studies = List.filled_by(3, _ => solo_study(ann))
+    study = studies[0]
+    expect study.publish(earnings).status() == 201
+    for _ in 0..3 {
+      study.begin().say(["low", "a"])
+      study.begin().say(["low"])
+    }
+
+    var listed = List<Text>(), from = ""
+    loop {
+      (id, next) = study.page_of(listing, from) else panic("a `next` was refused")
+      listed.push(id)
+      from = next else break
+      for at in 0..from.size {
+        for wrong in Damage.all.map(damage => damaged(from, damage, at, mark)) {
+          expect wrong == from or study.page_of(listing, wrong) is none
+        }
+      }
+    }
+
+    expect listed
+      == if listing is :questionnaires {
+        studies.map(it => copy it.path.trim_prefix("/questionnaires/"))
+      } else {
+        study.response_ids(1, 1)
+      }
+  })
+}
+
 // The whole export, in pages of one row. `meanwhile` runs between each two of them.
 fn Study.export_slowly(self, first: Int, last: Int, meanwhile: fn()) -> Text {
   var page = @export(first, last, "&limit=1"), file = copy page.body
