@@ -70,5 +70,7 @@ None.
 - An export has typed answers exactly as given, and no second form that's safe for spreadsheets.
 - An export's `from` is malformed unless it names a finished response in those editions, as each
   `Next` does. An empty one asks for the first page.
+- In an edition's list of responses, `from` is malformed unless it names a finished response of that
+  edition. In the list of questionnaires, another member's `next` is malformed.
 - A response that finishes between an export's pages is in it only if its place is after the rows that
   were already sent.

@@ -95,7 +95,9 @@ In the map, the old answer is counted with bus and train together, and with neit
 | `GET Q/editions/:number/responses` | an analyst | Lists finished responses, in pages |
 | `GET /healthz` | anyone | Says that the server is up |
 
-For the following page, pass a reply's `next` as `?from=`. Errors have an `error` code and a `message`.
+For the following page, pass a reply's `next` as `?from=`. It still works after a restart, or after
+you leave the questionnaire that it stops at. An empty `from` asks for the first page, and a malformed
+one gets 400. Errors have an `error` code and a `message`.
 
 A response's latest answer or decline can be repeated for five minutes after it was accepted, and
 meanwhile a different one gets 409 `already_answered`. A retry or a restart doesn't lengthen that. Any
@@ -336,6 +338,7 @@ Only tested:
   each one takes, and which limit refuses it.
 - On a simulated server, with generated answers, pauses and restarts: what every guess at a link gets.
   With generated joins from two addresses: when a code is judged, and when it gets 429.
+- On a simulated server: that each list's pages have every item once, and a damaged `from` gets 400.
 - By example: which gap in `was` or `comparable` is reported, finding and filling in quotes, the list
   of finished responses, that what's published is the revision that the lead named, the join code,
   which forms of a decline get 400, and that data from before expiry, limits and declines still loads.

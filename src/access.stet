@@ -151,6 +151,11 @@ pub fn Analyst.tally(self, state: State, edition: Int, question: Id, choice: Id)
   state.tally(@reader, edition, question, choice)
 }
 
+pub fn Analyst.has_finished(self, state: State, edition: Int, response: Str) -> Bool {
+  state.responses.get((@id(), edition, response)) is some(stored)
+    and open(stored, @reader).is_finished
+}
+
 pub fn Analyst.finished_answers(self, stored: Private<SavedResponse>) -> Map<Id, Answer>? {
   saved = open(stored, @reader)
   if saved.is_finished { saved.answers } else { none }

@@ -57,7 +57,7 @@ pub fn page_for(state: State, caller: SignedIn<Text>, id: Str, span: Span, wante
 fn row_named(state: State, analyst: Analyst, span: Span, name: Str) -> ResponseKey? {
   (digits, response) = name.cut('.')
   key: ResponseKey = (analyst.id(), try digits.to_int(), try response)
-  is_finished = analyst.finished_answers(try state.responses.get(key)) is not none
+  is_finished = analyst.has_finished(state, key.1, key.2)
   if is_finished and span.first <= key.1 <= span.last { key } else { none }
 }
 

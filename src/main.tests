@@ -1086,6 +1086,20 @@ test "a list of responses goes on from its `next` after a restart, and refuses a
   })
 }
 
+test "a response marks no place in a list until it has finished" {
+  with_server(() => {
+    study = solo_study(sign_up("ann"))
+    expect study.publish(earnings).status() == 201
+    respondent = study.begin()
+    id = json.parse("[{scenarios.stored_rows("responses")[0].key}]").root().item(2).text()
+    for status in [400, 200] {
+      expect study.analyst.get("{study.path}/editions/1/responses?from={id}").status() == status
+      expect study.export(1, 1, "&from=1.{id}").status() == status
+      if status == 400 { respondent.say(["low", "a"]) }
+    }
+  })
+}
+
 test "a list of questionnaires goes on from one that I've left, and refuses any other `from`" {
   with_server(() => {
     (ann, bo) = (sign_up("ann"), sign_up("bo"))

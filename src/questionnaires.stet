@@ -1,5 +1,7 @@
 // The routes that create and list questionnaires.
+import codec
 import json { Json }
+import sha256
 import server/http { Created, Reply, Request, Response, SignedIn }
 import server/private_rows { Private }
 import server/verbs { Verbs }
@@ -34,10 +36,23 @@ fn list(caller: SignedIn<Text>, request: Request, wanted: paging.Wanted) -> Summ
 }
 
 pub fn list_for(state: State, caller: SignedIn<Text>, wanted: paging.Wanted) -> Summaries {
-  teams = state.team.all_with_key(it => it.member, caller.id)
-  page = teams.page(wanted.from, wanted.limit, ((id, _), role) => {
+  var teams = state.team.all_with_key(it => it.member, caller.id)
+  if not wanted.from.is_empty() {
+    (id, _) = wanted.from.cut('.')
+    if wanted.from != cursor_at(id, caller.id) { fail paging.malformed_from() }
+    teams = teams.after((id, caller.id))
+  }
+
+  page = teams.page("", wanted.limit, ((id, _), role) => {
     Summary { id, title: access.viewer_for(state, caller, id).questionnaire(state).title, role }
   })
 
-  Summaries { questionnaires: page.items, next: page.next }
+  next = page.next.map(_ => cursor_at(page.items[page.items.size - 1].id, caller.id))
+  Summaries { questionnaires: page.items, next }
+}
+
+// A checksum shows damage. Looking the id up wouldn't do, since the member may have left that team,
+// and an outsider isn't to learn that a questionnaire exists.
+fn cursor_at(id: Str, member: Str) -> Text {
+  "{id}.{codec.hex(sha256.sha256("{member}.{id}")[..8])}"
 }

@@ -70,10 +70,16 @@ pub fn responses_for(
 ) -> Responses {
   analyst = access.viewer_for(state, caller, id).as_analyst()
   _ = error.found(state.editions.get((id, number)))
-  rows = state.responses.all().under((id, number))
-  page = rows.page(wanted.from, wanted.limit, ((_, _, response_id), stored) => {
+  var rows = state.responses.all().under((id, number))
+  if not wanted.from.is_empty() {
+    if not analyst.has_finished(state, number, wanted.from) { fail paging.malformed_from() }
+    rows = rows.after((id, number, wanted.from))
+  }
+
+  page = rows.page("", wanted.limit, ((_, _, response_id), stored) => {
     ResponseView { id: response_id, answers: try analyst.finished_answers(stored) }
   })
 
-  Responses { responses: page.items, next: page.next }
+  next = page.next.map(_ => page.items[page.items.size - 1].id)
+  Responses { responses: page.items, next }
 }
