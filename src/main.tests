@@ -2118,7 +2118,7 @@ fn set_up_customer(name: Str) -> Customer {
   expect study.publish(own_form(travel, name)).status() == 201
 
   // The searches copy the first answer of each kind, so each of those has to stay the latest.
-  drivers = List.filled_by(4, _ => study.begin())
+  drivers = List.filled_by(5, _ => study.begin())
   for driver in drivers {
     expect outcome(driver.choose("mode", "car")) == "parking optional"
   }
@@ -2126,7 +2126,7 @@ fn set_up_customer(name: Str) -> Customer {
   words = "\{\"text\":\"Outside {name}'s office\"}"
   expect outcome(drivers[1].decline("parking")) == "happy"
   for driver in drivers[2..] { expect outcome(driver.send("parking", words)) == "happy" }
-  expect drivers[3].choose("happy", "yes").status() == 200
+  for driver in drivers[3..] { expect driver.choose("happy", "yes").status() == 200 }
   expect study.begin().look().status() == 200
 
   split = vouched(travel_with(bus_and_train))
@@ -2136,6 +2136,11 @@ fn set_up_customer(name: Str) -> Customer {
   study.begin().finish("walk")
   next = study.export(1, 2, "&limit=1").header("next")
   expect study.export(1, 2, "&from={next}").status() == 200
+  _ = solo_study(study.lead)
+  for list in ["/questionnaires", "{study.path}/editions/1/responses"] {
+    from = study.lead.get("{list}?limit=1").text_at("next")
+    expect study.lead.get("{list}?from={from}").status() == 200
+  }
 
   Study { path, lead, author, analyst } = study
   spare = sign_up("{name}-spare")
