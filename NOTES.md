@@ -26,7 +26,8 @@ None.
 16. A lead can remove any other member, who then sees nothing of that questionnaire.
 17. Once I've given another answer, or five minutes have passed, no guess at an answer tells anyone
     what I said.
-18. Editions that someone else publishes never use up my quota, unless they were saved before this rule.
+18. Editions that someone else publishes never use up my quota, unless they were saved before this
+    rule.
 
 ## Other rules
 - Whoever creates a questionnaire is its first lead. A team may have several, and always has one.

@@ -316,9 +316,10 @@ their memory hold.
 - A token opens nothing from five minutes after its response finished, or if it finished before tokens
   could expire. It's only tested that a token works until then, and that each later request gets the
   same 410, even one that repeats an idempotency key.
-- An answer to a question that isn't being asked gets 409 `wrong_question`, unless that's the last one
-  answered, and less than five minutes ago. It's only tested that those refusals have the same body,
-  that an idempotency key changes nothing, and that the latest answer can be repeated in time.
+- While a token works, an answer to a question that isn't being asked gets 409 `wrong_question`,
+  unless that's the last one answered, and less than five minutes ago. It's only tested that those
+  refusals have the same body, that an idempotency key changes nothing, and that the latest answer can
+  be repeated in time.
 
 These four trust each handler to pass on the real caller and the real time.
 

@@ -1,5 +1,8 @@
 # Reviews
 
+The bug with email names, and gaps 1, 3 and 9, have since been mended. The owner chose to keep gap 5
+and the rest as they are.
+
 ## 2027-01-07, of efc6bae: no bug found
 
 ### What was tried, on the built server
