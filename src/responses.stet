@@ -139,6 +139,7 @@ fn take_answer(edit state: State, token: Str, question: Id, given: Answer, now: 
     state.save_response(own.key, saved)
   }
 
+  // This covers a repeated decline too, which `record` doesn't see.
   prove if given is :decline(_) { interview.edition.form.is_optional(question) } by {
     only_optional_is_declined(interview, question)
   }
