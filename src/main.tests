@@ -109,17 +109,35 @@ type Tries = Int where 1 <= it <= 25
 type Knock = tries(Code, count: Tries, is_at_home: Bool) | pause(Seconds)
 type Knocks = List<Knock> where it.size <= 8
 
-fn client_with(code: Code, address: Str) -> TestClient {
+fn join_from(address: Str, code: Code, login: Str) -> Reply {
   client = anonymous().with_header("X-Forwarded-For", address)
   match code {
-    :right => client.with_header("Join-Code", join_code)
-    :wrong => client.with_header("Join-Code", "4821")
-    :missing => client
-    :twice => TestClient {
-      ..client,
-      headers: client.headers + [("Join-Code", "4821"), ("Join-Code", join_code)],
+    :right => client.with_header("Join-Code", join_code).post("/join", login)
+    :wrong => client.with_header("Join-Code", "4821").post("/join", login)
+    :missing => client.post("/join", login)
+    // A client sends only one header of each name.
+    :twice => {
+      lines = [
+        "POST /join HTTP/1.1",
+        "Host: 127.0.0.1",
+        "X-Forwarded-For: {address}",
+        "Join-Code: 4821",
+        "Join-Code: {join_code}",
+        "Content-Type: application/json",
+        "Content-Length: {login.size}",
+      ]
+
+      replies = scenarios.write("twice", "{lines.join("\r\n")}\r\n\r\n{login}", 10ms)
+      scenarios.close("twice")
+      replies[0]
     }
   }
+}
+
+test "a code that's sent twice is a wrong one, even if one of the two is right" {
+  with_join_code(() => {
+    expect is_uninvited(join_from("192.0.2.0", :twice, anns_login))
+  })
 }
 
 test "whatever each address sends and whenever, it learns of a code only while it has a guess" (
@@ -136,7 +154,7 @@ test "whatever each address sends and whenever, it learns of a code only while i
         :pause(seconds) => wait(1s * seconds)
         :tries(code, count, is_at_home) => for _ in 0..count {
           (place, now) = (Int(is_at_home), Moment.from_ms(checkpoint().at))
-          reply = client_with(code, "192.0.2.{place}").post("/join", login_of("member{members}"))
+          reply = join_from("192.0.2.{place}", code, login_of("member{members}"))
           if whole_at[place] > now + 3m * 19 {
             expect is_slowed(reply)
           } else if code is :right {
