@@ -104,6 +104,12 @@ test "an address has 20 wrong codes, and then can't join until it has regained o
   })
 }
 
+// A request takes a few milliseconds, so one that's sent right at `limit` could fall on either side.
+fn is_before(limit: Moment) -> Bool {
+  if limit - 20ms < Moment.from_ms(checkpoint().at) < limit + 20ms { wait(40ms) }
+  Moment.from_ms(checkpoint().at) < limit
+}
+
 type Code = right | wrong | missing | twice
 type Tries = Int where 1 <= it <= 25
 type Knock = tries(Code, count: Tries, is_at_home: Bool) | pause(Seconds)
@@ -153,9 +159,11 @@ test "whatever each address sends and whenever, it learns of a code only while i
       match knock {
         :pause(seconds) => wait(1s * seconds)
         :tries(code, count, is_at_home) => for _ in 0..count {
-          (place, now) = (Int(is_at_home), Moment.from_ms(checkpoint().at))
+          place = Int(is_at_home)
+          has_no_guess = is_before(whole_at[place] - 3m * 19)
+          now = Moment.from_ms(checkpoint().at)
           reply = join_from("192.0.2.{place}", code, login_of("member{members}"))
-          if whole_at[place] > now + 3m * 19 {
+          if has_no_guess {
             expect is_slowed(reply)
           } else if code is :right {
             expect reply.status() == 200  // So no refusal has taken the name.
@@ -1791,11 +1799,11 @@ fn Witness.send(self, question: Str, guess: Guess, uses_key: Bool) -> Reply {
 
 // Sends every guess at every step but the question being asked.
 fn Witness.check_guesses(self) {
-  is_recent = Moment.from_ms(checkpoint().at) < @at + 5m
   for question in ["income", "tax", "note", "end", "zz"] {
     if question == @step() and question != "end" { continue }
     for guess in Guess.all {
       for uses_key in [false, true] {
+        is_recent = is_before(@at + 5m)
         reply = @send(question, guess, uses_key)
         if @step() == "end" and not is_recent {
           expect is_expired(reply)
