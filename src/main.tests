@@ -104,7 +104,8 @@ test "an address has 20 wrong codes, and then can't join until it has regained o
   })
 }
 
-// A request takes a few milliseconds, so one that's sent right at `limit` could fall on either side.
+// A request takes a few milliseconds, so one that's sent right at `limit` could fall on either
+// side.
 fn is_before(limit: Moment) -> Bool {
   if limit - 20ms < Moment.from_ms(checkpoint().at) < limit + 20ms { wait(40ms) }
   Moment.from_ms(checkpoint().at) < limit
