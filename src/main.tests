@@ -10,8 +10,8 @@ import server/scenarios {
 }
 import server/two_worlds
 import ./samples {
-  bus_and_train, censuses, commutes, earnings, form_of, long_form, pets, sensitive, travel,
-  travel_with, vouched, wide_form,
+  bus_and_train, car, censuses, commutes, consent, earnings, earnings_with, long_form, owners, pets,
+  reliability, sensitive, tiny, transit, travel, travel_with, vouched, wide_form,
 }
 import ./trend { TrendView }
 
@@ -433,24 +433,6 @@ test "a question that quotes a redefined one isn't taken to be the same question
   })
 }
 
-// Asks `mode`, which has these choices, and then a question that quotes it. So does the ending.
-fn reliability(choices: [Str]) -> Text {
-  form = `
-    {
-      "start": "mode",
-      "questions": {
-        "mode": {"text": "How do you get to work?", "choices": [CHOICES], "next": "happy"},
-        "happy": {"text": "How reliable is {{mode}}?", "next": "end"}
-      },
-      "endings": {"end": "Enjoy the {{mode}}."}
-    }
-    `
-
-  form.replace("CHOICES", choices.join(","))
-}
-
-const car: Str = `{"id": "car", "label": "Car"}`
-const transit: Str = `{"id": "transit", "label": "Transit"}`
 const happy_is_in_doubt: Str = `[{"problem":"redefined_quote","question":"happy"}]`
 
 test "a question that quotes a split choice has to say whether it's comparable" {
@@ -1264,22 +1246,6 @@ test "an export has a row for each finished response, and a column for each seri
   })
 }
 
-const consent: Str = `
-  {
-    "start": "consent",
-    "questions": {
-      "consent": {
-        "text": "May we ask?",
-        "choices": [{"id": "yes", "label": "Yes"}, {"id": "no", "label": "No"}],
-        "jumps": [{"question": "consent", "choices": ["no"], "to": "out"}],
-        "next": "note"
-      },
-      "note": {"text": "Anything else?", "next": "end"}
-    },
-    "endings": {"end": "Thank you.", "out": "Goodbye."}
-  }
-  `
-
 test "an export has each response's ending, and its words as they were typed" {
   with_server(() => {
     study = new_study()
@@ -1925,27 +1891,6 @@ test "a question that's made optional stays required for whoever has begun" {
   })
 }
 
-// Only those who decline `pet` reach `end`.
-const owners: Str = `
-  {
-    "start": "pet",
-    "questions": {
-      "pet": {
-        "text": "Which pet?", "optional": true,
-        "choices": [{"id": "cat", "label": "Cat"}, {"id": "dog", "label": "Dog"}],
-        "next": "age"
-      },
-      "age": {
-        "text": "Age?",
-        "choices": [{"id": "young", "label": "Young"}, {"id": "old", "label": "Old"}],
-        "jumps": [{"question": "pet", "choices": ["cat", "dog"], "to": "owner"}],
-        "next": "end"
-      }
-    },
-    "endings": {"owner": "Enjoy your pet.", "end": "Thank you."}
-  }
-  `
-
 test "a later jump on a declined question doesn't apply, and what that leads to is connected" {
   with_server(() => {
     study = new_study()
@@ -1961,17 +1906,6 @@ test "a later jump on a declined question doesn't apply, and what that leads to 
 }
 
 const earnings_questions: List<Text> = ["income", "tax", "note"]
-
-// `optional` says which of the three are. After the first edition, each is said to be comparable.
-fn earnings_with(optional: [Bool; 3], is_first: Bool) -> Text {
-  var form = form_of(earnings)
-  for at, id in form.questions.keys() {
-    form.questions[id].optional = optional[at]
-    if not is_first { form.questions[id].comparable = true }
-  }
-
-  json.encode(form)
-}
 
 // What a respondent tries at one question. `last` picks the last choice, where there are any.
 type Attempt = decline | first | last
@@ -2054,24 +1988,6 @@ test "whatever fails, an accepted answer is kept, and a retry isn't counted twic
     expect map.int_at("questions.0.groups.2.total") == 2
   })
 }
-
-// Each word in a scene is tried in each input of each route, so this has as few as it can.
-// Answering "a" finishes a response, and "b" doesn't.
-const tiny: Str = `
-  {
-    "start": "a",
-    "questions": {
-      "a": {
-        "text": "a",
-        "choices": [{"id": "a", "label": "a"}, {"id": "b", "label": "b"}],
-        "jumps": [{"question": "a", "choices": ["a"], "to": "end"}],
-        "next": "b"
-      },
-      "b": {"text": "b", "next": "end"}
-    },
-    "endings": {"end": "end"}
-  }
-  `
 
 // A questionnaire with two editions, whose lead is its whole team.
 fn tiny_study(name: Str) -> Study {

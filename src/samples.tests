@@ -167,6 +167,93 @@ pub const earnings: Str = `
   }
   `
 
+// Asks `mode`, which has these choices, and then a question that quotes it. So does the ending.
+pub fn reliability(choices: [Str]) -> Text {
+  form = `
+    {
+      "start": "mode",
+      "questions": {
+        "mode": {"text": "How do you get to work?", "choices": [CHOICES], "next": "happy"},
+        "happy": {"text": "How reliable is {{mode}}?", "next": "end"}
+      },
+      "endings": {"end": "Enjoy the {{mode}}."}
+    }
+    `
+
+  form.replace("CHOICES", choices.join(","))
+}
+
+pub const car: Str = `{"id": "car", "label": "Car"}`
+pub const transit: Str = `{"id": "transit", "label": "Transit"}`
+
+// Whoever answers "no" goes straight to an ending of their own.
+pub const consent: Str = `
+  {
+    "start": "consent",
+    "questions": {
+      "consent": {
+        "text": "May we ask?",
+        "choices": [{"id": "yes", "label": "Yes"}, {"id": "no", "label": "No"}],
+        "jumps": [{"question": "consent", "choices": ["no"], "to": "out"}],
+        "next": "note"
+      },
+      "note": {"text": "Anything else?", "next": "end"}
+    },
+    "endings": {"end": "Thank you.", "out": "Goodbye."}
+  }
+  `
+
+// Only those who decline `pet` reach `end`.
+pub const owners: Str = `
+  {
+    "start": "pet",
+    "questions": {
+      "pet": {
+        "text": "Which pet?", "optional": true,
+        "choices": [{"id": "cat", "label": "Cat"}, {"id": "dog", "label": "Dog"}],
+        "next": "age"
+      },
+      "age": {
+        "text": "Age?",
+        "choices": [{"id": "young", "label": "Young"}, {"id": "old", "label": "Old"}],
+        "jumps": [{"question": "pet", "choices": ["cat", "dog"], "to": "owner"}],
+        "next": "end"
+      }
+    },
+    "endings": {"owner": "Enjoy your pet.", "end": "Thank you."}
+  }
+  `
+
+// `optional` says which of `earnings`' questions are. After the first edition, each is said to be
+// comparable.
+pub fn earnings_with(optional: [Bool; 3], is_first: Bool) -> Text {
+  var form = form_of(earnings)
+  for at, id in form.questions.keys() {
+    form.questions[id].optional = optional[at]
+    if not is_first { form.questions[id].comparable = true }
+  }
+
+  json.encode(form)
+}
+
+// The searches try each word of a scene in each input of each route, so this has as few as it can.
+// Answering "a" finishes a response, and "b" doesn't.
+pub const tiny: Str = `
+  {
+    "start": "a",
+    "questions": {
+      "a": {
+        "text": "a",
+        "choices": [{"id": "a", "label": "a"}, {"id": "b", "label": "b"}],
+        "jumps": [{"question": "a", "choices": ["a"], "to": "end"}],
+        "next": "b"
+      },
+      "b": {"text": "b", "next": "end"}
+    },
+    "endings": {"end": "end"}
+  }
+  `
+
 // 500 questions in a row, from "0" to "499". Each has `fields`, except for the first.
 pub fn long_form(fields: Str) -> Text {
   questions = List.filled_by(500, i => {
