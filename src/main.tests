@@ -19,6 +19,56 @@ with scenarios
 
 fn with_server(scenario: fn()) { scenarios.run(main, scenario) }
 
+// Kills the server, and starts it again on the same disk.
+fn restart() {
+  kill()
+  start([])
+}
+
+fn server_time() -> Moment { Moment.from_ms(checkpoint().at) }
+
+// A request takes a few milliseconds, so one that's sent right at `limit` could fall on either
+// side.
+fn is_before(limit: Moment) -> Bool {
+  if limit - 20ms < server_time() < limit + 20ms { wait(40ms) }
+  server_time() < limit
+}
+
+type Seconds = Int where 0 <= it <= 300
+
+// What may happen between two requests.
+type Interlude = pause(Seconds) | restart
+
+fn Interlude.pass(self) {
+  match self {
+    :pause(seconds) => wait(1s * seconds)
+    :restart => restart()
+  }
+}
+
+// Each is named for its `error` code.
+table Refusal      | status: Int | message: Str {
+  not_invited      | 403         | "Joining needs the right Join-Code."
+  stale_revision   | 409         | "The draft has changed since that revision."
+  full             | 409         | "This questionnaire is taking no more responses."
+  not_offered      | 400         | "The question doesn't offer that answer."
+  wrong_question   | 409         | "That isn't the question being asked."
+  already_answered | 409         | "That question has a different answer."
+  expired          | 410         | "This link has expired."
+}
+
+// The whole body has to match, since anything more in it could give an answer away.
+fn refusal(reply: Reply) -> Refusal? {
+  Refusal.all.first_where(it => {
+    body = json.object().put("error", it.name).put("message", it.message).finish()
+    reply.status() == it.status and reply.body == body
+  })
+}
+
+fn login_of(name: Str) -> Text {
+  json.object().put("name", name).put("password", "a long password").finish()
+}
+
 fn sign_up(name: Str) -> TestClient {
   as_user(name).with_login(anonymous().post("/join", "name={name}&password={name}+password", :form))
 }
@@ -33,32 +83,28 @@ test "a member creates a questionnaire, and a guest can't" {
 }
 
 const join_code = "fieldwork-2027"
-const anns_login: Str = `{"name":"ann","password":"a long password"}`
 
 fn with_join_code(scenario: fn()) {
   scenarios.run(main, settings: ["JOIN_CODE={join_code}"], scenario)
 }
 
 fn join_with(code: Str) -> Reply {
-  anonymous().with_header("Join-Code", code).post("/join", anns_login)
-}
-
-fn is_uninvited(reply: Reply) -> Bool {
-  reply.status() == 403 and reply.text_at("error") == "not_invited"
+  anonymous().with_header("Join-Code", code).post("/join", login_of("ann"))
 }
 
 test "joining needs the join code, which goes nowhere, and logging in doesn't" {
   with_join_code(() => {
     since = checkpoint()
-    expect is_uninvited(anonymous().post("/join", anns_login))
-    expect is_uninvited(join_with("fieldwork"))
-    expect anonymous().post("/login", anns_login).status() == 401
+    expect refusal(anonymous().post("/join", login_of("ann"))) == :not_invited
+    expect refusal(join_with("fieldwork")) == :not_invited
+    expect anonymous().post("/login", login_of("ann")).status() == 401
 
     expect join_with(join_code).text_at("name") == "ann"
-    expect is_uninvited(join_with("fieldwork"))  // A stranger isn't told that the name is taken.
-    kill()
-    start([])
-    ann = as_user("ann").with_login(anonymous().post("/login", anns_login))
+
+    // A stranger isn't told that the name is taken.
+    expect refusal(join_with("fieldwork")) == :not_invited
+    restart()
+    ann = as_user("ann").with_login(anonymous().post("/login", login_of("ann")))
     expect ann.get("/questionnaires").status() == 200
     expect since.places_reached("fieldwork").is_empty()
     expect count_writes_containing("fieldwork") == 0
@@ -69,22 +115,21 @@ test "no part of the join code will do, and nor will anything that contains it" 
   with_join_code(() => {
     for at in 0..join_code.size {
       (head, tail) = (join_code[..at], join_code[at + 1..])
-      for wrong in ["{head}", "{tail}", "{head}x{tail}"] { expect is_uninvited(join_with(wrong)) }
+      for wrong in ["{head}", "{tail}", "{head}x{tail}"] {
+        expect refusal(join_with(wrong)) == :not_invited
+      }
+
       wait(3m * 3)  // for those guesses to come back
     }
 
     for wrong in ["{join_code}x", "x, {join_code}", join_code.upper_ascii()] {
-      expect is_uninvited(join_with(wrong))
+      expect refusal(join_with(wrong)) == :not_invited
     }
   })
 }
 
 fn is_slowed(reply: Reply) -> Bool {
   reply.status() == 429 and reply.header("retry-after").to_int() is some(1..=180)
-}
-
-fn login_of(name: Str) -> Text {
-  json.object().put("name", name).put("password", "a long password").finish()
 }
 
 test "an address has 20 wrong codes, and then can't join until it has regained one" {
@@ -94,7 +139,8 @@ test "an address has 20 wrong codes, and then can't join until it has regained o
     expect joins.all(reply => reply.status() == 200)
 
     guesses = tasks.map_index(30, i => join_with("{i}"))
-    expect guesses.count(is_uninvited) == 20 and guesses.count(is_slowed) == 10
+    expect guesses.count(reply => refusal(reply) == :not_invited) == 20
+      and guesses.count(is_slowed) == 10
     expect is_slowed(invited.post("/join", login_of("eve")))
     expect anonymous().post("/login", login_of("eve")).status() == 401
     expect anonymous().post("/login", login_of("member0")).status() == 200
@@ -102,13 +148,6 @@ test "an address has 20 wrong codes, and then can't join until it has regained o
     wait(3m)
     expect invited.post("/join", login_of("eve")).text_at("name") == "eve"
   })
-}
-
-// A request takes a few milliseconds, so one that's sent right at `limit` could fall on either
-// side.
-fn is_before(limit: Moment) -> Bool {
-  if limit - 20ms < Moment.from_ms(checkpoint().at) < limit + 20ms { wait(40ms) }
-  Moment.from_ms(checkpoint().at) < limit
 }
 
 type Code = right | wrong | missing | twice
@@ -143,7 +182,7 @@ fn join_from(address: Str, code: Code, login: Str) -> Reply {
 
 test "a code that's sent twice is a wrong one, even if one of the two is right" {
   with_join_code(() => {
-    expect is_uninvited(join_from("192.0.2.0", :twice, anns_login))
+    expect refusal(join_from("192.0.2.0", :twice, login_of("ann"))) == :not_invited
   })
 }
 
@@ -162,7 +201,7 @@ test "whatever each address sends and whenever, it learns of a code only while i
         :tries(code, count, is_at_home) => for _ in 0..count {
           place = Int(is_at_home)
           has_no_guess = is_before(whole_at[place] - 3m * 19)
-          now = Moment.from_ms(checkpoint().at)
+          now = server_time()
           reply = join_from("192.0.2.{place}", code, login_of("member{members}"))
           if has_no_guess {
             expect is_slowed(reply)
@@ -170,7 +209,7 @@ test "whatever each address sends and whenever, it learns of a code only while i
             expect reply.status() == 200  // So no refusal has taken the name.
             members += 1
           } else {
-            expect is_uninvited(reply)
+            expect refusal(reply) == :not_invited
             whole_at[place] = max(whole_at[place], now) + 3m
           }
         }
@@ -253,14 +292,15 @@ test "a member whose name is an email address is demoted and removed" {
   })
 }
 
-fn join_as(name: Str) -> Reply { anonymous().post("/join", login_of(name)) }
-
 test "a name that no team route could reach can't join, and any other is added and removed" {
   with_server(() => {
     study = solo_study(sign_up("ann"))
-    for name in ["a/b", "a/b@example.org", ".", ".."] { expect join_as(name).status() == 400 }
+    for name in ["a/b", "a/b@example.org", ".", ".."] {
+      expect anonymous().post("/join", login_of(name)).status() == 400
+    }
+
     for name in ["a+b@example.org", "É@example.org", "a@b@c", "@dan", "a%40b", "a b?#", "..."] {
-      expect join_as(name).status() == 200
+      expect anonymous().post("/join", login_of(name)).status() == 200
       path = "{study.path}/team/{name.percent_encode()}"
       expect study.lead.put(path, `{"role":"lead"}`).text_at("name") == name
       expect study.lead.delete(path).status() == 204
@@ -347,8 +387,7 @@ test "a lead publishes an edition, which outlasts a crash and later drafts" {
       expect other.post("{study.path}/editions", approval_of(study.revision())).status() == 403
     }
 
-    kill()
-    start([])
+    restart()
     expect study.author.get("{study.path}/editions").int_at("editions.size") == 1
     expect study.author.get("{study.path}/editions/1").contains("get to work")
     expect study.author.get("{study.path}/editions/2").status() == 404
@@ -372,7 +411,7 @@ test "a lead's approval publishes only the revision that it names" {
     }
 
     reply = study.lead.post("{study.path}/editions", approval_of(each(0, 1, 3)))
-    expect reply.status() == 409 and reply.text_at("error") == "stale_revision"
+    expect refusal(reply) == :stale_revision
     expect study.lead.post("{study.path}/editions", approval_of(2)).int_at("edition") == 1
   })
 }
@@ -423,9 +462,9 @@ test "a question that quotes a redefined one isn't taken to be the same question
     study = new_study()
     expect study.publish(travel).status() == 201
     holiday = travel.replace(`get to work?"`, `go on holiday?", "comparable": false`)
-    refusal = study.publish(holiday)
-    expect refusal.status() == 422
-    expect refusal.json_at("problems") == happy_is_in_doubt
+    refused = study.publish(holiday)
+    expect refused.status() == 422
+    expect refused.json_at("problems") == happy_is_in_doubt
 
     (said, status) = each(("true", "comparable"), ("false", "redefined"))
     expect study.publish(holiday.replace(`that?"`, `that?", "comparable": ` + said)).status() == 201
@@ -440,8 +479,8 @@ test "a question that quotes a split choice has to say whether it's comparable" 
     study = new_study()
     expect study.publish(reliability([car, transit])).status() == 201
     split = reliability([car, bus_and_train])
-    refusal = study.publish(split)
-    expect refusal.status() == 422 and refusal.json_at("problems") == happy_is_in_doubt
+    refused = study.publish(split)
+    expect refused.status() == 422 and refused.json_at("problems") == happy_is_in_doubt
 
     (said, status) = each(("true", "comparable"), ("false", "redefined"))
     expect study.publish(split.replace(`}}?"`, `}}?", "comparable": ` + said)).status() == 201
@@ -473,12 +512,12 @@ test "a question is shown as optional only if it is, and stays so in the next dr
     study = new_study()
     expect study.publish(earnings).status() == 201
     for part in ["editions/1", "draft"] {
-      shown = study.author.get("{study.path}/{part}")
+      reply = study.author.get("{study.path}/{part}")
       for id in ["income", "note"] {
-        expect shown.json_at("form.questions.{id}.optional") == "true"
+        expect reply.json_at("form.questions.{id}.optional") == "true"
       }
 
-      expect not shown.json_at("form.questions.tax").contains("optional")
+      expect not reply.json_at("form.questions.tax").contains("optional")
     }
 
     expect study.problems() == "[]"
@@ -496,10 +535,10 @@ test "a question can't be made optional while everyone is quoted its answer" {
   with_server(() => {
     study = new_study()
     expect study.publish(sensitive).status() == 201
-    refusal =
+    refused =
       study.publish(sensitive.replace(`name?"`, `name?", "optional": true, "comparable": true`))
-    expect refusal.status() == 422
-      and refusal.json_at("problems")
+    expect refused.status() == 422
+      and refused.json_at("problems")
         == `[{"problem":"skippable_quote","quoted":"name","steps":["end"],`
           + `"route":["name","drugs","more","end"]}]`
   })
@@ -510,30 +549,65 @@ fn Study.problems(self) -> Text { @author.get("{@path}/draft").json_at("problems
 // A respondent, with the path of their response.
 data Respondent { path: Text }
 
+fn Study.try_to_begin(self) -> Reply { anonymous().post("{@path}/responses", "") }
+
 fn Study.begin(self) -> Respondent {
   token = @try_to_begin().text_at("token")
   Respondent { path: "/responses/{token}" }
 }
 
+fn Respondent.look(self) -> Reply { anonymous().get(@path) }
+
+// `answer` is the request's body, and `key` its idempotency key.
+fn Respondent.send(self, question: Str, answer: Str, key: Str? = none) -> Reply {
+  var client = anonymous()
+  if key is some(text) { client = client.with_header("idempotency-key", text) }
+  client.put("{@path}/answers/{question}", answer)
+}
+
 fn Respondent.choose(self, question: Str, choice: Str) -> Reply {
-  anonymous().put("{@path}/answers/{question}", "\{\"choice\":\"{choice}\"}")
+  @send(question, json.object().put("choice", choice).finish())
+}
+
+fn Respondent.decline(self, question: Str) -> Reply { @send(question, `{"decline":true}`) }
+
+// Answers the questions as they come, each with a choice or in the respondent's own words.
+fn Respondent.say(self, answers: [Str]) {
+  var prompt = @look()
+  for answer in answers {
+    kind = if prompt.int_at("choices.size") == 0 { "text" } else { "choice" }
+    prompt = @send(prompt.text_at("step"), json.object().put(kind, answer).finish())
+    expect prompt.status() == 200
+  }
+}
+
+// Finishes `travel`, by any `mode` but the car.
+fn Respondent.finish(self, mode: Str) {
+  expect @choose("mode", mode).status() == 200
+  expect @choose("happy", "yes").text_at("finished") == "true"
+}
+
+// The step that a respondent is shown, as in "tax", "note optional" or "end finished".
+fn shown(reply: Reply) -> Text {
+  expect reply.status() == 200
+  marks = ["optional", "finished"].filter(mark => json.decode<Bool>(reply.json_at(mark)))
+  reply.text_at("step") + marks.map(mark => " {mark}").join("")
 }
 
 test "a respondent finishes the edition that they began" {
   with_server(() => {
     study = new_study()
-    expect anonymous().post("{study.path}/responses", "").status() == 404
+    expect study.try_to_begin().status() == 404
     expect study.publish(travel).status() == 201
     early = study.begin()
     expect early.choose("mode", "car").text_at("text") == "Where do you park?"
 
     expect study.publish(travel.replace("parking", "garage").replace("Thank you", "Bye")).status()
       == 201
-    kill()
-    start([])
+    restart()
     expect study.begin().choose("mode", "car").text_at("step") == "garage"
-    expect anonymous().get(early.path).text_at("step") == "parking"
-    expect anonymous().put("{early.path}/answers/parking", `{"text":"Here"}`).status() == 200
+    expect early.look().text_at("step") == "parking"
+    expect early.send("parking", `{"text":"Here"}`).status() == 200
     expect early.choose("happy", "no").body
       == `{"edition":1,"step":"end","text":"Thank you.","choices":[],"finished":true,"optional":false}`
   })
@@ -544,15 +618,15 @@ test "an answer has to fit the question being asked, and can be repeated but not
     study = new_study()
     expect study.publish(travel).status() == 201
     respondent = study.begin()
-    expect respondent.choose("happy", "yes").text_at("error") == "wrong_question"
-    expect respondent.choose("mode", "yes").text_at("error") == "not_offered"
+    expect refusal(respondent.choose("happy", "yes")) == :wrong_question
+    expect refusal(respondent.choose("mode", "yes")) == :not_offered
     for _ in 0..2 {
       expect respondent.choose("mode", "walk").text_at("step") == "happy"
     }
 
-    expect respondent.choose("mode", "car").text_at("error") == "already_answered"
+    expect refusal(respondent.choose("mode", "car")) == :already_answered
     expect respondent.choose("happy", "yes").text_at("step") == "walker"
-    expect respondent.choose("walker", "yes").text_at("error") == "wrong_question"
+    expect refusal(respondent.choose("walker", "yes")) == :wrong_question
     expect anonymous().get("/responses/guess").status() == 404
   })
 }
@@ -568,25 +642,19 @@ test "of two different answers sent at once, only one is taken" {
 
     expect statuses.sorted() == [200, 409]
     expected = if statuses[0] == 200 { "parking" } else { "happy" }
-    expect anonymous().get(respondent.path).text_at("step") == expected
+    expect respondent.look().text_at("step") == expected
   })
 }
-
-fn Respondent.look(self) -> Reply { anonymous().get(@path) }
 
 // Publishes the sensitive form, and answers its first question.
 fn Study.begin_as_sam(self) -> Respondent {
   expect @publish(sensitive).status() == 201
   sam = @begin()
-  expect anonymous().put("{sam.path}/answers/name", `{"text":"Sam"}`).status() == 200
+  expect sam.send("name", `{"text":"Sam"}`).status() == 200
   sam
 }
 
 const thanks = "Thank you, Sam."
-
-fn is_expired(reply: Reply) -> Bool {
-  reply.status() == 410 and reply.body == `{"error":"expired","message":"This link has expired."}`
-}
 
 test "a token expires five minutes after its response finishes, and the answers stay" {
   with_server(() => {
@@ -602,11 +670,11 @@ test "a token expires five minutes after its response finishes, and the answers 
 
     wait(1s)
     for _ in 0..2 {
-      expect is_expired(sam.look())
-      expect is_expired(sam.choose("drugs", "yes")) and is_expired(sam.choose("drugs", "no"))
-      expect is_expired(sam.choose("zz", "yes"))
-      kill()
-      start([])
+      expect refusal(sam.look()) == :expired
+      expect refusal(sam.choose("drugs", "yes")) == :expired
+        and refusal(sam.choose("drugs", "no")) == :expired
+      expect refusal(sam.choose("zz", "yes")) == :expired
+      restart()
     }
 
     listed = study.analyst.get("{study.path}/editions/1/responses")
@@ -634,17 +702,13 @@ fn Respondent.probe(self) -> List<Reply> {
   var replies: List<Reply> = [@look()]
   for question in ["name", "drugs", "more", "zz"] {
     for answer in [`{"choice":"yes"}`, `{"choice":"no"}`, `{"text":"Sam"}`] {
-      for client in [anonymous(), anonymous().with_header("idempotency-key", question)] {
-        replies.push(client.put("{@path}/answers/{question}", answer))
-      }
+      replies += [@send(question, answer), @send(question, answer, key: question)]
     }
   }
 
   replies
 }
 
-type Seconds = Int where 0 <= it <= 300
-type Interlude = pause(Seconds) | restart
 type Interludes = List<Interlude> where it.size <= 4
 
 test "a token's replies stay the same for five minutes, and then are all one refusal" (
@@ -656,40 +720,23 @@ test "a token's replies stay the same for five minutes, and then are all one ref
   with_server(() => {
     sam = new_study().begin_as_sam()
     for question in ["drugs", "more"] {
-      client = if uses_keys {
-        anonymous().with_header("idempotency-key", question)
-      } else {
-        anonymous()
-      }
-
+      key: Text? = if uses_keys { question } else { none }
       answer = if drugs { `{"choice":"yes"}` } else { `{"choice":"no"}` }
-      expect client.put("{sam.path}/answers/{question}", answer).status() == 200
+      expect sam.send(question, answer, key).status() == 200
     }
 
-    finished_at = Moment.from_ms(checkpoint().at)
+    finished_at = server_time()
     _ = sam.probe()  // Any key that will be stored now has been.
     at_first = sam.probe().map(reply => reply.body)
     for interlude in interludes + [:pause(300)] {
-      match interlude {
-        :pause(seconds) => wait(1s * seconds)
-        :restart => {
-          kill()
-          start([])
-        }
-      }
-
-      if Moment.from_ms(checkpoint().at) < finished_at + 5m {
+      interlude.pass()
+      if server_time() < finished_at + 5m {
         expect sam.probe().map(reply => reply.body) == at_first
       } else {
-        expect sam.probe().all(is_expired)
+        expect sam.probe().all(reply => refusal(reply) == :expired)
       }
     }
   })
-}
-
-fn Respondent.finish(self, mode: Str) {
-  expect @choose("mode", mode).status() == 200
-  expect @choose("happy", "yes").text_at("finished") == "true"
 }
 
 fn limit_of(responses: Str) -> Text { "\{\"responses\":{responses}}" }
@@ -726,10 +773,6 @@ test "the team reads the limit on responses, and a lead sets it" {
   })
 }
 
-fn Study.try_to_begin(self) -> Reply { anonymous().post("{@path}/responses", "") }
-
-fn is_full(reply: Reply) -> Bool { reply.status() == 409 and reply.text_at("error") == "full" }
-
 test "nobody begins past the limit, and whoever has begun can finish" {
   set_time_limit(5m)
   with_server(() => {
@@ -740,16 +783,16 @@ test "nobody begins past the limit, and whoever has begun can finish" {
       study.begin()
     })
 
-    expect is_full(study.try_to_begin())
+    expect refusal(study.try_to_begin()) == :full
     study.set_limit(0)
     for respondent in respondents { respondent.finish("walk") }
     expect study.comparison(1, 2).int_at("questions.0.groups.2.total") == 2
 
     study.set_limit(3)
-    kill()
-    start([])
+    restart()
     replies = simulate(only: [], () => tasks.map_index(20, _ => study.try_to_begin()))
-    expect replies.count(reply => reply.status() == 201) == 1 and replies.count(is_full) == 19
+    expect replies.count(reply => reply.status() == 201) == 1
+      and replies.count(reply => refusal(reply) == :full) == 19
   })
 }
 
@@ -768,7 +811,7 @@ test "a questionnaire is only past the limit by its own responses, and once it h
     study.set_limit(0)
     expect study.try_to_begin().status() == 404
     for it in [study, other] { expect it.publish(travel).status() == 201 }
-    expect is_full(study.try_to_begin()) and other.try_to_begin().status() == 201
+    expect refusal(study.try_to_begin()) == :full and other.try_to_begin().status() == 201
 
     study.set_limit(1)
     expect study.try_to_begin().status() == 201
@@ -789,10 +832,9 @@ test "one account can't use up the memory that everyone's answers need" {
       revision += 1
     }
 
-    kill()
-    start([])
-    refusal = greedy.lead.post("{greedy.path}/editions", approval_of(revision))
-    expect refusal.status() == 409 and refusal.contains("no room")
+    restart()
+    refused = greedy.lead.post("{greedy.path}/editions", approval_of(revision))
+    expect refused.status() == 409 and refused.contains("no room")
     expect greedy.save(travel).status() == 200
     expect greedy.begin().choose("0", "a").status() == 200
     expect study.publish(travel).status() == 201
@@ -825,15 +867,12 @@ test "a colleague's editions use up his own quota and the questionnaire's, and n
     for form in [consent, travel] {
       expect small.publish(form).status() == 201
       expect solo_study(ann).publish(large).status() == 201
-      if form == consent {
-        kill()
-        start([])
-      }
+      if form == consent { restart() }
     }
 
     expect bob.put("{taken.path}/team/cyd", `{"role":"lead"}`).status() == 200
-    refusal = cyd.post("{taken.path}/editions", approval_of(revision))
-    expect is_out_of_room(refusal, "This questionnaire")
+    refused = cyd.post("{taken.path}/editions", approval_of(revision))
+    expect is_out_of_room(refused, "This questionnaire")
     expect cyd.delete("{taken.path}/team/bob").status() == 204
 
     own = solo_study(bob)
@@ -1011,10 +1050,7 @@ fn Fieldwork.apply(edit self, action: Action) {
       expect rider.respondent.choose("happy", "yes").int_at("edition") == rider.edition
       rider.is_finished = true
     }
-    :crash => {
-      kill()
-      start([])
-    }
+    :crash => restart()
   }
 }
 
@@ -1077,8 +1113,7 @@ test "a list of responses goes on from its `next` after a restart, and refuses a
     first = study.analyst.get("{path}?limit=2")
     expect first.int_at("responses.size") == 2
     next = first.text_at("next")
-    kill()
-    start([])
+    restart()
     rest = study.analyst.get("{path}?limit=2&from={next}")
     expect rest.int_at("responses.size") == 1 and rest.text_at("responses.0.id") == ids[2]
     expect not rest.body.contains("next")
@@ -1122,23 +1157,11 @@ test "a list of questionnaires goes on from one that I've left, and refuses any 
 
     expect bo.get("/questionnaires?from={next}").status() == 400
     _ = studies[0].hand_over(bo)
-    kill()
-    start([])
+    restart()
     rest = ann.get("/questionnaires?from={next}")
     expect rest.int_at("questionnaires.size") == 1
     expect studies[1].path.ends_with(rest.text_at("questionnaires.0.id"))
   })
-}
-
-// Answers the questions as they come, each with a choice or in the respondent's own words.
-fn Respondent.say(self, answers: [Str]) {
-  var prompt = @look()
-  for answer in answers {
-    kind = if prompt.int_at("choices.size") == 0 { "text" } else { "choice" }
-    body = json.object().put(kind, answer).finish()
-    prompt = anonymous().put("{@path}/answers/{prompt.text_at("step")}", body)
-    expect prompt.status() == 200
-  }
 }
 
 // Publishes three editions of `commutes`, with four finished responses. Returns one more, which was
@@ -1329,8 +1352,7 @@ test "an export's pages join into one file, whatever happens between them" {
 
     if each(false, true) { slow.say(["low", "z"]) }
     expect study.publish(commutes()[3]).status() == 201
-    kill()
-    start([])
+    restart()
     second = study.export(1, 3, "&limit=2&from={first.header("next")}")
     expect first.body + second.body == file and not has_next(second)
   })
@@ -1589,30 +1611,19 @@ test "only a lead or an analyst pools editions, and only those that exist" {
   })
 }
 
-fn Respondent.decline(self, question: Str) -> Reply {
-  anonymous().put("{@path}/answers/{question}", `{"decline":true}`)
-}
-
-// What a respondent is shown, as in "note optional", or else the refusal, as in "400 not_offered".
-fn outcome(reply: Reply) -> Text {
-  if reply.status() != 200 { return "{reply.status()} {reply.text_at("error")}" }
-  marks = ["optional", "finished"].filter(mark => json.decode<Bool>(reply.json_at(mark)))
-  reply.text_at("step") + marks.map(mark => " {mark}").join("")
-}
-
 // Publishes `earnings`. One respondent declines all that they can, and another declines nothing.
 fn Study.run_earnings(self) {
   expect @publish(earnings).status() == 201
   first = @begin()
-  expect outcome(first.look()) == "income optional"
-  expect outcome(first.decline("income")) == "note optional"
-  expect outcome(first.decline("note")) == "end finished"
+  expect shown(first.look()) == "income optional"
+  expect shown(first.decline("income")) == "note optional"
+  expect shown(first.decline("note")) == "end finished"
 
   second = @begin()
-  expect outcome(second.choose("income", "high")) == "tax"
-  expect outcome(second.decline("tax")) == "400 not_offered" and outcome(second.look()) == "tax"
+  expect shown(second.choose("income", "high")) == "tax"
+  expect refusal(second.decline("tax")) == :not_offered and shown(second.look()) == "tax"
   second.say(["yes", "a"])
-  expect outcome(second.look()) == "end finished"
+  expect shown(second.look()) == "end finished"
 }
 
 test "a respondent declines optional questions, which are listed as that, and never counted" {
@@ -1646,11 +1657,9 @@ test "a decline has to be true, and sent alone" {
         bodies += ["\{\"decline\":{value},{answer}}", "\{{answer},\"decline\":{value}}"]
       }
 
-      for body in bodies {
-        expect anonymous().put("{respondent.path}/answers/{question}", body).status() == 400
-      }
+      for body in bodies { expect respondent.send(question, body).status() == 400 }
 
-      expect outcome(respondent.look()) == "{question} optional"
+      expect shown(respondent.look()) == "{question} optional"
       expect respondent.decline(question).status() == 200
     }
   })
@@ -1661,22 +1670,16 @@ test "a decline is for the question being asked, and can be repeated but not cha
     study = new_study()
     expect study.publish(earnings).status() == 201
     (third, fourth) = (study.begin(), study.begin())
-    expect outcome(third.decline("note")) == "409 wrong_question"
-    expect outcome(third.decline("income")) == "note optional"
-    kill()
-    start([])
-    expect outcome(third.decline("income")) == "note optional"
-    expect outcome(third.choose("income", "low")) == "409 already_answered"
+    expect refusal(third.decline("note")) == :wrong_question
+    expect shown(third.decline("income")) == "note optional"
+    restart()
+    expect shown(third.decline("income")) == "note optional"
+    expect refusal(third.choose("income", "low")) == :already_answered
 
-    expect outcome(fourth.choose("income", "low")) == "note optional"
-    expect outcome(fourth.decline("income")) == "409 already_answered"
+    expect shown(fourth.choose("income", "low")) == "note optional"
+    expect refusal(fourth.decline("income")) == :already_answered
     expect study.trend_lines(1, 1)[0] == "income 1-1 first [0]: low [0], high [0]"
   })
-}
-
-fn is_wrong_question(reply: Reply) -> Bool {
-  reply.status() == 409
-    and reply.body == `{"error":"wrong_question","message":"That isn't the question being asked."}`
 }
 
 test "an abandoned link's latest answer can be repeated for five minutes, and no longer" {
@@ -1684,41 +1687,35 @@ test "an abandoned link's latest answer can be repeated for five minutes, and no
     study = new_study()
     expect study.publish(earnings).status() == 201
     me = study.begin()
-    expect outcome(me.decline("income")) == "note optional"
-    kill()
-    start([])
+    expect shown(me.decline("income")) == "note optional"
+    restart()
     wait(4m + 59s)
-    expect outcome(me.decline("income")) == "note optional"
-    expect outcome(me.choose("income", "low")) == "409 already_answered"
+    expect shown(me.decline("income")) == "note optional"
+    expect refusal(me.choose("income", "low")) == :already_answered
 
     wait(1s)
-    expect is_wrong_question(me.decline("income"))
+    expect refusal(me.decline("income")) == :wrong_question
     for (question, choice) in [
       ("income", "low"),
       ("income", "high"),
       ("tax", "yes"),
       ("zz", "yes"),
     ] {
-      expect is_wrong_question(me.choose(question, choice))
+      expect refusal(me.choose(question, choice)) == :wrong_question
     }
 
     wait(day * 7)
-    expect outcome(me.look()) == "note optional"
+    expect shown(me.look()) == "note optional"
     for _ in 0..2 {
-      expect outcome(me.send("note", `{"text":"a"}`)) == "end finished"
+      expect shown(me.send("note", `{"text":"a"}`)) == "end finished"
     }
 
-    expect is_wrong_question(me.decline("income"))
+    expect refusal(me.decline("income")) == :wrong_question
 
     wait(5m)
-    expect is_expired(me.send("note", `{"text":"a"}`)) and is_expired(me.decline("income"))
+    expect refusal(me.send("note", `{"text":"a"}`)) == :expired
+      and refusal(me.decline("income")) == :expired
   })
-}
-
-fn Respondent.send(self, question: Str, answer: Str, key: Str? = none) -> Reply {
-  var client = anonymous()
-  if key is some(text) { client = client.with_header("idempotency-key", text) }
-  client.put("{@path}/answers/{question}", answer)
 }
 
 test "an earlier answer can't be guessed, even with its idempotency key, and nor can a skip" {
@@ -1726,17 +1723,17 @@ test "an earlier answer can't be guessed, even with its idempotency key, and nor
     study = new_study()
     expect study.publish(earnings).status() == 201
     (me, other) = (study.begin(), study.begin())
-    expect outcome(me.send("income", `{"choice":"high"}`, "k")) == "tax"
-    for _ in 0..2 { expect outcome(me.choose("tax", "yes")) == "note optional" }
-    expect outcome(me.choose("tax", "no")) == "409 already_answered"
+    expect shown(me.send("income", `{"choice":"high"}`, "k")) == "tax"
+    for _ in 0..2 { expect shown(me.choose("tax", "yes")) == "note optional" }
+    expect refusal(me.choose("tax", "no")) == :already_answered
     for guess in [`{"choice":"high"}`, `{"choice":"low"}`] {
-      expect is_wrong_question(me.send("income", guess))
-      expect is_wrong_question(me.send("income", guess, "k"))
+      expect refusal(me.send("income", guess)) == :wrong_question
+      expect refusal(me.send("income", guess, "k")) == :wrong_question
     }
 
-    expect outcome(other.choose("income", "low")) == "note optional"
+    expect shown(other.choose("income", "low")) == "note optional"
     wait(5m)
-    for it in [me, other] { expect is_wrong_question(it.choose("tax", "yes")) }
+    for it in [me, other] { expect refusal(it.choose("tax", "yes")) == :wrong_question }
   })
 }
 
@@ -1773,22 +1770,22 @@ fn Witness.check_guesses(self) {
         is_recent = is_before(@at + 5m)
         reply = @send(question, guess, uses_key)
         if @step() == "end" and not is_recent {
-          expect is_expired(reply)
+          expect refusal(reply) == :expired
         } else if is_recent and @said.last() is some((latest, answer)) and latest == question {
           if guess == answer {
             expect reply.status() == 200 and reply.body == @respondent.look().body
           } else {
-            expect outcome(reply) == "409 already_answered"
+            expect refusal(reply) == :already_answered
           }
         } else {
-          expect is_wrong_question(reply)
+          expect refusal(reply) == :wrong_question
         }
       }
     }
   }
 }
 
-type Turn = answer(Attempt, uses_key: Bool) | pause(Seconds) | restart
+type Turn = answer(Attempt, uses_key: Bool) | interlude(Interlude)
 type Turns = List<Turn> where it.size <= 6
 
 table answer_to(question: Str, attempt: Attempt) -> Guess {
@@ -1807,20 +1804,16 @@ test "whatever was answered and whenever, only the latest answer can be told, fo
     study = solo_study(sign_up("ann"))
     expect study.publish(earnings).status() == 201
     var witness = Witness { respondent: study.begin(), at: Moment.epoch() }
-    for turn in turns + [:pause(300)] {
+    for turn in turns + [:interlude(:pause(300))] {
       match turn {
         :answer(attempt, uses_key) => if witness.step() != "end" {
           question = witness.step()
           answer = answer_to(question, attempt)
           expect witness.send(question, answer, uses_key).status() == 200
           witness.said.push((question, answer))
-          witness.at = Moment.from_ms(checkpoint().at)
+          witness.at = server_time()
         }
-        :pause(seconds) => wait(1s * seconds)
-        :restart => {
-          kill()
-          start([])
-        }
+        :interlude(interlude) => interlude.pass()
       }
 
       witness.check_guesses()
@@ -1871,8 +1864,8 @@ test "a question that's made required is reworded, and stays optional for whoeve
         ["redefined: ", "rerouted: yes 1 = yes 0; no 0 = no 0", "comparable: "]
       }
 
-    expect outcome(fifth.decline("income")) == "note optional"
-    expect outcome(study.begin().decline("income")) == "400 not_offered"
+    expect shown(fifth.decline("income")) == "note optional"
+    expect refusal(study.begin().decline("income")) == :not_offered
   })
 }
 
@@ -1884,10 +1877,10 @@ test "a question that's made optional stays required for whoever has begun" {
     optional = earnings.replace(`tax?"`, `tax?", "optional": true, "comparable": true`)
     expect study.publish(optional).status() == 201
     late = study.begin()
-    expect outcome(early.choose("income", "high")) == "tax"
-    expect outcome(late.choose("income", "high")) == "tax optional"
-    expect outcome(early.decline("tax")) == "400 not_offered"
-    expect outcome(late.decline("tax")) == "note optional"
+    expect shown(early.choose("income", "high")) == "tax"
+    expect shown(late.choose("income", "high")) == "tax optional"
+    expect refusal(early.decline("tax")) == :not_offered
+    expect shown(late.decline("tax")) == "note optional"
   })
 }
 
@@ -1899,9 +1892,9 @@ test "a later jump on a declined question doesn't apply, and what that leads to 
     expect study.publish(owners).status() == 201
 
     (owner, other) = (study.begin(), study.begin())
-    expect outcome(owner.choose("pet", "cat")) == "age" and outcome(other.decline("pet")) == "age"
-    expect outcome(owner.choose("age", "young")) == "owner finished"
-    expect outcome(other.choose("age", "young")) == "end finished"
+    expect shown(owner.choose("pet", "cat")) == "age" and shown(other.decline("pet")) == "age"
+    expect shown(owner.choose("age", "young")) == "owner finished"
+    expect shown(other.choose("age", "young")) == "end finished"
   })
 }
 
@@ -1919,7 +1912,7 @@ fn Respondent.attempt(self, attempts: [Attempt; 3], optional: [Bool; 3]) -> List
   var cells: List<Text> = ["", "", ""]
   for at, question in earnings_questions {
     if question == "tax" and cells[0] != "high" { continue }
-    expect outcome(@look()) == if optional[at] { "{question} optional" } else { question }
+    expect shown(@look()) == if optional[at] { "{question} optional" } else { question }
     if attempts[at] is :decline {
       expect @decline(question).status() == if optional[at] { 200 } else { 400 }
       if optional[at] { continue }
@@ -1929,7 +1922,7 @@ fn Respondent.attempt(self, attempts: [Attempt; 3], optional: [Bool; 3]) -> List
     @say([cells[at]])
   }
 
-  expect outcome(@look()) == "end finished"
+  expect shown(@look()) == "end finished"
   cells
 }
 
@@ -1978,9 +1971,7 @@ test "whatever fails, an accepted answer is kept, and a retry isn't counted twic
 
     replies = simulate(() => tasks.map_index(3, i => respondents[i % 2].choose("happy", "yes")))
     for i, reply in replies {
-      if reply.end is :status(200) {
-        expect anonymous().get(respondents[i % 2].path).text_at("step") == "walker"
-      }
+      if reply.end is :status(200) { expect respondents[i % 2].look().text_at("step") == "walker" }
     }
 
     for respondent in respondents { expect respondent.choose("happy", "yes").status() == 200 }
@@ -2018,7 +2009,7 @@ test "neither an author nor an outsider can tell what was answered" {
         () => respondent.choose("a", "a"),
         () => {
           expect respondent.choose("a", "b").status() == 200
-          anonymous().put("{respondent.path}/answers/b", `{"text":"b"}`)
+          respondent.send("b", `{"text":"b"}`)
         },
       )
 
@@ -2063,12 +2054,12 @@ fn set_up_customer(name: Str) -> Customer {
   // The searches copy the first answer of each kind, so each of those has to stay the latest.
   drivers = List.filled_by(5, _ => study.begin())
   for driver in drivers {
-    expect outcome(driver.choose("mode", "car")) == "parking optional"
+    expect shown(driver.choose("mode", "car")) == "parking optional"
   }
 
   words = "\{\"text\":\"Outside {name}'s office\"}"
-  expect outcome(drivers[1].decline("parking")) == "happy"
-  for driver in drivers[2..] { expect outcome(driver.send("parking", words)) == "happy" }
+  expect shown(drivers[1].decline("parking")) == "happy"
+  for driver in drivers[2..] { expect shown(driver.send("parking", words)) == "happy" }
   for driver in drivers[3..] { expect driver.choose("happy", "yes").status() == 200 }
   expect study.begin().look().status() == 200
 
