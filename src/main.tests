@@ -13,65 +13,18 @@ import ./samples {
   bus_and_train, car, censuses, commutes, consent, earnings, earnings_with, long_form, owners, pets,
   reliability, sensitive, tiny, transit, travel, travel_with, vouched, wide_form,
 }
+import ./scenes/support/fieldwork { Action, Actions, Fieldwork, Rider, Vehicle }
+import ./scenes/support/harness {
+  Interlude, Seconds, is_before, login_of, refusal, restart, server_time, sign_up, with_server,
+  with_settings,
+}
+import ./scenes/support/respondent { Attempt, Respondent, shown }
+import ./scenes/support/study {
+  Study, approval_of, edit_of, has_next, new_study, solo_study, summary, tiny_study,
+}
 import ./trend { TrendView }
 
 with scenarios
-
-fn with_server(scenario: fn()) { scenarios.run(main, scenario) }
-
-// Kills the server, and starts it again on the same disk.
-fn restart() {
-  kill()
-  start([])
-}
-
-fn server_time() -> Moment { Moment.from_ms(checkpoint().at) }
-
-// A request takes a few milliseconds, so one that's sent right at `limit` could fall on either
-// side.
-fn is_before(limit: Moment) -> Bool {
-  if limit - 20ms < server_time() < limit + 20ms { wait(40ms) }
-  server_time() < limit
-}
-
-type Seconds = Int where 0 <= it <= 300
-
-// What may happen between two requests.
-type Interlude = pause(Seconds) | restart
-
-fn Interlude.pass(self) {
-  match self {
-    :pause(seconds) => wait(1s * seconds)
-    :restart => restart()
-  }
-}
-
-// Each is named for its `error` code.
-table Refusal      | status: Int | message: Str {
-  not_invited      | 403         | "Joining needs the right Join-Code."
-  stale_revision   | 409         | "The draft has changed since that revision."
-  full             | 409         | "This questionnaire is taking no more responses."
-  not_offered      | 400         | "The question doesn't offer that answer."
-  wrong_question   | 409         | "That isn't the question being asked."
-  already_answered | 409         | "That question has a different answer."
-  expired          | 410         | "This link has expired."
-}
-
-// The whole body has to match, since anything more in it could give an answer away.
-fn refusal(reply: Reply) -> Refusal? {
-  Refusal.all.first_where(it => {
-    body = json.object().put("error", it.name).put("message", it.message).finish()
-    reply.status() == it.status and reply.body == body
-  })
-}
-
-fn login_of(name: Str) -> Text {
-  json.object().put("name", name).put("password", "a long password").finish()
-}
-
-fn sign_up(name: Str) -> TestClient {
-  as_user(name).with_login(anonymous().post("/join", "name={name}&password={name}+password", :form))
-}
 
 test "a member creates a questionnaire, and a guest can't" {
   with_server(() => {
@@ -84,9 +37,7 @@ test "a member creates a questionnaire, and a guest can't" {
 
 const join_code = "fieldwork-2027"
 
-fn with_join_code(scenario: fn()) {
-  scenarios.run(main, settings: ["JOIN_CODE={join_code}"], scenario)
-}
+fn with_join_code(scenario: fn()) { with_settings(["JOIN_CODE={join_code}"], scenario) }
 
 fn join_with(code: Str) -> Reply {
   anonymous().with_header("Join-Code", code).post("/join", login_of("ann"))
@@ -133,7 +84,7 @@ fn is_slowed(reply: Reply) -> Bool {
 }
 
 test "an address has 20 wrong codes, and then can't join until it has regained one" {
-  scenarios.run(main, settings: ["JOIN_CODE=4821"], () => {
+  with_settings(["JOIN_CODE=4821"], () => {
     invited = anonymous().with_header("Join-Code", "4821")
     joins = tasks.map_index(25, i => invited.post("/join", login_of("member{i}")))
     expect joins.all(reply => reply.status() == 200)
@@ -190,7 +141,7 @@ test "whatever each address sends and whenever, it learns of a code only while i
   knocks: Knocks,
 ) {
   set_time_limit(5m)
-  scenarios.run(main, settings: ["JOIN_CODE={join_code}", "STET_BEHIND_PROXY=http"], () => {
+  with_settings(["JOIN_CODE={join_code}", "STET_BEHIND_PROXY=http"], () => {
     // When each address will have all of its guesses again.
     var whole_at = [Moment.epoch(); 2], members = 0
 
@@ -228,29 +179,10 @@ test "with no join code, wrong ones aren't counted" {
 }
 
 test "an empty join code lets anyone join" {
-  scenarios.run(main, settings: ["JOIN_CODE="], () => {
+  with_settings(["JOIN_CODE="], () => {
     expect sign_up("bo").get("/questionnaires").status() == 200
     expect join_with("anything").text_at("name") == "ann"
   })
-}
-
-// A questionnaire's path, and someone in each role on its team.
-data Study { path: Text, lead: TestClient, author: TestClient, analyst: TestClient }
-
-fn new_study(name: Str = "ann") -> Study {
-  lead = sign_up(name)
-  id = lead.post("/questionnaires", "\{\"title\":\"Travel by {name}\"}").text_at("id")
-  path = "/questionnaires/{id}"
-  (author, analyst) = (sign_up("{name}-author"), sign_up("{name}-analyst"))
-  expect lead.put("{path}/team/{name}-author", `{"role":"author"}`).status() == 200
-  expect lead.put("{path}/team/{name}-analyst", `{"role":"analyst"}`).status() == 200
-  Study { path, lead, author, analyst }
-}
-
-// A new questionnaire, whose lead is its whole team.
-fn solo_study(lead: TestClient) -> Study {
-  id = lead.post("/questionnaires", `{"title":"a"}`).text_at("id")
-  Study { path: "/questionnaires/{id}", lead, author: lead, analyst: lead }
 }
 
 test "a lead says who is on the team" {
@@ -321,12 +253,6 @@ test "when two leads step down at once, one stays" {
   })
 }
 
-fn Study.revision(self) -> Int { @lead.get("{@path}/draft").int_at("revision") }
-
-fn edit_of(revision: Int, form: Str) -> Text { "\{\"revision\":{revision},\"form\":{form}}" }
-
-fn Study.save(self, form: Str) -> Reply { @author.put("{@path}/draft", edit_of(@revision(), form)) }
-
 test "an author saves a draft, which an analyst can read but not change" {
   with_server(() => {
     study = new_study()
@@ -370,12 +296,6 @@ test "when two authors save from the same revision, one is told" {
 
     expect statuses.sorted() == [200, 409]
   })
-}
-
-fn approval_of(revision: Int) -> Text { "\{\"revision\":{revision}}" }
-
-fn Study.publish(self, form: Str) -> Reply {
-  @lead.post("{@path}/editions", approval_of(@save(form).int_at("revision")))
 }
 
 test "a lead publishes an edition, which outlasts a crash and later drafts" {
@@ -542,56 +462,6 @@ test "a question can't be made optional while everyone is quoted its answer" {
         == `[{"problem":"skippable_quote","quoted":"name","steps":["end"],`
           + `"route":["name","drugs","more","end"]}]`
   })
-}
-
-fn Study.problems(self) -> Text { @author.get("{@path}/draft").json_at("problems") }
-
-// A respondent, with the path of their response.
-data Respondent { path: Text }
-
-fn Study.try_to_begin(self) -> Reply { anonymous().post("{@path}/responses", "") }
-
-fn Study.begin(self) -> Respondent {
-  token = @try_to_begin().text_at("token")
-  Respondent { path: "/responses/{token}" }
-}
-
-fn Respondent.look(self) -> Reply { anonymous().get(@path) }
-
-// `answer` is the request's body, and `key` its idempotency key.
-fn Respondent.send(self, question: Str, answer: Str, key: Str? = none) -> Reply {
-  var client = anonymous()
-  if key is some(text) { client = client.with_header("idempotency-key", text) }
-  client.put("{@path}/answers/{question}", answer)
-}
-
-fn Respondent.choose(self, question: Str, choice: Str) -> Reply {
-  @send(question, json.object().put("choice", choice).finish())
-}
-
-fn Respondent.decline(self, question: Str) -> Reply { @send(question, `{"decline":true}`) }
-
-// Answers the questions as they come, each with a choice or in the respondent's own words.
-fn Respondent.say(self, answers: [Str]) {
-  var prompt = @look()
-  for answer in answers {
-    kind = if prompt.int_at("choices.size") == 0 { "text" } else { "choice" }
-    prompt = @send(prompt.text_at("step"), json.object().put(kind, answer).finish())
-    expect prompt.status() == 200
-  }
-}
-
-// Finishes `travel`, by any `mode` but the car.
-fn Respondent.finish(self, mode: Str) {
-  expect @choose("mode", mode).status() == 200
-  expect @choose("happy", "yes").text_at("finished") == "true"
-}
-
-// The step that a respondent is shown, as in "tax", "note optional" or "end finished".
-fn shown(reply: Reply) -> Text {
-  expect reply.status() == 200
-  marks = ["optional", "finished"].filter(mark => json.decode<Bool>(reply.json_at(mark)))
-  reply.text_at("step") + marks.map(mark => " {mark}").join("")
 }
 
 test "a respondent finishes the edition that they began" {
@@ -842,13 +712,6 @@ test "one account can't use up the memory that everyone's answers need" {
   })
 }
 
-// Its lead makes `heir` a lead, who then removes them.
-fn Study.hand_over(self, heir: TestClient) -> Study {
-  expect @lead.put("{@path}/team/{heir.name}", `{"role":"lead"}`).status() == 200
-  expect heir.delete("{@path}/team/{@lead.name}").status() == 204
-  Study { path: @path, lead: heir, author: heir, analyst: heir }
-}
-
 fn is_out_of_room(reply: Reply, what: Str) -> Bool {
   reply.status() == 409 and reply.text_at("message").starts_with("{what} is full")
 }
@@ -907,35 +770,6 @@ test "answers to a split choice are counted with both halves, and never with one
   })
 }
 
-fn Study.comparison(self, from: Int, to: Int) -> Reply {
-  @analyst.get("{@path}/comparison?from={from}&to={to}")
-}
-
-// One question of a map, as in "comparable: car 0 = car 1 (1); transit 2 = bus 1, train 0 (3)".
-fn summary(map: Reply, question: Int) -> Text {
-  at = "questions.{question}"
-  groups = List.filled_by(map.int_at("{at}.groups.size"), i => {
-    group = "{at}.groups.{i}"
-    total = if map.json_at(group).contains("total") {
-      " ({map.int_at("{group}.total")})"
-    } else {
-      ""
-    }
-
-    "{counts(map, "{group}.from")} = {counts(map, "{group}.to")}{total}"
-  })
-
-  "{map.text_at("{at}.status")}: {groups.join("; ")}"
-}
-
-fn counts(map: Reply, at: Str) -> Text {
-  choices = List.filled_by(map.int_at("{at}.size"), i => {
-    "{map.text_at("{at}.{i}.id")} {map.int_at("{at}.{i}.count")}"
-  })
-
-  choices.join(", ")
-}
-
 test "a map follows the editions in between, and counts only the two that were asked for" {
   with_server(() => {
     study = new_study()
@@ -984,23 +818,6 @@ test "a question that's redefined has no counts across that edition, and has the
   })
 }
 
-// Each respondent takes the bus or the train. An edition may or may not tell those apart.
-type Vehicle = bus | train
-type Action = publish(is_split: Bool) | begin(Vehicle) | finish(respondent: u8) | crash
-type Actions = List<Action> where it.size <= 16
-
-data Rider { respondent: Respondent, edition: Int, vehicle: Vehicle, is_finished: Bool = false }
-
-fn transit_form(was_split: Bool, is_split: Bool) -> Text {
-  match (was_split, is_split) {
-    (false, false) => travel
-    (false, true) => vouched(travel_with(bus_and_train))
-    (true, true) => travel_with(bus_and_train.replace(`, "was": ["transit"]`, ""))
-    (true, false) =>
-      vouched(travel.replace(`"Bus or train"`, `"Bus or train", "was": ["bus", "train"]`))
-  }
-}
-
 // The summary that the map should have. `splits` says which editions tell bus and train apart.
 fn expected_modes(splits: [Bool], riders: [Rider], from: Int, to: Int) -> Text {
   always_split = splits[from - 1..to].all(is_split => is_split)
@@ -1018,40 +835,6 @@ fn expected_modes(splits: [Bool], riders: [Rider], from: Int, to: Int) -> Text {
   })
 
   "comparable: car 0 = car 0 (0); {lines.join("; ")}; walk 0 = walk 0 (0)"
-}
-
-// A study of `travel`, with a plain list of who answered what.
-data Fieldwork { study: Study, splits: List<Bool> = [false], riders: List<Rider> = [] }
-
-fn Fieldwork.new(actions: [Action]) -> Fieldwork {
-  var work = Fieldwork { study: new_study() }
-  expect work.study.publish(travel).status() == 201
-  for action in actions { work.apply(action) }
-
-  work
-}
-
-fn Fieldwork.apply(edit self, action: Action) {
-  was_split = @splits[@splits.size - 1]
-  match action {
-    :publish(is_split) => {
-      expect @study.publish(transit_form(was_split, is_split)).status() == 201
-      @splits.push(is_split)
-    }
-    :begin(vehicle) => {
-      respondent = @study.begin()
-      mode = if was_split { vehicle.name } else { "transit" }
-      expect respondent.choose("mode", mode).status() == 200
-      @riders.push(Rider { respondent, edition: @splits.size, vehicle })
-    }
-    // They may have finished already.
-    :finish(pick) => if not @riders.is_empty() {
-      edit rider = @riders[Int(pick) % @riders.size]
-      expect rider.respondent.choose("happy", "yes").int_at("edition") == rider.edition
-      rider.is_finished = true
-    }
-    :crash => restart()
-  }
 }
 
 test "every map agrees with a plain list of who answered what" (actions: Actions) {
@@ -1164,72 +947,11 @@ test "a list of questionnaires goes on from one that I've left, and refuses any 
   })
 }
 
-// Publishes three editions of `commutes`, with four finished responses. Returns one more, which was
-// begun before them all.
-fn Study.run_commutes(self) -> Respondent {
-  forms = commutes()
-  expect @publish(forms[0]).status() == 201
-  slow = @begin()
-  slow.say(["transit"])
-  @begin().say(["transit", "high", "a"])
-  expect @publish(forms[1]).status() == 201
-  @begin().say(["bus", "low", "b"])
-  @begin().say(["car", "c"])
-  expect @publish(forms[2]).status() == 201
-  @begin().say(["train", "high", "d"])
-  slow
-}
-
 // Publishes the other two, and answers the first of them.
 fn Study.reroute_commutes(self) {
   expect @publish(commutes()[3]).status() == 201
   @begin().say(["train", "low", "e"])
   expect @publish(commutes()[4]).status() == 201
-}
-
-fn Study.trend(self, first: Int, last: Int) -> Reply {
-  @analyst.get("{@path}/trend?first={first}&last={last}")
-}
-
-// A line for each series, as in "fare 2-3 first [1, 1]: low [1, 0], high [0, 1]".
-fn Study.trend_lines(self, first: Int, last: Int) -> List<Text> {
-  json.decode<TrendView>(@trend(first, last).body).questions.flat_map(listed => {
-    listed.series.map(it => {
-      groups = it.groups.map(group => "{group.code} {group.counts}").join(", ")
-      "{listed.question} {it.from}-{it.to} {it.begins.name} {it.answered}: {groups}"
-    })
-  })
-}
-
-fn Study.export(self, first: Int, last: Int, paging: Str = "") -> Reply {
-  @analyst.get("{@path}/export?first={first}&last={last}{paging}")
-}
-
-fn has_next(page: Reply) -> Bool { page.header_text.lower_ascii().contains("next:") }
-
-// The ids in these editions' lists of finished responses.
-fn Study.response_ids(self, first: Int, last: Int) -> List<Text> {
-  var ids = List<Text>()
-  for number in first..=last {
-    list = @analyst.get("{@path}/editions/{number}/responses")
-    for i in 0..list.int_at("responses.size") { ids.push(list.text_at("responses.{i}.id")) }
-  }
-
-  ids
-}
-
-// The export that has these columns after the first three, and these rows after each response's id.
-fn Study.file(self, first: Int, last: Int, columns: Str, rows: [Str]) -> Text {
-  ids = @response_ids(first, last)
-  expect ids.size == rows.size
-  lines = List.filled_by(ids.size, i => "{ids[i]},{rows[i]}\r\n")
-  "response,edition,ending,{columns}\r\n{lines.join("")}"
-}
-
-fn Study.file_of_commutes(self) -> Text {
-  @file(1, 3, "mode.1-3,fare.1-3,note.1-3", [
-    "1,end,bus+train,high,a", "2,end,bus+train,low,b", "2,end,car,,c", "3,end,bus+train,high,d",
-  ])
 }
 
 test "a trend counts each finished response in the edition that it began" {
@@ -1457,18 +1179,6 @@ test "every list's pages have each item once, and a `next` that's damaged anywhe
         study.response_ids(1, 1)
       }
   })
-}
-
-// The whole export, in pages of one row. `meanwhile` runs between each two of them.
-fn Study.export_slowly(self, first: Int, last: Int, meanwhile: fn()) -> Text {
-  var page = @export(first, last, "&limit=1"), file = copy page.body
-  while has_next(page) {
-    meanwhile()
-    page = @export(first, last, "&limit=1&from={page.header("next")}")
-    file.add(page.body)
-  }
-
-  file
 }
 
 // The code of a vehicle's group. `splits` says which editions of the span tell bus and train apart.
@@ -1900,8 +1610,6 @@ test "a later jump on a declined question doesn't apply, and what that leads to 
 
 const earnings_questions: List<Text> = ["income", "tax", "note"]
 
-// What a respondent tries at one question. `last` picks the last choice, where there are any.
-type Attempt = decline | first | last
 data Round { optional: [Bool; 3], respondents: Attempts }
 type Attempts = List<[Attempt; 3]> where it.size <= 3
 type Rounds = List<Round> where 1 <= it.size <= 3
@@ -1978,15 +1686,6 @@ test "whatever fails, an accepted answer is kept, and a retry isn't counted twic
     map = study.analyst.get("{study.path}/comparison?from=1&to=2")
     expect map.int_at("questions.0.groups.2.total") == 2
   })
-}
-
-// A questionnaire with two editions, whose lead is its whole team.
-fn tiny_study(name: Str) -> Study {
-  study = solo_study(sign_up(name))
-  for _ in 0..2 { expect study.publish(tiny).status() == 201 }
-  expect study.comparison(1, 2).status() == 200
-  expect study.trend(1, 2).status() == 200 and study.export(1, 2).status() == 200
-  study
 }
 
 // Bo may see the answers to his own questionnaire, but not to Ann's. The search also hands him the
