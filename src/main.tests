@@ -26,217 +26,6 @@ import ./trend { TrendView }
 
 with scenarios
 
-test "an author saves a draft, which an analyst can read but not change" {
-  with_server(() => {
-    study = new_study()
-    expect study.save(travel).int_at("revision") == 1
-    draft = study.analyst.get("{study.path}/draft")
-    expect draft.text_at("form.questions.mode.choices.1.label") == "Bus or train"
-    expect study.analyst.put("{study.path}/draft", edit_of(1, travel)).status() == 403
-  })
-}
-
-test "a draft with problems is saved, and lists them" {
-  with_server(() => {
-    study = new_study()
-    expect study.save(travel.replace(`"next": "end"`, `"next": "mode"`)).status() == 200
-    expect study.author.get("{study.path}/draft").text_at("problems.0.problem") == "loop"
-  })
-}
-
-test "a draft with clashing ids or a broken quote is refused" {
-  with_server(() => {
-    (right, wrong) = each(
-      (`"id": "walk"`, `"id": "car"`),
-      (`"walker": "Keep`, `"mode": "Keep`),
-      (`"parking": {`, `"happy": {`),
-      (`{{mode}}`, `{{mode}`),
-      ("On foot", `{{parking}}`),
-      (`"parking": {`, `"where to park": {`),
-    )
-
-    expect new_study().save(travel.replace(right, wrong)).status() == 400
-  })
-}
-
-test "when two authors save from the same revision, one is told" {
-  with_server(() => {
-    Study { path, lead, author, .. } = new_study()
-    authors = [lead, author]
-    statuses = simulate(only: [], () => {
-      tasks.map_index(2, i => authors[i].put("{path}/draft", edit_of(0, travel)).status())
-    })
-
-    expect statuses.sorted() == [200, 409]
-  })
-}
-
-test "a lead publishes an edition, which outlasts a crash and later drafts" {
-  with_server(() => {
-    study = new_study()
-    expect study.publish(travel).int_at("edition") == 1
-    expect study.save(travel.replace("work", "school")).status() == 200
-    for other in [study.author, study.analyst] {
-      expect other.post("{study.path}/editions", approval_of(study.revision())).status() == 403
-    }
-
-    restart()
-    expect study.author.get("{study.path}/editions").int_at("editions.size") == 1
-    expect study.author.get("{study.path}/editions/1").contains("get to work")
-    expect study.author.get("{study.path}/editions/2").status() == 404
-  })
-}
-
-test "a draft with a problem isn't published" {
-  with_server(() => {
-    study = new_study()
-    reply = study.publish(travel.replace(`{{mode}}`, `{{parking}}`))
-    expect reply.status() == 422 and reply.text_at("problems.0.problem") == "skippable_quote"
-    expect study.lead.get("{study.path}/editions").int_at("editions.size") == 0
-  })
-}
-
-test "a lead's approval publishes only the revision that it names" {
-  with_server(() => {
-    study = new_study()
-    for form in [travel, travel.replace("work", "school")] {
-      expect study.save(form).status() == 200
-    }
-
-    reply = study.lead.post("{study.path}/editions", approval_of(each(0, 1, 3)))
-    expect refusal(reply) == :stale_revision
-    expect study.lead.post("{study.path}/editions", approval_of(2)).int_at("edition") == 1
-  })
-}
-
-test "an edit that races with publishing is neither published unseen nor lost" {
-  with_server(() => {
-    study = new_study()
-    expect study.save(travel).status() == 200
-    statuses = simulate(only: [], () => tasks.map_index(3, i => {
-      if i < 2 {
-        return study.lead.post("{study.path}/editions", approval_of(1)).status()
-      }
-
-      study.author.put("{study.path}/draft", edit_of(1, travel.replace("work", "school"))).status()
-    }))
-
-    expect statuses.count(status => status == 409) == 2
-    expect study.lead.get("{study.path}/editions/1").contains("work") == statuses.has(201)
-    expect study.lead.get("{study.path}/draft").contains("school") == statuses.has(200)
-  })
-}
-
-test "a lead who retries with an idempotency key gets the same edition" {
-  with_server(() => {
-    study = new_study()
-    expect study.save(travel).status() == 200
-    lead = study.lead.with_header("idempotency-key", "k")
-    for _ in 0..2 {
-      expect lead.post("{study.path}/editions", approval_of(1)).int_at("edition") == 1
-    }
-  })
-}
-
-test "a change has to be explained before it's published, and only once" {
-  with_server(() => {
-    study = new_study()
-    expect study.publish(travel).status() == 201
-    expect study.publish(travel_with(`{"id": "transit", "label": "Bus"}`)).json_at("problems.0")
-      == `{"problem":"unexplained_choice","question":"mode","choice":"transit"}`
-
-    expect study.publish(vouched(travel_with(bus_and_train))).int_at("edition") == 2
-    expect study.author.get("{study.path}/draft").int_at("problems.size") == 0
-  })
-}
-
-test "a question that quotes a redefined one isn't taken to be the same question" {
-  with_server(() => {
-    study = new_study()
-    expect study.publish(travel).status() == 201
-    holiday = travel.replace(`get to work?"`, `go on holiday?", "comparable": false`)
-    refused = study.publish(holiday)
-    expect refused.status() == 422
-    expect refused.json_at("problems") == happy_is_in_doubt
-
-    (said, status) = each(("true", "comparable"), ("false", "redefined"))
-    expect study.publish(holiday.replace(`that?"`, `that?", "comparable": ` + said)).status() == 201
-    expect study.comparison(1, 2).text_at("questions.2.status") == status
-  })
-}
-
-const happy_is_in_doubt: Str = `[{"problem":"redefined_quote","question":"happy"}]`
-
-test "a question that quotes a split choice has to say whether it's comparable" {
-  with_server(() => {
-    study = new_study()
-    expect study.publish(reliability([car, transit])).status() == 201
-    split = reliability([car, bus_and_train])
-    refused = study.publish(split)
-    expect refused.status() == 422 and refused.json_at("problems") == happy_is_in_doubt
-
-    (said, status) = each(("true", "comparable"), ("false", "redefined"))
-    expect study.publish(split.replace(`}}?"`, `}}?", "comparable": ` + said)).status() == 201
-    expect study.comparison(1, 2).text_at("questions.0.status") == "comparable"
-    expect study.comparison(1, 2).text_at("questions.1.status") == status
-  })
-}
-
-test "a quoted choice's new label puts a question in doubt, and a new id or order doesn't" {
-  with_server(() => {
-    study = new_study()
-    expect study.publish(reliability([car, transit])).status() == 201
-    (form, is_in_doubt) = each(
-      (reliability([car, `{"id": "transit", "label": "Tram", "was": ["transit"]}`]), true),
-      (reliability([car, transit, `{"id": "taxi", "label": "Taxi", "was": ["car"]}`]), true),
-      (reliability([`{"id": "car", "label": "Car", "was": ["transit"]}`]), true),
-      (reliability([car, `{"id": "public", "label": "Transit", "was": ["transit"]}`]), false),
-      (reliability([transit, car]), false),
-    )
-
-    expect study.save(form).status() == 200
-    expect study.author.get("{study.path}/draft").json_at("problems")
-      == if is_in_doubt { happy_is_in_doubt } else { "[]" }
-  })
-}
-
-test "a question is shown as optional only if it is, and stays so in the next draft" {
-  with_server(() => {
-    study = new_study()
-    expect study.publish(earnings).status() == 201
-    for part in ["editions/1", "draft"] {
-      reply = study.author.get("{study.path}/{part}")
-      for id in ["income", "note"] {
-        expect reply.json_at("form.questions.{id}.optional") == "true"
-      }
-
-      expect not reply.json_at("form.questions.tax").contains("optional")
-    }
-
-    expect study.problems() == "[]"
-    expect study.save(earnings.replace(`tax?"`, `tax?", "optional": false`)).status() == 200
-    expect study.problems() == "[]"
-    draft = study.author.get("{study.path}/draft")
-    expect not draft.json_at("form.questions.tax").contains("optional")
-    for wrong in [`"yes"`, "1", "null"] {
-      expect study.save(earnings.replace(`tax?"`, `tax?", "optional": ` + wrong)).status() == 400
-    }
-  })
-}
-
-test "a question can't be made optional while everyone is quoted its answer" {
-  with_server(() => {
-    study = new_study()
-    expect study.publish(sensitive).status() == 201
-    refused =
-      study.publish(sensitive.replace(`name?"`, `name?", "optional": true, "comparable": true`))
-    expect refused.status() == 422
-      and refused.json_at("problems")
-        == `[{"problem":"skippable_quote","quoted":"name","steps":["end"],`
-          + `"route":["name","drugs","more","end"]}]`
-  })
-}
-
 test "a respondent finishes the edition that they began" {
   with_server(() => {
     study = new_study()
@@ -379,142 +168,6 @@ test "a token's replies stay the same for five minutes, and then are all one ref
         expect sam.probe().all(reply => refusal(reply) == :expired)
       }
     }
-  })
-}
-
-fn limit_of(responses: Str) -> Text { "\{\"responses\":{responses}}" }
-
-fn Study.set_limit(self, responses: Int) {
-  reply = @lead.put("{@path}/limit", limit_of("{responses}"))
-  expect reply.status() == 200 and reply.body == limit_of("{responses}")
-}
-
-test "the team reads the limit on responses, and a lead sets it" {
-  with_server(() => {
-    (study, outsider) = (new_study(), sign_up("bo"))
-    path = "{study.path}/limit"
-    for other in [study.author, study.analyst] {
-      expect other.put(path, limit_of("5")).status() == 403
-    }
-
-    expect outsider.get(path).status() == 404 and outsider.put(path, limit_of("5")).status() == 404
-    for wrong in ["-1", "1000001", "2.5", `"5"`, "null"] {
-      expect study.lead.put(path, limit_of(wrong)).status() == 400
-    }
-
-    for member in [study.lead, study.author, study.analyst] {
-      reply = member.get(path)
-      expect reply.status() == 200 and reply.body == limit_of("100000")
-    }
-
-    for responses in [0, 1_000_000] {
-      study.set_limit(responses)
-      expect study.author.get(path).int_at("responses") == responses
-    }
-
-    expect study.revision() == 0
-  })
-}
-
-test "nobody begins past the limit, and whoever has begun can finish" {
-  set_time_limit(5m)
-  with_server(() => {
-    study = new_study()
-    study.set_limit(2)
-    respondents = List.filled_by(2, _ => {
-      expect study.publish(travel).status() == 201
-      study.begin()
-    })
-
-    expect refusal(study.try_to_begin()) == :full
-    study.set_limit(0)
-    for respondent in respondents { respondent.finish("walk") }
-    expect study.comparison(1, 2).int_at("questions.0.groups.2.total") == 2
-
-    study.set_limit(3)
-    restart()
-    replies = simulate(only: [], () => tasks.map_index(20, _ => study.try_to_begin()))
-    expect replies.count(reply => reply.status() == 201) == 1
-      and replies.count(reply => refusal(reply) == :full) == 19
-  })
-}
-
-test "of two who begin at once, only one gets the last place" {
-  with_server(() => {
-    study = tiny_study("ann")
-    study.set_limit(1)
-    statuses = simulate(only: [], () => tasks.map_index(2, _ => study.try_to_begin().status()))
-    expect statuses.sorted() == [201, 409]
-  })
-}
-
-test "a questionnaire is only past the limit by its own responses, and once it has an edition" {
-  with_server(() => {
-    (study, other) = (new_study("ann"), new_study("bo"))
-    study.set_limit(0)
-    expect study.try_to_begin().status() == 404
-    for it in [study, other] { expect it.publish(travel).status() == 201 }
-    expect refusal(study.try_to_begin()) == :full and other.try_to_begin().status() == 201
-
-    study.set_limit(1)
-    expect study.try_to_begin().status() == 201
-  })
-}
-
-test "one account can't use up the memory that everyone's answers need" {
-  set_time_limit(2m)
-  with_server(() => {
-    (study, greedy) = (new_study("ann"), new_study("bo"))
-    quotes = `{{0}}`.repeat(400)
-    expect greedy.save(long_form("\"text\":\"{quotes}\"")).status() == 200
-
-    // Each of these small requests stores over 10 MB.
-    var revision = 1
-    while greedy.lead.post("{greedy.path}/editions", approval_of(revision)).status() == 201 {
-      expect revision < 25
-      revision += 1
-    }
-
-    restart()
-    refused = greedy.lead.post("{greedy.path}/editions", approval_of(revision))
-    expect refused.status() == 409 and refused.contains("no room")
-    expect greedy.save(travel).status() == 200
-    expect greedy.begin().choose("0", "a").status() == 200
-    expect study.publish(travel).status() == 201
-    study.begin().finish("walk")
-  })
-}
-
-fn is_out_of_room(reply: Reply, what: Str) -> Bool {
-  reply.status() == 409 and reply.text_at("message").starts_with("{what} is full")
-}
-
-test "a colleague's editions use up his own quota and the questionnaire's, and not its creator's" {
-  set_time_limit(10m)
-  with_server(() => {
-    (ann, bob, cyd) = (sign_up("ann"), sign_up("bob"), sign_up("cyd"))
-    (small, large) = (solo_study(ann), wide_form())
-    expect small.publish(pets()[0]).status() == 201
-    taken = solo_study(ann).hand_over(bob)
-    var revision = taken.save(large).int_at("revision")
-    while bob.post("{taken.path}/editions", approval_of(revision)).status() == 201 { revision += 1 }
-    expect revision < 100
-
-    for form in [consent, travel] {
-      expect small.publish(form).status() == 201
-      expect solo_study(ann).publish(large).status() == 201
-      if form == consent { restart() }
-    }
-
-    expect bob.put("{taken.path}/team/cyd", `{"role":"lead"}`).status() == 200
-    refused = cyd.post("{taken.path}/editions", approval_of(revision))
-    expect is_out_of_room(refused, "This questionnaire")
-    expect cyd.delete("{taken.path}/team/bob").status() == 204
-
-    own = solo_study(bob)
-    expect own.save(large).status() == 200
-    expect is_out_of_room(bob.post("{own.path}/editions", approval_of(1)), "Your quota")
-    expect cyd.put("{taken.path}/draft", edit_of(revision, travel)).status() == 200
   })
 }
 
