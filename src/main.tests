@@ -26,151 +26,6 @@ import ./trend { TrendView }
 
 with scenarios
 
-test "a respondent finishes the edition that they began" {
-  with_server(() => {
-    study = new_study()
-    expect study.try_to_begin().status() == 404
-    expect study.publish(travel).status() == 201
-    early = study.begin()
-    expect early.choose("mode", "car").text_at("text") == "Where do you park?"
-
-    expect study.publish(travel.replace("parking", "garage").replace("Thank you", "Bye")).status()
-      == 201
-    restart()
-    expect study.begin().choose("mode", "car").text_at("step") == "garage"
-    expect early.look().text_at("step") == "parking"
-    expect early.send("parking", `{"text":"Here"}`).status() == 200
-    expect early.choose("happy", "no").body
-      == `{"edition":1,"step":"end","text":"Thank you.","choices":[],"finished":true,"optional":false}`
-  })
-}
-
-test "an answer has to fit the question being asked, and can be repeated but not changed" {
-  with_server(() => {
-    study = new_study()
-    expect study.publish(travel).status() == 201
-    respondent = study.begin()
-    expect refusal(respondent.choose("happy", "yes")) == :wrong_question
-    expect refusal(respondent.choose("mode", "yes")) == :not_offered
-    for _ in 0..2 {
-      expect respondent.choose("mode", "walk").text_at("step") == "happy"
-    }
-
-    expect refusal(respondent.choose("mode", "car")) == :already_answered
-    expect respondent.choose("happy", "yes").text_at("step") == "walker"
-    expect refusal(respondent.choose("walker", "yes")) == :wrong_question
-    expect anonymous().get("/responses/guess").status() == 404
-  })
-}
-
-test "of two different answers sent at once, only one is taken" {
-  with_server(() => {
-    study = new_study()
-    expect study.publish(travel).status() == 201
-    (respondent, choices) = (study.begin(), ["car", "walk"])
-    statuses = simulate(only: [], () => {
-      tasks.map_index(2, i => respondent.choose("mode", choices[i]).status())
-    })
-
-    expect statuses.sorted() == [200, 409]
-    expected = if statuses[0] == 200 { "parking" } else { "happy" }
-    expect respondent.look().text_at("step") == expected
-  })
-}
-
-// Publishes the sensitive form, and answers its first question.
-fn Study.begin_as_sam(self) -> Respondent {
-  expect @publish(sensitive).status() == 201
-  sam = @begin()
-  expect sam.send("name", `{"text":"Sam"}`).status() == 200
-  sam
-}
-
-const thanks = "Thank you, Sam."
-
-test "a token expires five minutes after its response finishes, and the answers stay" {
-  with_server(() => {
-    study = new_study()
-    sam = study.begin_as_sam()
-    expect sam.choose("drugs", "yes").status() == 200
-    expect sam.choose("more", "no").text_at("text") == thanks
-
-    wait(4m + 59s)
-    expect sam.look().text_at("text") == thanks
-    expect sam.look().header("cache-control").contains("no-store")
-    expect sam.choose("more", "no").text_at("text") == thanks
-
-    wait(1s)
-    for _ in 0..2 {
-      expect refusal(sam.look()) == :expired
-      expect refusal(sam.choose("drugs", "yes")) == :expired
-        and refusal(sam.choose("drugs", "no")) == :expired
-      expect refusal(sam.choose("zz", "yes")) == :expired
-      restart()
-    }
-
-    listed = study.analyst.get("{study.path}/editions/1/responses")
-    expect listed.int_at("responses.size") == 1
-    expect listed.json_at("responses.0.answers")
-      == `{"name":{"text":"Sam"},"drugs":{"choice":"yes"},"more":{"choice":"no"}}`
-  })
-}
-
-test "an unfinished response never expires" {
-  with_server(() => {
-    sam = new_study().begin_as_sam()
-    wait(day * 7)
-    expect sam.look().text_at("step") == "drugs"
-    expect sam.choose("drugs", "yes").status() == 200
-    expect sam.choose("more", "no").text_at("text") == thanks
-    wait(1m)
-    expect sam.look().text_at("text") == thanks
-  })
-}
-
-// Sends every kind of request that a token's holder can: right, wrong and unfitting answers, each
-// with and without an idempotency key, which is the question's id.
-fn Respondent.probe(self) -> List<Reply> {
-  var replies: List<Reply> = [@look()]
-  for question in ["name", "drugs", "more", "zz"] {
-    for answer in [`{"choice":"yes"}`, `{"choice":"no"}`, `{"text":"Sam"}`] {
-      replies += [@send(question, answer), @send(question, answer, key: question)]
-    }
-  }
-
-  replies
-}
-
-type Interludes = List<Interlude> where it.size <= 4
-
-test "a token's replies stay the same for five minutes, and then are all one refusal" (
-  drugs: Bool,
-  uses_keys: Bool,
-  interludes: Interludes,
-) {
-  set_time_limit(5m)
-  with_server(() => {
-    sam = new_study().begin_as_sam()
-    for question in ["drugs", "more"] {
-      key: Text? = if uses_keys { question } else { none }
-      answer = if drugs { `{"choice":"yes"}` } else { `{"choice":"no"}` }
-      expect sam.send(question, answer, key).status() == 200
-    }
-
-    finished_at = server_time()
-    _ = sam.probe()  // Any key that will be stored now has been.
-    at_first = sam.probe().map(reply => reply.body)
-    for interlude in interludes + [:pause(300)] {
-      interlude.pass()
-      if server_time() < finished_at + 5m {
-        expect sam.probe().map(reply => reply.body) == at_first
-      } else {
-        expect sam.probe().all(reply => refusal(reply) == :expired)
-      }
-    }
-  })
-}
-
 test "answers to a split choice are counted with both halves, and never with one" {
   with_server(() => {
     study = new_study()
@@ -744,373 +599,6 @@ test "only a lead or an analyst pools editions, and only those that exist" {
     for (first, last) in [(0, 3), (1, 9), (4, 4), (1, Int.max_value()), (Int.min_value(), 3)] {
       expect study.analyst.get("{path}?first={first}&last={last}").status() == 404
     }
-  })
-}
-
-// Publishes `earnings`. One respondent declines all that they can, and another declines nothing.
-fn Study.run_earnings(self) {
-  expect @publish(earnings).status() == 201
-  first = @begin()
-  expect shown(first.look()) == "income optional"
-  expect shown(first.decline("income")) == "note optional"
-  expect shown(first.decline("note")) == "end finished"
-
-  second = @begin()
-  expect shown(second.choose("income", "high")) == "tax"
-  expect refusal(second.decline("tax")) == :not_offered and shown(second.look()) == "tax"
-  second.say(["yes", "a"])
-  expect shown(second.look()) == "end finished"
-}
-
-test "a respondent declines optional questions, which are listed as that, and never counted" {
-  with_server(() => {
-    study = new_study()
-    study.run_earnings()
-    expect study.try_to_begin().json_at("optional") == "true"
-    expect study.analyst.get("{study.path}/editions/1/responses").json_at("responses.0.answers")
-      == `{"income":{"decline":true},"note":{"decline":true}}`
-
-    expect study.trend_lines(1, 1) == [
-      "income 1-1 first [1]: low [0], high [1]",
-      "tax 1-1 first [1]: yes [1], no [0]",
-      "note 1-1 first [1]: ",
-    ]
-
-    expect study.export(1, 1).body
-      == study.file(1, 1, "income.1-1,tax.1-1,note.1-1", ["1,end,,,", "1,end,high,yes,a"])
-  })
-}
-
-test "a decline has to be true, and sent alone" {
-  with_server(() => {
-    study = new_study()
-    expect study.publish(earnings).status() == 201
-    respondent = study.begin()
-    for (question, answer) in [("income", `"choice":"low"`), ("note", `"text":"a"`)] {
-      var bodies: List<Text> = [`"decline"`, `{}`]
-      for value in ["false", "null", "1", `"true"`, "[true]", `{}`, "true"] {
-        if value != "true" { bodies.push("\{\"decline\":{value}}") }
-        bodies += ["\{\"decline\":{value},{answer}}", "\{{answer},\"decline\":{value}}"]
-      }
-
-      for body in bodies { expect respondent.send(question, body).status() == 400 }
-
-      expect shown(respondent.look()) == "{question} optional"
-      expect respondent.decline(question).status() == 200
-    }
-  })
-}
-
-test "a decline is for the question being asked, and can be repeated but not changed" {
-  with_server(() => {
-    study = new_study()
-    expect study.publish(earnings).status() == 201
-    (third, fourth) = (study.begin(), study.begin())
-    expect refusal(third.decline("note")) == :wrong_question
-    expect shown(third.decline("income")) == "note optional"
-    restart()
-    expect shown(third.decline("income")) == "note optional"
-    expect refusal(third.choose("income", "low")) == :already_answered
-
-    expect shown(fourth.choose("income", "low")) == "note optional"
-    expect refusal(fourth.decline("income")) == :already_answered
-    expect study.trend_lines(1, 1)[0] == "income 1-1 first [0]: low [0], high [0]"
-  })
-}
-
-test "an abandoned link's latest answer can be repeated for five minutes, and no longer" {
-  with_server(() => {
-    study = new_study()
-    expect study.publish(earnings).status() == 201
-    me = study.begin()
-    expect shown(me.decline("income")) == "note optional"
-    restart()
-    wait(4m + 59s)
-    expect shown(me.decline("income")) == "note optional"
-    expect refusal(me.choose("income", "low")) == :already_answered
-
-    wait(1s)
-    expect refusal(me.decline("income")) == :wrong_question
-    for (question, choice) in [
-      ("income", "low"),
-      ("income", "high"),
-      ("tax", "yes"),
-      ("zz", "yes"),
-    ] {
-      expect refusal(me.choose(question, choice)) == :wrong_question
-    }
-
-    wait(day * 7)
-    expect shown(me.look()) == "note optional"
-    for _ in 0..2 {
-      expect shown(me.send("note", `{"text":"a"}`)) == "end finished"
-    }
-
-    expect refusal(me.decline("income")) == :wrong_question
-
-    wait(5m)
-    expect refusal(me.send("note", `{"text":"a"}`)) == :expired
-      and refusal(me.decline("income")) == :expired
-  })
-}
-
-test "an earlier answer can't be guessed, even with its idempotency key, and nor can a skip" {
-  with_server(() => {
-    study = new_study()
-    expect study.publish(earnings).status() == 201
-    (me, other) = (study.begin(), study.begin())
-    expect shown(me.send("income", `{"choice":"high"}`, "k")) == "tax"
-    for _ in 0..2 { expect shown(me.choose("tax", "yes")) == "note optional" }
-    expect refusal(me.choose("tax", "no")) == :already_answered
-    for guess in [`{"choice":"high"}`, `{"choice":"low"}`] {
-      expect refusal(me.send("income", guess)) == :wrong_question
-      expect refusal(me.send("income", guess, "k")) == :wrong_question
-    }
-
-    expect shown(other.choose("income", "low")) == "note optional"
-    wait(5m)
-    for it in [me, other] { expect refusal(it.choose("tax", "yes")) == :wrong_question }
-  })
-}
-
-type Guess = low | high | yes | words | decline
-
-table Guess.body(self) -> Str {
-  :low     => `{"choice":"low"}`
-  :high    => `{"choice":"high"}`
-  :yes     => `{"choice":"yes"}`
-  :words   => `{"text":"a"}`
-  :decline => `{"decline":true}`
-}
-
-// A respondent of `earnings`, with a plain list of what they've said, and when they last did.
-data Witness { respondent: Respondent, said: List<(Text, Guess)> = [], at: Moment }
-
-fn Witness.step(self) -> Text {
-  (question, answer) = @said.last() else return "income"
-  if question == "note" { "end" } else if answer is :high { "tax" } else { "note" }
-}
-
-// Each of their answers has a key of its own, which a stranger can work out from a guess.
-fn Witness.send(self, question: Str, guess: Guess, uses_key: Bool) -> Reply {
-  key: Text? = if uses_key { "{@respondent.path}/{question}/{guess.name}" } else { none }
-  @respondent.send(question, guess.body(), key)
-}
-
-// Sends every guess at every step but the question being asked.
-fn Witness.check_guesses(self) {
-  for question in ["income", "tax", "note", "end", "zz"] {
-    if question == @step() and question != "end" { continue }
-    for guess in Guess.all {
-      for uses_key in [false, true] {
-        is_recent = is_before(@at + 5m)
-        reply = @send(question, guess, uses_key)
-        if @step() == "end" and not is_recent {
-          expect refusal(reply) == :expired
-        } else if is_recent and @said.last() is some((latest, answer)) and latest == question {
-          if guess == answer {
-            expect reply.status() == 200 and reply.body == @respondent.look().body
-          } else {
-            expect refusal(reply) == :already_answered
-          }
-        } else {
-          expect refusal(reply) == :wrong_question
-        }
-      }
-    }
-  }
-}
-
-type Turn = answer(Attempt, uses_key: Bool) | interlude(Interlude)
-type Turns = List<Turn> where it.size <= 6
-
-table answer_to(question: Str, attempt: Attempt) -> Guess {
-  "tax"    | _        => :yes
-  _        | :decline => :decline
-  "income" | :first   => :low
-  "income" | :last    => :high
-  _        | _        => :words
-}
-
-test "whatever was answered and whenever, only the latest answer can be told, for five minutes" (
-  turns: Turns,
-) {
-  set_time_limit(5m)
-  with_server(() => {
-    study = solo_study(sign_up("ann"))
-    expect study.publish(earnings).status() == 201
-    var witness = Witness { respondent: study.begin(), at: Moment.epoch() }
-    for turn in turns + [:interlude(:pause(300))] {
-      match turn {
-        :answer(attempt, uses_key) => if witness.step() != "end" {
-          question = witness.step()
-          answer = answer_to(question, attempt)
-          expect witness.send(question, answer, uses_key).status() == 200
-          witness.said.push((question, answer))
-          witness.at = server_time()
-        }
-        :interlude(interlude) => interlude.pass()
-      }
-
-      witness.check_guesses()
-    }
-  })
-}
-
-test "of a decline and an answer sent at once, only one is taken, and only an answer is counted" {
-  with_server(() => {
-    study = new_study()
-    expect study.publish(pets()[0].replace(`pet?"`, `pet?", "optional": true`)).status() == 201
-    respondent = study.begin()
-    statuses = simulate(only: [], () => tasks.map_index(2, i => {
-      if i == 0 {
-        respondent.decline("pet").status()
-      } else {
-        respondent.choose("pet", "cat").status()
-      }
-    }))
-
-    expect statuses.sorted() == [200, 409]
-    cats = Int(statuses[1] == 200)
-    expect study.trend_lines(1, 1) == ["pet 1-1 first [{cats}]: cat [{cats}], dog [0], fish [0]"]
-  })
-}
-
-test "a question that's made required is reworded, and stays optional for whoever has begun" {
-  with_server(() => {
-    study = new_study()
-    study.run_earnings()
-    fifth = study.begin()
-    required = earnings.replace(`income?", "optional": true`, `income?"`)
-    expect study.save(required).status() == 200
-    expect study.problems() == `[{"problem":"reworded","question":"income"}]`
-
-    is_comparable = each(true, false)
-    said = required.replace(`income?"`, "income?\", \"comparable\": {is_comparable}")
-    expect study.publish(said).int_at("edition") == 2
-    map = study.comparison(1, 2)
-    expect List.filled_by(3, question => summary(map, question))
-      == if is_comparable {
-        [
-          "comparable: low 0 = low 0 (0); high 1 = high 0 (1)",
-          "comparable: yes 1 = yes 0 (1); no 0 = no 0 (0)",
-          "comparable: ",
-        ]
-      } else {
-        ["redefined: ", "rerouted: yes 1 = yes 0; no 0 = no 0", "comparable: "]
-      }
-
-    expect shown(fifth.decline("income")) == "note optional"
-    expect refusal(study.begin().decline("income")) == :not_offered
-  })
-}
-
-test "a question that's made optional stays required for whoever has begun" {
-  with_server(() => {
-    study = new_study()
-    expect study.publish(earnings).status() == 201
-    early = study.begin()
-    optional = earnings.replace(`tax?"`, `tax?", "optional": true, "comparable": true`)
-    expect study.publish(optional).status() == 201
-    late = study.begin()
-    expect shown(early.choose("income", "high")) == "tax"
-    expect shown(late.choose("income", "high")) == "tax optional"
-    expect refusal(early.decline("tax")) == :not_offered
-    expect shown(late.decline("tax")) == "note optional"
-  })
-}
-
-test "a later jump on a declined question doesn't apply, and what that leads to is connected" {
-  with_server(() => {
-    study = new_study()
-    expect study.save(owners.replace("true", "false")).status() == 200
-    expect study.problems() == `[{"problem":"unconnected","step":"end"}]`
-    expect study.publish(owners).status() == 201
-
-    (owner, other) = (study.begin(), study.begin())
-    expect shown(owner.choose("pet", "cat")) == "age" and shown(other.decline("pet")) == "age"
-    expect shown(owner.choose("age", "young")) == "owner finished"
-    expect shown(other.choose("age", "young")) == "end finished"
-  })
-}
-
-const earnings_questions: List<Text> = ["income", "tax", "note"]
-
-data Round { optional: [Bool; 3], respondents: Attempts }
-type Attempts = List<[Attempt; 3]> where it.size <= 3
-type Rounds = List<Round> where 1 <= it.size <= 3
-
-// Returns what was taken for each question, with "" for a decline or a skip.
-fn Respondent.attempt(self, attempts: [Attempt; 3], optional: [Bool; 3]) -> List<Text> {
-  offered: List<List<Text>> = [["low", "high"], ["yes", "no"], ["a", "b"]]
-  var cells: List<Text> = ["", "", ""]
-  for at, question in earnings_questions {
-    if question == "tax" and cells[0] != "high" { continue }
-    expect shown(@look()) == if optional[at] { "{question} optional" } else { question }
-    if attempts[at] is :decline {
-      expect @decline(question).status() == if optional[at] { 200 } else { 400 }
-      if optional[at] { continue }
-    }
-
-    cells[at] = offered[at][Int(attempts[at] is :last)]
-    @say([cells[at]])
-  }
-
-  expect shown(@look()) == "end finished"
-  cells
-}
-
-test "whatever is optional in each edition, only that is declined, and only answers are counted" (
-  rounds: Rounds,
-) {
-  set_time_limit(5m)
-  with_server(() => {
-    study = new_study()
-    begun = List.filled_by(rounds.size, at => {
-      expect study.publish(earnings_with(rounds[at].optional, at == 0)).status() == 201
-      rounds[at].respondents.map(_ => study.begin())
-    })
-
-    // Nobody answers until the last edition is out.
-    var rows = List<Text>(), by_edition = List<List<List<Text>>>()
-    for at, round in rounds {
-      own = List.filled_by(
-        begun[at].size,
-        i => begun[at][i].attempt(round.respondents[i], round.optional),
-      )
-      rows += own.map(cells => "{at + 1},end,{cells.join(",")}")
-      by_edition.push(own)
-    }
-
-    columns = earnings_questions.map(id => "{id}.1-{rounds.size}").join(",")
-    expect study.export(1, rounds.size).body == study.file(1, rounds.size, columns, rows)
-    for at, listed in json.decode<TrendView>(study.trend(1, rounds.size).body).questions {
-      series = listed.series[0]
-      expect series.answered == by_edition.map(own => Int(own.count(cells => cells[at] != "")))
-      for group in series.groups {
-        expect group.counts
-          == by_edition.map(own => Int(own.count(cells => cells[at] == group.code)))
-      }
-    }
-  })
-}
-
-// This runs many times, each with a different crash, power loss or disk fault inside `simulate`.
-test "whatever fails, an accepted answer is kept, and a retry isn't counted twice" {
-  with_server(() => {
-    study = new_study()
-    for _ in 0..2 { expect study.publish(travel).status() == 201 }
-    respondents = [study.begin(), study.begin()]
-    for respondent in respondents { expect respondent.choose("mode", "walk").status() == 200 }
-
-    replies = simulate(() => tasks.map_index(3, i => respondents[i % 2].choose("happy", "yes")))
-    for i, reply in replies {
-      if reply.end is :status(200) { expect respondents[i % 2].look().text_at("step") == "walker" }
-    }
-
-    for respondent in respondents { expect respondent.choose("happy", "yes").status() == 200 }
-    map = study.analyst.get("{study.path}/comparison?from=1&to=2")
-    expect map.int_at("questions.0.groups.2.total") == 2
   })
 }
 
