@@ -118,6 +118,14 @@ pub fn censuses() -> List<Text> {
   [form, form.replace("job", "town"), form.replace(`"Age?"`, `"Age?", "comparable": false`)]
 }
 
+pub const one_note: Str = `
+  {
+    "start": "note",
+    "questions": {"note": {"text": "Anything to say?", "next": "end"}},
+    "endings": {"end": "Thank you."}
+  }
+  `
+
 // Asks only `pet`, which has these choices.
 pub fn pet_form(choices: [Str]) -> Text {
   form = `
@@ -272,6 +280,30 @@ pub fn wide_form() -> Text {
   })
 
   "\{\"start\":\"0\",\"questions\":\{{questions.join(",")}},\"endings\":\{\"100\":\"Bye\"}}"
+}
+
+// Each size that a form has a limit on.
+pub type Measure = questions | endings | choices | label | text | id
+
+// A form that's right at one limit, and then has `extra` more questions, endings, choices or bytes.
+pub fn form_at_limit(measure: Measure, extra: Int) -> Text {
+  more = "a".repeat(extra)
+  match measure {
+    :questions => travel.replace(
+      `"parking": {`,
+      numbered(497 + extra, `"#": {"text": "?", "next": "end"}`) + `, "parking": {`,
+    )
+    :endings => travel.replace(`"end": "Thank you."`, numbered(99 + extra, `"#": "Bye"`))
+    :choices => pet_form([numbered(300 + extra, `{"id": "#", "label": "A"}`)])
+    :label => travel.replace("On foot", "é".repeat(250) + more)
+    :text => travel.replace("Where do you park?", "é".repeat(2_000) + more)
+    :id => travel.replace("parking", "p".repeat(40) + more)
+  }
+}
+
+// Copies of `item` with commas between them, each with its own number in place of #.
+fn numbered(count: Int, item: Str) -> Text {
+  List.filled_by(count, i => item.replace("#", "{i}")).join(",")
 }
 
 pub fn form_of(text: Str) -> Form { json.decode<Form>(text) }

@@ -3,10 +3,10 @@ import server/access_test { Customer }
 import server/request_search
 import server/scenarios
 import server/two_worlds
-import /src/samples { bus_and_train, car, travel, travel_with, vouched }
+import /src/samples { bus_and_train, travel, travel_with, vouched }
 import ./support/harness { sign_up, with_server }
 import ./support/respondent { shown }
-import ./support/study { Study, new_study, solo_study, summary, tiny_study }
+import ./support/study { new_study, solo_study, Study, summary, tiny_study }
 
 with scenarios
 

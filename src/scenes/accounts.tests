@@ -1,8 +1,8 @@
-// Joining, with and without a join code.
+// Joining, with and without a join code, and logging out.
 import tasks
-import server/scenarios { Reply, anonymous, as_user, checkpoint, count_writes_containing, wait }
+import server/scenarios { anonymous, as_user, checkpoint, count_writes_containing, Reply, wait }
 import ./support/harness {
-  Seconds, is_before, login_of, refusal, restart, server_time, sign_up, with_server, with_settings,
+  is_before, login_of, refusal, restart, Seconds, server_time, sign_up, with_server, with_settings,
 }
 
 with scenarios
@@ -155,5 +155,17 @@ test "whatever each address sends and whenever, it learns of a code only while i
         }
       }
     }
+  })
+}
+
+test "logging out ends just that session, and the health check needs none" {
+  with_server(() => {
+    first = as_user("ann").with_login(anonymous().post("/join", login_of("ann")))
+    second = as_user("ann").with_login(anonymous().post("/login", login_of("ann")))
+    expect second.post("/logout", "").status() == 204
+    restart()
+    expect second.get("/questionnaires").status() == 401
+    expect first.get("/questionnaires").status() == 200
+    expect anonymous().get("/healthz").status() == 200
   })
 }

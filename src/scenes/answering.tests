@@ -1,8 +1,10 @@
 // Answering an edition, also when requests race or the server fails.
+import json
 import tasks
 import server/scenarios { anonymous }
-import /src/samples { travel }
+import /src/samples { one_note, travel }
 import ./support/harness { refusal, restart, with_server }
+import ./support/respondent { shown }
 import ./support/study { new_study }
 
 with scenarios
@@ -41,6 +43,22 @@ test "an answer has to fit the question being asked, and can be repeated but not
     expect respondent.choose("happy", "yes").text_at("step") == "walker"
     expect refusal(respondent.choose("walker", "yes")) == :wrong_question
     expect anonymous().get("/responses/guess").status() == 404
+  })
+}
+
+test "a typed answer has 1 to 2,000 bytes, and is exported whole" {
+  with_server(() => {
+    study = new_study()
+    expect study.publish(one_note).status() == 201
+    (respondent, longest) = (study.begin(), "é".repeat(1_000))
+    for wrong in ["", "{longest}a"] {
+      expect respondent.send("note", json.object().put("text", wrong).finish()).status() == 400
+      expect shown(respondent.look()) == "note"
+    }
+
+    respondent.say([longest])
+    expect shown(respondent.look()) == "end finished"
+    expect study.export(1, 1).body == study.file(1, 1, "note.1-1", ["1,end,{longest}"])
   })
 }
 

@@ -6,7 +6,7 @@ import /src/samples { earnings, earnings_with, owners, pets }
 import /src/trend { TrendView }
 import ./support/harness { refusal, restart, with_server }
 import ./support/respondent { Attempt, Respondent, shown }
-import ./support/study { Study, new_study, summary }
+import ./support/study { new_study, Study, summary }
 
 with scenarios
 

@@ -1,9 +1,9 @@
 // Saving a draft, and reading it back.
 import tasks
 import server/scenarios
-import /src/samples { earnings, travel }
-import ./support/harness { with_server }
-import ./support/study { Study, edit_of, new_study }
+import /src/samples { earnings, form_at_limit, Measure, travel }
+import ./support/harness { sign_up, with_server }
+import ./support/study { edit_of, new_study, solo_study, Study }
 
 with scenarios
 
@@ -37,6 +37,16 @@ test "a draft with clashing ids or a broken quote is refused" {
     )
 
     expect new_study().save(travel.replace(right, wrong)).status() == 400
+  })
+}
+
+test "a draft is saved right up to each limit on its size, and refused past it" {
+  measure = each(Measure.all)
+  with_server(() => {
+    study = solo_study(sign_up("ann"))
+    expect study.save(form_at_limit(measure, 0)).status() == 200
+    expect study.save(form_at_limit(measure, 1)).status() == 400
+    expect study.revision() == 1
   })
 }
 

@@ -1,11 +1,11 @@
 // What a response's link tells whoever holds it, during and after an answer's five minutes.
-import server/scenarios { Reply, day, wait }
+import server/scenarios { day, Reply, wait }
 import /src/samples { earnings, sensitive }
 import ./support/harness {
   Interlude, is_before, refusal, restart, server_time, sign_up, with_server,
 }
 import ./support/respondent { Attempt, Respondent, shown }
-import ./support/study { Study, new_study, solo_study }
+import ./support/study { new_study, solo_study, Study }
 
 with scenarios
 

@@ -1,6 +1,6 @@
 // The map between two editions.
 import server/scenarios
-import /src/samples { bus_and_train, car, transit, travel, travel_with, vouched }
+import /src/samples { bus_and_train, travel, travel_with, vouched }
 import ./support/fieldwork { Actions, Fieldwork, Rider, Vehicle }
 import ./support/harness { with_server }
 import ./support/study { new_study, summary }

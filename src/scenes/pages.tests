@@ -3,10 +3,10 @@ import csv
 import json
 import tasks
 import server/scenarios
-import /src/samples { commutes, earnings, travel }
+import /src/samples { commutes, earnings, one_note, travel }
 import ./support/fieldwork { Action, Actions, Fieldwork }
 import ./support/harness { restart, sign_up, with_server }
-import ./support/study { Study, has_next, new_study, solo_study, tiny_study }
+import ./support/study { has_next, new_study, solo_study, Study, tiny_study }
 
 with scenarios
 
@@ -14,6 +14,27 @@ with scenarios
 fn has_each_once(file: Str, ids: [Text]) -> Bool {
   listed = csv.rows(file, ',').map(row => row[0])
   Set.of(listed).size == listed.size and listed.filter(id => ids.has(id)) == ids
+}
+
+test "a page of a list has 50 items, or as many as its limit of 1 to 200" {
+  with_server(() => {
+    ann = sign_up("ann")
+    study = List.filled_by(51, _ => solo_study(ann))[0]
+    expect study.publish(one_note).status() == 201
+    for _ in 0..51 { study.begin().say(["a"]) }
+
+    for (path, items) in [
+      ("/questionnaires", "questionnaires"),
+      ("{study.path}/editions/1/responses", "responses"),
+    ] {
+      for (query, count) in [("", 50), ("?limit=51", 51), ("?limit=200", 51)] {
+        page = ann.get("{path}{query}")
+        expect page.int_at("{items}.size") == count and page.body.contains(`"next"`) == (count < 51)
+      }
+
+      for limit in [0, 201] { expect ann.get("{path}?limit={limit}").status() == 400 }
+    }
+  })
 }
 
 test "a list of questionnaires goes on from one that I've left, and refuses any other `from`" {

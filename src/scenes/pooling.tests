@@ -2,11 +2,11 @@
 import csv
 import json
 import server/scenarios { anonymous }
-import /src/samples { car, censuses, commutes, consent, pets, transit }
+import /src/samples { censuses, commutes, consent, pets, travel }
 import /src/trend { TrendView }
 import ./support/fieldwork { Actions, Fieldwork, Vehicle }
 import ./support/harness { sign_up, with_server }
-import ./support/study { Study, has_next, new_study }
+import ./support/study { has_next, new_study, Study, tiny_study }
 
 with scenarios
 
@@ -143,6 +143,37 @@ test "only a lead or an analyst pools editions, and only those that exist" {
 
     for (first, last) in [(0, 3), (1, 9), (4, 4), (1, Int.max_value()), (Int.min_value(), 3)] {
       expect study.analyst.get("{path}?first={first}&last={last}").status() == 404
+    }
+  })
+}
+
+test "a span is judged after the caller's role, and before the page" {
+  with_server(() => {
+    (study, outsider) = (new_study(), sign_up("bo"))
+    for _ in 0..2 { expect study.publish(travel).status() == 201 }
+    (query, status, message) = each(
+      ("comparison?from=9&to=8", 400, "`from` has to be an earlier edition than `to`."),
+      ("export?first=1&last=9&from=zz", 404, "it wasn't found"),
+      ("export?first=2&last=1&from=zz", 400, "`first` can't be a later edition than `last`."),
+      (
+        "export?first=1&last=2&from=zz",
+        400,
+        "`from` has to be the `Next` of a page of this export.",
+      ),
+    )
+
+    path = "{study.path}/{query}"
+    refused = study.lead.get(path)
+    expect refused.status() == status and refused.text_at("message") == message
+    expect study.author.get(path).status() == 403 and outsider.get(path).status() == 404
+  })
+}
+
+test "a map and a trend each have their own names for a span's ends" {
+  with_server(() => {
+    study = tiny_study("ann")
+    for query in ["comparison?first=1&last=2", "trend?from=1&to=2"] {
+      expect study.lead.get("{study.path}/{query}").status() == 400
     }
   })
 }

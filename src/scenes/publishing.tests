@@ -4,8 +4,8 @@ import server/scenarios
 import /src/samples {
   bus_and_train, car, reliability, sensitive, transit, travel, travel_with, vouched,
 }
-import ./support/harness { refusal, restart, with_server }
-import ./support/study { approval_of, edit_of, new_study }
+import ./support/harness { refusal, restart, sign_up, with_server }
+import ./support/study { approval_of, edit_of, new_study, solo_study, Study }
 
 with scenarios
 
@@ -24,6 +24,23 @@ test "a lead publishes an edition, which outlasts a crash and later drafts" {
     expect study.author.get("{study.path}/editions").int_at("editions.size") == 1
     expect study.author.get("{study.path}/editions/1").contains("get to work")
     expect study.author.get("{study.path}/editions/2").status() == 404
+  })
+}
+
+test "a new questionnaire's draft has no questions, so it isn't published" {
+  with_server(() => {
+    Study { path, lead, .. } = new_study()
+    (form, problems) = (
+      `{"start":"end","questions":{},"endings":{"end":"Thank you."}}`,
+      `[{"problem":"no_questions"}]`,
+    )
+
+    expect lead.get("{path}/draft").body
+      == "\{\"revision\":0,\"form\":{form},\"problems\":{problems}}"
+    refused = lead.post("{path}/editions", approval_of(0))
+    expect refused.status() == 422 and refused.text_at("error") == "has_problems"
+    expect refused.json_at("problems") == problems
+    expect lead.get("{path}/editions").body == `{"editions":[]}`
   })
 }
 
@@ -88,6 +105,28 @@ test "a lead who retries with an idempotency key gets the same edition" {
     for _ in 0..2 {
       expect lead.post("{study.path}/editions", approval_of(1)).int_at("edition") == 1
     }
+  })
+}
+
+test "a repeated publication gets its edition only for as long as its lead is one" {
+  with_server(() => {
+    (study, bob) = (solo_study(sign_up("ann")), sign_up("bob").with_header("idempotency-key", "k"))
+    (editions, bobs_role) = ("{study.path}/editions", "{study.path}/team/bob")
+    expect study.save(travel).status() == 200
+    expect study.lead.put(bobs_role, `{"role":"lead"}`).status() == 200
+    first = bob.post(editions, approval_of(1))
+    expect first.status() == 201
+    for _ in 0..2 {
+      repeat = bob.post(editions, approval_of(1))
+      expect repeat.status() == 201 and repeat.body == first.body
+      expect study.lead.put(bobs_role, `{"role":"lead"}`).status() == 200
+    }
+
+    expect study.lead.put(bobs_role, `{"role":"author"}`).status() == 200
+    expect bob.post(editions, approval_of(1)).status() == 403
+    expect study.lead.delete(bobs_role).status() == 204
+    expect bob.post(editions, approval_of(1)).status() == 404
+    expect study.lead.get(editions).int_at("editions.size") == 1
   })
 }
 

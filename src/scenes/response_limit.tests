@@ -3,7 +3,7 @@ import tasks
 import server/scenarios
 import /src/samples { travel }
 import ./support/harness { refusal, restart, sign_up, with_server }
-import ./support/study { Study, new_study, tiny_study }
+import ./support/study { new_study, Study, tiny_study }
 
 with scenarios
 

@@ -1,9 +1,10 @@
 // Creating a questionnaire, and saying who is on its team.
+import json
 import tasks
 import server/scenarios { anonymous }
 import /src/samples { travel }
 import ./support/harness { login_of, sign_up, with_server }
-import ./support/study { Study, new_study, solo_study }
+import ./support/study { new_study, solo_study, Study }
 
 with scenarios
 
@@ -13,6 +14,16 @@ test "a member creates a questionnaire, and a guest can't" {
     expect ann.post("/questionnaires", `{"title":"Travel"}`).text_at("title") == "Travel"
     expect ann.post("/questionnaires", `{"title":""}`).status() == 400
     expect anonymous().post("/questionnaires", `{"title":"Travel"}`).status() == 401
+  })
+}
+
+test "a title has up to 200 characters" {
+  with_server(() => {
+    ann = sign_up("ann")
+    for (length, status) in [(200, 201), (201, 400)] {
+      body = json.object().put("title", "é".repeat(length)).finish()
+      expect ann.post("/questionnaires", body).status() == status
+    }
   })
 }
 
@@ -29,6 +40,13 @@ test "a lead says who is on the team" {
     expect lead.delete("{path}/team/ann-author").status() == 204
     expect author.get("{path}/team").status() == 404
     expect author.get("/questionnaires").int_at("questionnaires.size") == 0
+  })
+}
+
+test "someone who has an account, but isn't on the team, can't be removed from it" {
+  with_server(() => {
+    (study, _) = (new_study(), sign_up("cyd"))
+    expect study.lead.delete("{study.path}/team/cyd").status() == 404
   })
 }
 

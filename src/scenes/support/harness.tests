@@ -1,6 +1,6 @@
 // Runs the real server on a simulated network, disk and clock, and reads its refusals.
 import json
-import server/scenarios { Reply, TestClient, anonymous, as_user, checkpoint, kill, start, wait }
+import server/scenarios { anonymous, as_user, checkpoint, kill, Reply, start, TestClient, wait }
 import /src/main
 
 pub fn with_server(scene: fn()) { with_settings([], scene) }

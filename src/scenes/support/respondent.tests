@@ -1,6 +1,6 @@
 // Someone who answers a questionnaire in a scene.
 import json
-import server/scenarios { Reply, anonymous }
+import server/scenarios { anonymous, Reply }
 
 // A respondent, with the path of their response.
 pub data Respondent { path: Text }

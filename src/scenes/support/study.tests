@@ -1,6 +1,6 @@
 // A questionnaire in a scene, and what its team does with it.
 import json
-import server/scenarios { Reply, TestClient, anonymous }
+import server/scenarios { anonymous, Reply, TestClient }
 import /src/samples { commutes, tiny }
 import /src/trend { TrendView }
 import ./harness { sign_up }
