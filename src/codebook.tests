@@ -1,6 +1,7 @@
 import json
 import ./form { Choice }
-import ./samples { commutes, editions_of, id_of, pet_form, pets }
+import ./people { circles, people, picked, Picks }
+import ./samples { commutes, editions_of, pet_form, pets }
 
 fn names(forms: [Text], question: Id) -> List<Text> {
   Codebook.of(editions_of(forms), question).groups.map(group => "{group.code}: {group.label}")
@@ -16,14 +17,7 @@ test "groups and their codes are in the last edition's order" {
   expect names(pets(), "pet") == ["fish: Fish", "dog+cat: Dog / Cat"]
 }
 
-// Each edition sorts the same six people into choices. `Picks` says which choice each one makes, so
-// an id may be reused for other people.
-type Pick = Int where 0 <= it <= 5
-type Picks = [Pick; 6]
 type History = List<Picks> where 1 <= it.size <= 5
-const people = [0, 1, 2, 3, 4, 5]
-
-fn picked(picks: Picks, person: Int) -> Id { id_of("c{picks[person]}") }
 
 fn form_at(history: [Picks], at: Int) -> Text {
   var choices = Map<Id, Choice>()
@@ -38,17 +32,7 @@ fn form_at(history: [Picks], at: Int) -> Text {
 
 test "everyone is in one group in every edition, and no group could be smaller" (history: History) {
   book = Codebook.of(editions_of(List.filled_by(history.size, at => form_at(history, at))), "pet")
-
-  // Two people can't be told apart if some edition has them make the same choice.
-  var circle = people.map(person => person)
-  for picks in history {
-    for a in people {
-      for b in people.filter(b => picks[a] == picks[b]) {
-        circle = circle.map(n => if n == circle[b] { circle[a] } else { n })
-      }
-    }
-  }
-
+  circle = circles(history)
   codes = people.map(person => {
     alike = people.filter(other => circle[other] == circle[person])
     Set.of(alike.map(other => picked(history[history.size - 1], other))).keys().join("+")

@@ -2,14 +2,12 @@ import ./form { Choice, Form, Jump, Question }
 import ./problems
 import ./reach
 import ./samples {
-  all_journeys, bus_and_train, earnings, form_of, id_of, Journey, JumpSketch, Place, Sketch,
-  Sketches, travel, travel_with, without_dead_jumps,
+  all_journeys, bus_and_train, earnings, edition_of, editions_of, form_of, id_of, Journey,
+  JumpSketch, Place, Sketch, Sketches, travel, travel_with, without_dead_jumps,
 }
 import ./wording { Wording }
 
-fn compared(forms: [Text]) -> List<Match> {
-  compare(forms.map(form => Frozen.of(Edition.of(form_of(form)) else panic("it isn't safe"))))
-}
+fn compared(forms: [Text]) -> List<Match> { compare(editions_of(forms)) }
 
 fn statuses(forms: [Text]) -> Text {
   compared(forms).map(found => "{found.question} {found.status.name}").join(", ")
@@ -264,7 +262,7 @@ test "however a form is revised, a group with a total counts the same people in 
     plans = revised(plans, changes)
     version = version_of(plans, versions.last())
     expect problems.of_draft(version.form, editions.last()).all(problem => problem is :no_questions)
-    editions.push(Frozen.of(Edition.of(version.form) else panic("it isn't safe")))
+    editions.push(edition_of(version.form))
     versions.push(version)
   }
 

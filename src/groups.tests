@@ -1,3 +1,4 @@
+import ./people { circles, people, picked, Picks }
 import ./samples { id_of }
 
 // Reads "bus<transit walk<walk,run" as links from each new choice to its origins.
@@ -34,18 +35,11 @@ test "a split that's undone leaves the choice as it was" {
   expect grouped(["a1<a a2<a b<b c<c", "a<a1,a2 b<b c<c"]) == ["a=a", "b=b", "c=c"]
 }
 
-// Each edition sorts the same six people into choices. `Picks` says which choice each one makes.
-type Pick = Int where 0 <= it <= 3
-type Picks = [Pick; 6]
-
-fn picked(picks: Picks, person: Int) -> Id { id_of("c{picks[person]}") }
-
 test "a group's old and new choices count the same people, and none could be smaller" (
   first: Picks,
   later: List<Picks>,
 ) {
-  people = [0, 1, 2, 3, 4, 5]
-  var history = List<Links>(), last = first, circle = people.map(person => person)
+  var history = List<Links>(), last = first
   for picks in later {
     var links = Links()
     for person in people {
@@ -56,17 +50,8 @@ test "a group's old and new choices count the same people, and none could be sma
     last = picks
   }
 
-  // Two people can't be told apart if some edition has them make the same choice.
-  for picks in [first] + later {
-    for a in people {
-      for b in people.filter(b => picks[a] == picks[b]) {
-        circle = circle.map(n => if n == circle[b] { circle[a] } else { n })
-      }
-    }
-  }
-
   groups = of_history(Set.of(people.map(person => picked(first, person))).keys(), history)
-  expect groups.size == Set.of(circle).size
+  expect groups.size == Set.of(circles([first] + later)).size
   for group in groups {
     expect people.filter(person => group.old_choices.has(picked(first, person)))
       == people.filter(person => group.new_choices.has(picked(last, person)))

@@ -1,8 +1,6 @@
-import ./samples { all_journeys, form_of, sketched, Sketches, travel }
+import ./samples { all_journeys, edition_of, form_of, sketched, Sketches, travel }
 
-fn interview_of(form: Str) -> Interview {
-  Interview.begin(Frozen.of(Edition.of(form_of(form)) else panic("it isn't safe")))
-}
+fn interview_of(form: Str) -> Interview { Interview.begin(edition_of(form_of(form))) }
 
 test "a driver is asked about parking, and their choice is quoted" {
   var interview = interview_of(travel)
@@ -38,7 +36,9 @@ test "a respondent's own words are quoted as they are, even if they look like a 
 
 test "every respondent takes the route that a plain model does" (sketches: Sketches) {
   form = sketched(sketches, forward: true)
-  edition = Frozen.of(Edition.of(form) else return)
+  if Edition.of(form) is none { return }
+
+  edition = edition_of(form)
   for journey in all_journeys(form) {
     var interview = Interview.begin(edition)
     for step in journey.route[..journey.route.size - 1] {
@@ -56,7 +56,7 @@ test "every respondent takes the route that a plain model does" (sketches: Sketc
 }
 
 fn resumed(answers: [(Id, Answer)]) -> Interview? {
-  Interview.resume(interview_of(travel).edition, Map.of_pairs(answers))
+  Interview.resume(edition_of(form_of(travel)), Map.of_pairs(answers))
 }
 
 test "answers are only resumed if they're a route through the edition" {

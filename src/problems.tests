@@ -1,5 +1,7 @@
 import ./form { Jump }
-import ./samples { all_routes, earnings, form_of, id_of, sensitive, sketched, Sketches, travel }
+import ./samples {
+  all_routes, earnings, edition_of, form_of, id_of, sensitive, sketched, Sketches, travel,
+}
 
 // The problems of the travel questionnaire after one edit, as JSON.
 fn after_edit(old_text: Str, new_text: Str) -> List<Text> {
@@ -155,7 +157,7 @@ test "a question is in doubt once, however many of its quotes have changed" {
     .replace(`"Yes"`, `"Often", "was": ["yes"]`)
     .replace(`"No"`, `"Never", "was": ["no"]`)
 
-  expect of_draft(form_of(later), Frozen.of(try Edition.of(form_of(earlier))))
+  expect of_draft(form_of(later), edition_of(form_of(earlier)))
     == [:redefined_quote(QuestionAt { question: "more" })]
 }
 

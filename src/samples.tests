@@ -308,8 +308,12 @@ fn numbered(count: Int, item: Str) -> Text {
 
 pub fn form_of(text: Str) -> Form { json.decode<Form>(text) }
 
+pub fn edition_of(form: Form) -> Frozen<Edition> {
+  Frozen.of(Edition.of(form) else panic("it isn't safe"))
+}
+
 pub fn editions_of(forms: [Text]) -> List<Frozen<Edition>> {
-  forms.map(form => Frozen.of(Edition.of(form_of(form)) else panic("it isn't safe")))
+  forms.map(form => edition_of(form_of(form)))
 }
 
 pub fn id_of(text: Str) -> Id { Id.of(text) else panic("not an id") }

@@ -1,6 +1,8 @@
 // These tests break each rule in `State.rules` on purpose. The routes never do, so nothing else
 // would notice if a rule were weakened or removed.
-import ./samples { bus_and_train, form_of, id_of, long_form, travel, travel_with, vouched }
+import ./samples {
+  bus_and_train, edition_of, form_of, id_of, long_form, travel, travel_with, vouched,
+}
 
 // Ann's questionnaire "q", on which Bo is an author and Cy an analyst. It has one edition, and one
 // response from a driver who hasn't finished.
@@ -67,8 +69,6 @@ test "each change to a draft makes a later revision" {
     == rule
   expect broken_rule(before, "bo", state => state.drafts.remove("q")) == rule
 }
-
-fn edition_of(form: Form) -> Frozen<Edition> { Frozen.of(Edition.of(form) else panic("it's safe")) }
 
 fn put_edition(
   edit state: State,
