@@ -35,6 +35,27 @@ pub EditionIndexes is store.Indexes<(Text, Int), Private<Published>> {
 // This can be over ten times the size of the form's JSON.
 fn memory_of(form: Form) -> Size { bytes.memory_size(form) else panic("a form holds no secret") }
 
+fn quota_rules(before: State, after: State, edit tx: Tx) {
+  overrun = after.overrun(before, max_memory)
+  tx.guard_rule(
+    "a questionnaire's forms take at most 256 MiB",
+    overrun is not some(:questionnaire),
+    message: "This questionnaire is full, and has no room for more editions or a longer draft.",
+  )
+
+  tx.guard_rule(
+    "an edition fits in its publisher's quota",
+    overrun is not some(:publisher),
+    message: "Your quota is full, and has no room for this edition.",
+  )
+
+  tx.guard_rule(
+    "a draft fits in its creator's quota",
+    overrun is not some(:creator),
+    message: "The creator's quota is full, and has no room for this draft.",
+  )
+}
+
 // Whose room a change has run out of.
 type Overrun = questionnaire | publisher | creator
 

@@ -1,6 +1,6 @@
 // The stored data, and the rules that it follows. Rows are kept in memory, and each change is
 // synced to a log on disk before its response is sent.
-part quota, tallies
+part quota, rules, tallies
 
 import bytes
 import json { Json }
@@ -171,184 +171,26 @@ pub State is saved_state.Stored {
 
   // This runs after every change, whichever route made it. If a rule is broken, nothing is saved.
   fn rules(before: State, after: State, edit tx: Tx) {
-    // A new table won't compile until it's listed here.
-    State { questionnaires, drafts, editions, responses, tallies: _, limits, team } = after
+    // A new table won't compile until it's listed here, as a reminder to give it rules.
+    State {
+      questionnaires: _,
+      drafts: _,
+      editions: _,
+      responses: _,
+      tallies: _,
+      limits: _,
+      team: _,
+    } = after
 
-    tx.guard_rule(
-      "a member creates at most 1,000 questionnaires",
-      questionnaires.count_by(it => it.creator, tx.user_id) <= 1_000,
-      message: "You have created too many questionnaires.",
-    )
-
-    is_fixed = questionnaires.all_old_rows(before.questionnaires, _ => false)
-    kept_questionnaires = tx.keeps_rule("a questionnaire is never renamed or removed", is_fixed)
-    proved require kept_questionnaires
-
-    by_lead = team.all_changes(before.team, ((id, _), _, _) => {
-      before.role(id, tx.user_id) == :lead or not before.questionnaires.has(id)
-    })
-
-    kept_team = tx.keeps_rule("only a lead changes the team", by_lead)
-    proved require kept_team
-
-    has_lead =
-      team.all_changes(before.team, ((id, _), _, _) => { team.all().under(id).values().has(:lead) })
-
-    tx.guard_rule("a team has a lead", has_lead, message: "A team needs at least one lead.")
-
-    by_author = drafts.all_changes(before.drafts, (id, _, _) => {
-      after.role(id, tx.user_id) is some(:lead | :author)
-    })
-
-    kept_drafts = tx.keeps_rule("only a lead or an author changes the draft", by_author)
-    proved require kept_drafts
-
-    // So a revision's number names just one form, and a lead's approval of it can't go stale
-    // unseen.
-    is_revised = drafts.all_changes(before.drafts, (id, old_row, new_row) => {
-      reader = private_rows.read_as(id)
-      draft = new_row?.read(reader) else return false
-      earlier = old_row?.read(reader) else return true
-      draft.revision > earlier.revision
-    })
-
-    kept_revisions = tx.keeps_rule("each change to a draft makes a later revision", is_revised)
-    proved require kept_revisions
-
-    are_fixed = editions.all_old_rows(before.editions, _ => false)
-    kept_editions = tx.keeps_rule("an edition never changes", are_fixed)
-    proved require kept_editions
-
-    published_by_lead = editions.all_changes(before.editions, ((id, _), _, _) => {
-      before.role(id, tx.user_id) == :lead
-    })
-
-    kept_publisher = tx.keeps_rule("only a lead publishes", published_by_lead)
-    proved require kept_publisher
-
-    is_signed = editions.all_changes(before.editions, ((id, _), _, new_row) => {
-      new_row?.read(private_rows.read_as(id)) is some(published)
-        and published.publisher == tx.user_id
-    })
-
-    kept_signed = tx.keeps_rule("an edition records who published it", is_signed)
-    proved require kept_signed
-
-    in_order = editions.all_changes(before.editions, ((id, number), _, _) => {
-      number == before.edition_count(id) + 1
-    })
-
-    kept_order = tx.keeps_rule("editions are numbered in order", in_order)
-    proved require kept_order
-
-    tx.guard_rule(
-      "a questionnaire has at most 200 editions",
-      editions.all_changes(before.editions, ((_, number), _, _) => number <= 200),
-      message: "This questionnaire has too many editions.",
-    )
-
-    overrun = after.overrun(before, max_memory)
-    tx.guard_rule(
-      "a questionnaire's forms take at most 256 MiB",
-      overrun is not some(:questionnaire),
-      message: "This questionnaire is full, and has no room for more editions or a longer draft.",
-    )
-
-    tx.guard_rule(
-      "an edition fits in its publisher's quota",
-      overrun is not some(:publisher),
-      message: "Your quota is full, and has no room for this edition.",
-    )
-
-    tx.guard_rule(
-      "a draft fits in its creator's quota",
-      overrun is not some(:creator),
-      message: "The creator's quota is full, and has no room for this draft.",
-    )
-
-    is_the_draft = editions.all_changes(before.editions, ((id, _), _, new_row) => {
-      reader = private_rows.read_as(id)
-      published = new_row?.read(reader) else return false
-      before.drafts.get(id)?.read(reader)?.form == published.edition.form
-    })
-
-    tx.guard_rule("a new edition is the draft that stood before it", is_the_draft)
-
-    // A draft's `was` and `comparable` are about the edition that was the latest when they were
-    // written.
-    starts_afresh = editions.all_changes(before.editions, ((id, _), _, _) => {
-      reader = private_rows.read_as(id)
-      drafts.get(id)?.read(reader) is some(draft)
-        and before.drafts.get(id)?.read(reader) is some(earlier)
-        and draft.revision > earlier.revision
-        and draft.form.questions.all((_, question) => lineage.says_nothing_of_past(question))
-    })
-
-    kept_afresh =
-      tx.keeps_rule("the draft after an edition says nothing of the one before", starts_afresh)
-    proved require kept_afresh
-
-    is_explained = editions.all_changes(before.editions, ((id, number), _, new_row) => {
-      reader = private_rows.read_as(id)
-      published = new_row?.read(reader) else return false
-      previous = editions.get((id, number - 1))?.read(reader) else return number == 1
-      lineage.has_no_gaps(previous.edition.form, published.edition.form)
-    })
-
-    tx.guard_rule("a new edition accounts for each change since the last", is_explained)
-
-    limited_by_lead =
-      limits.all_changes(before.limits, (id, _, _) => before.role(id, tx.user_id) == :lead)
-
-    kept_limits = tx.keeps_rule("only a lead sets the limit on responses", limited_by_lead)
-    proved require kept_limits
-
-    // It only looks at new rows, so whoever has begun can finish, however low the limit is now.
-    within_limit = responses.all_changes(before.responses, ((id, _, _), old_row, _) => {
-      old_row is not none
-        or responses.count_under(id) <= after.response_limit(private_rows.read_as(id))
-    })
-
-    kept_within = tx.keeps_rule("nobody begins a response past the limit", within_limit)
-    proved require kept_within
-
-    answers_are_kept = responses.all_changes(before.responses, (_, old_row, new_row) => {
-      earlier = old_row else return true
-      later = new_row else return false
-      reader = private_rows.read_as(earlier.owner)
-      earlier.read(reader) is some(a) and later.read(reader) is some(b) and b.continues(a)
-    })
-
-    kept_answers = tx.keeps_rule("a response keeps its edition and its answers", answers_are_kept)
-    proved require kept_answers
-
-    // A response only changes by a new answer, so nothing else can lengthen its time to retry.
-    is_timed = responses.all_changes(before.responses, ((id, _, _), _, new_row) => {
-      saved = new_row?.read(private_rows.read_as(id)) else return true
-      saved.advanced_at == tx.now
-    })
-
-    kept_time = tx.keeps_rule("a response records when it last advanced", is_timed)
-    proved require kept_time
-
-    on_route = responses.all_changes(before.responses, ((id, number, _), _, new_row) => {
-      stored = new_row else return true
-      reader = private_rows.read_as(id)
-      stored.read(reader) is some(saved)
-        and editions.get((id, number))?.read(reader) is some(published)
-        and saved.resume(published.edition) is not none
-    })
-
-    kept_on_route =
-      tx.keeps_rule("a response follows its edition, and is finished at an ending", on_route)
-    proved require kept_on_route
-
-    tx.guard_rule(
-      "the tallies count each finished response once",
-      after.tallies_follow_responses(before),
-    )
-    if not tx.skips_proof {
-      proved require if before.tallies_are_exact() { after.tallies_are_exact() }
-    }
+    // The first rule that's broken decides the refusal, so the order matters.
+    questionnaire_rules(before, after, edit tx)
+    team_rules(before, after, edit tx)
+    draft_rules(before, after, edit tx)
+    edition_rules(before, after, edit tx)
+    succession_rules(before, after, edit tx)
+    quota_rules(before, after, edit tx)
+    response_limit_rules(before, after, edit tx)
+    response_rules(before, after, edit tx)
+    tally_rules(before, after, edit tx)
   }
 }
