@@ -10,10 +10,8 @@ import server/saved_state { Tx }
 import ./edition { Edition }
 import ./id { Id }
 import ./interview { Answer, Interview }
-import ./state {
-  Draft, hash_token, Published, Questionnaire, ResponseKey, ResponseLimit, Role, SavedResponse,
-  State,
-}
+import ./saved_response { hash_token, SavedResponse }
+import ./state { Draft, Published, Questionnaire, ResponseKey, ResponseLimit, Role, State }
 
 // What someone has to know to make an account. If there's no secret, anyone may.
 pub data JoinCode { secret: settings.Secret? }

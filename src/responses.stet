@@ -10,7 +10,8 @@ import server/verbs { Verbs }
 import ./access
 import ./id { Id }
 import ./interview { Answer, Interview, is_offered, only_optional_is_declined }
-import ./state { database, hash_token, ResponseKey, SavedResponse, State }
+import ./saved_response { hash_token, SavedResponse }
+import ./state { database, ResponseKey, State }
 
 // The parameter isn't called :id, because that's logged.
 pub fn add_routes(edit router: http.Router<Text>) {

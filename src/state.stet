@@ -4,15 +4,15 @@ part quota, rules, tallies
 
 import bytes
 import json { Json }
-import sha256
 import server/private_rows { Private, Reader }
 import server/saved_state { Tx }
 import server/store
 import ./edition { Edition }
 import ./form { Form }
 import ./id { Id }
-import ./interview { Answer, Interview }
+import ./interview { Answer }
 import ./lineage
+import ./saved_response { SavedResponse }
 
 pub type Title = Text where 1 <= it.char_count() <= 200
 
@@ -46,76 +46,6 @@ const first_response_limit = 100_000
 
 // The questionnaire, the edition that the respondent began, and the response's own id.
 pub type ResponseKey = (Text, Int, Text)
-
-// `answers` are in the order that they were given. `advanced_at` is when the latest was accepted,
-// or when the response began. Earlier builds saved it only for a finished response, or for none.
-pub data SavedResponse {
-  token_hash: [u8; 32],
-  answers: Map<Id, Answer> = Map(),
-  is_finished: Bool = false,
-  advanced_at: Moment? = none,
-}
-
-pub SavedResponse is store.Row { advanced_at as "finished_at" }
-
-pub fn SavedResponse.of(token: Str, interview: Interview, now: Moment) -> SavedResponse {
-  claim result.records(interview) and result.follows(interview.edition)
-  claim result.token_hash == hash_token(token) and identical(result.answers, interview.answers)
-  claim result.advanced_at == now
-
-  SavedResponse {
-    token_hash: hash_token(token),
-    answers: interview.answers,
-    is_finished: interview.question() is none,
-    advanced_at: now,
-  }
-}
-
-// How long the latest answer can be retried. A finished response's token works only for that long.
-const time_to_retry = 5m
-
-pub fn SavedResponse.can_retry(self, now: Moment) -> Bool {
-  advanced_at = @advanced_at else return false
-
-  // The lower bound keeps the time from lasting longer when a fast clock is put right.
-  advanced_at - time_to_retry < now < advanced_at + time_to_retry
-}
-
-pub fn SavedResponse.has_expired(self, now: Moment) -> Bool {
-  claim if result { @is_finished }
-
-  @is_finished and not @can_retry(now)
-}
-
-pub spec fn SavedResponse.records(self, interview: Interview) -> Bool {
-  @answers == interview.answers
-    and @is_finished == interview.edition.form.endings.has(interview.step())
-}
-
-// It's a route through `edition`, and is finished exactly if that has come to an ending.
-pub spec fn SavedResponse.follows(self, edition: Frozen<Edition>) -> Bool {
-  opaque
-
-  any interview: Interview {
-    identical(interview.edition, edition) and @records(interview)
-  }
-}
-
-pub fn SavedResponse.resume(self, edition: Frozen<Edition>) -> Interview? {
-  claim (result is not none) == @follows(edition)
-  claim if result is some(resumed) { identical(resumed.edition, edition) and @records(resumed) }
-
-  interview = try Interview.resume(edition, @answers)
-  if @is_finished == edition.form.endings.has(interview.step()) { interview } else { none }
-}
-
-pub fn SavedResponse.continues(self, earlier: SavedResponse) -> Bool {
-  if earlier.is_finished or @answers == earlier.answers { return self == earlier }
-  @token_hash == earlier.token_hash
-    and earlier.answers.all((question, answer) => @answers.get(question) == some(answer))
-}
-
-pub fn hash_token(token: Str) -> [u8; 32] { sha256.sha256(token) }
 
 pub data ResponseIndexes { token_hash: store.Index<[u8; 32]> }
 

@@ -3,6 +3,7 @@
 import ./samples {
   bus_and_train, edition_of, form_of, id_of, long_form, travel, travel_with, vouched,
 }
+import ./saved_response { hash_token }
 
 // Ann's questionnaire "q", on which Bo is an author and Cy an analyst. It has one edition, and one
 // response from a driver who hasn't finished.
@@ -245,15 +246,6 @@ test "a response records when it last advanced, and that's never put off" {
   retimed = Private("q", response_of("s", answers, is_finished))
   expect broken_rule(before, "", state => state.responses.put(("q", 1, "s"), retimed))
     == "a response keeps its edition and its answers"
-}
-
-test "a token expires at five minutes exactly, or if the clock is set back that far" {
-  (since, is_late) =
-    each((0s, false), (5m - 1ms, false), (5m, true), (1_000_000h, true), (-1m, false), (-5m, true))
-
-  is_finished = each(true, false)
-  (saved, now) = (response_of("s", "", is_finished), Moment.epoch() + since)
-  expect saved.has_expired(now) == (is_finished and is_late) and saved.can_retry(now) != is_late
 }
 
 const tally_rule = "the tallies count each finished response once"
