@@ -10,7 +10,7 @@ import server/saved_state { Tx }
 import ./edition { Edition }
 import ./id { Id }
 import ./interview { Answer, Interview }
-import ./saved_response { hash_token, SavedResponse }
+import ./saved_response { hash_token, Phase, SavedResponse }
 import ./state { Draft, Published, Questionnaire, ResponseKey, ResponseLimit, Role, State }
 
 // What someone has to know to make an account. If there's no secret, anyone may.
@@ -182,8 +182,12 @@ pub fn new_interview(state: State, id: Str) -> Interview {
   Interview.begin(open(stored, reader).edition)
 }
 
-// `repeatable` is the one question whose answer may be sent again.
-pub data OwnResponse { key: ResponseKey, interview: Interview, repeatable: Id? }
+pub data OwnResponse { key: ResponseKey, interview: Interview, phase: Phase }
+
+pub fn OwnResponse.edition_number(self) -> Int {
+  (_, number, _) = @key
+  number
+}
 
 // Whoever has a response's token may continue it, in the edition that it was begun in.
 pub fn own_response(state: State, token: Str, now: Moment) -> OwnResponse {
@@ -191,7 +195,10 @@ pub fn own_response(state: State, token: Str, now: Moment) -> OwnResponse {
     state.response(result.key) is some(saved)
       and saved.token_hash == hash_token(token)
       and saved.records(result.interview)
-      and identical(state.edition(result.key.0, result.key.1), some(result.interview.edition))
+      and identical(
+        state.edition(result.key.0, result.edition_number()),
+        some(result.interview.edition),
+      )
   }
 
   // A token opens nothing from five minutes after its response finished.
@@ -203,7 +210,8 @@ pub fn own_response(state: State, token: Str, now: Moment) -> OwnResponse {
   (id, number, _) = key
   reader = private_rows.read_as(id)
   saved = open(stored, reader)
-  if saved.has_expired(now) {
+  phase = saved.phase(now)
+  if phase is :expired {
     fail error.new(410, "This link has expired.", code: "expired")
   }
 
@@ -211,6 +219,5 @@ pub fn own_response(state: State, token: Str, now: Moment) -> OwnResponse {
   interview =
     saved.resume(open(published, reader).edition) else panic("a response follows its edition")
 
-  repeatable = if saved.can_retry(now) { interview.last_answered() } else { none }
-  OwnResponse { key, interview, repeatable }
+  OwnResponse { key, interview, phase }
 }

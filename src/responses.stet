@@ -10,7 +10,7 @@ import server/verbs { Verbs }
 import ./access
 import ./id { Id }
 import ./interview { Answer, Interview, is_offered, only_optional_is_declined }
-import ./saved_response { hash_token, SavedResponse }
+import ./saved_response { hash_token, new_answer_continues, SavedResponse }
 import ./state { database, ResponseKey, State }
 
 // The parameter isn't called :id, because that's logged.
@@ -76,7 +76,7 @@ fn show(_: Anyone, request: Request, token: Str) -> Response {
   now = Clock.now()
   shown = database.read(request, state => {
     own = access.own_response(state, token, now)
-    prompt(own.key.1, own.interview)
+    prompt(own.edition_number(), own.interview)
   })
 
   // Otherwise a shared computer's browser could show it after the token has expired.
@@ -123,29 +123,28 @@ fn take_answer(edit state: State, token: Str, question: Id, given: Answer, now: 
   }
 
   own = access.own_response(state, token, now)
-  (_, edition, _) = own.key
   var interview = copy own.interview
-
-  if own.repeatable == question {
-    if interview.answers.get(question) != some(given) {
-      fail error.conflict("That question has a different answer.", code: "already_answered")
-    }
+  is_retry = own.phase is :retryable and interview.last_answered() == question
+  if is_retry {
+    check_retry(interview, question, given)
   } else {
-    record(edit interview, question, given)
+    advance(edit interview, question, given)
     saved = SavedResponse.of(token, interview, now)
-    prove state.response(own.key) is some(earlier) and not earlier.is_finished
-    prove state.response(own.key) is some(earlier) and not earlier.answers.has(question)
-    prove state.response(own.key) is some(earlier) and saved.answers != earlier.answers
-    prove state.response(own.key) is some(earlier) and saved.continues(earlier)
+
+    // This shows `State.rules` that the response keeps the answers that it had.
+    prove state.response(own.key) is some(earlier) and saved.continues(earlier) by {
+      if state.response(own.key) is some(earlier) { new_answer_continues(earlier, saved, question) }
+    }
+
     state.save_response(own.key, saved)
   }
 
-  // This covers a repeated decline too, which `record` doesn't see.
+  // This covers a repeated decline too, which `advance` doesn't see.
   prove if given is :decline(_) { interview.edition.form.is_optional(question) } by {
     only_optional_is_declined(interview, question)
   }
 
-  prompt(edition, interview)
+  prompt(own.edition_number(), interview)
 }
 
 // The token works, but `question` isn't being asked. Nor is it the last that was answered, less
@@ -158,7 +157,15 @@ spec fn is_out_of_reach(state: State, token: Str, question: Id, now: Moment) -> 
   route[route.size - 1] != question and not (is_latest and is_recent)
 }
 
-fn record(edit interview: Interview, question: Id, given: Answer) {
+// A retry saves nothing, and has to be the answer that was accepted.
+fn check_retry(interview: Interview, question: Id, given: Answer) {
+  if interview.answers.get(question) != some(given) {
+    fail error.conflict("That question has a different answer.", code: "already_answered")
+  }
+}
+
+// Moves `interview` past the question being asked. It's for the caller to save that.
+fn advance(edit interview: Interview, question: Id, given: Answer) {
   // It accepts every answer that the current question offers, and no other.
   claim succeeds
     == ((old interview).step() == question

@@ -31,20 +31,20 @@ pub fn SavedResponse.of(token: Str, interview: Interview, now: Moment) -> SavedR
   }
 }
 
-// How long the latest answer can be retried. A finished response's token works only for that long.
+// What a response's link is good for. For five minutes after an answer it's `retryable`, so that
+// someone whose reply was lost can send that answer again. A retry's reply shows whether a guess
+// was right, so after that an unfinished response is `settled`, and only takes a new answer, and a
+// finished one is `expired`, and opens nothing.
+pub type Phase = retryable | settled | expired
+
 const time_to_retry = 5m
 
-pub fn SavedResponse.can_retry(self, now: Moment) -> Bool {
-  advanced_at = @advanced_at else return false
+pub fn SavedResponse.phase(self, now: Moment) -> Phase {
+  claim if result is :expired { @is_finished }
 
   // The lower bound keeps the time from lasting longer when a fast clock is put right.
-  advanced_at - time_to_retry < now < advanced_at + time_to_retry
-}
-
-pub fn SavedResponse.has_expired(self, now: Moment) -> Bool {
-  claim if result { @is_finished }
-
-  @is_finished and not @can_retry(now)
+  is_recent = @advanced_at is some(at) and at - time_to_retry < now < at + time_to_retry
+  if is_recent { :retryable } else if @is_finished { :expired } else { :settled }
 }
 
 pub spec fn SavedResponse.records(self, interview: Interview) -> Bool {
@@ -75,6 +75,13 @@ pub fn SavedResponse.continues(self, earlier: SavedResponse) -> Bool {
   if earlier.is_finished or @answers == earlier.answers { return self == earlier }
   @token_hash == earlier.token_hash
     and earlier.answers.all((question, answer) => @answers.get(question) == some(answer))
+}
+
+pub proof fn new_answer_continues(earlier: SavedResponse, later: SavedResponse, question: Id) {
+  require not earlier.is_finished, later.token_hash == earlier.token_hash
+  require not earlier.answers.has(question), later.answers.has(question)
+  require every id, answer in earlier.answers { later.answers.get(id) == some(answer) }
+  claim later.continues(earlier)
 }
 
 pub fn hash_token(token: Str) -> [u8; 32] { sha256.sha256(token) }

@@ -5,5 +5,6 @@ test "a token expires at five minutes exactly, or if the clock is set back that 
   is_finished = each(true, false)
   saved = SavedResponse { token_hash: hash_token("s"), is_finished, advanced_at: Moment.epoch() }
   now = Moment.epoch() + since
-  expect saved.has_expired(now) == (is_finished and is_late) and saved.can_retry(now) != is_late
+  expect (saved.phase(now) is :expired) == (is_finished and is_late)
+  expect (saved.phase(now) is :retryable) != is_late
 }
