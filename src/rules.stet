@@ -2,10 +2,10 @@
 // and the tallies' in tallies.stet.
 //
 // Every rule is tested as the change runs. One that's followed by `proved require` is also proved
-// for every route, and its function is inline so that the proof sees it there.
+// for every route.
 part of state
 
-inline fn questionnaire_rules(before: State, after: State, edit tx: Tx) {
+fn questionnaire_rules(before: State, after: State, edit tx: Tx) {
   tx.guard_rule(
     "a member creates at most 1,000 questionnaires",
     after.questionnaires.count_by(it => it.creator, tx.user_id) <= 1_000,
@@ -17,7 +17,7 @@ inline fn questionnaire_rules(before: State, after: State, edit tx: Tx) {
   proved require kept_questionnaires
 }
 
-inline fn team_rules(before: State, after: State, edit tx: Tx) {
+fn team_rules(before: State, after: State, edit tx: Tx) {
   by_lead = after.team.all_changes(before.team, ((id, _), _, _) => {
     before.role(id, tx.user_id) == :lead or not before.questionnaires.has(id)
   })
@@ -32,7 +32,7 @@ inline fn team_rules(before: State, after: State, edit tx: Tx) {
   tx.guard_rule("a team has a lead", has_lead, message: "A team needs at least one lead.")
 }
 
-inline fn draft_rules(before: State, after: State, edit tx: Tx) {
+fn draft_rules(before: State, after: State, edit tx: Tx) {
   by_author = after.drafts.all_changes(before.drafts, (id, _, _) => {
     after.role(id, tx.user_id) is some(:lead | :author)
   })
@@ -54,7 +54,7 @@ inline fn draft_rules(before: State, after: State, edit tx: Tx) {
 }
 
 // Who adds an edition, and where.
-inline fn edition_rules(before: State, after: State, edit tx: Tx) {
+fn edition_rules(before: State, after: State, edit tx: Tx) {
   are_fixed = after.editions.all_old_rows(before.editions, _ => false)
   kept_editions = tx.keeps_rule("an edition never changes", are_fixed)
   proved require kept_editions
@@ -88,7 +88,7 @@ inline fn edition_rules(before: State, after: State, edit tx: Tx) {
 }
 
 // How a new edition follows from the draft and the edition before it, and what draft it leaves.
-inline fn succession_rules(before: State, after: State, edit tx: Tx) {
+fn succession_rules(before: State, after: State, edit tx: Tx) {
   is_the_draft = after.editions.all_changes(before.editions, ((id, _), _, new_row) => {
     reader = private_rows.read_as(id)
     published = new_row?.read(reader) else return false
@@ -121,7 +121,7 @@ inline fn succession_rules(before: State, after: State, edit tx: Tx) {
   tx.guard_rule("a new edition accounts for each change since the last", is_explained)
 }
 
-inline fn response_limit_rules(before: State, after: State, edit tx: Tx) {
+fn response_limit_rules(before: State, after: State, edit tx: Tx) {
   limited_by_lead =
     after.limits.all_changes(before.limits, (id, _, _) => before.role(id, tx.user_id) == :lead)
 
@@ -138,7 +138,7 @@ inline fn response_limit_rules(before: State, after: State, edit tx: Tx) {
   proved require kept_within
 }
 
-inline fn response_rules(before: State, after: State, edit tx: Tx) {
+fn response_rules(before: State, after: State, edit tx: Tx) {
   answers_are_kept = after.responses.all_changes(before.responses, (_, old_row, new_row) => {
     earlier = old_row else return true
     later = new_row else return false

@@ -122,5 +122,14 @@ pub State is saved_state.Stored {
     response_limit_rules(before, after, edit tx)
     response_rules(before, after, edit tx)
     tally_rules(before, after, edit tx)
+
+    // No route can skip this proof, since package.stet forbids it. The tests that break rules on
+    // purpose do, through `saved_state.run_rules`, and `keeps_rule` allows for them in the same
+    // way.
+    if not tx.skips_proof {
+      // This line belongs here and not in `tally_rules`. Only a function that has one of its own
+      // passes the `proved require` lines above on to the routes.
+      proved require if before.tallies_are_exact() { after.tallies_are_exact() }
+    }
   }
 }

@@ -102,17 +102,11 @@ pub fn State.tally(self, reader: Reader, edition: Int, question: Id, choice: Id)
   @tallies.get((reader.owner, edition, question, choice)) else 0
 }
 
-inline fn tally_rules(before: State, after: State, edit tx: Tx) {
+fn tally_rules(before: State, after: State, edit tx: Tx) {
   tx.guard_rule(
     "the tallies count each finished response once",
     after.tallies_follow_responses(before),
   )
-
-  // No route can skip this proof, since package.stet forbids it. But `saved_state.run_rules` does,
-  // for the tests that break the rules on purpose. `keeps_rule` makes the same exception itself.
-  if not tx.skips_proof {
-    proved require if before.tallies_are_exact() { after.tallies_are_exact() }
-  }
 }
 
 // Whether each tally has moved by just as much as the finished responses that it counts.
