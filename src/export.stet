@@ -3,11 +3,10 @@ import error
 import server/http { SignedIn }
 import ./access { Analyst }
 import ./codebook { Codebook }
-import ./edition { Edition }
 import ./interview { Interview }
 import ./series { Series }
+import ./span { History, Span }
 import ./state { ResponseKey, State }
-import ./trend { Span }
 
 type PageSize = Int where 1 <= it <= 5_000
 
@@ -24,7 +23,7 @@ pub data Page { csv: Text, next: Text? }
 pub fn page_for(state: State, caller: SignedIn<Text>, id: Str, span: Span, wanted: Wanted) -> Page {
   viewer = access.viewer_for(state, caller, id)
   analyst = viewer.as_analyst()
-  editions = span.editions(state, viewer)
+  history = History.of(state, viewer, span)
   var rows = state.responses.all().from((id, span.first)).through((id, span.last))
   if not wanted.from.is_empty() {
     rows = rows.after(
@@ -33,13 +32,13 @@ pub fn page_for(state: State, caller: SignedIn<Text>, id: Str, span: Span, wante
     )
   }
 
-  var sheet = Sheet { first: span.first, editions, columns: series.all_in(editions) }
+  var sheet = Sheet { history, columns: series.all_in(history) }
   if wanted.from.is_empty() { sheet.add_column_names() }
 
   var count = 0, last_row = ""
   for row in take rows {
     (_, number, response) = row.key()
-    edition = editions[number - span.first]
+    edition = history.edition(number)
     interview = row.read(stored => analyst.finished_interview(stored, edition)) else continue
     if count == wanted.limit or (count > 0 and sheet.csv.size > full_page_bytes) {
       return Page { csv: sheet.csv, next: last_row }
@@ -58,37 +57,35 @@ fn row_named(state: State, analyst: Analyst, span: Span, name: Str) -> ResponseK
   (digits, response) = name.cut('.')
   key: ResponseKey = (analyst.id(), try digits.to_int(), try response)
   is_finished = analyst.has_finished(state, key.1, key.2)
-  if is_finished and span.first <= key.1 <= span.last { key } else { none }
+  if is_finished and span.has(key.1) { key } else { none }
 }
 
-// `first` is the number of the first of `editions`. A column gets its codebook once a row needs it.
+// A column gets its codebook once a row needs it.
 type Sheet {
-  first: Int,
-  editions: [Frozen<Edition>],
+  history: read History,
   columns: List<Series>,
   books: Map<Int, Codebook> = Map(),
   csv: Text = "",
 }
 
 fn Sheet.add_column_names(edit self) {
-  names = @columns.map(it => ",{it.question}.{@first + it.start}-{@first + it.end - 1}")
+  names = @columns.map(it => ",{it.question}.{it.span.first}-{it.span.last}")
   @csv.add("response,edition,ending{names.join("")}\r\n")
 }
 
 // Ids, and so codes, have nothing in them that needs quotes.
 fn Sheet.add_row(edit self, response: Str, number: Int, interview: Interview) {
   @csv.add("{response},{number},{interview.step()}")
-  at = number - @first
   for place, column in @columns {
     @csv.push(',')
-    if not (column.start <= at < column.end) { continue }
+    if not column.span.has(number) { continue }
     match interview.answers.get(column.question) else continue {
       :decline(_) => {}
       :text(words) => @csv.add(cell_of(words))
       :choice(choice) => {
-        own = @editions[column.start..column.end]
+        own = @history.editions_in(column.span)
         book = @books.get_or_insert_by(place, () => Codebook.of(own, column.question))
-        @csv.add(book.groups[book.places[at - column.start][choice]].code)
+        @csv.add(book.groups[book.places[column.span.position(number)][choice]].code)
       }
     }
   }

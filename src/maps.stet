@@ -2,13 +2,12 @@
 import error
 import json { Json }
 import server/http { SignedIn }
-import ./access { Analyst, Viewer }
+import ./access { Analyst }
 import ./comparison { Match, Status }
 import ./edition { Edition }
 import ./id { Id }
+import ./span { are_stored, Span }
 import ./state { State }
-
-pub data Span is http.Query { from: Int, to: Int }
 
 pub data ComparisonView is Json { from: Int, to: Int, questions: List<QuestionView> }
 pub data QuestionView { question: Id, status: Status, groups: List<GroupView> }
@@ -21,8 +20,8 @@ pub fn between(state: State, caller: SignedIn<Text>, id: Str, span: Span) -> Com
   // A lead or an analyst gets a map between any two editions, and nobody else gets one.
   claim succeeds
     == (state.role(id, caller.id) is some(:lead | :analyst)
-      and span.from < span.to
-      and every number in span.from..=span.to { state.editions.row((id, number)) is not none })
+      and span.first < span.last
+      and every number in span.first..=span.last { state.editions.row((id, number)) is not none })
 
   claim if succeeds {
     any editions: List<Frozen<Edition>> {
@@ -40,11 +39,11 @@ pub fn between(state: State, caller: SignedIn<Text>, id: Str, span: Span) -> Com
 
   viewer = access.viewer_for(state, caller, id)
   analyst = viewer.as_analyst()
-  error.check(span.from < span.to, "`from` has to be an earlier edition than `to`.")
+  error.check(span.first < span.last, "`from` has to be an earlier edition than `to`.")
 
-  editions = editions_in(state, viewer, span)
-  earlier = Side { analyst, number: span.from, edition: editions[0] }
-  later = Side { analyst, number: span.to, edition: editions[editions.size - 1] }
+  editions = span.editions(state, viewer)
+  earlier = Side { analyst, number: span.first, edition: editions[0] }
+  later = Side { analyst, number: span.last, edition: editions[editions.size - 1] }
   matches = comparison.compare(editions)
   questions = matches.map(found => view_of(state, found, earlier, later))
 
@@ -52,19 +51,7 @@ pub fn between(state: State, caller: SignedIn<Text>, id: Str, span: Span) -> Com
     right_view_keeps_splits_whole(state, id, span, editions, view, matches[i])
   }
 
-  ComparisonView { from: span.from, to: span.to, questions }
-}
-
-pub fn editions_in(state: State, viewer: Viewer, span: Span) -> List<Frozen<Edition>> {
-  proved require span.from <= span.to
-  claim succeeds
-    == every number in span.from..=span.to { state.editions.row((viewer.id(), number)) is not none }
-  claim if succeeds { are_stored(state, viewer.id(), span, result) }
-
-  var editions = List<Frozen<Edition>>()
-  for number in span.from..=span.to { editions.push(viewer.published(state, number).edition) }
-
-  editions
+  ComparisonView { from: span.first, to: span.last, questions }
 }
 
 // One of the two editions that are compared.
@@ -84,7 +71,7 @@ fn view_of(state: State, found: Match, earlier: Side, later: Side) -> QuestionVi
   claim shows(
     state,
     earlier.analyst.id(),
-    Span { from: earlier.number, to: later.number },
+    Span { first: earlier.number, last: later.number },
     result,
     found,
   )
@@ -97,12 +84,6 @@ fn view_of(state: State, found: Match, earlier: Side, later: Side) -> QuestionVi
   })
 
   QuestionView { question: found.question, status: found.status, groups }
-}
-
-spec fn are_stored(state: State, id: Str, span: Span, editions: [Frozen<Edition>]) -> Bool {
-  editions.size == span.to - span.from + 1 and every i, edition in editions {
-    span.from + i <= span.to and identical(state.edition(id, span.from + i), some(edition))
-  }
 }
 
 spec fn keeps_splits_whole(editions: [Frozen<Edition>], view: QuestionView) -> Bool {
@@ -127,8 +108,8 @@ spec fn is_map_of(
   editions: [Frozen<Edition>],
   map: ComparisonView,
 ) -> Bool {
-  map.from == span.from
-    and map.to == span.to
+  map.from == span.first
+    and map.to == span.last
     and (every question: Id {
       not comparison.is_in_either(editions, question)
         or any view in map.questions { view.question == question }
@@ -148,8 +129,8 @@ spec fn shows(state: State, id: Str, span: Span, view: QuestionView, found: Matc
     and view.status == found.status
     and view.groups.size == found.groups.size
     and every i, group in view.groups {
-      are_counts(state, id, span.from, view.question, found.groups[i].old_choices, group.from)
-        and are_counts(state, id, span.to, view.question, found.groups[i].new_choices, group.to)
+      are_counts(state, id, span.first, view.question, found.groups[i].old_choices, group.from)
+        and are_counts(state, id, span.last, view.question, found.groups[i].new_choices, group.to)
         and match group.total {
           some(total) => view.status is :comparable
             and total == group.from.sum(it => it.count) + group.to.sum(it => it.count)

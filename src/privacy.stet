@@ -10,6 +10,7 @@ import ./maps
 import ./paging
 import ./questionnaires
 import ./results
+import ./span { Span }
 import ./state { Role, State }
 import ./team
 import ./trend
@@ -22,9 +23,9 @@ pub type Get =
   | editions
   | edition(Int)
   | limit
-  | comparison(maps.Span)
-  | trend(trend.Span)
-  | export(trend.Span, export.Wanted)
+  | comparison(Span)
+  | trend(Span)
+  | export(Span, export.Wanted)
   | responses(Int, paging.Wanted)
 
 type Reply =

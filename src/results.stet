@@ -7,8 +7,9 @@ import ./access
 import ./export
 import ./id { Id }
 import ./interview { Answer }
-import ./maps { ComparisonView, Span }
+import ./maps { ComparisonView }
 import ./paging
+import ./span { Span }
 import ./state { database, State }
 import ./trend
 
@@ -26,11 +27,15 @@ pub fn add_routes(edit router: http.Router<Text>) {
   router.read("GET /questionnaires/:id/editions/:number/responses", list_responses)
 }
 
-fn compare(caller: SignedIn<Text>, request: Request, id: Str, span: Span) -> ComparisonView {
+// A request for a map has its own names for the two ends of the span.
+data Ends is http.Query { from: Int, to: Int }
+
+fn compare(caller: SignedIn<Text>, request: Request, id: Str, ends: Ends) -> ComparisonView {
+  span = Span { first: ends.from, last: ends.to }
   database.read(request, state => maps.between(state, caller, id, span))
 }
 
-fn show_trend(caller: SignedIn<Text>, request: Request, id: Str, span: trend.Span) -> Response {
+fn show_trend(caller: SignedIn<Text>, request: Request, id: Str, span: Span) -> Response {
   // Writing a large trend's JSON takes longer than a request may compute outside a read.
   database.read(request, state => http.json_of(200, trend.view_for(state, caller, id, span)))
 }
@@ -39,7 +44,7 @@ fn send_export(
   caller: SignedIn<Text>,
   request: Request,
   id: Str,
-  span: trend.Span,
+  span: Span,
   wanted: export.Wanted,
 ) -> Response {
   page = database.read(request, state => export.page_for(state, caller, id, span, wanted))

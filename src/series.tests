@@ -1,8 +1,8 @@
 import ./samples { censuses, commutes, editions_of }
 
 fn outline(forms: [Text]) -> Text {
-  all_in(editions_of(forms))
-    .map(it => "{it.question} {it.start + 1}-{it.end} {it.begins.name}")
+  all_in(History { span: Span { first: 1, last: forms.size }, editions: editions_of(forms) })
+    .map(it => "{it.question} {it.span.first}-{it.span.last} {it.begins.name}")
     .join(", ")
 }
 

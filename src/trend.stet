@@ -1,22 +1,12 @@
 // Each series' counts, edition by edition, as an analyst is sent them.
-import error
 import json { Json }
 import server/http { SignedIn }
-import ./access { Analyst, Viewer }
+import ./access { Analyst }
 import ./codebook { Codebook }
-import ./edition { Edition }
 import ./id { Id }
-import ./maps
 import ./series { Beginning, Series }
+import ./span { History, Span }
 import ./state { State }
-
-// The editions that a trend or an export covers.
-pub data Span is http.Query { first: Int, last: Int }
-
-pub fn Span.editions(self, state: State, viewer: Viewer) -> List<Frozen<Edition>> {
-  error.check(@first <= @last, "`first` can't be a later edition than `last`.")
-  maps.editions_in(state, viewer, maps.Span { from: @first, to: @last })
-}
 
 pub data TrendView is Json { questions: List<QuestionView> }
 pub data QuestionView { question: Id, series: List<SeriesView> }
@@ -35,15 +25,13 @@ pub data GroupView { code: Text, label: Text, counts: List<Int>, total: Int }
 pub fn view_for(state: State, caller: SignedIn<Text>, id: Str, span: Span) -> TrendView {
   viewer = access.viewer_for(state, caller, id)
   analyst = viewer.as_analyst()
-  editions = span.editions(state, viewer)
-  sources = List.filled_by(editions.size, at => {
-    Source.new(state, analyst, span.first + at, editions[at])
-  })
+  history = History.of(state, viewer, span)
+  typed = count_typed(state, analyst, history)
 
   var by_question = Map<Id, List<SeriesView>>()
-  for found in series.all_in(editions) {
-    book = Codebook.of(editions[found.start..found.end], found.question)
-    view = view_of(state, analyst, found, book, sources[found.start..found.end])
+  for found in series.all_in(history) {
+    book = Codebook.of(history.editions_in(found.span), found.question)
+    view = view_of(state, analyst, found, book, typed)
     by_question.get_or_insert(found.question, []).push(view)
   }
 
@@ -52,56 +40,53 @@ pub fn view_for(state: State, caller: SignedIn<Text>, id: Str, span: Span) -> Tr
   }
 }
 
-// One edition's number, and how many answered each of its typed questions.
-data Source { number: Int, typed: Map<Id, Int> }
+// For each edition's number, how many answered each of its typed questions.
+type TypedCounts = Map<Int, Map<Id, Int>>
 
 // Typed answers have no tallies, so this reads the responses.
-fn Source.new(state: State, analyst: Analyst, number: Int, edition: Frozen<Edition>) -> Source {
-  var typed = Map<Id, Int>()
-  for id, question in edition.form.questions {
-    if question.choices.is_empty() { typed[id] = 0 }
-  }
+fn count_typed(state: State, analyst: Analyst, history: History) -> TypedCounts {
+  var by_edition = TypedCounts()
+  for number in history.span.first..=history.span.last {
+    edit counts = by_edition.get_or_insert(number, Map())
+    for id, question in history.edition(number).form.questions {
+      if question.choices.is_empty() { counts[id] = 0 }
+    }
 
-  if typed.is_empty() { return Source { number, typed } }
-  for row in state.responses.all().under((analyst.id(), number)) {
-    answers = row.read(stored => analyst.finished_answers(stored)) else continue
-    for id, answer in answers {
-      if answer is :text(_) { typed[id] += 1 }
+    if counts.is_empty() { continue }
+    for row in state.responses.all().under((analyst.id(), number)) {
+      answers = row.read(stored => analyst.finished_answers(stored)) else continue
+      for id, answer in answers {
+        if answer is :text(_) { counts[id] += 1 }
+      }
     }
   }
 
-  Source { number, typed }
+  by_edition
 }
 
-// `sources` has one for each of the series' editions.
 fn view_of(
   state: State,
   analyst: Analyst,
   found: Series,
   book: Codebook,
-  sources: [Source],
+  typed: TypedCounts,
 ) -> SeriesView {
-  by_edition = List.filled_by(sources.size, at => {
+  Series { question, begins, span } = found
+  var by_edition = List<List<Int>>(), answered = List<Int>()
+  for number in span.first..=span.last {
     var counts = List.filled(book.groups.size, 0)
-    for choice, place in book.places[at] {
-      counts[place] += analyst.tally(state, sources[at].number, found.question, choice)
+    for choice, place in book.places[span.position(number)] {
+      counts[place] += analyst.tally(state, number, question, choice)
     }
 
-    counts
-  })
+    answered.push(typed[number].get(question) else counts.sum())
+    by_edition.push(counts)
+  }
 
   groups = List.filled_by(book.groups.size, place => {
     (group, counts) = (book.groups[place], by_edition.map(own => own[place]))
     GroupView { code: group.code, label: group.label, total: counts.sum(), counts }
   })
 
-  SeriesView {
-    from: sources[0].number,
-    to: sources[sources.size - 1].number,
-    begins: found.begins,
-    answered: List.filled_by(sources.size, at => {
-      sources[at].typed.get(found.question) else by_edition[at].sum()
-    }),
-    groups,
-  }
+  SeriesView { from: span.first, to: span.last, begins, answered, groups }
 }
