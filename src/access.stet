@@ -149,9 +149,10 @@ pub fn Analyst.tally(self, state: State, edition: Int, question: Id, choice: Id)
   state.tally(@reader, edition, question, choice)
 }
 
-pub fn Analyst.has_finished(self, state: State, edition: Int, response: Str) -> Bool {
-  state.responses.get((@id(), edition, response)) is some(stored)
-    and open(stored, @reader).is_finished
+// Returns none unless the edition has this response, and it's finished.
+pub fn Analyst.finished_key(self, state: State, edition: Int, response: Str) -> ResponseKey? {
+  key: ResponseKey = (@id(), edition, response)
+  if open(try state.responses.get(key), @reader).is_finished { key } else { none }
 }
 
 pub fn Analyst.finished_answers(self, stored: Private<SavedResponse>) -> Map<Id, Answer>? {

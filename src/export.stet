@@ -1,9 +1,9 @@
 // The finished responses of several editions, as one CSV file with a column for each series.
-import error
 import server/http { SignedIn }
 import ./access { Analyst }
 import ./codebook { Codebook }
 import ./interview { Interview }
+import ./paging
 import ./series { Series }
 import ./span { History, Span }
 import ./state { ResponseKey, State }
@@ -24,17 +24,17 @@ pub fn page_for(state: State, caller: SignedIn<Text>, id: Str, span: Span, wante
   viewer = access.viewer_for(state, caller, id)
   analyst = viewer.as_analyst()
   history = History.of(state, viewer, span)
-  var rows = state.responses.all().from((id, span.first)).through((id, span.last))
-  if not wanted.from.is_empty() {
-    rows = rows.after(
-      row_named(state, analyst, span, wanted.from)
-        else fail error.bad_request("`from` has to be the `Next` of a page of this export.")
-    )
-  }
+  rows = paging.rows_after(
+    state.responses.all().from((id, span.first)).through((id, span.last)),
+    wanted.from,
+    row_at: cursor => row_at(state, analyst, span, cursor),
+    refusal: "`from` has to be the `Next` of a page of this export.",
+  )
 
   var sheet = Sheet { history, columns: series.all_in(history) }
   if wanted.from.is_empty() { sheet.add_column_names() }
 
+  // A page's size goes by its CSV, so it can't be left to `paging.Wanted.page`.
   var count = 0, last_row = ""
   for row in take rows {
     (_, number, response) = row.key()
@@ -46,18 +46,18 @@ pub fn page_for(state: State, caller: SignedIn<Text>, id: Str, span: Span, wante
 
     sheet.add_row(response, number, interview)
     count += 1
-    last_row = "{number}.{response}"
+    last_row = cursor_at(number, response)
   }
 
   Page { csv: sheet.csv, next: none }
 }
 
-// Returns none unless `name` is that of one of the export's rows.
-fn row_named(state: State, analyst: Analyst, span: Span, name: Str) -> ResponseKey? {
-  (digits, response) = name.cut('.')
-  key: ResponseKey = (analyst.id(), try digits.to_int(), try response)
-  is_finished = analyst.has_finished(state, key.1, key.2)
-  if is_finished and span.has(key.1) { key } else { none }
+fn cursor_at(number: Int, response: Str) -> Text { "{number}.{response}" }
+
+fn row_at(state: State, analyst: Analyst, span: Span, cursor: Str) -> ResponseKey? {
+  (digits, response) = cursor.cut('.')
+  number = try digits.to_int()
+  if span.has(number) { analyst.finished_key(state, number, try response) } else { none }
 }
 
 // A column gets its codebook once a row needs it.

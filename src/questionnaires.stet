@@ -36,23 +36,25 @@ fn list(caller: SignedIn<Text>, request: Request, wanted: paging.Wanted) -> Summ
 }
 
 pub fn list_for(state: State, caller: SignedIn<Text>, wanted: paging.Wanted) -> Summaries {
-  var teams = state.team.all_with_key(it => it.member, caller.id)
-  if not wanted.from.is_empty() {
-    (id, _) = wanted.from.cut('.')
-    if wanted.from != cursor_at(id, caller.id) { fail paging.malformed_from() }
-    teams = teams.after((id, caller.id))
-  }
+  page = wanted.page(
+    state.team.all_with_key(it => it.member, caller.id),
+    row_at: cursor => row_at(cursor, caller.id),
+    cursor_at: last => cursor_at(last.id, caller.id),
+    to_item: ((id, _), role) => {
+      Summary { id, title: access.viewer_for(state, caller, id).questionnaire(state).title, role }
+    },
+  )
 
-  page = teams.page("", wanted.limit, ((id, _), role) => {
-    Summary { id, title: access.viewer_for(state, caller, id).questionnaire(state).title, role }
-  })
-
-  next = page.next.map(_ => cursor_at(page.items[page.items.size - 1].id, caller.id))
-  Summaries { questionnaires: page.items, next }
+  Summaries { questionnaires: page.items, next: page.next }
 }
 
 // A checksum shows damage. Looking the id up wouldn't do, since the member may have left that team,
 // and an outsider isn't to learn that a questionnaire exists.
 fn cursor_at(id: Str, member: Str) -> Text {
   "{id}.{codec.hex(sha256.sha256("{member}.{id}")[..8])}"
+}
+
+fn row_at(cursor: Str, member: Str) -> (Text, Text)? {
+  (id, _) = cursor.cut('.')
+  if cursor == cursor_at(id, member) { (id, member) } else { none }
 }

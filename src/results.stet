@@ -75,16 +75,16 @@ pub fn responses_for(
 ) -> Responses {
   analyst = access.viewer_for(state, caller, id).as_analyst()
   _ = error.found(state.editions.get((id, number)))
-  var rows = state.responses.all().under((id, number))
-  if not wanted.from.is_empty() {
-    if not analyst.has_finished(state, number, wanted.from) { fail paging.malformed_from() }
-    rows = rows.after((id, number, wanted.from))
-  }
 
-  page = rows.page("", wanted.limit, ((_, _, response_id), stored) => {
-    ResponseView { id: response_id, answers: try analyst.finished_answers(stored) }
-  })
+  // A cursor is a response's id.
+  page = wanted.page(
+    state.responses.all().under((id, number)),
+    row_at: cursor => analyst.finished_key(state, number, cursor),
+    cursor_at: last => last.id,
+    to_item: ((_, _, response_id), stored) => {
+      ResponseView { id: response_id, answers: try analyst.finished_answers(stored) }
+    },
+  )
 
-  next = page.next.map(_ => page.items[page.items.size - 1].id)
-  Responses { responses: page.items, next }
+  Responses { responses: page.items, next: page.next }
 }
