@@ -18,7 +18,7 @@ pub data JoinCode { secret: settings.Secret? }
 
 const wrong_codes = rate.Rate { name: "wrong_join_codes", n: 1, per: 3m, burst: 20 }
 
-pub fn JoinCode.admit(self, request: http.Request) {
+pub fn JoinCode.verify(self, request: http.Request) {
   secret = @secret else return
 
   // A header that's sent twice has no one value, and is refused like any wrong one.
@@ -64,7 +64,7 @@ pub fn viewer_for(state: State, caller: http.SignedIn<Text>, id: Str) -> Viewer 
     result.reader.owner == id and state.role(id, caller.id) == result.role
   }
 
-  admit(state, caller.id, id)
+  team_member(state, caller.id, id)
 }
 
 // The same inside a change, for the member whom `State.rules` will hold to account for it.
@@ -74,10 +74,10 @@ pub fn writer_for(state: State, tx: Tx, id: Str) -> Viewer {
     result.reader.owner == id and state.role(id, tx.user_id) == result.role
   }
 
-  admit(state, tx.user_id, id)
+  team_member(state, tx.user_id, id)
 }
 
-fn admit(state: State, member: Str, id: Str) -> Viewer {
+fn team_member(state: State, member: Str, id: Str) -> Viewer {
   role = error.found(state.role(id, member))
   Viewer { reader: private_rows.read_as(id), role }
 }

@@ -16,9 +16,9 @@ pub fn add_routes(edit router: http.Router<Text>) {
   })
 }
 
-// server/members limits the rate of these two itself, and `admit` that of wrong codes.
+// server/members limits the rate of these two itself, and `verify` that of wrong codes.
 fn join(_: Anyone<NoLimit>, request: Request) -> Response {
-  settings.Given<access.JoinCode>.get().admit(request)
+  settings.Given<access.JoinCode>.get().verify(request)
   members.sign_up_by_name(request, database)
 }
 

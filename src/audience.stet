@@ -11,18 +11,20 @@ import ./id { Id }
 // `grouped` has the groups of each question whose meaning is unchanged. Neither form may have a
 // loop or a dead jump, so a question that a jump tests comes before it or is skipped altogether.
 pub fn unchanged(earlier: Form, later: Form, grouped: Map<Id, List<Group>>) -> Set<Id> {
-  old_side = Side.new(earlier, grouped, group => group.old_choices)
-  new_side = Side.new(later, grouped, group => group.new_choices)
-  if old_side.routes_like(new_side) { return new_side.last_to_first.filter(id => grouped.has(id)) }
+  old_routing = Routing.new(earlier, grouped, group => group.old_choices)
+  new_routing = Routing.new(later, grouped, group => group.new_choices)
+  if old_routing.routes_like(new_routing) {
+    return new_routing.last_to_first.filter(id => grouped.has(id))
+  }
 
   // A question's condition only tests questions that come before it, so those are decided first.
   var steady = Set<Id>()
-  for id in reverse new_side.last_to_first.keys() {
+  for id in reverse new_routing.last_to_first.keys() {
     if not grouped.has(id) { continue }
     var tests = Map<Test, Int>()
-    condition = old_side.condition_to_reach(id, steady, edit tests)
+    condition = old_routing.condition_to_reach(id, steady, edit tests)
     if condition is not :unknown
-        and condition == new_side.condition_to_reach(id, steady, edit tests) {
+        and condition == new_routing.condition_to_reach(id, steady, edit tests) {
       steady.add(id)
     }
   }
@@ -39,15 +41,17 @@ type Condition = nobody | everyone | test(Int) | unknown
 // Any other answer, a decline or a skip leads to `otherwise`.
 data Test { question: Id, cases: List<(Int, Condition)>, otherwise: Condition }
 
-// One of the two editions. Its steps are walked once for each question, so each is known by its
-// position in `last_to_first`, and no id is looked up on the way. An ending has no exits.
-type Side { last_to_first: Set<Id>, exits: List<Exits?> }
-data Exits { runs: List<Run>, next: Int }
+// Where one edition sends people. Its steps are walked once for each question, so each is known by
+// its position in `last_to_first`, and no id is looked up on the way. An ending has no fork.
+type Routing { last_to_first: Set<Id>, forks: List<Fork?> }
 
-fn Side.new(form: Form, grouped: Map<Id, List<Group>>, own: fn(Group) -> List<Id>) -> Side {
+// One question's jumps, and where it leads if none of them applies.
+data Fork { runs: List<Run>, next: Int }
+
+fn Routing.new(form: Form, grouped: Map<Id, List<Group>>, own: fn(Group) -> List<Id>) -> Routing {
   steps = Set.of(flow.last_to_first(form))
   var groupings = Map<Id, Grouping>()
-  exits = steps.keys().map(id => {
+  forks = steps.keys().map(id => {
     question = form.questions.get(id) else return none
     runs = question.jumps.chunks_by(jump => jump.question).map(jumps => {
       tested = jumps[0].question
@@ -55,10 +59,10 @@ fn Side.new(form: Form, grouped: Map<Id, List<Group>>, own: fn(Group) -> List<Id
       Run.of(jumps, steps, groupings.get_or_insert_by(tested, () => Grouping.of(groups.map(own))))
     })
 
-    Exits { runs, next: position_of(question.next, steps) }
+    Fork { runs, next: position_of(question.next, steps) }
   })
 
-  Side { last_to_first: steps, exits }
+  Routing { last_to_first: steps, forks }
 }
 
 fn position_of(step: Id, steps: Set<Id>) -> Int {
@@ -66,27 +70,27 @@ fn position_of(step: Id, steps: Set<Id>) -> Int {
 }
 
 // Both send each group the same way at every step, so no condition can differ or be unknown.
-fn Side.routes_like(self, other: Side) -> Bool {
+fn Routing.routes_like(self, other: Routing) -> Bool {
   @last_to_first.keys() == other.last_to_first.keys()
-    and @exits == other.exits
-    and @exits.all(exits => exits?.runs.all(run => run.keeps_groups_whole()) else true)
+    and @forks == other.forks
+    and @forks.all(fork => fork?.runs.all(run => run.keeps_groups_whole()) else true)
 }
 
 // `steady` has the questions that are known to be unchanged so far.
-fn Side.condition_to_reach(
+fn Routing.condition_to_reach(
   self,
   goal: Id,
   steady: Set<Id>,
   edit tests: Map<Test, Int>,
 ) -> Condition {
   // The condition for getting to the goal from each step. None that comes after it leads there.
-  var from = List.filled(@exits.size, Condition.nobody)
+  var from = List.filled(@forks.size, Condition.nobody)
   goal_at = @last_to_first.position(goal) else return :nobody
   from[goal_at] = :everyone
   for at in goal_at + 1..from.size {
-    exits = @exits[at] else continue
-    var condition = from[exits.next]
-    for run in reverse exits.runs {
+    fork = @forks[at] else continue
+    var condition = from[fork.next]
+    for run in reverse fork.runs {
       condition = run.condition(condition, from, steady, edit tests)
     }
 

@@ -7,11 +7,12 @@ const max_memory = 256 << 20
 // `memory` adds up the memory of a questionnaire's forms, under its id.
 pub data DraftIndexes { memory: store.Index<Text> }
 
-// An edition's memory is also under its publisher, or if it has none, in `unsigned` under that id.
+// An edition's memory is also under its publisher, or if it has none, in `without_publisher` under
+// that id.
 pub data EditionIndexes {
   memory: store.Index<Text>,
   publisher: store.Index<Text>,
-  unsigned: store.Index<Text>,
+  without_publisher: store.Index<Text>,
 }
 
 pub DraftIndexes is store.Indexes<Text, Private<Draft>> {
@@ -27,7 +28,7 @@ pub EditionIndexes is store.Indexes<(Text, Int), Private<Published>> {
     @memory.add_amount(key.0, size)
     match published.publisher {
       some(member) => @publisher.add_amount(member, size)
-      none => @unsigned.add_amount(key.0, size)
+      none => @without_publisher.add_amount(key.0, size)
     }
   }
 }
@@ -97,7 +98,7 @@ fn State.memory_used_in(self, id: Str) -> Int {
 
 fn State.memory_used_by(self, member: Str) -> Int {
   as_creator = @questionnaires.all_with_key(it => it.creator, member).keys().sum(id => {
-    @drafts.sum_by(it => it.memory, id) + @editions.sum_by(it => it.unsigned, id)
+    @drafts.sum_by(it => it.memory, id) + @editions.sum_by(it => it.without_publisher, id)
   })
 
   as_creator + @editions.sum_by(it => it.publisher, member)

@@ -63,15 +63,15 @@ fn edition_rules(before: State, after: State, edit tx: Tx) {
     before.role(id, tx.user_id) == :lead
   })
 
-  kept_publisher = tx.keeps_rule("only a lead publishes", published_by_lead)
-  proved require kept_publisher
+  kept_publishing = tx.keeps_rule("only a lead publishes", published_by_lead)
+  proved require kept_publishing
 
-  is_signed = after.editions.all_changes(before.editions, ((id, _), _, new_row) => {
+  names_publisher = after.editions.all_changes(before.editions, ((id, _), _, new_row) => {
     new_row?.read(private_rows.read_as(id)) is some(published) and published.publisher == tx.user_id
   })
 
-  kept_signed = tx.keeps_rule("an edition records who published it", is_signed)
-  proved require kept_signed
+  kept_publisher = tx.keeps_rule("an edition records who published it", names_publisher)
+  proved require kept_publisher
 
   in_order = after.editions.all_changes(before.editions, ((id, number), _, _) => {
     number == before.edition_count(id) + 1
