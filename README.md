@@ -1,30 +1,32 @@
 # Branching Questionnaire Editions
 
-An HTTP service that checks a questionnaire's skip logic before publication, and keeps track of which
-questions remain comparable between editions. Authors draft, a lead publishes, respondents finish
-the edition that they began, and analysts get a map of the choices that can be counted together.
-They can also pool many editions, as a trend or as one table.
+This is an HTTP service for researchers who need to revise a questionnaire while people are still
+answering it. It checks a questionnaire's skip logic before anyone sees it, and keeps track of which
+answers can still be counted together after a revision.
 
-## Running it
+Each questionnaire has a team, whose members have one of three roles:
+- An *author* edits the *draft*. It holds a *form*, which has the questions, their choices, the
+  endings, and the *jumps* that send people different ways according to their answers.
+- A *lead* publishes the draft as a numbered *edition*, which never changes. A lead also manages the
+  team, and may do all that the others may. Whoever creates a questionnaire is its first lead, and a
+  team always has at least one.
+- An *analyst* reads the results. A *map* compares two editions, and shows which old and new choices
+  can be counted together. A *trend* gives the counts across many editions, and an *export* gives
+  their answers as one table. All three use only finished responses.
+
+A *respondent* needs only the questionnaire's id, and no account. They get a secret link to their
+*response*, and finish the edition that they began, whatever is published meanwhile.
+
+## Trying it
+
+Build the server and start it:
 
     stet build
     tmp/main
 
-It listens on `HOST` and `PORT` (127.0.0.1:8080), and saves its data in the folder `DATA` (data/).
-All of the data is also kept in memory. Behind a proxy, set `STET_BEHIND_PROXY` to `https` or `http`,
-or everyone will share one address's limits.
-
-Anyone may sign up, unless `JOIN_CODE` is set and isn't empty. `POST /join` then needs the header
-`Join-Code` with that value, or gets 403 `not_invited`. The code is never logged, and logging in
-doesn't need it. An address may send 20 wrong or missing codes at once, and regains one every three
-minutes. While it has none left, its joins get 429 with `Retry-After`, even with the right code. A
-right code uses none, and a restart resets the count. Still choose a long, random code, since one
-address gets 480 guesses a day.
-
-A name is only a name, even if it looks like an email address. Nobody confirms an address, so anyone
-may have joined under your colleague's. Ask them which account is theirs before you add it to a team.
-
-This publishes a question, takes an answer, splits a choice, and compares the two editions:
+Then run these commands in another terminal. They sign up as Ann, publish a question, take an
+answer, split a choice in a second edition, and ask for the map. Ann can only sign up once, so start
+with no data/ folder.
 
 ```sh
 api=http://127.0.0.1:8080
@@ -60,7 +62,8 @@ as_ann $study/editions --json '{"revision": 3}'
 as_ann "$study/comparison?from=1&to=2"
 ```
 
-In the map, the old answer is counted with bus and train together, and with neither alone:
+The last reply is the map. Its second group shows that the old answer is counted with bus and train
+together, and with neither alone:
 
 ```json
 {"from": [{"id": "transit", "label": "Bus or train", "count": 1}],
@@ -68,9 +71,29 @@ In the map, the old answer is counted with bus and train together, and with neit
  "total": 1}
 ```
 
+These two commands get the trend and the export of the same editions, which are shown below them.
+Your response will have another id.
+
+```sh
+as_ann "$study/trend?first=1&last=2"
+as_ann "$study/export?first=1&last=2"
+```
+
+```json
+{"questions": [{"question": "mode", "series": [
+  {"from": 1, "to": 2, "begins": "first", "answered": [1, 0], "groups": [
+    {"code": "car", "label": "Car", "counts": [0, 0], "total": 0},
+    {"code": "bus+train", "label": "Bus / Train", "counts": [1, 0], "total": 1}]}]}]}
+```
+
+```csv
+response,edition,ending,mode.1-2
+066468b1872f380f91068dd960504e7a,1,end,bus+train
+```
+
 ## Routes
 
-`Q` stands for `/questionnaires/:id`. A lead may do all that an author or an analyst may.
+`Q` stands for `/questionnaires/:id`, and a member is anyone who has an account.
 
 | Route | Who | What it does |
 |-|-|-|
@@ -95,19 +118,11 @@ In the map, the old answer is counted with bus and train together, and with neit
 | `GET Q/editions/:number/responses` | an analyst | Lists finished responses, in pages |
 | `GET /healthz` | anyone | Says that the server is up |
 
-For the following page, pass a reply's `next` as `?from=`. It still works after a restart, or after
-you leave the questionnaire that it stops at. An empty `from` asks for the first page, and a malformed
-one gets 400. Errors have an `error` code and a `message`.
-
-A response's latest answer or decline can be repeated for five minutes after it was accepted, and
-meanwhile a different one gets 409 `already_answered`. A retry or a restart doesn't lengthen that. Any
-other well-formed PUT to a question that isn't being asked gets the same 409 `wrong_question`.
-Unfinished responses that were saved before this rule are past their five minutes.
-
-A token works until five minutes after its response finishes, so that the last answer can be retried.
-From then on, each GET and each well-formed PUT with it gets the same 410 `expired`. So do the tokens
-of responses that finished before tokens could expire. Analysts still get every finished response.
-An unfinished response never expires.
+A page of a list has up to `limit` items, which is 1 to 200, and 50 if it isn't given. For the
+following page, pass the reply's `next` as `from`. That still works after a restart, or after you
+leave the questionnaire that it stops at. An empty `from` asks for the first page, and a malformed
+one gets
+400. Errors have an `error` code and a `message`.
 
 ## Writing a form
 
@@ -115,20 +130,22 @@ After each answer, the question's first jump that applies is taken, or else its 
 test that answer or an earlier one. A question with no `choices` is answered in the respondent's own
 words. `{{id}}` in a question or an ending quotes an earlier answer.
 
-Mark a question `"optional": true` to let respondents decline it. Any other question refuses a decline
-with 400 `not_offered`. A jump that tests a declined question doesn't apply, there or later. So an
-optional question can only be quoted behind such a jump, where everyone has answered it. A decline is
-listed as `{"decline": true}`, and adds nothing to a map's or a trend's counts, or to `answered`.
+Mark a question `"optional": true` to let respondents decline it. Any other question refuses a
+decline with 400 `not_offered`. A jump doesn't apply to someone who skipped or declined the question
+that it tests. So an optional question can only be quoted behind such a jump, where everyone has
+answered it. A decline is listed as `{"decline": true}`, and adds nothing to any count.
 
 A question is the same one across editions if it has the same id. If you change its text, make it
-optional or required, or redefine a question that it quotes, say `"comparable": true` or `false`. Give
-a new or relabeled choice a `was`, which lists the previous edition's choices that its people would
-have picked. A question with `"comparable": false` needs none. Both are cleared from the draft when
-it's published.
+optional or required, or redefine a question that it quotes, say `"comparable": true` or `false`.
+Give a new or relabeled choice a `was`, which lists the previous edition's choices that its people
+would have picked. A question with `"comparable": false` needs none. Both are cleared from the draft
+when it's published.
 
-A question also needs `comparable` if it quotes one in which any choice comes from an old choice with
-a different label, as after a split, a merge or a relabeling. A new id with the same label, or a new
-order, needs nothing. Nor does an ending.
+A question also needs `comparable` if it quotes one in which any choice comes from an old choice
+with a different label, as after a split, a merge or a relabeling. A new id with the same label, or
+a new order, needs nothing. Nor does an ending.
+
+A draft can be saved with any of these problems, but can't be published until it has none.
 
 | Problem | Meaning |
 |-|-|
@@ -142,6 +159,20 @@ order, needs nothing. Nor does an ending.
 | `redefined_quote` | It quotes a question that's marked as not comparable, or whose choices come from ones with other labels, and its own `comparable` is missing |
 | `unexplained_choice`, `dropped_choice` | A new choice has no `was`, or no choice comes from an old one |
 | `unknown_origin`, `nothing_to_compare` | The previous edition didn't have that choice, or that question |
+
+## A respondent's link
+
+A response's link is `/responses/:token`. Until the response is finished, whoever holds the link can
+go on answering, however long they take. They see each step with the answers that it quotes, and the
+step itself may show which way an earlier answer went.
+
+For five minutes after an answer or a decline is accepted, it can be sent again, as long as it's the
+latest. Meanwhile a different one gets 409 `already_answered`, so the link's holder could guess it.
+A retry or a restart doesn't lengthen that time. Any other well-formed PUT to a question that isn't
+being asked gets the same 409 `wrong_question`.
+
+A finished response's link shows its ending for those five minutes. From then on, each GET and each
+well-formed PUT gets the same 410 `expired`. Analysts still get the response.
 
 ## Reading the map
 
@@ -158,40 +189,55 @@ A trend and an export cover the editions from `first` to `last`, which may be eq
 finished response in the edition that it began.
 
 Both cut a question's history into *series*: the longest runs of editions in which each map to the
-next calls it `comparable`. A series `begins` with `first`, or else because its question was `added`,
-`redefined` or `rerouted`. Nothing is added up across series. Its choices fall into the smallest
-*groups* that keep each with those that it comes from, and a group is named after its choices in the
-series' last edition. So a span that leaves out a split keeps the halves apart.
+next calls it `comparable`. A series `begins` with `first`, or else because its question was
+`added`, `redefined` or `rerouted`. Nothing is added up across series. Its choices fall into the
+smallest *groups* that keep each with those that it comes from, and a group is named after its
+choices in the series' last edition. So a span that leaves out a split keeps the halves apart.
 
-To go on with the example above:
+In a trend, `answered` and `counts` have a number for each edition of the series. A typed question
+has no groups.
 
-```sh
-as_ann "$study/trend?first=1&last=2"
-as_ann "$study/export?first=1&last=2"
-```
+The export has a column for each series, in the trend's order: the last edition's questions, and
+then those that each earlier one adds. A cell has a group's code or a typed answer. It's empty if
+the question was skipped or declined, or the response's edition is outside the series.
 
-`answered` and `counts` have a number for each edition of the series. A typed question has no groups.
+A page of an export has up to `limit` rows, which is 1 to 5,000, and 1,000 if it isn't given. It
+stops early once it has over 4 MiB. If rows remain, pass its header `Next` as `from`. Only the first
+page has the column names, so the pages join into one file. Typed answers are exactly as given, and
+a spreadsheet may run one that starts with `=`, so import those columns as text.
 
-```json
-{"questions": [{"question": "mode", "series": [
-  {"from": 1, "to": 2, "begins": "first", "answered": [1, 0], "groups": [
-    {"code": "car", "label": "Car", "counts": [0, 0], "total": 0},
-    {"code": "bus+train", "label": "Bus / Train", "counts": [1, 0], "total": 1}]}]}]}
-```
+## Running it for others
 
-The export has a column for each series, in the trend's order: the last edition's questions, and then
-those that each earlier one adds. A cell has a group's code or a typed answer. It's empty if the
-question was skipped or declined, or the response's edition is outside the series.
+The server listens on `HOST` and `PORT` (127.0.0.1:8080), and saves its data in the folder `DATA`
+(data/). All of the data is also kept in memory. Behind a proxy, set `STET_BEHIND_PROXY` to `https`
+or `http`, or everyone will share one address's limits.
 
-```csv
-response,edition,ending,mode.1-2
-066468b1872f380f91068dd960504e7a,1,end,bus+train
-```
+Anyone may sign up, unless `JOIN_CODE` is set and isn't empty. `POST /join` then needs the header
+`Join-Code` with that value, or gets 403 `not_invited`. The code is never logged, and logging in
+doesn't need it. An address may send 20 wrong or missing codes at once, and regains one every three
+minutes. While it has none left, its joins get 429 with `Retry-After`, even with the right code. A
+right code uses none, and a restart resets the count. Still choose a long, random code, since one
+address gets 480 guesses a day.
 
-A page has up to `limit` rows, which is 1 to 5,000, and 1,000 if it isn't given. It stops early once
-it has over 4 MiB. If rows remain, pass its header `Next` as `from`. Only the first page has the column
-names, so the pages join into one file. Typed answers are exactly as given, and a spreadsheet may run
-one that starts with `=`, so import those columns as text.
+### Limits
+
+A title has up to 200 characters, and an id up to 40. A form has up to 1 MiB, 500 questions, 100
+endings and 300 choices for each question. A text has up to 4,000 bytes, a label 500 and a typed
+answer 2,000. A member can create 1,000 questionnaires, each with 200 editions. One address can
+begin 2,000 responses an hour, and send 100,000 answers.
+
+Each member has a quota of 256 MiB of memory. An edition counts toward the quota of the lead who
+publishes it, and a draft toward that of its questionnaire's creator, even after they leave the
+team. One questionnaire's draft and editions together may also take 256 MiB. That's room for 200
+editions of 500 ordinary questions, but for as few as 14 of a 1 MiB form. A change that would pass
+either limit gets 409, with a message that says which. At either, a draft can still be shortened,
+and respondents aren't affected.
+
+A questionnaire takes 100,000 responses, until a lead sets another limit. Every response that was
+ever begun counts, in any edition, finished or not. So 0 closes it to newcomers, and whoever has
+begun can still finish. Anyone with its id can learn that the limit is reached.
+
+### Speed
 
 These times are for all 200 editions of a study, on four cores. Each edition relabels a choice and
 changes a jump, and one question in ten is typed.
@@ -203,148 +249,115 @@ changes a jump, and one question in ten is typed.
 
 Each page works out the series again, so with a large form, ask for large pages.
 
-## Limits
-
-A form has up to 1 MiB, 500 questions, 100 endings and 300 choices for each question. A text has up
-to 4,000 bytes, a label 500 and a typed answer 2,000. A member can create 1,000 questionnaires, each
-with 200 editions. One address can begin 2,000 responses an hour, and send 100,000 answers.
-
-Each member has a quota of 256 MiB of memory. An edition counts toward the quota of the lead who
-publishes it, wherever they publish, and even after they leave. A draft counts toward that of its
-questionnaire's creator, and so does an edition that was saved before this rule. One questionnaire's
-draft and editions together may also take 256 MiB. That's room for 200 editions of 500 ordinary
-questions, but for as few as 14 of a 1 MiB form. A change that would pass either limit gets 409, with
-a message that says which. Shortening a draft works at either.
-
-A questionnaire takes 100,000 responses, until a lead sets another limit. Every response that was
-ever begun counts, in any edition, finished or not. So 0 closes it to newcomers, and whoever has begun
-can still finish. Anyone with its id can learn that the limit is reached.
-
-Nothing is deleted, and nothing limits the number of accounts or the size of all responses together.
-Once the server's memory is full, nobody's answers are saved. So set `JOIN_CODE`, and choose limits
-that fit: one response to 500 typed questions can hold 1 MB.
-
-Whoever holds an unfinished response's link can go on answering, and sees each step with the answers
-that it quotes. The step itself may show which way an earlier answer went. For five minutes after an
-answer, they can also guess that one, since the right guess gets 200 and a wrong one 409. The holder
-of a finished response's link sees its ending for those five minutes.
-
 Extreme forms are costly:
-- A map usually takes well under a second. It can take 2 s if hundreds of jumps each list hundreds of
-  choices, and the two editions' jumps differ.
-- A trend or a page of an export makes a map for each edition, and gets 504 after 30 s. That happened
-  for 39 such editions in a row, so ask for a shorter span of those.
+- A map usually takes well under a second. It can take 2 s if hundreds of jumps each list hundreds
+  of choices, and the two editions' jumps differ.
+- A trend or a page of an export makes a map for each edition, and gets 504 after 30 s. That
+  happened for 39 such editions in a row, so ask for a shorter span of those.
 - A trend of a whole quota of choices took up to 6 s, and made a reply of up to 200 MB. A trend or a
   page may use 1 GiB of memory.
 - A text that quotes one long answer 800 times makes a reply of 9.6 MB, and a refused publication's
   can be 16 MB. With 20 to 40 such clients, other writers waited 0.6 s.
 - Each answer writes its whole response to disk again. Six of the largest responses wrote 2.7 GB.
 
-## What's proved, and what's tested
+### Data that earlier builds saved
 
-The proofs take the store and the HTTP and JSON libraries on trust. They're about requests that get
-an answer, and don't rule out a 500 or a timeout.
+This build opens all of it, but an earlier build may refuse what this one adds, so back up before an
+upgrade. Older data differs in these ways:
+- If a response was saved without the time of its latest answer, its five minutes are over. So its
+  link has expired if it's finished, and otherwise that answer can't be repeated.
+- If an edition was saved without its publisher, it counts toward the quota of the questionnaire's
+  creator.
+- Editions aren't checked again for `redefined_quote`, which the first builds didn't look for. So a
+  map, a trend or an export may pool a question across a change to one that it quotes.
+- Each choice's stored count is taken as it is, and isn't recounted.
 
-**Routes and quotes.** Proved, for every form and every set of answers:
-- No route through an edition repeats a step or leads to a missing one, so each reaches an ending.
-- Every route to a quote passes the question that it quotes. If that question is optional, the route
-  also takes a jump that tests it.
-- A respondent takes the first jump that applies, or else `next`. They're never asked a question
-  twice, have given every answer that's quoted to them, and resume at the step where they left off.
-  They take no jump that tests a question which they declined.
-- The question being asked takes each answer that it offers, and no other. An accepted answer is put
-  in the response that has its token.
-- The question being asked can be declined, and is shown as `optional`, exactly when it's optional in
-  the edition that the respondent began.
+## Known gaps
 
-The first two are checked whenever an edition is published or loaded, and the proof is that the check
-lets no other form through. That it accepts the safe ones is only tested. So is the rest of what a
-respondent is shown: the step, its text with the quotes filled in, and its choices.
+- Anyone who has a questionnaire's id may answer it any number of times. Nothing marks such
+  responses or takes them out, so one person can swamp the results.
+- A stranger can close a questionnaire to newcomers, since abandoned responses count toward its
+  limit. Fifty addresses can fill the default limit in an hour.
+- Nothing is ever deleted, and nothing limits the number of accounts or the size of all responses
+  together. A full memory stops every study: answers get 507, so does a lead's change of the limit,
+  and large pages of an export can get 503. So set `JOIN_CODE`, and choose limits that fit. One
+  response to 500 typed questions can hold 1 MB.
+- A lead can add any account to a team without its owner's consent, and an author or an analyst
+  can't leave by themselves.
+- Nobody confirms a name that looks like an email address, so anyone may have joined under your
+  colleague's. Ask them which account is theirs before you add it to a team.
+- A question that's ruled out only by how two questions' answers combine can be published with no
+  warning, and is then never asked.
+- An optional typed question can never be quoted, since no jump can test it.
+- An answer's five minutes go by the server's clock. Setting that back into them opens them again,
+  even for a link that had expired.
+- Nothing can check that an author's `was` or `comparable` is true.
 
-**The map.** Proved, from the stored editions to the reply, for any two editions and all in between:
-- An old choice is in a group exactly when each new choice that came from it is. So a split choice
-  is never grouped with one half alone. "Came from" means that `was` lists it, or that the id and the
-  label are the same.
-- Every question of either edition is listed. It has groups only if every edition asks it and no
-  later one marks it as not comparable. Otherwise it's `added`, `removed` or `redefined`.
-- In a question's groups, every old choice is listed once. So is every new one, given that each
-  edition accounts for its changes, which is checked when it's published.
-- A count is the number of that edition's finished responses with that choice. A group has a total
-  only if its question is `comparable`, and it's the sum of the group's counts.
+## What's proved
 
-The proof doesn't say whether a question is `comparable` or `rerouted`, or that groups are as small as
-they can be, or that labels are right. Those are only tested.
+`stet prove` shows that these hold for every input. The proofs take the store and the HTTP and JSON
+libraries on trust, and don't rule out a 500 or a timeout.
 
-**Revising a draft.** Proved of a draft with no problems, for each question that the last edition had:
-- It accounts for each new, relabeled and dropped choice, unless it's marked as not comparable.
-- Its author has said whether it's comparable, if its text or `optional` has changed.
-- They've also said so if a question that it quotes is redefined, or has a choice that comes from one
-  with another label. Editions that are older than this rule aren't checked again.
+- **Editions.** An edition is checked whenever it's published or loaded, and the check only passes a
+  form in which every route reaches an ending, and no step quotes an answer that may have been
+  skipped or declined.
+- **Answering.** A respondent takes the first jump that applies, is never asked a question twice,
+  and resumes where they left off. The question being asked takes each answer that it offers and no
+  other, and is shown as optional and can be declined exactly when it's optional in their edition.
+  An accepted answer goes in the response that has its token.
+- **Revising.** A draft with no problems accounts for each new, relabeled or dropped choice of a
+  question that the last edition had, unless that's marked as not comparable. Its author has also
+  said `comparable` wherever "Writing a form" asks.
+- **Split choices.** In a map, an old choice is in a group exactly when each choice that came from
+  it is. In a series, a choice's group has every choice that came from it. So neither puts a split
+  choice with one half alone.
+- **Maps.** A map lists every question of either edition. It has groups just for those that every
+  edition asks and none redefines, and they list each choice once. Each count is the number of that
+  edition's finished responses with that choice, and only a `comparable` question has totals.
+- **Roles.** Whatever the route, only a lead publishes, sets the limit on responses or changes an
+  existing team, and only a lead or an author changes the draft.
+- **Stored data.** Editions are numbered in order, record their publisher and never change. Each
+  change to a draft makes a later revision, and publishing clears `was` and `comparable`. No
+  response begins past the limit. A response follows its edition, changes only by a new answer, and
+  is counted once, when it reaches an ending. A decline adds to no choice's count.
+- **Privacy.** The check that opens a questionnaire lets in only its team, and the one that opens
+  its answers only a lead or an analyst. For anyone else, its answers make no difference to the
+  reply to a GET about it, for each route that's listed in src/privacy.stet.
+- **Links.** A token opens nothing from five minutes after its response finished. Until then, an
+  answer to a question that isn't being asked gets 409 `wrong_question`, unless that's the last one
+  answered, and less than five minutes ago.
 
-**Trends and exports.** Proved: a choice's group has every choice that came from it in the series'
-last edition. So a split choice is never grouped with one half alone. This too relies on each edition
-accounting for its changes. The rest is only tested: finding the series, writing each group's code and
-label, and putting each answer in the right count or cell.
+The last two trust each handler to pass on the real caller and the real time. What's proved of a
+series' groups, and of a map's listing every new choice, relies on each edition's accounting for its
+changes.
 
-**Stored data.** Proved for every route, and checked again on every change:
-- Only a lead publishes, sets the limit on responses or changes an existing team, and only a lead or
-  an author changes the draft.
-- No response is added that takes a questionnaire past its limit. That the limit is 100,000 or what
-  the lead sent, and that it stops nobody else, is only tested.
-- An edition records who published it and never changes, and editions are numbered in order. Each
-  change to a draft makes a later revision. So does publishing, which also clears `was` and
-  `comparable`.
-- A response keeps its edition and its answers. It's a route through that edition, and is finished
-  exactly when it's at an ending. It only changes by a new answer, records when that was accepted,
-  and never changes once it's finished.
-- Each choice's stored count is the number of finished responses that picked it. The map's counts
-  rely on this. Data that was saved before this rule isn't recounted.
-- A declined question adds to no choice's count. That it's left out of `answered` and of an export's
-  cells is only tested.
+## What's checked on every change
 
-Checked on every change, but not proved: a new edition is the draft that stood before it, and accounts
-for each change since the last. A team has a lead, and the limits on questionnaires, editions and
-their memory hold.
+These rules aren't proved, but the server refuses to save a change that breaks one:
+- A new edition is the draft that stood before it.
+- A new edition accounts for each change since the last.
+- A team has a lead, and the limits on questionnaires, editions and their memory hold.
 
-**Privacy.** Proved:
-- The check that opens a questionnaire lets in only its team, and the check that opens its answers
-  only a lead or an analyst. That each route keeps teams apart is only tested.
-- Unless you're a questionnaire's lead or analyst, its answers make no difference to what you get from
-  a GET under `/questionnaires`, or to how you're refused. That covers the routes listed in
-  src/privacy.stet, including the trend and the export. It leaves out timing, writes, and the results
-  of another questionnaire that you may analyze. The last two are tested.
-- A token opens nothing from five minutes after its response finished, or if it finished before tokens
-  could expire. It's only tested that a token works until then, and that each later request gets the
-  same 410, even one that repeats an idempotency key.
-- While a token works, an answer to a question that isn't being asked gets 409 `wrong_question`,
-  unless that's the last one answered, and less than five minutes ago. It's only tested that those
-  refusals have the same body, that an idempotency key changes nothing, and that the latest answer can
-  be repeated in time.
+## What's only tested
 
-These four trust each handler to pass on the real caller and the real time.
+These are left to `stet test --scripts`, which tries examples and generated inputs.
 
-Only tested:
-- Against a listing of every route or answer, on generated forms: the loops, unconnected steps, dead
-  jumps and skippable quotes that are reported, and that groups are as small as they can be.
-- On generated revisions that split, merge, add, remove, redefine, move and reroute: that a
-  `comparable` question is put to the same people, and each of its groups counts the same people.
-- Against slow models, on generated editions: which questions are rerouted, and that a series' groups
-  are as small as they can be, and in order.
-- On a simulated server, with generated answers and editions: that every trend and export agrees with
-  a plain list of who answered what, that counting an export's codes gives the trend, and that each
-  response which finished before the first page is exported once, whatever happens between pages.
-- On a simulated server, with generated editions and declines: that the export and the trend have
-  just the answers that were given, and that making a question optional or required reroutes nothing.
-- Against a plain list of who pays for each form, on generated saves and publications: whose quota
-  each one takes, and which limit refuses it.
-- On a simulated server, with generated answers, pauses and restarts: what every guess at a link gets.
-  With generated joins from two addresses: when a code is judged, and when it gets 429.
-- On a simulated server: that each list's pages have every item once, and a damaged `from` gets 400.
-- By example: which gap in `was` or `comparable` is reported, finding and filling in quotes, the list
-  of finished responses, that what's published is the revision that the lead named, the join code,
-  which forms of a decline get 400, and that data from before expiry, limits and declines still loads.
-- On a simulated server: every map against a plain list of who answered what, races, crashes, disk
-  faults, that each route keeps teams apart, and that two servers with different answers send an
-  author or an outsider the same replies.
-
-Nothing can check that an author's `was` or `comparable` is true.
+- **Forms.** Against a listing of every route or answer of generated forms, it tests which problems
+  are reported, and that a safe form is accepted. Examples test which problem a missing `was` or
+  `comparable` gets, and the step, text and choices that a respondent is shown.
+- **Maps and series.** Against slow models, on generated revisions, it tests whether a question is
+  `comparable` or `rerouted`, that a total counts the same people in both editions, and that groups
+  are as small as they can be. Examples test finding the series, and labels.
+- **Trends and exports.** On a simulated server, it tests that every count, code and cell agrees
+  with a plain list of who answered or declined what. It also tests that a list's pages have each
+  item once, whatever happens between the pages of an export, and that a damaged `from` gets 400.
+- **Privacy.** Searches test that each route keeps teams apart, and that two servers with different
+  answers send an author or an outsider the same replies, to writes as well as reads. Nothing checks
+  what the timing of a reply gives away.
+- **Links.** With generated answers, pauses and restarts, it tests that a link works and its latest
+  answer can be repeated for the whole five minutes. It also tests that every other guess gets the
+  same body, with or without an idempotency key.
+- **Limits.** It tests the join code, the sizes, whose quota a change takes, and that the limit on
+  responses is the one that the lead set and stops only newcomers.
+- **Failures.** It tests races, crashes and disk faults, and that a lead publishes just the revision
+  that they named. The scripts in test/ run the built server on the largest forms and on older data.
