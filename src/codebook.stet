@@ -43,6 +43,7 @@ pub fn Codebook.of(editions: [Frozen<Edition>], question: Id) -> Codebook {
   var places: List<Map<Id, Int>> = [first_places(found)]
   prove keep_splits_whole(editions, question, places[0], named)
   for at in 1..editions.size {
+    // Each edition so far has places that keep its splits whole.
     invariant if comparison.are_explained(editions) {
       every i, done in places { keep_splits_whole(editions[i..], question, done, named) }
     }
